@@ -1,0 +1,48 @@
+// slotplan [OPTIONS] [SURVEY]
+//
+// Reads the options and the survey, prints the report, and turns each failure into an exit code.
+import cli
+import io
+import system
+import ./survey
+
+// Plans time slots and channels for a mine's radio relays, and runs packets through the plan.
+data Options {
+  survey: cli.File?,  // the radios and who hears whom (default: standard input)
+}
+
+Options is cli.Cli { survey as "SURVEY" }
+
+const bad_input: u8 = 2
+const output_lost: u8 = 3
+
+type Failure { exit_code: u8, message: Text }
+
+fn read_survey(file: cli.File?) -> Text {
+  bytes = io.reader_or_stdin(file?.path()).read_all() catch e {
+    fail Failure { exit_code: bad_input, message: "{e}" }
+  }
+
+  bytes.into_text() else fail Failure { exit_code: bad_input, message: "the survey isn't UTF-8" }
+}
+
+fn run(options: Options) {
+  text = read_survey(options.survey)
+  network = survey.parse(text) catch mistake {
+    place = if mistake.line is some(number) { "line {number}: " } else { "" }
+    fail Failure { exit_code: bad_input, message: "{place}{mistake.message}" }
+  }
+
+  io.write_stdout("{(network.radios.size - 1).with_noun("radio", "radios")}\n") catch e {
+    fail Failure { exit_code: output_lost, message: "the output is incomplete: {e}" }
+  }
+}
+
+fn main() -> u8 {
+  options = cli.read<Options>("slotplan") catch e { return cli.report(e) }
+  run(options) catch failure {
+    return io.report(failure.exit_code, "slotplan: {system.unquoted_line(failure.message)}")
+  }
+
+  0
+}

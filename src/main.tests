@@ -1,0 +1,38 @@
+// These tests run the real main on a simulated machine.
+import server/scenarios { CommandResult, run_command, write_file }
+
+const fork = """
+  portal gate
+  channels 2
+  radio ramp sends 0
+  radio east sends 1
+  radio west sends 1
+  link gate ramp east
+  link ramp west
+  """
+
+fn with_tool(scene: fn()) {
+  scenarios.run(main, autostart: false, files: [("fork", fork)], scene)
+}
+
+fn failure(exit_code: u8, message: Str) -> CommandResult {
+  CommandResult { exit_code, stderr: "slotplan: {message}\n" }
+}
+
+test "reads a file or standard input" with scenarios {
+  with_tool(() => {
+    expect run_command("fork") == CommandResult { stdout: "3 radios\n" }
+    expect run_command("", input: fork) == run_command("fork")
+  })
+}
+
+test "bad input exits with 2" with scenarios {
+  with_tool(() => {
+    write_file("latin1", [u8(0xf1)])
+    expect run_command("latin1") == failure(2, "the survey isn't UTF-8")
+    expect run_command("x") == failure(2, "\"x\": no such file or folder")
+    expect run_command("", input: "") == failure(2, "there's no portal line")
+    expect run_command("", input: "portal p\n\nlink p q")
+      == failure(2, "line 3: there's no radio named q")
+  })
+}

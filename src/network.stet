@@ -1,0 +1,37 @@
+// The mine's radios, and who hears whom.
+
+// A radio's position in `Network.radios`.
+pub type RadioId = u32
+
+pub const portal: RadioId = 0
+
+// The percentage of transmissions that get through.
+pub type Quality = Int where 1 <= it <= 100
+
+pub const loss_free: Quality = 100
+
+pub data Link { to: RadioId, quality: Quality }
+
+pub data Radio {
+  name: Text,
+  sends: u32,   // the packets that it makes as each cycle begins
+  buffer: u32,  // the packets that it can hold, its own included
+  links: List<Link> = [],
+  hears: List<RadioId> = [],  // its links, and the radios that only interfere with it
+}
+
+// The portal is the first radio. It sends nothing and keeps whatever arrives, whatever its buffer.
+pub data Network { radios: List<Radio>, channels: u32, slot_time: Duration }
+
+// Hearing goes both ways: even if only one of two radios can disturb the other's packets, its
+// acknowledgments do the same when it's the receiver.
+pub fn Network.add_interference(edit self, a: RadioId, b: RadioId) {
+  @radios[a].hears.push(b)
+  @radios[b].hears.push(a)
+}
+
+pub fn Network.add_link(edit self, a: RadioId, b: RadioId, quality: Quality) {
+  @add_interference(a, b)
+  @radios[a].links.push(Link { to: b, quality })
+  @radios[b].links.push(Link { to: a, quality })
+}

@@ -1,0 +1,133 @@
+// Reads a survey, the text file that describes a network. README.md gives the format.
+import time
+import ./network { Network, Quality, Radio, RadioId, loss_free, portal }
+
+const default_channels: u32 = 1
+const default_buffer: u32 = 4
+const default_slot_time = 10ms
+
+// The line is none if the mistake is something that the whole survey lacks.
+pub data Mistake { line: Int?, message: Text }
+
+type Line { number: Int, words: List<Str> }
+
+fn Line.mistake(self, take message: Text) -> Mistake { Mistake { line: @number, message } }
+
+// Lines can come in any order, so this reads the settings, then the radios, and then the pairs.
+pub fn parse(text: Str) -> Network {
+  lines = significant_lines(text)
+  var network = Network { radios: [], channels: default_channels, slot_time: default_slot_time }
+  var buffer = default_buffer, settings_seen = Set<Text>()
+  for line in lines {
+    keyword = line.words[0]
+    if keyword is "radio" | "link" | "interfere" { continue }
+    if keyword is not "portal" | "channels" | "buffer" | "slot" {
+      fail line.mistake("expected portal, radio, link, interfere, channels, buffer or slot")
+    }
+
+    [_, value] = line.words else fail line.mistake("{keyword} takes one value")
+    if not settings_seen.add(keyword) { fail line.mistake("{keyword} is given twice") }
+    match keyword {
+      "portal" => network.radios.push(Radio { name: parse_name(line, value), sends: 0, buffer: 0 })
+      "channels" => network.channels = parse_count(line, "channels", value, 1)
+      "buffer" => buffer = parse_count(line, "buffer", value, 1)
+      else => network.slot_time = parse_slot_time(line, value)
+    }
+  }
+
+  if network.radios.is_empty() {
+    fail Mistake { line: none, message: "there's no portal line" }
+  }
+
+  var ids = Map<Text, RadioId>()
+  ids[network.radios[portal].name] = portal
+  for line in lines {
+    if line.words[0] != "radio" { continue }
+    radio = parse_radio(line, buffer)
+    if ids.has(radio.name) { fail line.mistake("there are two radios named {radio.name}") }
+    ids[radio.name] = RadioId(network.radios.size)
+    network.radios.push(radio)
+  }
+
+  add_pairs(edit network, lines, ids)
+  network
+}
+
+fn significant_lines(text: Str) -> List<Line> {
+  var lines = List<Line>()
+  for index, line in text.trim_prefix("\u{feff}").lines() {
+    words = line.cut('#').0.words().list()
+    if not words.is_empty() { lines.push(Line { number: index + 1, words }) }
+  }
+
+  lines
+}
+
+fn parse_radio(line: Line, usual_buffer: u32) -> Radio {
+  (name, sends, buffer) = match line.words {
+    [_, name, "sends", sends] => (name, sends, usual_buffer)
+    [_, name, "sends", sends, "buffer", size] => (name, sends, parse_count(line, "buffer", size, 1))
+    else => fail line.mistake("expected radio NAME sends COUNT, and optionally buffer COUNT")
+  }
+
+  Radio { name: parse_name(line, name), sends: parse_count(line, "sends", sends, 0), buffer }
+}
+
+fn add_pairs(edit network: Network, lines: [Line], ids: Map<Text, RadioId>) {
+  var pairs_seen = Set<(RadioId, RadioId)>()
+  for line in lines {
+    keyword = line.words[0]
+    if keyword is not "link" | "interfere" { continue }
+    percent = if keyword == "link" { line.words.last()?.strip_suffix("%") } else { none }
+    quality = if percent is some(digits) { parse_quality(line, digits) } else { loss_free }
+    names = line.words[1..line.words.size - Int(percent is not none)]
+    if keyword == "interfere" and names.size != 2 {
+      fail line.mistake("interfere takes two radios")
+    }
+
+    if names.size < 2 { fail line.mistake("link takes two or more radios") }
+
+    for i in 1..names.size {
+      a = find_radio(line, ids, names[i - 1])
+      b = find_radio(line, ids, names[i])
+      if a == b { fail line.mistake("{names[i]} is paired with itself") }
+      if not pairs_seen.add((min(a, b), max(a, b))) {
+        fail line.mistake("{names[i - 1]} and {names[i]} are paired twice")
+      }
+
+      if keyword == "link" {
+        network.add_link(a, b, quality)
+      } else {
+        network.add_interference(a, b)
+      }
+    }
+  }
+}
+
+fn find_radio(line: Line, ids: Map<Text, RadioId>, name: Str) -> RadioId {
+  ids.get(name) else fail line.mistake("there's no radio named {name}")
+}
+
+// A link's quality ends in %, and the table writes a transmission as sender>receiver.
+fn parse_name(line: Line, word: Str) -> Text {
+  if word.char_list().any(c => c is '%' | '>' or c.is_unsafe_to_print()) {
+    fail line.mistake("a name can't contain %, > or a control character")
+  }
+
+  word
+}
+
+fn parse_count(line: Line, what: Str, word: Str, least: u32) -> u32 {
+  if word.parse_digits(10) is some(n) and least <= n <= u32.max_value() { return u32(n) }
+  fail line.mistake("{what} has to be a whole number from {least} to {u32.max_value()}")
+}
+
+fn parse_quality(line: Line, digits: Str) -> Quality {
+  if digits.parse_digits(10) is some(n) and 1 <= n <= 100 { return Quality(n) }
+  fail line.mistake("a link's quality has to be a whole number from 1% to 100%")
+}
+
+fn parse_slot_time(line: Line, word: Str) -> Duration {
+  if time.parse_duration(word) is some(slot_time) and slot_time > 0s { return slot_time }
+  fail line.mistake("slot has to be a time above zero, such as 10ms")
+}

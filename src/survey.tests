@@ -1,0 +1,75 @@
+import ./network { Link }
+
+const sample = """
+  # Lines can come in any order.
+  link gate rampa galería 90%  # a chain of two links
+  radio rampa sends 0
+  radio galería sends 2 buffer 7
+  portal gate
+  interfere galería gate
+
+  channels 3
+  buffer 2
+  slot 7.5ms
+  """
+
+test "reads every kind of line" {
+  (to_gate, to_ramp) = (Link { to: 0, quality: 90 }, Link { to: 1, quality: 90 })
+  to_gallery = Link { to: 2, quality: 90 }
+  expect parse(sample) == Network {
+    radios: [
+      Radio { name: "gate", sends: 0, buffer: 0, links: [to_ramp], hears: [1, 2] },
+      Radio { name: "rampa", sends: 0, buffer: 2, links: [to_gate, to_gallery], hears: [0, 2] },
+      Radio { name: "galería", sends: 2, buffer: 7, links: [to_ramp], hears: [1, 0] },
+    ],
+    channels: 3,
+    slot_time: 7500us,
+  }
+}
+
+test "has defaults, and reads a file from Windows" {
+  network = parse("\u{feff}portal p\r\nradio a sends 1\r\nlink p\ta\r\n")
+  expect network.channels == 1 and network.slot_time == 10ms
+  expect network.radios[1].buffer == 4
+  expect network.radios[1].links == [Link { to: 0, quality: 100 }]
+}
+
+// Returns the message for a mistake on the line that follows a valid survey.
+fn complaint(line: Str) -> Text {
+  _ = parse("portal p\nradio a sends 1\nradio b sends 1\nlink p a\n{line}") catch mistake {
+    return if mistake.line == 5 { mistake.message } else { "the wrong line" }
+  }
+
+  "accepted"
+}
+
+test complaint {
+  "lnik a b"                 => "expected portal, radio, link, interfere, channels, buffer or slot"
+  "portal q"                 => "portal is given twice"
+  "channels"                 => "channels takes one value"
+  "channels 0"               => "channels has to be a whole number from 1 to 4294967295"
+  "channels 4294967295"      => "accepted"
+  "buffer 4294967296"        => "buffer has to be a whole number from 1 to 4294967295"
+  "slot 10"                  => "slot has to be a time above zero, such as 10ms"
+  "slot 0ms"                 => "slot has to be a time above zero, such as 10ms"
+  "radio c"                  => "expected radio NAME sends COUNT, and optionally buffer COUNT"
+  "radio c sends -1"         => "sends has to be a whole number from 0 to 4294967295"
+  "radio c sends 0 buffer 0" => "buffer has to be a whole number from 1 to 4294967295"
+  "radio a sends 1"          => "there are two radios named a"
+  "radio p sends 1"          => "there are two radios named p"
+  "radio c>d sends 1"        => "a name can't contain %, > or a control character"
+  "radio 5% sends 1"         => "a name can't contain %, > or a control character"
+  "radio \u{1b}c sends 1"    => "a name can't contain %, > or a control character"
+  "link"                     => "link takes two or more radios"
+  "link a 90%"               => "link takes two or more radios"
+  "link a c"                 => "there's no radio named c"
+  "link a a"                 => "a is paired with itself"
+  "link a b 0%"              => "a link's quality has to be a whole number from 1% to 100%"
+  "link a b 101%"            => "a link's quality has to be a whole number from 1% to 100%"
+  "interfere a p"            => "a and p are paired twice"
+  "interfere a b p"          => "interfere takes two radios"
+}
+
+test "needs a portal" {
+  expect parse("") fails Mistake { line: none, message: "there's no portal line" }
+}
