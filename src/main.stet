@@ -4,6 +4,8 @@
 import cli
 import io
 import system
+import ./report
+import ./routing
 import ./survey
 
 // Plans time slots and channels for a mine's radio relays, and runs packets through the plan.
@@ -13,6 +15,7 @@ data Options {
 
 Options is cli.Cli { survey as "SURVEY" }
 
+const refused: u8 = 1
 const bad_input: u8 = 2
 const output_lost: u8 = 3
 
@@ -33,7 +36,12 @@ fn run(options: Options) {
     fail Failure { exit_code: bad_input, message: "{place}{mistake.message}" }
   }
 
-  io.write_stdout("{(network.radios.size - 1).with_noun("radio", "radios")}\n") catch e {
+  tree = routing.route(network) catch unreachable {
+    name = network.radios[unreachable.radio].name
+    fail Failure { exit_code: refused, message: "no links lead from {name} to the portal" }
+  }
+
+  io.write_stdout(report.radios(network, tree)) catch e {
     fail Failure { exit_code: output_lost, message: "the output is incomplete: {e}" }
   }
 }

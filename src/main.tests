@@ -11,6 +11,14 @@ const fork = """
   link ramp west
   """
 
+const fork_report = """
+  radio  parent  hops  sends  carries
+  ramp   gate       1      0        2
+  east   ramp       2      1        1
+  west   ramp       2      1        1
+
+  """
+
 fn with_tool(scene: fn()) {
   scenarios.run(main, autostart: false, files: [("fork", fork)], scene)
 }
@@ -21,7 +29,7 @@ fn failure(exit_code: u8, message: Str) -> CommandResult {
 
 test "reads a file or standard input" with scenarios {
   with_tool(() => {
-    expect run_command("fork") == CommandResult { stdout: "3 radios\n" }
+    expect run_command("fork") == CommandResult { stdout: fork_report }
     expect run_command("", input: fork) == run_command("fork")
   })
 }
@@ -34,5 +42,12 @@ test "bad input exits with 2" with scenarios {
     expect run_command("", input: "") == failure(2, "there's no portal line")
     expect run_command("", input: "portal p\n\nlink p q")
       == failure(2, "line 3: there's no radio named q")
+  })
+}
+
+test "a network that can't be planned exits with 1" with scenarios {
+  with_tool(() => {
+    expect run_command("", input: "{fork}\nradio lost sends 0")
+      == failure(1, "no links lead from lost to the portal")
   })
 }

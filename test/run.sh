@@ -20,7 +20,7 @@ expect_text() {
 
 printf 'portal gate\nradio face sends 1\nlink gate face\n' > survey
 expect_exit 0 "$PROGRAM" survey
-expect_text out '1 radio'
+expect_text out 'face   gate'
 
 expect_exit 2 "$PROGRAM" missing
 expect_text err 'no such file or folder'
