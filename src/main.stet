@@ -6,6 +6,7 @@ import io
 import system
 import ./report
 import ./routing
+import ./scheduler
 import ./survey
 
 // Plans time slots and channels for a mine's radio relays, and runs packets through the plan.
@@ -41,7 +42,15 @@ fn run(options: Options) {
     fail Failure { exit_code: refused, message: "no links lead from {name} to the portal" }
   }
 
-  io.write_stdout(report.radios(network, tree)) catch e {
+  table = scheduler.schedule(network, tree) catch refusal {
+    fail Failure { exit_code: refused, message: report.refusal(network, refusal) }
+  }
+
+  io.with_stdout(write => {
+    write("{report.summary(network, table)}\n")
+    report.write_table(network, table, write)
+    write("\n{report.radios(network, tree)}")
+  }) catch e {
     fail Failure { exit_code: output_lost, message: "the output is incomplete: {e}" }
   }
 }

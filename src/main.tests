@@ -12,6 +12,14 @@ const fork = """
   """
 
 const fork_report = """
+  Cycle: 4 slots (40ms)
+
+  slot  channel  sender>receiver
+     0        0  west>ramp
+     1        0  ramp>gate
+     2        0  east>ramp
+     3        0  ramp>gate
+
   radio  parent  hops  sends  carries
   ramp   gate       1      0        2
   east   ramp       2      1        1
@@ -49,5 +57,8 @@ test "a network that can't be planned exits with 1" with scenarios {
   with_tool(() => {
     expect run_command("", input: "{fork}\nradio lost sends 0")
       == failure(1, "no links lead from lost to the portal")
+    expect run_command("", input: "{fork}\nradio pump sends 5\nlink pump east")
+      == failure(1, "pump makes 5 packets in a cycle, but can only hold 4")
+    expect run_command("", input: "portal gate") == failure(1, "no radio sends anything")
   })
 }

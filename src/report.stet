@@ -2,6 +2,40 @@
 import unicode { Align }
 import ./network { Network, portal }
 import ./routing { Tree }
+import ./scheduler { Refusal }
+import ./timetable { Timetable }
+
+pub fn summary(network: Network, table: Timetable) -> Text {
+  "Cycle: {slots_and_time(network, table.length)}\n"
+}
+
+fn slots_and_time(network: Network, slots: Int) -> Text {
+  "{slots.with_noun("slot", "slots")} ({network.slot_time * slots})"
+}
+
+// Writes a line for each slot and channel that's in use. A table can have millions of cells, so
+// it's passed on a slot at a time.
+pub fn write_table<E>(network: Network, table: Timetable, write: fn([u8]) fails E) {
+  write("slot  channel  sender>receiver\n")
+  var start = 0, line = ""
+  while start < table.cells.size {
+    rest = table.cells[start..]
+    slot = rest[0].slot
+    size = rest.find_where(cell => cell.slot != slot) else rest.size
+    for cells in rest[..size].sorted_by(cell => cell.channel).chunks_by(cell => cell.channel) {
+      line.clear()
+      line.add("{"{slot}".pad_start(4)}  {"{cells[0].channel}".pad_start(7)} ")
+      for cell in cells {
+        line.add(" {network.radios[cell.sender].name}>{network.radios[cell.receiver].name}")
+      }
+
+      line.push('\n')
+      write(line)
+    }
+
+    start += size
+  }
+}
 
 pub fn radios(network: Network, tree: Tree) -> Text {
   var rows: List<List<Text>> = [["radio", "parent", "hops", "sends", "carries"]]
@@ -13,4 +47,14 @@ pub fn radios(network: Network, tree: Tree) -> Text {
   }
 
   unicode.format_table(rows, [:left, :left, :right, :right, :right])
+}
+
+pub fn refusal(network: Network, reason: Refusal) -> Text {
+  match reason {
+    :no_traffic => "no radio sends anything"
+    :overfull(id) => {
+      radio = network.radios[id]
+      "{radio.name} makes {radio.sends} packets in a cycle, but can only hold {radio.buffer}"
+    }
+  }
 }
