@@ -4,6 +4,7 @@
 import cli
 import io
 import system
+import ./conflicts
 import ./report
 import ./routing
 import ./scheduler
@@ -45,6 +46,8 @@ fn run(options: Options) {
   table = scheduler.schedule(network, tree) catch refusal {
     fail Failure { exit_code: refused, message: report.refusal(network, refusal) }
   }
+
+  conflicts.check(network, table) catch conflict { panic("the table has a conflict: {conflict}") }
 
   io.with_stdout(write => {
     write("{report.summary(network, table)}\n")
