@@ -5,6 +5,7 @@ import cli
 import io
 import system
 import ./conflicts
+import ./forecast
 import ./report
 import ./routing
 import ./scheduler
@@ -49,10 +50,11 @@ fn run(options: Options) {
 
   conflicts.check(network, table) catch conflict { panic("the table has a conflict: {conflict}") }
 
+  forecasts = forecast.forecast(network, tree, table)
   io.with_stdout(write => {
-    write("{report.summary(network, table)}\n")
+    write("{report.summary(network, table, forecasts)}\n")
     report.write_table(network, table, write)
-    write("\n{report.radios(network, tree)}")
+    write("\n{report.radios(network, tree, forecasts)}")
   }) catch e {
     fail Failure { exit_code: output_lost, message: "the output is incomplete: {e}" }
   }

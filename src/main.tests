@@ -13,6 +13,7 @@ const fork = """
 
 const fork_report = """
   Cycle: 4 slots (40ms)
+  Max delay: 4 slots (40ms), from east
 
   slot  channel  sender>receiver
      0        0  west>ramp
@@ -20,10 +21,10 @@ const fork_report = """
      2        0  east>ramp
      3        0  ramp>gate
 
-  radio  parent  hops  sends  carries
-  ramp   gate       1      0        2
-  east   ramp       2      1        1
-  west   ramp       2      1        1
+  radio  parent  hops  sends  carries  peak  buffer  max delay
+  ramp   gate       1      0        2     1       4          -
+  east   ramp       2      1        1     1       4          4
+  west   ramp       2      1        1     1       4          2
 
   """
 

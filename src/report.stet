@@ -1,12 +1,16 @@
 // Lays out the results as text.
 import unicode { Align }
+import ./forecast { Forecast }
 import ./network { Network, portal }
 import ./routing { Tree }
 import ./scheduler { Refusal }
 import ./timetable { Timetable }
 
-pub fn summary(network: Network, table: Timetable) -> Text {
+pub fn summary(network: Network, table: Timetable, forecasts: [Forecast]) -> Text {
+  slowest = forecasts.find_max_by(forecast => forecast.delay) else panic("there's a portal")
+  delay = slots_and_time(network, forecasts[slowest].delay)
   "Cycle: {slots_and_time(network, table.length)}\n"
+    + "Max delay: {delay}, from {network.radios[slowest].name}\n"
 }
 
 fn slots_and_time(network: Network, slots: Int) -> Text {
@@ -37,16 +41,26 @@ pub fn write_table<E>(network: Network, table: Timetable, write: fn([u8]) fails 
   }
 }
 
-pub fn radios(network: Network, tree: Tree) -> Text {
-  var rows: List<List<Text>> = [["radio", "parent", "hops", "sends", "carries"]]
+pub fn radios(network: Network, tree: Tree, forecasts: [Forecast]) -> Text {
+  var rows: List<List<Text>> = [
+    ["radio", "parent", "hops", "sends", "carries", "peak", "buffer", "max delay"],
+  ]
   for id, radio in network.radios {
     if id == portal { continue }
     route = tree.routes[id]
-    parent = network.radios[route.uplink.to].name
-    rows.push([radio.name, parent, "{route.hops}", "{radio.sends}", "{route.load}"])
+    rows.push([
+      radio.name,
+      network.radios[route.uplink.to].name,
+      "{route.hops}",
+      "{radio.sends}",
+      "{route.load}",
+      "{forecasts[id].peak}",
+      "{radio.buffer}",
+      if radio.sends == 0 { "-" } else { "{forecasts[id].delay}" },
+    ])
   }
 
-  unicode.format_table(rows, [:left, :left, :right, :right, :right])
+  unicode.format_table(rows, [:left, :left, :right, :right, :right, :right, :right, :right])
 }
 
 pub fn refusal(network: Network, reason: Refusal) -> Text {
