@@ -6,14 +6,20 @@ import io
 import system
 import ./conflicts
 import ./forecast
+import ./network { loss_free }
 import ./report
 import ./routing
 import ./scheduler
+import ./simulation { Conditions, Percent }
 import ./survey
 
 // Plans time slots and channels for a mine's radio relays, and runs packets through the plan.
 data Options {
-  survey: cli.File?,  // the radios and who hears whom (default: standard input)
+  survey: cli.File?,    // the radios and who hears whom (default: standard input)
+  cycles: u32 = 100,    // simulate readings for N cycles
+  load: Percent = 100,  // simulate only this percentage of the planned readings
+  loss_free: Bool,      // simulate links that lose nothing, whatever the survey says
+  seed: u64 = 1,        // choose other random losses and readings
 }
 
 Options is cli.Cli { survey as "SURVEY" }
@@ -51,10 +57,23 @@ fn run(options: Options) {
   conflicts.check(network, table) catch conflict { panic("the table has a conflict: {conflict}") }
 
   forecasts = forecast.forecast(network, tree, table)
+  conditions = Conditions {
+    cycles: options.cycles,
+    load: options.load,
+    qualities: tree.routes.map(route => if options.loss_free {
+      loss_free
+    } else {
+      route.uplink.quality
+    }),
+    seed: options.seed,
+  }
+
+  tallies = simulation.run(network, table, conditions)
   io.with_stdout(write => {
     write("{report.summary(network, table, forecasts)}\n")
     report.write_table(network, table, write)
     write("\n{report.radios(network, tree, forecasts)}")
+    write("\n{report.traffic(network, conditions, tallies)}")
   }) catch e {
     fail Failure { exit_code: output_lost, message: "the output is incomplete: {e}" }
   }

@@ -26,6 +26,14 @@ const fork_report = """
   east   ramp       2      1        1     1       4          4
   west   ramp       2      1        1     1       4          2
 
+  Simulated 100 cycles at 100% load, on loss-free links
+  Packets: 200 made, 200 delivered, 0 dropped
+
+  radio  made  delivered  max delay  peak  dropped here  retries
+  ramp      0          0          -     1             0        0
+  east    100        100          4     1             0        0
+  west    100        100          2     1             0        0
+
   """
 
 fn with_tool(scene: fn()) {
@@ -40,6 +48,22 @@ test "reads a file or standard input" with scenarios {
   with_tool(() => {
     expect run_command("fork") == CommandResult { stdout: fork_report }
     expect run_command("", input: fork) == run_command("fork")
+  })
+}
+
+test "the options set up the simulation" with scenarios {
+  with_tool(() => {
+    write_file("lossy", "{fork} 50%")
+    lossy = run_command("lossy")
+    expect lossy.exit_code == 0 and lossy.stdout.contains("on lossy links")
+    expect not lossy.stdout.contains(" 0 dropped")
+    expect run_command("lossy") == lossy and run_command("lossy --seed 2") != lossy
+    ideal = run_command("lossy --loss-free").stdout
+    expect ideal.cut_text("Simulated").0 == lossy.stdout.cut_text("Simulated").0
+    expect ideal.contains("on loss-free links\nPackets: 200 made, 200 delivered, 0 dropped")
+    expect run_command("fork --cycles 7").stdout.contains("14 made, 14 delivered, 0 dropped")
+    expect run_command("fork --load 0").stdout.contains("0 made, 0 delivered, 0 dropped")
+    expect run_command("fork --load 101").exit_code == 2
   })
 }
 

@@ -1,9 +1,10 @@
 // Lays out the results as text.
 import unicode { Align }
 import ./forecast { Forecast }
-import ./network { Network, portal }
+import ./network { Network, loss_free, portal }
 import ./routing { Tree }
 import ./scheduler { Refusal }
+import ./simulation { Conditions, Tally }
 import ./timetable { Timetable }
 
 pub fn summary(network: Network, table: Timetable, forecasts: [Forecast]) -> Text {
@@ -61,6 +62,34 @@ pub fn radios(network: Network, tree: Tree, forecasts: [Forecast]) -> Text {
   }
 
   unicode.format_table(rows, [:left, :left, :right, :right, :right, :right, :right, :right])
+}
+
+pub fn traffic(network: Network, conditions: Conditions, tallies: [Tally]) -> Text {
+  is_lossy = conditions.qualities.any(quality => quality != loss_free)
+  links = if is_lossy { "lossy" } else { "loss-free" }
+  cycles = Int(conditions.cycles).with_noun("cycle", "cycles")
+  heading = "Simulated {cycles} at {conditions.load}% load, on {links} links\n"
+    + "Packets: {tallies.sum(tally => tally.made)} made, "
+    + "{tallies.sum(tally => tally.delivered)} delivered, "
+    + "{tallies.sum(tally => tally.dropped)} dropped\n"
+
+  var rows: List<List<Text>> = [
+    ["radio", "made", "delivered", "max delay", "peak", "dropped here", "retries"],
+  ]
+  for id, tally in tallies {
+    if id == portal { continue }
+    rows.push([
+      network.radios[id].name,
+      "{tally.made}",
+      "{tally.delivered}",
+      if tally.delivered == 0 { "-" } else { "{tally.worst_delay}" },
+      "{tally.peak}",
+      "{tally.dropped}",
+      "{tally.retries}",
+    ])
+  }
+
+  "{heading}\n{unicode.format_table(rows, [:left, :right, :right, :right, :right, :right, :right])}"
 }
 
 pub fn refusal(network: Network, reason: Refusal) -> Text {

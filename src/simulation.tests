@@ -1,0 +1,40 @@
+import ./mines { in_turn, tunnel }
+import ./survey
+
+// Runs a thousand cycles in a tunnel whose relays send in the given order, and hold two packets.
+fn tallies(sends: [Int], senders: [u32], load: Percent, first_link: Quality) -> List<Tally> {
+  network = survey.parse(tunnel(sends, "buffer 2"))
+  var qualities: List<Quality> = List.filled(network.radios.size, 100)
+  qualities[1] = first_link
+  run(network, in_turn(senders), Conditions { cycles: 1000, load, qualities, seed: 1 })
+}
+
+test "delivers every reading, including those that are under way at the end" {
+  expect tallies([0, 0, 1], [1, 2, 3], 100, 100) == [
+    Tally {},
+    Tally { peak: 1 },
+    Tally { peak: 1 },
+    Tally { made: 1000, delivered: 1000, worst_delay: 7, peak: 1 },
+  ]
+}
+
+test "a relay that's sent too much drops it" {
+  expect tallies([1, 2], [2, 2, 1, 1, 1], 100, 100) == [
+    Tally {},
+    Tally { made: 1000, delivered: 1000, worst_delay: 3, peak: 2, dropped: 1000 },
+    Tally { made: 2000, delivered: 1000, worst_delay: 4, peak: 2 },
+  ]
+}
+
+test "a lossy link at full load passes only its share, and the rest is dropped" {
+  [_, relay, sensor] = tallies([0, 1], [2, 1], 100, 70) else panic("there are three radios")
+  expect 650 < sensor.delivered < 750
+  expect sensor.delivered + relay.dropped == 1000
+  expect 250 < relay.retries < 350 and sensor.retries == 0
+}
+
+test "a light load leaves cells for retries" {
+  [_, relay, sensor] = tallies([0, 1], [2, 1], 10, 90) else panic("there are three radios")
+  expect 70 < sensor.made < 130
+  expect sensor.delivered == sensor.made and relay.retries > 0 and sensor.worst_delay > 2
+}
