@@ -1,5 +1,6 @@
 // These tests run the real main on a simulated machine.
 import server/scenarios { CommandResult, run_command, write_file }
+import ./model
 
 const fork = """
   portal gate
@@ -48,6 +49,15 @@ test "reads a file or standard input" with scenarios {
   with_tool(() => {
     expect run_command("fork") == CommandResult { stdout: fork_report }
     expect run_command("", input: fork) == run_command("fork")
+  })
+}
+
+test "every mine gets a plan that keeps the rules" (seed: u64) with scenarios {
+  mine = model.random_mine(seed)
+  with_tool(() => {
+    result = run_command("--cycles 30", input: mine.survey())
+    expect result.exit_code == 0
+    mine.audit(result.stdout, 30)
   })
 }
 

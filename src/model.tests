@@ -1,0 +1,142 @@
+// A slow, plain reading of the spec. It judges what the program prints, and calls none of its code.
+import random
+
+// Radio n is named rn, and r0 is the portal.
+pub data Mine {
+  channels: Int,
+  sends: List<Int>,
+  buffers: List<Int>,
+  links: List<(Int, Int)>,
+  interference: List<(Int, Int)>,
+}
+
+// Makes branching tunnels, with some crosscuts and some thin rock.
+pub fn random_mine(seed: u64) -> Mine {
+  var rng = random.new(seed)
+  var mine = Mine {
+    channels: rng.between(1, 3),
+    sends: [0],
+    buffers: [0],
+    links: [],
+    interference: [],
+  }
+
+  size = rng.between(2, 24)
+  sensor_chance = rng.float()
+  for id in 1..size {
+    sends = if id == size - 1 or rng.chance(sensor_chance) { rng.between(1, 3) } else { 0 }
+    mine.sends.push(sends)
+    mine.buffers.push(max(sends + rng.below(3), 1))
+    parent = if rng.chance(0.75) { id - 1 } else { rng.below(id) }
+    mine.links.push((parent, id))
+    other = rng.below(id)
+    if other == parent or rng.chance(0.7) { continue }
+    if rng.chance(0.3) { mine.links.push((other, id)) } else { mine.interference.push((other, id)) }
+  }
+
+  mine
+}
+
+pub fn Mine.survey(self) -> Text {
+  var text = "portal r0\nchannels {@channels}\n"
+  for id in 1..@sends.size {
+    text.add("radio r{id} sends {@sends[id]} buffer {@buffers[id]}\n")
+  }
+
+  for (a, b) in @links { text.add("link r{a} r{b}\n") }
+  for (a, b) in @interference { text.add("interfere r{a} r{b}\n") }
+  text
+}
+
+fn Mine.is_linked(self, a: Int, b: Int) -> Bool { @links.has((a, b)) or @links.has((b, a)) }
+
+fn Mine.hears(self, a: Int, b: Int) -> Bool {
+  @is_linked(a, b) or @interference.has((a, b)) or @interference.has((b, a))
+}
+
+data Hop { slot: Int, channel: Int, from: Int, to: Int }
+
+fn number(word: Str) -> Int {
+  word.trim_prefix("r").to_int() else panic("{word} isn't a number")
+}
+
+// Returns the words of each row of the table that has the given heading.
+fn rows(output: Str, heading: Str) -> List<List<Str>> {
+  section =
+    output.split_text("\n\n").first_where(part => part.contains(heading)) else panic("{heading}")
+  section.lines()[1..].map(line => line.words().list())
+}
+
+fn printed_hops(output: Str) -> List<Hop> {
+  var hops = List<Hop>()
+  for row in rows(output, "sender>receiver") {
+    for pair in row[2..] {
+      (from, some(to)) = pair.cut('>') else panic("{pair} isn't a transmission")
+      hops.push(Hop {
+        slot: number(row[0]),
+        channel: number(row[1]),
+        from: number(from),
+        to: number(to),
+      })
+    }
+  }
+
+  hops
+}
+
+// Checks the output of a run with the given number of cycles, which has to be enough to fill the
+// tunnels. Then the printed peaks and delays aren't just limits, but are reached.
+pub fn Mine.audit(self, output: Str, cycles: Int) {
+  length = number(output.words().get(1) else panic("there's no cycle"))
+  hops = printed_hops(output)
+  @audit_conflicts(hops, length)
+
+  (peaks, delays) = @follow_packets(hops, length, cycles)
+  planned = rows(output, "carries")
+  simulated = rows(output, "retries")
+  for id in 1..@sends.size {
+    expect peaks[id] <= @buffers[id]
+    delay = if @sends[id] == 0 { "-" } else { "{delays[id]}" }
+    made = @sends[id] * cycles
+    expect planned[id - 1][5..].join(" ") == "{peaks[id]} {@buffers[id]} {delay}"
+    expect simulated[id - 1].join(" ") == "r{id} {made} {made} {delay} {peaks[id]} 0 0"
+  }
+
+  expect output.contains("Max delay: {delays.max() else 0} slot")
+}
+
+fn Mine.audit_conflicts(self, hops: [Hop], length: Int) {
+  for i, a in hops {
+    expect a.slot < length and a.channel < @channels and @is_linked(a.from, a.to)
+    for b in hops[..i].filter(hop => hop.slot == a.slot) {
+      expect Set.of([a.from, a.to, b.from, b.to]).size == 4
+      expect a.channel != b.channel or not (@hears(a.to, b.from) or @hears(b.to, a.from))
+    }
+  }
+}
+
+// Returns each radio's fullest queue and longest delay, if queues have no limit.
+fn Mine.follow_packets(self, hops: [Hop], length: Int, cycles: Int) -> (List<Int>, List<Int>) {
+  var queues = List.filled(@sends.size, List<(Int, Int)>())
+  var peaks = List.filled(@sends.size, 0), delays = List.filled(@sends.size, 0)
+  for cycle in 0..2 * cycles {
+    for id, sends in @sends {
+      if cycle < cycles { queues[id].grow_by(sends, (id, cycle * length)) }
+      peaks[id] = max(peaks[id], queues[id].size)
+    }
+
+    for hop in hops {
+      if queues[hop.from].is_empty() { continue }
+      (source, made_at) = queues[hop.from].remove(0)
+      if hop.to == 0 {
+        delays[source] = max(delays[source], cycle * length + hop.slot + 1 - made_at)
+      } else {
+        queues[hop.to].push((source, made_at))
+        peaks[hop.to] = max(peaks[hop.to], queues[hop.to].size)
+      }
+    }
+  }
+
+  expect queues.all(queue => queue.is_empty())
+  (peaks, delays)
+}
