@@ -70,7 +70,7 @@ fn run(options: Options) {
 
   tallies = simulation.run(network, table, conditions)
   io.with_stdout(write => {
-    write("{report.summary(network, table, forecasts)}\n")
+    write("{report.summary(network, tree, table, forecasts)}\n")
     report.write_table(network, table, write)
     write("\n{report.radios(network, tree, forecasts)}")
     write("\n{report.traffic(network, conditions, tallies)}")

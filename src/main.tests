@@ -13,7 +13,7 @@ const fork = """
   """
 
 const fork_report = """
-  Cycle: 4 slots (40ms)
+  Cycle: 4 slots (40ms), the shortest that these routes allow
   Max delay: 4 slots (40ms), from east
 
   slot  channel  sender>receiver

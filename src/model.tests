@@ -88,6 +88,7 @@ fn printed_hops(output: Str) -> List<Hop> {
 // tunnels. Then the printed peaks and delays aren't just limits, but are reached.
 pub fn Mine.audit(self, output: Str, cycles: Int) {
   length = number(output.words().get(1) else panic("there's no cycle"))
+  if output.cut_text("at least ").1 is some(rest) { expect number(rest.lines()[0]) < length }
   hops = printed_hops(output)
   @audit_conflicts(hops, length)
 

@@ -1,16 +1,24 @@
 // Lays out the results as text.
 import unicode { Align }
 import ./forecast { Forecast }
+import ./lower_bound
 import ./network { Network, loss_free, portal }
 import ./routing { Tree }
 import ./scheduler { Refusal }
 import ./simulation { Conditions, Tally }
 import ./timetable { Timetable }
 
-pub fn summary(network: Network, table: Timetable, forecasts: [Forecast]) -> Text {
+pub fn summary(network: Network, tree: Tree, table: Timetable, forecasts: [Forecast]) -> Text {
   slowest = forecasts.find_max_by(forecast => forecast.delay) else panic("there's a portal")
   delay = slots_and_time(network, forecasts[slowest].delay)
-  "Cycle: {slots_and_time(network, table.length)}\n"
+  bound = lower_bound.shortest_cycle(network, tree)
+  verdict = if table.length == bound {
+    "the shortest that these routes allow"
+  } else {
+    "where these routes need at least {bound}"
+  }
+
+  "Cycle: {slots_and_time(network, table.length)}, {verdict}\n"
     + "Max delay: {delay}, from {network.radios[slowest].name}\n"
 }
 

@@ -1,0 +1,19 @@
+import ./mines { tunnel }
+import ./routing
+import ./survey
+
+fn bound(text: Str) -> Int {
+  network = survey.parse(text)
+  shortest_cycle(network, routing.route(network))
+}
+
+test "the busiest relay sets it, or on one channel, three links in a row" {
+  expect bound(tunnel([1, 1, 1, 1, 1], "channels 2")) == 9
+  expect bound(tunnel([1, 1, 1, 1, 1], "channels 1")) == 12
+  expect bound(tunnel([0, 0, 0, 0, 1], "channels 2")) == 2
+  expect bound(tunnel([0, 0, 0, 0, 1], "channels 1")) == 3
+}
+
+test "the portal takes one packet at a time, however many channels there are" {
+  expect bound("portal p\nchannels 9\nradio a sends 2\nradio b sends 3\nlink a p b") == 5
+}
