@@ -3,7 +3,7 @@
 // reading's hops in consecutive slots.
 import ./network { Network, RadioId, portal }
 import ./routing { Tree }
-import ./timetable { Cell }
+import ./timetable { Cell, Timetable }
 
 // Bit n stands for channel n, so channels past the 64th go unused.
 type ChannelSet = u64
@@ -38,11 +38,12 @@ pub type Colorer {
   relays: List<Relay>,
   air: List<Airwaves>,
   ready: List<RadioId>,  // the radios that could send, if no other did
-  pub readonly cells: List<Cell>,
-  pub readonly slots_used: u32,
+  cells: List<Cell>,
+  slots_used: u32,
 }
 
-pub fn Colorer.new(network: Network, tree: Tree) -> Colorer {
+// `leftovers` has the packets that each relay still holds from the cycle before.
+pub fn Colorer.new(network: Network, tree: Tree, leftovers: [Int]) -> Colorer {
   var children = List.filled(network.radios.size, List<RadioId>())
   for id in tree.parents_first { children[tree.routes[id].uplink.to].push(id) }
 
@@ -51,7 +52,7 @@ pub fn Colorer.new(network: Network, tree: Tree) -> Colorer {
     route = tree.routes[id]
     Relay {
       parent: route.uplink.to,
-      held: radio.sends,
+      held: leftovers[id] + radio.sends,
       buffer: radio.buffer,
       unsent: if id == portal { 0 } else { route.load },
       unreceived: route.load - radio.sends,
@@ -74,10 +75,19 @@ pub fn Colorer.new(network: Network, tree: Tree) -> Colorer {
   colorer
 }
 
-// Fills slots until every radio has a cell for each packet that it carries. It can't get stuck: of
-// the radios that still need cells and hold a packet, the one nearest the portal can always send.
-pub fn Colorer.fill(edit self) {
-  while not @ready.is_empty() { @fill_slot() }
+// Fills slots until every radio has a cell for each packet that it carries, or the cycle is as long
+// as it may be. It can't get stuck: of the radios that still need cells and hold a packet, the one
+// nearest the portal can always send.
+pub fn Colorer.fill(edit self, max_slots: u32) {
+  while @slots_used < max_slots and not @ready.is_empty() { @fill_slot() }
+}
+
+pub fn Colorer.missing_cells(self) -> Int { @relays.sum(relay => relay.unsent) }
+
+pub fn Colorer.held(self, id: Int) -> Int { @relays[id].held }
+
+pub fn Colorer.into_table(take self) -> Timetable {
+  Timetable { length: @slots_used, cells: @cells }
 }
 
 fn Colorer.fill_slot(edit self) {

@@ -1,18 +1,65 @@
-// Looks for a short cycle.
+// Looks for a short cycle. Finding the shortest is NP-hard, so this is a heuristic.
 import ./coloring { Colorer }
+import ./lower_bound
 import ./network { Network, RadioId, portal }
 import ./routing { Tree }
 import ./timetable { Timetable }
 
+// How many cycles in a row may bring no progress before a length is given up. On random mines, 50
+// shortened the cycles by less than 0.1% more.
+const max_stalls = 8
+
 pub type Refusal = no_traffic | overfull(RadioId)
 
+// Starts from a table that always exists. Then it tries the lower bound, which usually works, and
+// otherwise bisects between the two.
 pub fn schedule(network: Network, tree: Tree) -> Timetable {
   if tree.routes[portal].load == 0 { fail Refusal.no_traffic }
   if network.radios.find_where(radio => radio.sends > radio.buffer) is some(id) {
     fail Refusal.overfull(RadioId(id))
   }
 
-  var colorer = Colorer.new(network, tree)
-  colorer.fill()
-  Timetable { length: colorer.slots_used, cells: colorer.cells }
+  var best = within_one_cycle(network, tree)
+  var target = lower_bound.shortest_cycle(network, tree), too_short = target - 1
+  while target < best.length {
+    match take pipelined(network, tree, u32(target)) {
+      some(table) => best = table
+      none => too_short = target
+    }
+
+    target = (too_short + best.length).ceil_div(2)
+  }
+
+  best
+}
+
+// Takes every reading to the portal in the cycle that it was made in.
+fn within_one_cycle(network: Network, tree: Tree) -> Timetable {
+  var colorer = Colorer.new(network, tree, List.filled(network.radios.size, 0))
+  colorer.fill(u32.max_value())
+  colorer.into_table()
+}
+
+// A cycle can be shorter than a tunnel is long, if several cycles' readings are on their way at
+// once. This colors one cycle after another, each starting with the packets that the last one left
+// in the relays. Once a cycle gives every radio all of its cells, each relay has passed on as much
+// as it took in, so that cycle can repeat forever.
+fn pipelined(network: Network, tree: Tree, max_slots: u32) -> Timetable? {
+  var leftovers = List.filled(network.radios.size, 0)
+  var fewest_missing = Int.max_value(), stalls = 0
+  while stalls < max_stalls {
+    var colorer = Colorer.new(network, tree, leftovers)
+    colorer.fill(max_slots)
+    missing = colorer.missing_cells()
+    if missing == 0 { return colorer.into_table() }
+    stalls = if missing < fewest_missing { 0 } else { stalls + 1 }
+    fewest_missing = min(fewest_missing, missing)
+
+    // These are only a guess at the settled state, in which a relay has room for its own readings.
+    for id, radio in network.radios {
+      leftovers[id] = min(colorer.held(id), radio.buffer - radio.sends)
+    }
+  }
+
+  none
 }

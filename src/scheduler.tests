@@ -1,4 +1,6 @@
+import ./forecast
 import ./mines { tunnel }
+import ./model
 import ./routing
 import ./survey
 
@@ -15,6 +17,27 @@ test "a tunnel of n sensors takes 2n - 1 slots, or 3n - 3 on one channel" {
   sends = List.filled(n, 1)
   expect table_for(tunnel(sends, "channels 2\nbuffer {buffer}")).length == 2 * n - 1
   expect table_for(tunnel(sends, "channels 1\nbuffer {buffer}")).length == 3 * n - 3
+}
+
+test "a lone sensor far down a tunnel gets a short cycle, and its readings never wait" {
+  (channels, length) = each((1, 3), (2, 2))
+  network = survey.parse(tunnel(List.filled(39, 0) + [1], "channels {channels}\nbuffer 1"))
+  tree = routing.route(network)
+  table = schedule(network, tree)
+  expect table.length == length
+  expect forecast.forecast(network, tree, table)[40].delay == 40
+}
+
+test "random mines' cycles are within 5% of the lower bound, all told" {
+  var lengths = 0, bounds = 0
+  for seed in 0..200 {
+    network = survey.parse(model.random_mine(u64(seed)).survey())
+    tree = routing.route(network)
+    lengths += schedule(network, tree).length
+    bounds += lower_bound.shortest_cycle(network, tree)
+  }
+
+  expect bounds <= lengths <= bounds * 105 / 100
 }
 
 test "two tunnels reuse a slot and a channel, unless they hear each other" {
