@@ -4,9 +4,9 @@
 import cli
 import io
 import system
-import ./conflicts
 import ./forecast
 import ./network { loss_free }
+import ./plan { Plan }
 import ./report
 import ./routing
 import ./scheduler
@@ -54,9 +54,11 @@ fn run(options: Options) {
     fail Failure { exit_code: refused, message: report.refusal(network, refusal) }
   }
 
-  conflicts.check(network, table) catch conflict { panic("the table has a conflict: {conflict}") }
-
   forecasts = forecast.forecast(network, tree, table)
+  plan = Plan.accept(network, table, forecasts) catch fault {
+    panic("the scheduler made a bad plan: {fault}")
+  }
+
   conditions = Conditions {
     cycles: options.cycles,
     load: options.load,
@@ -68,12 +70,12 @@ fn run(options: Options) {
     seed: options.seed,
   }
 
-  tallies = simulation.run(network, table, conditions)
+  tallies = simulation.run(plan.network, plan.table, conditions)
   io.with_stdout(write => {
-    write("{report.summary(network, tree, table, forecasts)}\n")
-    report.write_table(network, table, write)
-    write("\n{report.radios(network, tree, forecasts)}")
-    write("\n{report.traffic(network, conditions, tallies)}")
+    write("{report.summary(plan, tree)}\n")
+    report.write_table(plan, write)
+    write("\n{report.radios(plan, tree)}")
+    write("\n{report.traffic(plan.network, conditions, tallies)}")
   }) catch e {
     fail Failure { exit_code: output_lost, message: "the output is incomplete: {e}" }
   }

@@ -1,14 +1,14 @@
 // Lays out the results as text.
 import unicode { Align }
-import ./forecast { Forecast }
 import ./lower_bound
 import ./network { Network, loss_free, portal }
+import ./plan { Plan }
 import ./routing { Tree }
 import ./scheduler { Refusal }
 import ./simulation { Conditions, Tally }
-import ./timetable { Timetable }
 
-pub fn summary(network: Network, tree: Tree, table: Timetable, forecasts: [Forecast]) -> Text {
+pub fn summary(plan: Plan, tree: Tree) -> Text {
+  Plan { network, table, forecasts } = plan
   slowest = forecasts.find_max_by(forecast => forecast.delay) else panic("there's a portal")
   delay = slots_and_time(network, forecasts[slowest].delay)
   bound = lower_bound.shortest_cycle(network, tree)
@@ -28,7 +28,8 @@ fn slots_and_time(network: Network, slots: Int) -> Text {
 
 // Writes a line for each slot and channel that's in use. A table can have millions of cells, so
 // it's passed on a slot at a time.
-pub fn write_table<E>(network: Network, table: Timetable, write: fn([u8]) fails E) {
+pub fn write_table<E>(plan: Plan, write: fn([u8]) fails E) {
+  Plan { network, table, .. } = plan
   write("slot  channel  sender>receiver\n")
   var start = 0, line = ""
   while start < table.cells.size {
@@ -50,7 +51,8 @@ pub fn write_table<E>(network: Network, table: Timetable, write: fn([u8]) fails 
   }
 }
 
-pub fn radios(network: Network, tree: Tree, forecasts: [Forecast]) -> Text {
+pub fn radios(plan: Plan, tree: Tree) -> Text {
+  Plan { network, forecasts, .. } = plan
   var rows: List<List<Text>> = [
     ["radio", "parent", "hops", "sends", "carries", "peak", "buffer", "max delay"],
   ]
