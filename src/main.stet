@@ -70,7 +70,7 @@ fn run(options: Options) {
     seed: options.seed,
   }
 
-  tallies = simulation.run(plan.network, plan.table, conditions)
+  tallies = simulation.run(plan, conditions)
   io.with_stdout(write => {
     write("{report.summary(plan, tree)}\n")
     report.write_table(plan, write)

@@ -1,8 +1,12 @@
 // Runs packets through a table. A relay sends its oldest packet in each of its cells, and keeps it
 // for its next cell if the link loses it. A packet that reaches a full relay is dropped.
+part simulation_proof
+
 import random { Rng }
-import ./network { Network, Quality, RadioId, portal }
-import ./timetable { Cell, Timetable }
+import ./flow
+import ./forecast { Forecast }
+import ./network { Quality, RadioId, portal }
+import ./plan { Plan }
 
 pub type Percent = Int where 0 <= it <= 100
 
@@ -27,54 +31,102 @@ data Packet { source: RadioId, made_at: Int }
 
 type Mine { queues: List<Deque<Packet>>, tallies: List<Tally> }
 
-// Starts with empty buffers, and runs on after the last reading until they're empty again.
-pub fn run(network: Network, table: Timetable, conditions: Conditions) -> List<Tally> {
-  var mine = Mine {
-    queues: List.filled(network.radios.size, Deque<Packet>()),
-    tallies: List.filled(network.radios.size, Tally {}),
-  }
+pub spec fn is_loss_free(conditions: Conditions) -> Bool {
+  every quality in conditions.qualities { quality == 100 }
+}
 
+// Nothing was dropped, and no relay was fuller or reading later than its forecast says.
+pub spec fn meets_forecasts(tallies: [Tally], forecasts: [Forecast]) -> Bool {
+  tallies.size == forecasts.size and every id, tally in tallies {
+    tally.dropped == 0
+      and tally.peak <= forecasts[id].peak
+      and tally.worst_delay <= forecasts[id].delay
+  }
+}
+
+// Starts with empty buffers, and runs on after the last reading until they're empty again.
+pub fn run(plan: Plan, conditions: Conditions) -> List<Tally> {
+  claim if is_loss_free(conditions) { meets_forecasts(result, plan.forecasts) }
+
+  var mine = Mine.new(plan.network.radios.size)
   var rng = random.new(conditions.seed), cycle = 0, now = 0
   while cycle < conditions.cycles or mine.queues.any(queue => not queue.is_empty()) {
-    if cycle < conditions.cycles { mine.make_readings(network, conditions.load, now, edit rng) }
-    for cell in table.cells {
-      if mine.queues[cell.sender].is_empty() { continue }
-      if happens(conditions.qualities[cell.sender], edit rng) {
-        mine.transmit(network, cell, now)
-      } else {
-        mine.tallies[cell.sender].retries += 1
-      }
-    }
+    invariant if is_loss_free(conditions) { is_rested(mine, plan, now) }
 
+    load = if cycle < conditions.cycles { conditions.load } else { 0 }
+    mine.make_readings(plan, load, now, edit rng)
+    mine.follow_table(plan, conditions, now, edit rng)
     cycle += 1
-    now += table.length
+    now += plan.table.length
   }
 
   mine.tallies
+}
+
+fn Mine.new(radio_count: Size) -> Mine {
+  Mine {
+    queues: List.filled(radio_count, Deque<Packet>()),
+    tallies: List.filled(radio_count, Tally {}),
+  }
 }
 
 inline fn happens(chance: Percent, edit rng: Rng) -> Bool {
   chance == 100 or rng.below(100) < chance
 }
 
-fn Mine.make_readings(edit self, network: Network, load: Percent, now: Int, edit rng: Rng) {
-  for id, radio in network.radios {
-    for _ in 0..radio.sends {
-      if not happens(load, edit rng) { continue }
-      @tallies[id].made += 1
-      @store(RadioId(id), radio.buffer, Packet { source: RadioId(id), made_at: now })
+fn Mine.make_readings(edit self, plan: Plan, load: Percent, now: Int, edit rng: Rng) {
+  claim if is_rested(old self, plan, now) { is_on_track(self, plan, 0, now) }
+
+  spec was_rested = is_rested(self, plan, now)
+  for id, radio in plan.network.radios {
+    invariant if was_rested { is_filled_up_to(self, plan, id, 0, now) }
+
+    for done in 0..radio.sends {
+      invariant if was_rested { is_filled_up_to(self, plan, id, done, now) }
+
+      if happens(load, edit rng) {
+        @tallies[id].made += 1
+        @store(RadioId(id), radio.buffer, Packet { source: RadioId(id), made_at: now })
+      }
     }
   }
 }
 
-fn Mine.transmit(edit self, network: Network, cell: Cell, cycle_start: Int) {
+fn Mine.follow_table(edit self, plan: Plan, conditions: Conditions, now: Int, edit rng: Rng) {
+  claim if is_loss_free(conditions) and is_on_track(old self, plan, 0, now) {
+    is_rested(self, plan, now + plan.table.length)
+  }
+
+  spec is_ideal = is_loss_free(conditions) and is_on_track(self, plan, 0, now)
+  for at, cell in plan.table.cells {
+    invariant if is_ideal { is_on_track(self, plan, at, now) }
+
+    @use_cell(plan, at, conditions.qualities[cell.sender], now, edit rng)
+  }
+
+  proof if is_ideal { cycle_repeats(self, plan, now) }
+}
+
+inline fn Mine.use_cell(edit self, plan: Plan, at: Int, quality: Quality, now: Int, edit rng: Rng) {
+  require 0 <= at < plan.table.cells.size
+  claim if quality == 100 and is_on_track(old self, plan, at, now) {
+    is_on_track(self, plan, at + 1, now)
+  }
+
+  cell = plan.table.cells[at]
+  if @queues[cell.sender].is_empty() { return }
+  if not happens(quality, edit rng) {
+    @tallies[cell.sender].retries += 1
+    return
+  }
+
   packet = @queues[cell.sender].pop_front() else panic("the sender has a packet")
   if cell.receiver == portal {
     edit tally = @tallies[packet.source]
     tally.delivered += 1
-    tally.worst_delay = max(tally.worst_delay, cycle_start + cell.slot + 1 - packet.made_at)
+    tally.worst_delay = max(tally.worst_delay, now + cell.slot + 1 - packet.made_at)
   } else {
-    @store(cell.receiver, network.radios[cell.receiver].buffer, packet)
+    @store(cell.receiver, plan.network.radios[cell.receiver].buffer, packet)
   }
 }
 

@@ -1,4 +1,6 @@
+import ./forecast
 import ./mines { in_turn, tunnel }
+import ./routing
 import ./survey
 
 // Runs a thousand cycles in a tunnel whose relays send in the given order, and hold two packets.
@@ -6,7 +8,10 @@ fn tallies(sends: [Int], senders: [u32], load: Percent, first_link: Quality) -> 
   network = survey.parse(tunnel(sends, "buffer 2"))
   var qualities: List<Quality> = List.filled(network.radios.size, 100)
   qualities[1] = first_link
-  run(network, in_turn(senders), Conditions { cycles: 1000, load, qualities, seed: 1 })
+  table = in_turn(senders)
+  forecasts = forecast.forecast(network, routing.route(network), table)
+  plan = Plan.accept(network, table, forecasts)
+  run(plan, Conditions { cycles: 1000, load, qualities, seed: 1 })
 }
 
 test "delivers every reading, including those that are under way at the end" {
@@ -18,12 +23,11 @@ test "delivers every reading, including those that are under way at the end" {
   ]
 }
 
-test "a relay that's sent too much drops it" {
-  expect tallies([1, 2], [2, 2, 1, 1, 1], 100, 100) == [
-    Tally {},
-    Tally { made: 1000, delivered: 1000, worst_delay: 3, peak: 2, dropped: 1000 },
-    Tally { made: 2000, delivered: 1000, worst_delay: 4, peak: 2 },
-  ]
+test "a full relay drops the newcomer, and keeps what it has" {
+  var mine = Mine.new(2)
+  for made_at in 0..3 { mine.store(1, 2, Packet { source: 1, made_at }) }
+  expect mine.tallies == [Tally {}, Tally { peak: 2, dropped: 1 }]
+  expect mine.queues[1].map(packet => packet.made_at) == [0, 1]
 }
 
 test "a lossy link at full load passes only its share, and the rest is dropped" {
