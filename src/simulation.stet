@@ -44,14 +44,21 @@ pub spec fn meets_forecasts(tallies: [Tally], forecasts: [Forecast]) -> Bool {
   }
 }
 
+// The packets that were made, and neither delivered nor dropped.
+pub spec fn unaccounted(tallies: [Tally]) -> Int {
+  tallies.sum(tally => tally.made - tally.delivered - tally.dropped)
+}
+
 // Starts with empty buffers, and runs on after the last reading until they're empty again.
 pub fn run(plan: Plan, conditions: Conditions) -> List<Tally> {
   claim if is_loss_free(conditions) { meets_forecasts(result, plan.forecasts) }
+  claim unaccounted(result) == 0
 
   var mine = Mine.new(plan.network.radios.size)
   var rng = random.new(conditions.seed), cycle = 0, now = 0
   while cycle < conditions.cycles or mine.queues.any(queue => not queue.is_empty()) {
     invariant if is_loss_free(conditions) { is_rested(mine, plan, now) }
+    invariant is_balanced(mine)
 
     load = if cycle < conditions.cycles { conditions.load } else { 0 }
     mine.make_readings(plan, load, now, edit rng)
@@ -76,6 +83,7 @@ inline fn happens(chance: Percent, edit rng: Rng) -> Bool {
 
 fn Mine.make_readings(edit self, plan: Plan, load: Percent, now: Int, edit rng: Rng) {
   claim if is_rested(old self, plan, now) { is_on_track(self, plan, 0, now) }
+  claim if is_balanced(old self) { is_balanced(self) }
 
   spec was_rested = is_rested(self, plan, now)
   for id, radio in plan.network.radios {
@@ -97,6 +105,8 @@ fn Mine.follow_table(edit self, plan: Plan, conditions: Conditions, now: Int, ed
     is_rested(self, plan, now + plan.table.length)
   }
 
+  claim if is_balanced(old self) { is_balanced(self) }
+
   spec is_ideal = is_loss_free(conditions) and is_on_track(self, plan, 0, now)
   for at, cell in plan.table.cells {
     invariant if is_ideal { is_on_track(self, plan, at, now) }
@@ -112,6 +122,8 @@ inline fn Mine.use_cell(edit self, plan: Plan, at: Int, quality: Quality, now: I
   claim if quality == 100 and is_on_track(old self, plan, at, now) {
     is_on_track(self, plan, at + 1, now)
   }
+
+  claim if is_balanced(old self) { is_balanced(self) }
 
   cell = plan.table.cells[at]
   if @queues[cell.sender].is_empty() { return }

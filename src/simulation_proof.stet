@@ -56,3 +56,8 @@ proof fn cycle_repeats(mine: Mine, plan: Plan, now: Int) {
   require is_on_track(mine, plan, plan.table.cells.size, now)
   claim is_rested(mine, plan, now + plan.table.length)
 }
+
+// Every packet that hasn't been delivered or dropped is in a queue, whatever the links lose.
+spec fn is_balanced(mine: Mine) -> Bool {
+  unaccounted(mine.tallies) == mine.queues.sum(queue => queue.size)
+}
