@@ -10,16 +10,16 @@ import ./plan { Plan }
 import ./report
 import ./routing
 import ./scheduler
-import ./simulation { Conditions, Percent }
+import ./simulation { Conditions, Cycles, Percent }
 import ./survey
 
 // Plans time slots and channels for a mine's radio relays, and runs packets through the plan.
 data Options {
-  survey: cli.File?,    // the radios and who hears whom (default: standard input)
-  cycles: u32 = 100,    // simulate readings for N cycles
-  load: Percent = 100,  // simulate only this percentage of the planned readings
-  loss_free: Bool,      // simulate links that lose nothing, whatever the survey says
-  seed: u64 = 1,        // choose other random losses and readings
+  survey: cli.File?,     // the radios and who hears whom (default: standard input)
+  cycles: Cycles = 100,  // simulate readings for N cycles
+  load: Percent = 100,   // simulate only this percentage of the planned readings
+  loss_free: Bool,       // simulate links that lose nothing, whatever the survey says
+  seed: u64 = 1,         // choose other random losses and readings
 }
 
 Options is cli.Cli { survey as "SURVEY" }

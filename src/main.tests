@@ -61,6 +61,17 @@ test "every mine gets a plan that keeps the rules" (seed: u64) with scenarios {
   })
 }
 
+test "any cycle that's no shorter than the shortest can be asked for" (seed: u64, extra: u8)
+    with scenarios {
+  mine = model.random_mine(seed)
+  with_tool(() => {
+    slots = model.cycle_length(run_command("", input: mine.survey()).stdout) + extra
+    result = run_command("--cycles 30", input: "{mine.survey()}cycle {slots * 10}ms")
+    expect result.exit_code == 0 and model.cycle_length(result.stdout) == slots
+    mine.audit(result.stdout, 30)
+  })
+}
+
 test "the options set up the simulation" with scenarios {
   with_tool(() => {
     write_file("lossy", "{fork} 50%")
@@ -94,6 +105,10 @@ test "a network that can't be planned exits with 1" with scenarios {
       == failure(1, "no links lead from lost to the portal")
     expect run_command("", input: "{fork}\nradio pump sends 5\nlink pump east")
       == failure(1, "pump makes 5 packets in a cycle, but can only hold 4")
+    expect run_command("", input: "{fork}\ncycle 30ms") == failure(
+      1,
+      "found no table for a cycle of 3 slots (30ms): the shortest that was found has 4 slots (40ms)",
+    )
     expect run_command("", input: "portal gate") == failure(1, "no radio sends anything")
   })
 }

@@ -67,6 +67,10 @@ fn rows(output: Str, heading: Str) -> List<List<Str>> {
   section.lines()[1..].map(line => line.words().list())
 }
 
+pub fn cycle_length(output: Str) -> Int {
+  number(output.words().get(1) else panic("there's no cycle"))
+}
+
 fn printed_hops(output: Str) -> List<Hop> {
   var hops = List<Hop>()
   for row in rows(output, "sender>receiver") {
@@ -87,7 +91,7 @@ fn printed_hops(output: Str) -> List<Hop> {
 // Checks the output of a run with the given number of cycles, which has to be enough to fill the
 // tunnels. Then the printed peaks and delays aren't just limits, but are reached.
 pub fn Mine.audit(self, output: Str, cycles: Int) {
-  length = number(output.words().get(1) else panic("there's no cycle"))
+  length = cycle_length(output)
   if output.cut_text("at least ").1 is some(rest) { expect number(rest.lines()[0]) < length }
   hops = printed_hops(output)
   @audit_conflicts(hops, length)

@@ -21,7 +21,12 @@ pub data Radio {
 }
 
 // The portal is the first radio. It sends nothing and keeps whatever arrives, whatever its buffer.
-pub data Network { radios: List<Radio>, channels: u32, slot_time: Duration }
+pub data Network {
+  radios: List<Radio>,
+  channels: u32,
+  slot_time: Duration,
+  cycle: u32? = none,  // in slots, if the radios have to report at a set pace
+}
 
 // Hearing goes both ways: even if only one of two radios can disturb the other's packets, its
 // acknowledgments do the same when it's the receiver.

@@ -12,7 +12,9 @@ pub fn summary(plan: Plan, tree: Tree) -> Text {
   slowest = forecasts.find_max_by(forecast => forecast.delay) else panic("there's a portal")
   delay = slots_and_time(network, forecasts[slowest].delay)
   bound = lower_bound.shortest_cycle(network, tree)
-  verdict = if table.length == bound {
+  verdict = if network.cycle is not none {
+    "as the survey asks"
+  } else if table.length == bound {
     "the shortest that these routes allow"
   } else {
     "where these routes need at least {bound}"
@@ -77,7 +79,7 @@ pub fn radios(plan: Plan, tree: Tree) -> Text {
 pub fn traffic(network: Network, conditions: Conditions, tallies: [Tally]) -> Text {
   is_lossy = conditions.qualities.any(quality => quality != loss_free)
   links = if is_lossy { "lossy" } else { "loss-free" }
-  cycles = Int(conditions.cycles).with_noun("cycle", "cycles")
+  cycles = conditions.cycles.with_noun("cycle", "cycles")
   heading = "Simulated {cycles} at {conditions.load}% load, on {links} links\n"
     + "Packets: {tallies.sum(tally => tally.made)} made, "
     + "{tallies.sum(tally => tally.delivered)} delivered, "
@@ -105,6 +107,10 @@ pub fn traffic(network: Network, conditions: Conditions, tallies: [Tally]) -> Te
 pub fn refusal(network: Network, reason: Refusal) -> Text {
   match reason {
     :no_traffic => "no radio sends anything"
+    :cycle_too_short(asked, found) => {
+      "found no table for a cycle of {slots_and_time(network, asked)}: "
+        + "the shortest that was found has {slots_and_time(network, found)}"
+    }
     :overfull(id) => {
       radio = network.radios[id]
       "{radio.name} makes {radio.sends} packets in a cycle, but can only hold {radio.buffer}"

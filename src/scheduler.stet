@@ -9,17 +9,32 @@ import ./timetable { Timetable }
 // shortened the cycles by less than 0.1% more.
 const max_stalls = 8
 
-pub type Refusal = no_traffic | overfull(RadioId)
+pub type Refusal = no_traffic | overfull(RadioId) | cycle_too_short(asked: u32, found: u32)
 
-// Starts from a table that always exists. Then it tries the lower bound, which usually works, and
-// otherwise bisects between the two.
 pub fn schedule(network: Network, tree: Tree) -> Timetable {
   if tree.routes[portal].load == 0 { fail Refusal.no_traffic }
   if network.radios.find_where(radio => radio.sends > radio.buffer) is some(id) {
     fail Refusal.overfull(RadioId(id))
   }
 
-  var best = within_one_cycle(network, tree)
+  direct = within_one_cycle(network, tree)
+  asked = network.cycle else return shorten(network, tree, direct)
+
+  // A table that's shorter than it has to be would only keep more packets waiting between cycles.
+  table = if direct.length <= asked {
+    direct
+  } else {
+    pipelined(network, tree, asked) else shorten(network, tree, direct)
+  }
+
+  if table.length > asked { fail Refusal.cycle_too_short(asked, table.length) }
+  Timetable { ..table, length: asked }
+}
+
+// Tries the lower bound, which usually works, and otherwise bisects between that and the given
+// table.
+fn shorten(network: Network, tree: Tree, take start: Timetable) -> Timetable {
+  var best = start
   var target = lower_bound.shortest_cycle(network, tree), too_short = target - 1
   while target < best.length {
     match take pipelined(network, tree, u32(target)) {
@@ -33,7 +48,7 @@ pub fn schedule(network: Network, tree: Tree) -> Timetable {
   best
 }
 
-// Takes every reading to the portal in the cycle that it was made in.
+// Takes every reading to the portal in the cycle that it was made in, which is always possible.
 fn within_one_cycle(network: Network, tree: Tree) -> Timetable {
   var colorer = Colorer.new(network, tree, List.filled(network.radios.size, 0))
   colorer.fill(u32.max_value())

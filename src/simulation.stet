@@ -10,8 +10,11 @@ import ./plan { Plan }
 
 pub type Percent = Int where 0 <= it <= 100
 
+// With more than this, a count of the longest cycle's slots could overflow.
+pub type Cycles = Int where 0 <= it <= 1_000_000_000
+
 pub data Conditions {
-  cycles: u32,               // how long the radios go on making readings
+  cycles: Cycles,            // how long the radios go on making readings
   load: Percent,             // the chance that each planned reading is made
   qualities: List<Quality>,  // of each radio's uplink
   seed: u64,

@@ -21,8 +21,8 @@ pub fn parse(text: Str) -> Network {
   for line in lines {
     keyword = line.words[0]
     if keyword is "radio" | "link" | "interfere" { continue }
-    if keyword is not "portal" | "channels" | "buffer" | "slot" {
-      fail line.mistake("expected portal, radio, link, interfere, channels, buffer or slot")
+    if keyword is not "portal" | "channels" | "buffer" | "slot" | "cycle" {
+      fail line.mistake("expected portal, radio, link, interfere, channels, buffer, slot or cycle")
     }
 
     [_, value] = line.words else fail line.mistake("{keyword} takes one value")
@@ -31,8 +31,13 @@ pub fn parse(text: Str) -> Network {
       "portal" => network.radios.push(Radio { name: parse_name(line, value), sends: 0, buffer: 0 })
       "channels" => network.channels = parse_count(line, "channels", value, 1)
       "buffer" => buffer = parse_count(line, "buffer", value, 1)
-      else => network.slot_time = parse_slot_time(line, value)
+      "slot" => network.slot_time = parse_slot_time(line, value)
+      else => {}  // The cycle has to wait until the slot's length is known.
     }
+  }
+
+  if lines.first_where(line => line.words[0] == "cycle") is some(line) {
+    network.cycle = parse_cycle(line, network.slot_time)
   }
 
   if network.radios.is_empty() {
@@ -130,4 +135,14 @@ fn parse_quality(line: Line, digits: Str) -> Quality {
 fn parse_slot_time(line: Line, word: Str) -> Duration {
   if time.parse_duration(word) is some(slot_time) and slot_time > 0s { return slot_time }
   fail line.mistake("slot has to be a time above zero, such as 10ms")
+}
+
+// Rounds down to whole slots, so that the radios report at least as often as was asked.
+fn parse_cycle(line: Line, slot_time: Duration) -> u32 {
+  if time.parse_duration(line.words[1]) is some(cycle)
+      and 1 <= cycle / slot_time <= u32.max_value() {
+    return u32(cycle / slot_time)
+  }
+
+  fail line.mistake("cycle has to be a time, such as 2s, of 1 to {u32.max_value()} slots")
 }

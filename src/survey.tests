@@ -10,6 +10,7 @@ const sample = """
 
   channels 3
   buffer 2
+  cycle 1s
   slot 7.5ms
   """
 
@@ -24,6 +25,7 @@ test "reads every kind of line" {
     ],
     channels: 3,
     slot_time: 7500us,
+    cycle: 133,
   }
 }
 
@@ -44,7 +46,7 @@ fn complaint(line: Str) -> Text {
 }
 
 test complaint {
-  "lnik a b"                 => "expected portal, radio, link, interfere, channels, buffer or slot"
+  "lnik a b"                 => "expected portal, radio, link, interfere, channels, buffer, slot or cycle"
   "portal q"                 => "portal is given twice"
   "channels"                 => "channels takes one value"
   "channels 0"               => "channels has to be a whole number from 1 to 4294967295"
@@ -52,6 +54,9 @@ test complaint {
   "buffer 4294967296"        => "buffer has to be a whole number from 1 to 4294967295"
   "slot 10"                  => "slot has to be a time above zero, such as 10ms"
   "slot 0ms"                 => "slot has to be a time above zero, such as 10ms"
+  "cycle 9ms"                => "cycle has to be a time, such as 2s, of 1 to 4294967295 slots"
+  "cycle 10ms"               => "accepted"
+  "cycle 500d"               => "cycle has to be a time, such as 2s, of 1 to 4294967295 slots"
   "radio c"                  => "expected radio NAME sends COUNT, and optionally buffer COUNT"
   "radio c sends -1"         => "sends has to be a whole number from 0 to 4294967295"
   "radio c sends 0 buffer 0" => "buffer has to be a whole number from 1 to 4294967295"
