@@ -22,6 +22,15 @@ printf 'portal gate\nradio face sends 1\nlink gate face\n' > survey
 expect_exit 0 "$PROGRAM" survey
 expect_text out 'face   gate'
 
+if [ -w /dev/full ]; then
+  expect_exit 3 sh -c '"$PROGRAM" survey > /dev/full'
+  expect_text err 'the output is incomplete'
+fi
+
+echo 'radio lost sends 1' >> survey
+expect_exit 1 "$PROGRAM" survey
+expect_text err 'no links lead from lost to the portal'
+
 expect_exit 2 "$PROGRAM" missing
 expect_text err 'no such file or folder'
 

@@ -1,0 +1,29 @@
+#!/bin/sh
+# Plans mines far larger than real ones with the built program, $PROGRAM.
+set -eu
+
+expect_text() {
+  grep -qF -- "$1" out || { echo "expected '$1', but got: $(grep '^[A-Z]' out)"; exit 1; }
+}
+
+# 10,000 sensors, in tunnels of 20 that each branch from the middle of an earlier one.
+awk 'BEGIN {
+  print "portal r0\nchannels 2\nbuffer 2"
+  for (i = 1; i <= 10000; i++) {
+    parent = (i % 20 == 1 && i > 1) ? int((i - 21) / 40) * 20 + 10 : i - 1
+    print "radio r" i " sends 1\nlink r" parent " r" i
+  }
+}' > branches
+"$PROGRAM" branches > out
+expect_text 'Cycle: 19,999 slots'
+expect_text 'Packets: 1000000 made, 1000000 delivered, 0 dropped'
+
+# One sensor, 5,000 hops away. Its readings never wait, though the cycle has only two slots.
+awk 'BEGIN {
+  print "portal r0\nchannels 2\nbuffer 1"
+  for (i = 1; i <= 5000; i++) print "radio r" i " sends " (i == 5000) "\nlink r" (i - 1) " r" i
+}' > tunnel
+"$PROGRAM" tunnel > out
+expect_text 'Cycle: 2 slots'
+expect_text 'Max delay: 5,000 slots'
+expect_text 'Packets: 100 made, 100 delivered, 0 dropped'
