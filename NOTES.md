@@ -19,3 +19,19 @@
 5. A plan uses only the links and channels that I said I have.
 6. If every radio can reach the portal and hold its own readings, I get a plan.
 7. The simulation accounts for every packet: it's either delivered or reported as dropped.
+
+## Other rules
+- A relay sends its oldest packet first. One that the link loses is tried again in the relay's next
+  cell, with no limit, and acknowledgments are never lost. A packet that finds a relay full is
+  dropped, and so is a new reading.
+- Every radio has one parent. Among equally good paths, it takes the parent that carries least.
+- A network is refused if any radio can't reach the portal, even one that sends nothing, if a radio
+  makes more packets than it can hold, or if nothing is sent at all.
+- A survey's `cycle` is refused if no table is found for it, which is the one exception to rule 6.
+  Any cycle that's as long as the one found without that line is accepted. Asking for a slightly
+  longer one can cut the delay.
+- A pair of radios may be listed only once, whether as a link or as interference.
+- A name is one word, in any language, without `%`, `>`, `#` or control characters.
+- Counts in a survey are 32-bit numbers, and `--cycles` goes up to a billion. A plan uses at most 64
+  channels.
+- The same survey and options always print the same output.

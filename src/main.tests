@@ -52,6 +52,19 @@ test "reads a file or standard input" with scenarios {
   })
 }
 
+const example: [u8] = embed "../examples/mine.txt"
+
+test "the README's example loses packets only on its lossy link" with scenarios {
+  with_tool(() => {
+    write_file("mine", example)
+    lines = run_command("mine").stdout.lines().map(line => line.words().list().join(" "))
+    expect lines[0] == "Cycle: 6 slots (60ms), the shortest that these routes allow"
+    expect lines[1] == "Max delay: 9 slots (90ms), from south-face"
+    expect lines.has("Packets: 300 made, 289 delivered, 11 dropped")
+    expect lines.has("south-face 100 89 27 2 11 12")
+  })
+}
+
 test "every mine gets a plan that keeps the rules" (seed: u64) with scenarios {
   mine = model.random_mine(seed)
   with_tool(() => {
