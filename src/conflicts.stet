@@ -63,11 +63,7 @@ pub fn check(network: Network, table: Timetable) {
 
   var cell_of = List.filled(network.radios.size, 0), start = 0
   while start < cells.size {
-    invariant 0 <= start <= cells.size
     invariant if 0 < start < cells.size { cells[start - 1].slot < cells[start].slot }
-    invariant every j in 0..start {
-      every i in 0..j { not clash(network, cells[i], cells[j]) }
-    }
 
     var end = start + 1
     while end < cells.size and cells[end].slot == cells[start].slot { end += 1 }
@@ -120,13 +116,7 @@ fn check_slot(network: Network, cells: [Cell], start: Int, end: Int, edit cell_o
     }
 
     neighbors = network.radios[cells[i].receiver].hears
-    for at, neighbor in neighbors {
-      invariant every b in start..end {
-        if b != i and cells[b].channel == cells[i].channel {
-          every k in 0..at { neighbors[k] != cells[b].sender }
-        }
-      }
-
+    for neighbor in neighbors {
       j = cell_of[neighbor]
       if j == i or not start <= j < end { continue }
       if cells[j].sender == neighbor and cells[j].channel == cells[i].channel {

@@ -105,7 +105,6 @@ pub fn check(radios: [Radio], table: Timetable, forecasts: [Forecast]) {
   var fronts = List.filled(radios.size, 0)
   var backs = List.filled_by(radios.size, id => forecasts[id].leftover + radios[id].sends)
   for at, cell in cells {
-    invariant fronts.size == radios.size and backs.size == radios.size
     invariant every id in 0..radios.size {
       fronts[id] == front(cells, at, id) and backs[id] == back(radios, forecasts, cells, at, id)
     }

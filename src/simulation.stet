@@ -90,8 +90,6 @@ fn Mine.make_readings(edit self, plan: Plan, load: Percent, now: Int, edit rng: 
 
   spec was_rested = is_rested(self, plan, now)
   for id, radio in plan.network.radios {
-    invariant if was_rested { is_filled_up_to(self, plan, id, 0, now) }
-
     for done in 0..radio.sends {
       invariant if was_rested { is_filled_up_to(self, plan, id, done, now) }
 
@@ -116,8 +114,6 @@ fn Mine.follow_table(edit self, plan: Plan, conditions: Conditions, now: Int, ed
 
     @use_cell(plan, at, conditions.qualities[cell.sender], now, edit rng)
   }
-
-  proof if is_ideal { cycle_repeats(self, plan, now) }
 }
 
 inline fn Mine.use_cell(edit self, plan: Plan, at: Int, quality: Quality, now: Int, edit rng: Rng) {

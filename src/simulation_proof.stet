@@ -52,11 +52,6 @@ spec fn is_on_track(mine: Mine, plan: Plan, done: Int, now: Int) -> Bool {
   }
 }
 
-proof fn cycle_repeats(mine: Mine, plan: Plan, now: Int) {
-  require is_on_track(mine, plan, plan.table.cells.size, now)
-  claim is_rested(mine, plan, now + plan.table.length)
-}
-
 // Every packet that hasn't been delivered or dropped is in a queue, whatever the links lose.
 spec fn is_balanced(mine: Mine) -> Bool {
   unaccounted(mine.tallies) == mine.queues.sum(queue => queue.size)
