@@ -65,6 +65,28 @@ test "the README's example loses packets only on its lossy link" with scenarios 
   })
 }
 
+test "the README's example is no slower for a longer cycle" with scenarios {
+  cycle = each("70ms", "80ms", "90ms", "2s")
+  with_tool(() => {
+    write_file("mine", concat([example, "cycle {cycle}"]))
+    expect run_command("mine").stdout.lines()[1] == "Max delay: 9 slots (90ms), from south-face"
+  })
+}
+
+test "times are printed for the survey's slots" with scenarios {
+  (slot, three, four) =
+    each(("250us", "0.75ms", "1ms"), ("7.5ms", "22.5ms", "30ms"), ("2s", "6s", "8s"))
+  with_tool(() => {
+    lines = run_command("", input: "{fork}\nslot {slot}").stdout.lines().map(line => copy line)
+    expect lines[0] == "Cycle: 4 slots ({four}), the shortest that these routes allow"
+    expect lines[1] == "Max delay: 4 slots ({four}), from east"
+    expect run_command("", input: "{fork}\nslot {slot}\ncycle {three}") == failure(
+      1,
+      "found no table for a cycle of 3 slots ({three}): the shortest that was found has 4 slots ({four})",
+    )
+  })
+}
+
 test "every mine gets a plan that keeps the rules" (seed: u64) with scenarios {
   mine = model.random_mine(seed)
   with_tool(() => {

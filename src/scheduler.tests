@@ -28,6 +28,26 @@ test "a lone sensor far down a tunnel gets a short cycle, and its readings never
   expect forecast.forecast(network, tree, table)[40].delay == 40
 }
 
+// The cycles are as short as can be, shorter than the tunnel, about as long, and much longer.
+test "a lone sensor's readings never wait, whatever cycle the survey sets" {
+  slots = each(3, 4, 7, 20, 39, 40, 41, 200)
+  settings = "channels {each(1, 2)}\nbuffer 1\ncycle {slots * 10}ms"
+  network = survey.parse(tunnel(List.filled(39, 0) + [1], settings))
+  tree = routing.route(network)
+  table = schedule(network, tree)
+  expect table.length == slots
+  expect forecast.forecast(network, tree, table)[40].delay == 40
+}
+
+test "if the survey's cycle has a slot for every hop, no reading waits for the next" (seed: u64) {
+  var network = survey.parse(model.random_mine(seed).survey())
+  tree = routing.route(network)
+  hops = tree.parents_first.sum(id => tree.routes[id].load)
+  network.cycle = u32(hops)
+  forecasts = forecast.forecast(network, tree, schedule(network, tree))
+  expect forecasts.all(found => found.leftover == 0 and found.delay <= hops)
+}
+
 test "random mines' cycles are within 5% of the lower bound, all told" {
   var lengths = 0, bounds = 0
   for seed in 0..200 {
