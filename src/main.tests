@@ -88,9 +88,9 @@ test "times are printed for the survey's slots" with scenarios {
 }
 
 test "every mine gets a plan that keeps the rules" (seed: u64) with scenarios {
-  mine = model.random_mine(seed)
+  mine = each(model.tidy_mine(seed), model.random_mine(seed))
   with_tool(() => {
-    result = run_command("--cycles 30", input: mine.survey())
+    result = run_command("--cycles 30 --loss-free", input: mine.survey())
     expect result.exit_code == 0
     mine.audit(result.stdout, 30)
   })
@@ -101,7 +101,7 @@ test "any cycle that's no shorter than the shortest can be asked for" (seed: u64
   mine = model.random_mine(seed)
   with_tool(() => {
     slots = model.cycle_length(run_command("", input: mine.survey()).stdout) + extra
-    result = run_command("--cycles 30", input: "{mine.survey()}cycle {slots * 10}ms")
+    result = run_command("--cycles 30 --loss-free", input: "{mine.survey()}cycle {slots * 10}ms")
     expect result.exit_code == 0 and model.cycle_length(result.stdout) == slots
     mine.audit(result.stdout, 30)
   })

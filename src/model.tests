@@ -1,17 +1,21 @@
 // A slow, plain reading of the spec. It judges what the program prints, and calls none of its code.
 import random
 
+// The quality is a percentage.
+pub data Link { a: Int, b: Int, quality: Int = 100 }
+
 // Radio n is named rn, and r0 is the portal.
 pub data Mine {
   channels: Int,
   sends: List<Int>,
   buffers: List<Int>,
-  links: List<(Int, Int)>,
+  links: List<Link>,
   interference: List<(Int, Int)>,
 }
 
-// Makes branching tunnels, with some crosscuts and some thin rock.
-pub fn random_mine(seed: u64) -> Mine {
+// Makes branching tunnels, with some crosscuts and some thin rock. No link loses anything, and the
+// radios are listed outward from the portal.
+pub fn tidy_mine(seed: u64) -> Mine {
   var rng = random.new(seed)
   var mine = Mine {
     channels: rng.between(1, 3),
@@ -28,13 +32,55 @@ pub fn random_mine(seed: u64) -> Mine {
     mine.sends.push(sends)
     mine.buffers.push(max(sends + rng.below(3), 1))
     parent = if rng.chance(0.75) { id - 1 } else { rng.below(id) }
-    mine.links.push((parent, id))
+    mine.links.push(Link { a: parent, b: id })
     other = rng.below(id)
     if other == parent or rng.chance(0.7) { continue }
-    if rng.chance(0.3) { mine.links.push((other, id)) } else { mine.interference.push((other, id)) }
+    if rng.chance(0.3) {
+      mine.links.push(Link { a: other, b: id })
+    } else {
+      mine.interference.push((other, id))
+    }
   }
 
   mine
+}
+
+// A batch of this many packets is expected to take a whole number of transmissions on each of these
+// links.
+const lossy_qualities = [90, 80, 75, 60, 50, 40, 30]
+const batch = 72
+
+// Makes such a mine with more crosscuts and some lossy links, and lists it in any order.
+pub fn random_mine(seed: u64) -> Mine {
+  var mine = tidy_mine(seed), rng = random.new(~seed)
+  size = mine.sends.size
+  for _ in 0..rng.below(4) {
+    (a, b) = (rng.below(size), rng.below(size))
+    if a != b and not mine.hears(a, b) { mine.links.push(Link { a, b }) }
+  }
+
+  loss_chance = rng.float()
+  for edit link in mine.links {
+    if rng.chance(loss_chance) {
+      link.quality = lossy_qualities[rng.below(lossy_qualities.size)]
+    }
+  }
+
+  var new_ids = List.filled_by(size, id => id)
+  rng.shuffle(edit new_ids[1..])
+  rng.shuffle(edit mine.links)
+  mine.renumbered(new_ids)
+}
+
+fn Mine.renumbered(self, new_ids: [Int]) -> Mine {
+  old_ids = List.filled_by(new_ids.size, id => id).sorted_by(id => new_ids[id])
+  Mine {
+    channels: @channels,
+    sends: old_ids.map(id => @sends[id]),
+    buffers: old_ids.map(id => @buffers[id]),
+    links: @links.map(link => Link { ..link, a: new_ids[link.a], b: new_ids[link.b] }),
+    interference: @interference.map(((a, b)) => (new_ids[a], new_ids[b])),
+  }
 }
 
 pub fn Mine.survey(self) -> Text {
@@ -43,12 +89,16 @@ pub fn Mine.survey(self) -> Text {
     text.add("radio r{id} sends {@sends[id]} buffer {@buffers[id]}\n")
   }
 
-  for (a, b) in @links { text.add("link r{a} r{b}\n") }
+  for link in @links { text.add("link r{link.a} r{link.b} {link.quality}%\n") }
   for (a, b) in @interference { text.add("interfere r{a} r{b}\n") }
   text
 }
 
-fn Mine.is_linked(self, a: Int, b: Int) -> Bool { @links.has((a, b)) or @links.has((b, a)) }
+fn Mine.quality(self, a: Int, b: Int) -> Int? {
+  @links.first_where(link => (link.a, link.b) == (a, b) or (link.a, link.b) == (b, a))?.quality
+}
+
+fn Mine.is_linked(self, a: Int, b: Int) -> Bool { @quality(a, b) is not none }
 
 fn Mine.hears(self, a: Int, b: Int) -> Bool {
   @is_linked(a, b) or @interference.has((a, b)) or @interference.has((b, a))
@@ -88,13 +138,14 @@ fn printed_hops(output: Str) -> List<Hop> {
   hops
 }
 
-// Checks the output of a run with the given number of cycles, which has to be enough to fill the
-// tunnels. Then the printed peaks and delays aren't just limits, but are reached.
+// Checks the output of a loss-free run with the given number of cycles, which has to be enough to
+// fill the tunnels. Then the printed peaks and delays aren't just limits, but are reached.
 pub fn Mine.audit(self, output: Str, cycles: Int) {
   length = cycle_length(output)
   if output.cut_text("at least ").1 is some(rest) { expect number(rest.lines()[0]) < length }
   hops = printed_hops(output)
   @audit_conflicts(hops, length)
+  @audit_routes(output, hops)
 
   (peaks, delays) = @follow_packets(hops, length, cycles)
   planned = rows(output, "carries")
@@ -118,6 +169,55 @@ fn Mine.audit_conflicts(self, hops: [Hop], length: Int) {
       expect a.channel != b.channel or not (@hears(a.to, b.from) or @hears(b.to, a.from))
     }
   }
+}
+
+fn printed_parents(output: Str) -> List<Int> {
+  [0] + rows(output, "carries").map(row => number(row[1]))
+}
+
+// Each radio's path is one of its cheapest, its row describes that path, and the table has a cell
+// for each hop of each packet.
+fn Mine.audit_routes(self, output: Str, hops: [Hop]) {
+  parents = printed_parents(output)
+  cheapest = @cheapest_paths()
+  var lengths = List.filled(@sends.size, 0), carried = List.filled(@sends.size, 0)
+  for id in 1..@sends.size {
+    var at = id, cost = 0
+    while at != 0 {
+      cost += transmissions(@quality(at, parents[at]) else panic("r{at} has no link to its parent"))
+      expect cost <= cheapest[id]
+      lengths[id] += 1
+      carried[at] += @sends[id]
+      at = parents[at]
+    }
+  }
+
+  planned = rows(output, "carries")
+  expect planned.size == @sends.size - 1
+  for id in 1..@sends.size {
+    expect planned[id - 1][..5].join(" ")
+      == "r{id} r{parents[id]} {lengths[id]} {@sends[id]} {carried[id]}"
+    expect hops.count(hop => hop.from == id and hop.to == parents[id]) == carried[id]
+  }
+
+  expect hops.size == carried.sum()
+}
+
+// The transmissions that it's expected to take to get a batch across.
+fn transmissions(quality: Int) -> Int { batch * 100 / quality }
+
+// Returns the cost of each radio's cheapest path, by trying every link again and again.
+fn Mine.cheapest_paths(self) -> List<Int> {
+  var costs = List.filled(@sends.size, @sends.size * transmissions(1))
+  costs[0] = 0
+  for _ in @sends {
+    for Link { a, b, quality } in @links {
+      costs[a] = min(costs[a], costs[b] + transmissions(quality))
+      costs[b] = min(costs[b], costs[a] + transmissions(quality))
+    }
+  }
+
+  costs
 }
 
 // Returns each radio's fullest queue and longest delay, if queues have no limit.

@@ -51,7 +51,7 @@ test "if the survey's cycle has a slot for every hop, no reading waits for the n
 test "random mines' cycles are within 5% of the lower bound, all told" {
   var lengths = 0, bounds = 0
   for seed in 0..200 {
-    network = survey.parse(model.random_mine(u64(seed)).survey())
+    network = survey.parse(model.tidy_mine(u64(seed)).survey())
     tree = routing.route(network)
     lengths += schedule(network, tree).length
     bounds += lower_bound.shortest_cycle(network, tree)
@@ -79,7 +79,7 @@ fn record_for(seed: Int) -> Int? {
 test "each of 1,500 random mines meets the lower bound, or else its record" {
   var worse = List<Text>()
   for seed in 0..1500 {
-    network = survey.parse(model.random_mine(u64(seed)).survey())
+    network = survey.parse(model.tidy_mine(u64(seed)).survey())
     tree = routing.route(network)
     length = schedule(network, tree).length
     record = record_for(seed) else lower_bound.shortest_cycle(network, tree)
