@@ -107,6 +107,35 @@ test "any cycle that's no shorter than the shortest can be asked for" (seed: u64
   })
 }
 
+test "the simulation agrees with the model, on any links and at any load" (
+  seed: u64,
+  luck: u32,
+  cycles: u8,
+  load: Percent,
+) with scenarios {
+  mine = model.random_mine(seed)
+  network = survey.parse(mine.survey())
+  table = scheduler.schedule(network, routing.route(network))
+  turns = table.cells.map(cell => (Int(cell.slot), Int(cell.sender)))
+  trial = model.Run { cycles, load: each(load, 100), seed: luck }
+  with_tool(() => {
+    options = "--cycles {trial.cycles} --load {trial.load} --seed {trial.seed}"
+    mine.audit_traffic(run_command(options, input: mine.survey()).stdout, trial, turns)
+  })
+}
+
+test "a transmission meets the quality of its own link, whichever radio is listed first"
+    with scenarios {
+  radios = each("radio near sends 0\nradio far sends 1", "radio far sends 1\nradio near sends 0")
+  (links, lossy) =
+    each(("link p near 50%\nlink near far", "near"), ("link p near\nlink near far 50%", "far"))
+  with_tool(() => {
+    output = run_command("", input: "portal p\n{radios}\n{links}").stdout
+    retrying = output.lines().last_items(2).filter(row => not row.ends_with(" 0"))
+    expect retrying.map(row => row.cut(' ').0) == [lossy]
+  })
+}
+
 test "the options set up the simulation" with scenarios {
   with_tool(() => {
     write_file("lossy", "{fork} 50%")

@@ -245,3 +245,90 @@ fn Mine.follow_packets(self, hops: [Hop], length: Int, cycles: Int) -> (List<Int
   expect queues.all(queue => queue.is_empty())
   (peaks, delays)
 }
+
+// The command's options for a simulation.
+pub data Run { cycles: Int, load: Int, seed: u64 }
+
+data Row {
+  made: Int = 0,
+  delivered: Int = 0,
+  delay: Int = 0,
+  peak: Int = 0,
+  dropped: Int = 0,
+  retries: Int = 0,
+}
+
+// Checks every number that's printed for a simulation on the survey's own links. To meet the same
+// luck, it has to know the order in which a slot's cells draw their random numbers, which isn't
+// printed. `turns` gives that, as each cell's (slot, sender).
+pub fn Mine.audit_traffic(self, output: Str, run: Run, turns: [(Int, Int)]) {
+  parents = printed_parents(output)
+  qualities = List.filled_by(parents.size, id => @quality(id, parents[id]) else 100)
+  expect turns.sorted() == printed_hops(output).map(hop => (hop.slot, hop.from)).sorted()
+
+  expected = @replay(run, cycle_length(output), turns, parents, qualities)
+  expect rows(output, "retries").map(words => words.join(" "))
+    == List.filled_by(parents.size - 1, i => {
+      Row { made, delivered, delay, peak, dropped, retries } = expected[i + 1]
+      "r{i + 1} {made} {delivered} {if delivered == 0 { "-" } else { "{delay}" }} {peak} {dropped} {retries}"
+    })
+
+  links = if qualities.all(quality => quality == 100) { "loss-free" } else { "lossy" }
+  expect output.contains(
+    " at {run.load}% load, on {links} links\n"
+      + "Packets: {expected.sum(row => row.made)} made, {expected.sum(row => row.delivered)} delivered, "
+      + "{expected.sum(row => row.dropped)} dropped\n"
+  )
+}
+
+fn Mine.replay(
+  self,
+  run: Run,
+  length: Int,
+  turns: [(Int, Int)],
+  parents: [Int],
+  qualities: [Int],
+) -> List<Row> {
+  var queues = List.filled(@sends.size, List<(Int, Int)>())
+  var found = List.filled(@sends.size, Row {})
+  var rng = random.new(run.seed), cycle = 0
+  while cycle < run.cycles or queues.any(queue => not queue.is_empty()) {
+    for id, sends in @sends {
+      for _ in 0..sends {
+        if not is_lucky(if cycle < run.cycles { run.load } else { 0 }, edit rng) { continue }
+        found[id].made += 1
+        offer((id, cycle * length), @buffers[id], edit queues[id], edit found[id])
+      }
+    }
+
+    for (slot, from) in turns {
+      if queues[from].is_empty() { continue }
+      if not is_lucky(qualities[from], edit rng) {
+        found[from].retries += 1
+        continue
+      }
+
+      (source, made_at) = queues[from].remove(0)
+      to = parents[from]
+      if to == 0 {
+        found[source].delivered += 1
+        found[source].delay = max(found[source].delay, cycle * length + slot + 1 - made_at)
+      } else {
+        offer((source, made_at), @buffers[to], edit queues[to], edit found[to])
+      }
+    }
+
+    cycle += 1
+  }
+
+  found
+}
+
+fn is_lucky(percent: Int, edit rng: random.Rng) -> Bool {
+  percent == 100 or rng.below(100) < percent
+}
+
+fn offer(packet: (Int, Int), buffer: Int, edit queue: List<(Int, Int)>, edit row: Row) {
+  if queue.size < buffer { queue.push(packet) } else { row.dropped += 1 }
+  row.peak = max(row.peak, queue.size)
+}
