@@ -1,5 +1,6 @@
 // These tests run the real main on a simulated machine.
 import server/scenarios { CommandResult, run_command, write_file }
+import ./exhaustive
 import ./model
 
 const fork = """
@@ -93,6 +94,21 @@ test "every mine gets a plan that keeps the rules" (seed: u64) with scenarios {
     result = run_command("--cycles 30 --loss-free", input: mine.survey())
     expect result.exit_code == 0
     mine.audit(result.stdout, 30)
+  })
+}
+
+// All but five of these get the shortest cycle that there is, and those five take one slot more.
+test "no table for a small mine beats the printed bound" with scenarios {
+  with_tool(() => {
+    for seed in 0..500 {
+      mine = exhaustive.small_mine(u64(seed))
+      output = run_command("--cycles 30", input: mine.survey()).stdout
+      mine.audit(output, 30)
+      shortest = exhaustive.shortest_cycle(mine, output)
+      length = model.cycle_length(output)
+      expect model.printed_bound(output) <= shortest <= length
+      expect length <= shortest + Int(seed is 2 | 144 | 149 | 310 | 421)
+    }
   })
 }
 

@@ -66,13 +66,14 @@ pub fn random_mine(seed: u64) -> Mine {
     }
   }
 
-  var new_ids = List.filled_by(size, id => id)
-  rng.shuffle(edit new_ids[1..])
   rng.shuffle(edit mine.links)
-  mine.renumbered(new_ids)
+  mine.shuffled(edit rng)
 }
 
-fn Mine.renumbered(self, new_ids: [Int]) -> Mine {
+// Gives every radio but the portal a new number.
+pub fn Mine.shuffled(self, edit rng: random.Rng) -> Mine {
+  var new_ids = List.filled_by(@sends.size, id => id)
+  rng.shuffle(edit new_ids[1..])
   old_ids = List.filled_by(new_ids.size, id => id).sorted_by(id => new_ids[id])
   Mine {
     channels: @channels,
@@ -100,7 +101,7 @@ fn Mine.quality(self, a: Int, b: Int) -> Int? {
 
 fn Mine.is_linked(self, a: Int, b: Int) -> Bool { @quality(a, b) is not none }
 
-fn Mine.hears(self, a: Int, b: Int) -> Bool {
+pub fn Mine.hears(self, a: Int, b: Int) -> Bool {
   @is_linked(a, b) or @interference.has((a, b)) or @interference.has((b, a))
 }
 
@@ -119,6 +120,13 @@ fn rows(output: Str, heading: Str) -> List<List<Str>> {
 
 pub fn cycle_length(output: Str) -> Int {
   number(output.words().get(1) else panic("there's no cycle"))
+}
+
+// The length that the first line says no table could beat.
+pub fn printed_bound(output: Str) -> Int {
+  line = output.lines()[0]
+  if line.ends_with(", the shortest that these routes allow") { return cycle_length(output) }
+  number(line.cut_text(", where these routes need at least ").1 else panic("there's no bound"))
 }
 
 fn printed_hops(output: Str) -> List<Hop> {
@@ -171,7 +179,11 @@ fn Mine.audit_conflicts(self, hops: [Hop], length: Int) {
   }
 }
 
-fn printed_parents(output: Str) -> List<Int> {
+pub fn printed_loads(output: Str) -> List<Int> {
+  [0] + rows(output, "carries").map(row => number(row[4]))
+}
+
+pub fn printed_parents(output: Str) -> List<Int> {
   [0] + rows(output, "carries").map(row => number(row[1]))
 }
 

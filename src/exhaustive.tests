@@ -1,0 +1,78 @@
+// Finds the true shortest cycle of a small mine, by trying every table. Like the model, it calls
+// none of the program's code.
+import random
+import ./model { Link, Mine }
+
+// Makes up to six radios around the portal, of which any two may interfere.
+pub fn small_mine(seed: u64) -> Mine {
+  var rng = random.new(seed)
+  var mine = Mine {
+    channels: rng.between(1, 3),
+    sends: [0],
+    buffers: [0],
+    links: [],
+    interference: [],
+  }
+
+  size = rng.between(2, 7)
+  thin_rock = rng.float()
+  for id in 1..size {
+    sends = if id == size - 1 { rng.between(1, 2) } else { rng.below(2) }
+    mine.sends.push(sends)
+    mine.buffers.push(max(sends + rng.below(2), 1))
+    parent = if rng.chance(0.5) { id - 1 } else { rng.below(id) }
+    mine.links.push(Link { a: parent, b: id })
+    for other in 0..id {
+      if other != parent and rng.chance(thin_rock) { mine.interference.push((other, id)) }
+    }
+  }
+
+  mine.shuffled(edit rng)
+}
+
+// Returns the fewest slots that hold every hop on the printed routes. Buffers are left out, as they
+// can only make a cycle longer.
+pub fn shortest_cycle(mine: Mine, output: Str) -> Int {
+  parents = model.printed_parents(output)
+  slots = fullest_slots(mine, parents)
+
+  // Each of these says how many cells each radio still needs, after some table of this length.
+  var needs = Set.of([model.printed_loads(output)]), length = 0
+  while not needs.any(cells => cells.all(count => count == 0)) {
+    var next = Set<List<Int>>()
+    for cells in needs {
+      for senders in slots {
+        next.add(List.filled_by(cells.size, id => max(cells[id] - Int(senders.has(id)), 0)))
+      }
+    }
+
+    needs = next
+    length += 1
+  }
+
+  length
+}
+
+// Lists the groups of radios that can send in one slot, and that no other radio could join.
+fn fullest_slots(mine: Mine, parents: [Int]) -> List<List<Int>> {
+  // A slot is a list of (sender, channel).
+  var slots: List<List<(Int, Int)>> = [[]]
+  for id in 1..parents.size {
+    for slot in copy slots {
+      for channel in 0..mine.channels {
+        fits = slot.all(((other, its_channel)) => {
+          Set.of([id, parents[id], other, parents[other]]).size == 4
+            and (channel != its_channel
+              or not (mine.hears(parents[id], other) or mine.hears(parents[other], id)))
+        })
+
+        if fits { slots.push(slot + [(id, channel)]) }
+      }
+    }
+  }
+
+  groups = Set.of(slots.map(slot => slot.map(((sender, _)) => sender))).keys()
+  groups.filter(
+    group => not groups.any(other => other.size > group.size and group.all(id => other.has(id)))
+  )
+}
