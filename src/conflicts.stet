@@ -47,7 +47,7 @@ pub spec fn is_conflict_free(network: Network, table: Timetable) -> Bool {
 }
 
 pub fn check(network: Network, table: Timetable) {
-  claim if succeeds { is_conflict_free(network, table) }
+  claim succeeds == is_conflict_free(network, table)
 
   cells = table.cells
   for i, cell in cells {
@@ -80,17 +80,29 @@ fn is_link(network: Network, from: RadioId, to: RadioId) -> Bool {
     and network.radios[from].links.any(link => link.to == to)
 }
 
+// The radio's entry points at one of the cells from start to end that it's in.
+spec fn is_in_cell(cells: [Cell], cell_of: [Int], start: Int, end: Int, id: RadioId) -> Bool {
+  cell_of.get(id) is some(at)
+    and start <= at < end
+    and cells.get(at) is some(cell)
+    and (cell.sender == id or cell.receiver == id)
+}
+
 // Checks the cells from start to end, in time that grows with their receivers' neighbors and not
 // with the pairs of cells. cell_of is scratch space, which says which cell each radio is in.
 fn check_slot(network: Network, cells: [Cell], start: Int, end: Int, edit cell_of: [Int]) {
   require 0 <= start <= end <= cells.size
-  claim if succeeds {
-    every j in start..end {
-      every i in start..j { not clash(network, cells[i], cells[j]) }
-    }
+  proved require every i in start..end { cells[i].slot == cells[start].slot }
+  claim succeeds == every j in start..end {
+    every i in start..j { not clash(network, cells[i], cells[j]) }
   }
 
   for i in start..end {
+    invariant every k in start..i {
+      is_in_cell(cells, cell_of, start, i, cells[k].sender)
+        and is_in_cell(cells, cell_of, start, i, cells[k].receiver)
+    }
+
     cell_of[cells[i].sender] = i
     cell_of[cells[i].receiver] = i
   }

@@ -92,7 +92,7 @@ pub spec fn is_sound(radios: [Radio], table: Timetable, forecasts: [Forecast]) -
 
 pub fn check(radios: [Radio], table: Timetable, forecasts: [Forecast]) {
   require forecasts.size == radios.size, radios.size > 0
-  claim if succeeds { is_sound(radios, table, forecasts) }
+  claim succeeds == is_sound(radios, table, forecasts)
 
   if radios[portal].sends != 0 { fail Breach.bad_start(portal) }
   for id, radio in radios {
@@ -124,7 +124,7 @@ pub fn check(radios: [Radio], table: Timetable, forecasts: [Forecast]) {
 }
 
 fn check_start(radio: Radio, forecast: Forecast) -> Bool {
-  claim if result { starts_well(radio, forecast) }
+  claim result == starts_well(radio, forecast)
 
   held = forecast.leftover + radio.sends
   forecast.leftover >= 0
@@ -146,7 +146,7 @@ fn check_move(cell: Cell, forecasts: [Forecast], fronts: [Int], backs: [Int]) ->
 }
 
 fn check_end(forecast: Forecast, length: Int, sent: Int, lined_up: Int) -> Bool {
-  claim if result { ends_well(forecast, length, sent, lined_up) }
+  claim result == ends_well(forecast, length, sent, lined_up)
 
   if lined_up - sent != forecast.leftover { return false }
   for place in 0..forecast.leftover {

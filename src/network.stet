@@ -28,14 +28,42 @@ pub data Network {
   cycle: u32? = none,  // in slots, if the radios have to report at a set pace
 }
 
+pub spec fn is_linked(radios: [Radio], from: Int, to: Int) -> Bool {
+  0 <= from < radios.size and any link in radios[from].links { link.to == to }
+}
+
+// Links and hearing go both ways, and join radios that exist.
+pub spec fn is_mutual(radios: [Radio]) -> Bool {
+  every id, radio in radios {
+    (every link in radio.links { link.to != id and is_linked(radios, link.to, id) })
+      and every other in radio.hears {
+        other < radios.size and any heard in radios[other].hears { heard == id }
+      }
+  }
+}
+
+// What the planner relies on, which is true of every survey that's accepted.
+pub spec fn is_well_formed(network: Network) -> Bool {
+  radios = network.radios
+  network.channels > 0
+    and radios.size > 0
+    and radios[portal].sends == 0
+    and (every id in 1..radios.size { radios[id].buffer > 0 })
+    and is_mutual(radios)
+}
+
 // Hearing goes both ways: even if only one of two radios can disturb the other's packets, its
 // acknowledgments do the same when it's the receiver.
 pub fn Network.add_interference(edit self, a: RadioId, b: RadioId) {
+  claim if is_well_formed(old self) { is_well_formed(self) }
+
   @radios[a].hears.push(b)
   @radios[b].hears.push(a)
 }
 
 pub fn Network.add_link(edit self, a: RadioId, b: RadioId, quality: Quality) {
+  claim if is_well_formed(old self) and a != b { is_well_formed(self) }
+
   @add_interference(a, b)
   @radios[a].links.push(Link { to: b, quality })
   @radios[b].links.push(Link { to: a, quality })

@@ -1,6 +1,6 @@
 // Reads a survey, the text file that describes a network. README.md gives the format.
 import time
-import ./network { Network, Quality, Radio, RadioId, loss_free, portal }
+import ./network { Network, Quality, Radio, RadioId, is_well_formed, loss_free, portal }
 
 const default_channels: u32 = 1
 const default_buffer: u32 = 4
@@ -15,10 +15,18 @@ fn Line.mistake(self, take message: Text) -> Mistake { Mistake { line: @number, 
 
 // Lines can come in any order, so this reads the settings, then the radios, and then the pairs.
 pub fn parse(text: Str) -> Network {
+  claim if succeeds { is_well_formed(result) }
+
   lines = significant_lines(text)
   var network = Network { radios: [], channels: default_channels, slot_time: default_slot_time }
   var buffer = default_buffer, settings_seen = Set<Text>()
   for line in lines {
+    invariant network.channels > 0 and buffer > 0
+    invariant network.radios.size <= Int(settings_seen.has("portal"))
+    invariant every radio in network.radios {
+      radio.sends == 0 and radio.links == [] and radio.hears == []
+    }
+
     keyword = line.words[0]
     if keyword is "radio" | "link" | "interfere" { continue }
     if keyword is not "portal" | "channels" | "buffer" | "slot" | "cycle" {
@@ -47,6 +55,8 @@ pub fn parse(text: Str) -> Network {
   var ids = Map<Text, RadioId>()
   ids[network.radios[portal].name] = portal
   for line in lines {
+    invariant is_well_formed(network)
+
     if line.words[0] != "radio" { continue }
     radio = parse_radio(line, buffer)
     if ids.has(radio.name) { fail line.mistake("there are two radios named {radio.name}") }
@@ -69,6 +79,10 @@ fn significant_lines(text: Str) -> List<Line> {
 }
 
 fn parse_radio(line: Line, usual_buffer: u32) -> Radio {
+  claim if succeeds {
+    result.links == [] and result.hears == [] and (usual_buffer == 0 or result.buffer > 0)
+  }
+
   (name, sends, buffer) = match line.words {
     [_, name, "sends", sends] => (name, sends, usual_buffer)
     [_, name, "sends", sends, "buffer", size] => (name, sends, parse_count(line, "buffer", size, 1))
@@ -79,8 +93,13 @@ fn parse_radio(line: Line, usual_buffer: u32) -> Radio {
 }
 
 fn add_pairs(edit network: Network, lines: [Line], ids: Map<Text, RadioId>) {
+  proved require is_well_formed(network)
+  claim is_well_formed(network)
+
   var pairs_seen = Set<(RadioId, RadioId)>()
   for line in lines {
+    invariant is_well_formed(network)
+
     keyword = line.words[0]
     if keyword is not "link" | "interfere" { continue }
     percent = if keyword == "link" { line.words.last()?.strip_suffix("%") } else { none }
@@ -93,6 +112,8 @@ fn add_pairs(edit network: Network, lines: [Line], ids: Map<Text, RadioId>) {
     if names.size < 2 { fail line.mistake("link takes two or more radios") }
 
     for i in 1..names.size {
+      invariant is_well_formed(network)
+
       a = find_radio(line, ids, names[i - 1])
       b = find_radio(line, ids, names[i])
       if a == b { fail line.mistake("{names[i]} is paired with itself") }
