@@ -35,7 +35,11 @@ pub spec fn is_linked(radios: [Radio], from: Int, to: Int) -> Bool {
 // Links and hearing go both ways, and join radios that exist.
 pub spec fn is_mutual(radios: [Radio]) -> Bool {
   every id, radio in radios {
-    (every link in radio.links { link.to != id and is_linked(radios, link.to, id) })
+    (every link in radio.links {
+      link.to != id
+        and link.to < radios.size
+        and any back in radios[link.to].links { back.to == id and back.quality == link.quality }
+    })
       and every other in radio.hears {
         other < radios.size and any heard in radios[other].hears { heard == id }
       }

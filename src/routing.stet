@@ -1,5 +1,9 @@
 // Chooses the neighbor that each radio passes its packets to, which makes a tree.
-import ./network { Link, Network, RadioId, loss_free, portal }
+part routing_proof
+
+import ./network {
+  Link, Network, Radio, RadioId, is_linked, is_mutual, is_well_formed, loss_free, portal,
+}
 
 pub data Route {
   uplink: Link,  // the link to the radio's parent, or for the portal, to itself
@@ -14,9 +18,71 @@ pub data Tree {
 
 pub data Unreachable { radio: RadioId }
 
+pub spec fn parent_of(routes: [Route], id: Int) -> Int { routes.get(id)?.uplink.to else 0 }
+
+pub spec fn load_of(routes: [Route], id: Int) -> Int { routes.get(id)?.load else 0 }
+
+// The packets that a radio gets from these senders in a cycle.
+pub spec fn inflow(routes: [Route], senders: [RadioId], id: Int) -> Int {
+  senders.sum(sender => if parent_of(routes, sender) == id { load_of(routes, sender) } else { 0 })
+}
+
+// The list has every radio but the portal, once.
+pub spec fn lists_each_relay(order: [RadioId], radio_count: Int) -> Bool {
+  order.size == radio_count - 1
+    and (every id in order { 0 < id < radio_count })
+    and (every id in 1..radio_count {
+      any listed in order { listed == id }
+    })
+    and every j in 0..order.size {
+      every i in 0..j { order[i] != order[j] }
+    }
+}
+
+// Each radio is linked to a parent that's a hop nearer the portal, and carries its own packets and
+// its children's.
+pub spec fn is_tree(network: Network, tree: Tree) -> Bool {
+  radios = network.radios
+  routes = tree.routes
+  order = tree.parents_first
+  routes.size == radios.size
+    and lists_each_relay(order, radios.size)
+    and routes[portal].hops == 0
+    and (every j in 0..order.size {
+      every i in 0..j { parent_of(routes, order[i]) != order[j] }
+    })
+    and (every id in 1..radios.size {
+      parent = parent_of(routes, id)
+      parent < radios.size
+        and is_linked(radios, id, parent)
+        and 0 < routes[id].hops < radios.size
+        and routes[id].hops == routes[parent].hops + 1
+    })
+    and every id in 0..radios.size {
+      routes[id].load >= radios[id].sends
+        and routes[id].load == radios[id].sends + inflow(routes, order, id)
+    }
+}
+
+// Some path of at most this many links leads from the radio to the portal.
+pub spec fn can_reach_portal(radios: [Radio], id: Int, hops: Int) -> Bool {
+  decreases hops
+
+  if id == portal { return true }
+  hops > 0
+    and 0 <= id < radios.size
+    and any link in radios[id].links { can_reach_portal(radios, link.to, hops - 1) }
+}
+
 // Each radio takes a path that needs the fewest transmissions, counting the expected retries. Where
 // several tie, it takes the parent with the least to carry, since the busiest radio sets the cycle.
 pub fn route(network: Network) -> Tree {
+  proved require is_well_formed(network)
+  claim if succeeds { is_tree(network, result) }
+  claim if fails Unreachable { radio } {
+    every hops: Int { not can_reach_portal(network.radios, radio, hops) }
+  }
+
   costs = path_costs(network)
   choices = List.filled_by(network.radios.size, id => {
     network.radios[id].links.filter(link => costs[link.to] + link_cost(link) == costs[id])
@@ -24,20 +90,65 @@ pub fn route(network: Network) -> Tree {
 
   // Children go before their parents, and radios that have no choice before those that do.
   var order = List.filled_by(network.radios.size - 1, i => RadioId(i + 1))
+  prove every id in 1..network.radios.size { order[id - 1] == id }
   order.sort_by(id => (-costs[id], choices[id].size))
+  prove lists_each_relay(order, network.radios.size)
+  prove every j in 0..order.size {
+    every i in 0..j { costs[order[i]] >= costs[order[j]] }
+  }
 
   var routes = network.radios.map(radio => {
     Route { uplink: Link { to: portal, quality: loss_free }, hops: 0, load: radio.sends }
   })
 
-  for id in order {
+  for at, id in order {
+    invariant routes[portal].hops == 0
+    invariant every k in 0..at { leads_down(network, costs, routes, order[k]) }
+    invariant adds_up(network, routes, order[..at])
+
+    spec before = routes
     uplink = choices[id].min_by(link => routes[link.to].load) else panic("a path has a first link")
     routes[id].uplink = uplink
     routes[uplink.to].load += routes[id].load
+    prove costs[uplink.to] < costs[id]
+    prove every k in 0..at { routes[order[k]] == before[order[k]] }
+    proof same_inflow(before, routes, order[..at])
+    prove order[..at + 1] == order[..at] + [id]
+    prove every other in 0..routes.size {
+      inflow(routes, order[..at + 1], other)
+        == inflow(routes, order[..at], other) + if other == uplink.to { routes[id].load } else { 0 }
+    }
   }
 
+  spec children_first = order
   order.reverse()
-  for id in order { routes[id].hops = routes[routes[id].uplink.to].hops + 1 }
+  prove every id in 0..routes.size {
+    inflow(routes, order, id) == inflow(routes, children_first, id)
+  }
+
+  prove lists_each_relay(order, network.radios.size)
+  prove every id in 1..routes.size { leads_down(network, costs, routes, id) }
+  prove every j in 0..order.size {
+    every i in 0..j { costs[order[i]] <= costs[order[j]] }
+  }
+
+  spec loaded = routes
+  for at, id in order {
+    invariant routes[portal].hops == 0
+    invariant every k in 0..routes.size {
+      routes[k].uplink == loaded[k].uplink and routes[k].load == loaded[k].load
+    }
+
+    invariant every k in 0..at {
+      0 < routes[order[k]].hops <= at
+        and routes[order[k]].hops == routes[parent_of(loaded, order[k])].hops + 1
+    }
+
+    prove parent_of(loaded, id) == portal or any k in 0..at { order[k] == parent_of(loaded, id) }
+    routes[id].hops = routes[routes[id].uplink.to].hops + 1
+  }
+
+  proof same_inflow(loaded, routes, order)
 
   Tree { routes, parents_first: order }
 }
@@ -47,17 +158,49 @@ fn link_cost(link: Link) -> Int { 100_000_000 / link.quality }
 
 // Returns the cost of each radio's cheapest path to the portal, by Dijkstra's algorithm.
 fn path_costs(network: Network) -> List<Int> {
+  proved require is_well_formed(network)
+  claim if succeeds { result.size == network.radios.size }
+  claim if fails Unreachable { radio } {
+    every hops: Int { not can_reach_portal(network.radios, radio, hops) }
+  }
+
   var costs: List<Int?> = List.filled(network.radios.size, none)
   var frontier = Heap<(Int, RadioId)>()
   frontier.push((0, portal), (a, b) => a < b)
   while frontier.pop((a, b) => a < b) is some((cost, id)) {
+    invariant is_found(costs, frontier.items(), portal)
+    invariant every k in 0..costs.size {
+      if costs[k] is not none {
+        every link in network.radios[k].links { is_found(costs, frontier.items(), link.to) }
+      }
+    }
+
     if costs[id] is not none { continue }
     costs[id] = cost
-    for link in network.radios[id].links {
+    for at, link in network.radios[id].links {
+      invariant is_found(costs, frontier.items(), portal)
+      invariant every k in 0..costs.size {
+        if costs[k] is not none and k != id {
+          every other in network.radios[k].links { is_found(costs, frontier.items(), other.to) }
+        }
+      }
+
+      invariant every k in 0..at {
+        is_found(costs, frontier.items(), network.radios[id].links[k].to)
+      }
+
       if costs[link.to] is none {
         frontier.push((cost + link_cost(link), link.to), (a, b) => a < b)
       }
     }
+  }
+
+  prove every id in 0..costs.size {
+    every hops: Int {
+      if can_reach_portal(network.radios, id, hops) { costs[id] is not none }
+    }
+  } by {
+    every_path_is_followed(network.radios, costs, id, hops)
   }
 
   List.filled_by(costs.size, id => costs[id] else fail Unreachable { radio: RadioId(id) })
