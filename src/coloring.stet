@@ -1,8 +1,11 @@
 // Fills one cycle, a slot at a time. It follows the packets as it goes, so that a radio is only
 // given a cell when it has something to send and its parent has room. That's what lines up a
 // reading's hops in consecutive slots.
-import ./network { Network, RadioId, portal }
-import ./routing { Tree }
+part coloring_air
+
+import ./conflicts { can_share_a_cycle }
+import ./network { Network, RadioId, is_well_formed, portal }
+import ./routing { Tree, is_tree, parent_of }
 import ./timetable { Cell, Timetable }
 
 // Bit n stands for channel n, so channels past the 64th go unused.
@@ -32,7 +35,8 @@ inline fn Airwaves.advance_to(edit self, slot: Int) {
 }
 
 pub type Colorer {
-  network: read Network,
+  pub readonly network: read Network,
+  pub readonly tree: ProofOnly<Tree>,
   children: List<List<RadioId>>,
   all_channels: ChannelSet,
   relays: List<Relay>,
@@ -44,8 +48,16 @@ pub type Colorer {
 
 // `leftovers` has the packets that each relay still holds from the cycle before.
 pub fn Colorer.new(network: Network, tree: Tree, leftovers: [Int]) -> Colorer {
+  proved require is_well_formed(network) and is_tree(network, tree)
+  claim identical(result.network, network) and identical(result.tree, tree)
+  claim is_between_slots(result)
+
   var children = List.filled(network.radios.size, List<RadioId>())
-  for id in tree.parents_first { children[tree.routes[id].uplink.to].push(id) }
+  for id in tree.parents_first {
+    invariant every siblings in children { are_relays(network, siblings) }
+
+    children[tree.routes[id].uplink.to].push(id)
+  }
 
   relays = List.filled_by(network.radios.size, id => {
     radio = network.radios[id]
@@ -61,8 +73,9 @@ pub fn Colorer.new(network: Network, tree: Tree, leftovers: [Int]) -> Colorer {
 
   var colorer = Colorer {
     network,
+    tree: proof_only(tree),
     children,
-    all_channels: u64.max_value() >> (64 - min(Int(network.channels), 64)),
+    all_channels: first_channels(network.channels),
     relays,
     air: List.filled(network.radios.size, Airwaves {}),
     ready: [],
@@ -70,16 +83,33 @@ pub fn Colorer.new(network: Network, tree: Tree, leftovers: [Int]) -> Colorer {
     slots_used: 0,
   }
 
-  for id in tree.parents_first { colorer.list_if_ready(id) }
+  for id in tree.parents_first {
+    invariant is_between_slots(colorer)
+
+    colorer.list_if_ready(id)
+  }
 
   colorer
+}
+
+fn first_channels(count: u32) -> ChannelSet {
+  claim every channel in 0..64 { has_bit(result, channel) == (channel < count) }
+
+  u64.max_value() >> (64 - min(Int(count), 64))
 }
 
 // Fills slots until every radio has a cell for each packet that it carries, or the cycle is as long
 // as it may be. It can't get stuck: of the radios that still need cells and hold a packet, the one
 // nearest the portal can always send.
 pub fn Colorer.fill(edit self, max_slots: u32) {
-  while @slots_used < max_slots and not @ready.is_empty() { @fill_slot() }
+  proved require is_between_slots(self)
+  claim is_between_slots(self)
+
+  while @slots_used < max_slots and not @ready.is_empty() {
+    invariant is_between_slots(self)
+
+    @fill_slot()
+  }
 }
 
 pub fn Colorer.missing_cells(self) -> Int { @relays.sum(relay => relay.unsent) }
@@ -87,56 +117,147 @@ pub fn Colorer.missing_cells(self) -> Int { @relays.sum(relay => relay.unsent) }
 pub fn Colorer.held(self, id: Int) -> Int { @relays[id].held }
 
 pub fn Colorer.into_table(take self) -> Timetable {
+  proved require is_between_slots(self)
+  claim conflicts.is_conflict_free(old @network, result)
+
   Timetable { length: @slots_used, cells: @cells }
 }
 
 fn Colorer.fill_slot(edit self) {
+  proved require is_between_slots(self)
+  claim is_between_slots(self)
+
+  first_cell = @cells.size
+  @place_cells()
+  @move_packets(first_cell)
+  @update_ready(first_cell)
+  @slots_used += 1
+}
+
+fn Colorer.place_cells(edit self) {
+  proved require is_between_slots(self)
+  claim is_placing(self, old @cells.size) and are_relays(@network, @ready)
+
   // The radios with the most left to do choose first, since the cycle lasts until they finish.
   @ready.sort_by_int(id => -(@relays[id].unsent + @relays[id].unreceived))
-  first_cell = @cells.size
-  for i in 0..@ready.size { @try_to_place(@ready[i]) }
+  for i in 0..@ready.size {
+    invariant is_placing(self, old @cells.size)
 
-  for i in first_cell..@cells.size { @move_packet(@cells[i]) }
+    @try_to_place(@ready[i], proof_only(old @cells.size))
+  }
+}
 
-  for id in @ready { @relays[id].is_listed = can_send(@relays, id) }
+fn Colorer.move_packets(edit self, first_cell: Int) {
+  claim if is_set_up(old self) { is_set_up(self) }
+
+  for i in first_cell..@cells.size {
+    invariant if is_set_up(old self) { is_set_up(self) }
+
+    @move_packet(@cells[i])
+  }
+}
+
+// Only the cells from first_cell on can have changed who is able to send.
+fn Colorer.update_ready(edit self, first_cell: Int) {
+  proved require is_set_up(self) and are_relays(@network, @ready)
+  claim is_set_up(self) and are_relays(@network, @ready)
+
+  for id in @ready {
+    invariant is_set_up(self)
+
+    @relays[id].is_listed = can_send(@relays, id)
+  }
 
   @ready.retain(id => @relays[id].is_listed)
   for i in first_cell..@cells.size {
+    invariant is_set_up(self) and are_relays(@network, @ready)
+
     Cell { sender, receiver, .. } = @cells[i]
     @list_if_ready(receiver)
     was_full = @relays[sender].held + 1 == @relays[sender].buffer
     if was_full {
-      for k in 0..@children[sender].size { @list_if_ready(@children[sender][k]) }
+      for k in 0..@children[sender].size {
+        invariant is_set_up(self) and are_relays(@network, @ready)
+
+        @list_if_ready(@children[sender][k])
+      }
     }
   }
-
-  @slots_used += 1
 }
 
 // Gives the sender the lowest channel on which it neither disturbs nor is disturbed, if there's
 // one.
-fn Colorer.try_to_place(edit self, sender: RadioId) {
+fn Colorer.try_to_place(edit self, sender: RadioId, first_cell: ProofOnly<Int>) {
+  proved require is_set_up(self) and is_placing(self, first_cell) and 0 < sender < @relays.size
+  claim is_placing(self, first_cell)
+
   receiver = @relays[sender].parent
   slot = @slots_used
+  spec before = @air
   @air[sender].advance_to(slot)
   @air[receiver].advance_to(slot)
+  prove keeps_marks(before, @air, slot)
+  prove is_placing(self, first_cell)
   if @air[sender].is_busy or @air[receiver].is_busy { return }
   free = @all_channels & ~(@air[sender].heard_receivers | @air[receiver].heard_senders)
   if free == 0 { return }
 
   channel = free.trailing_zeros()
-  @cells.push(Cell { slot, channel: u32(channel), sender, receiver })
-  @air[sender].is_busy = true
-  @air[receiver].is_busy = true
-  for id in @network.radios[sender].hears {
-    @air[id].advance_to(slot)
-    @air[id].heard_senders |= u64(1) << channel
+  cell = Cell { slot, channel: u32(channel), sender, receiver }
+  proof lowest_free_channel(
+    @all_channels,
+    @air[sender].heard_receivers,
+    @air[receiver].heard_senders,
+  )
+  prove conflicts.is_available(@network, slot + 1, cell)
+  prove every i in first_cell..@cells.size { not conflicts.clash(@network, @cells[i], cell) } by {
+    unmarked_is_clear(@network, @air, @cells[i], cell)
   }
 
-  for id in @network.radios[receiver].hears {
-    @air[id].advance_to(slot)
-    @air[id].heard_receivers |= u64(1) << channel
+  @cells.push(cell)
+  mark(edit @air, @network, cell)
+}
+
+// Notes what the cell rules out for its two radios, and for those that hear them.
+inline fn mark(edit air: [Airwaves], network: Network, cell: Cell) {
+  proved require cell.channel < 64
+  claim keeps_marks(old air, air, cell.slot) and is_marked(network, air, cell)
+
+  Cell { slot, channel, sender, receiver } = cell
+  air[sender].advance_to(slot)
+  air[receiver].advance_to(slot)
+  air[sender].is_busy = true
+  air[receiver].is_busy = true
+  for at, id in network.radios[sender].hears {
+    invariant keeps_marks(old air, air, slot)
+      and is_busy(air, slot, sender)
+      and is_busy(air, slot, receiver)
+    invariant every k in 0..at { hears_a_sender(air, cell, network.radios[sender].hears[k]) }
+
+    air[id].advance_to(slot)
+    air[id].heard_senders = with_channel(air[id].heard_senders, channel)
   }
+
+  for at, id in network.radios[receiver].hears {
+    invariant keeps_marks(old air, air, slot)
+      and is_busy(air, slot, sender)
+      and is_busy(air, slot, receiver)
+    invariant every other in network.radios[sender].hears { hears_a_sender(air, cell, other) }
+    invariant every k in 0..at {
+      hears_a_receiver(air, cell, network.radios[receiver].hears[k])
+    }
+
+    air[id].advance_to(slot)
+    air[id].heard_receivers = with_channel(air[id].heard_receivers, channel)
+  }
+}
+
+inline fn with_channel(channels: ChannelSet, added: u32) -> ChannelSet {
+  claim every channel in 0..64 {
+    has_bit(result, channel) == (has_bit(channels, channel) or channel == added)
+  }
+
+  channels | u64(1) << added
 }
 
 fn Colorer.move_packet(edit self, cell: Cell) {

@@ -36,8 +36,11 @@ pub spec fn clash(network: Network, a: Cell, b: Cell) -> Bool {
 }
 
 pub spec fn is_conflict_free(network: Network, table: Timetable) -> Bool {
-  cells = table.cells
-  (every cell in cells { is_available(network, table.length, cell) })
+  can_share_a_cycle(network, table.length, table.cells)
+}
+
+pub spec fn can_share_a_cycle(network: Network, length: Int, cells: [Cell]) -> Bool {
+  (every cell in cells { is_available(network, length, cell) })
     and (every j in 0..cells.size {
       every i in 0..j { cells[i].slot <= cells[j].slot }
     })

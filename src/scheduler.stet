@@ -1,8 +1,9 @@
 // Looks for a short cycle. Finding the shortest is NP-hard, so this is a heuristic.
 import ./coloring { Colorer }
+import ./conflicts { is_conflict_free }
 import ./lower_bound
-import ./network { Network, RadioId, portal }
-import ./routing { Tree }
+import ./network { Network, RadioId, is_well_formed, portal }
+import ./routing { Tree, is_tree }
 import ./timetable { Timetable }
 
 // How many cycles in a row may bring no progress before a length is given up. On random mines, 50
@@ -12,6 +13,9 @@ const max_stalls = 8
 pub type Refusal = no_traffic | overfull(RadioId) | cycle_too_short(asked: u32, found: u32)
 
 pub fn schedule(network: Network, tree: Tree) -> Timetable {
+  proved require is_well_formed(network) and is_tree(network, tree)
+  claim if succeeds { is_conflict_free(network, result) }
+
   if tree.routes[portal].load == 0 { fail Refusal.no_traffic }
   if network.radios.find_where(radio => radio.sends > radio.buffer) is some(id) {
     fail Refusal.overfull(RadioId(id))
@@ -34,6 +38,9 @@ pub fn schedule(network: Network, tree: Tree) -> Timetable {
 // Tries the lower bound, which usually works, and otherwise bisects between that and the given
 // table.
 fn shorten(network: Network, tree: Tree, take start: Timetable) -> Timetable {
+  proved require is_well_formed(network) and is_tree(network, tree)
+  claim if is_conflict_free(network, start) { is_conflict_free(network, result) }
+
   var best = start
   var target = lower_bound.shortest_cycle(network, tree), too_short = target - 1
   while target < best.length {
@@ -50,6 +57,9 @@ fn shorten(network: Network, tree: Tree, take start: Timetable) -> Timetable {
 
 // Takes every reading to the portal in the cycle that it was made in, which is always possible.
 fn within_one_cycle(network: Network, tree: Tree) -> Timetable {
+  proved require is_well_formed(network) and is_tree(network, tree)
+  claim is_conflict_free(network, result)
+
   var colorer = Colorer.new(network, tree, List.filled(network.radios.size, 0))
   colorer.fill(u32.max_value())
   colorer.into_table()
@@ -60,6 +70,9 @@ fn within_one_cycle(network: Network, tree: Tree) -> Timetable {
 // in the relays. Once a cycle gives every radio all of its cells, each relay has passed on as much
 // as it took in, so that cycle can repeat forever.
 fn pipelined(network: Network, tree: Tree, max_slots: u32) -> Timetable? {
+  proved require is_well_formed(network) and is_tree(network, tree)
+  claim if result is some(table) { is_conflict_free(network, table) }
+
   var leftovers = List.filled(network.radios.size, 0)
   var fewest_missing = Int.max_value(), stalls = 0
   while stalls < max_stalls {
