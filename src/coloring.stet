@@ -1,12 +1,14 @@
 // Fills one cycle, a slot at a time. It follows the packets as it goes, so that a radio is only
 // given a cell when it has something to send and its parent has room. That's what lines up a
 // reading's hops in consecutive slots.
-part coloring_air
+part coloring_air, coloring_packets
 
 import ./conflicts { can_share_a_cycle }
+import ./flow { front, received }
 import ./network { Network, RadioId, is_well_formed, portal }
 import ./routing { Tree, is_tree, parent_of }
 import ./timetable { Cell, Timetable }
+import ./workable { follows_routes, is_workable, level }
 
 // Bit n stands for channel n, so channels past the 64th go unused.
 type ChannelSet = u64
@@ -37,6 +39,7 @@ inline fn Airwaves.advance_to(edit self, slot: Int) {
 pub type Colorer {
   pub readonly network: read Network,
   pub readonly tree: ProofOnly<Tree>,
+  pub readonly leftovers: ProofOnly<List<Int>>,
   children: List<List<RadioId>>,
   all_channels: ChannelSet,
   relays: List<Relay>,
@@ -49,7 +52,10 @@ pub type Colorer {
 // `leftovers` has the packets that each relay still holds from the cycle before.
 pub fn Colorer.new(network: Network, tree: Tree, leftovers: [Int]) -> Colorer {
   proved require is_well_formed(network) and is_tree(network, tree)
-  claim identical(result.network, network) and identical(result.tree, tree)
+  proved require leaves_room(network, leftovers)
+  claim identical(result.network, network)
+    and identical(result.tree, tree)
+    and result.leftovers == leftovers
   claim is_between_slots(result)
 
   var children = List.filled(network.radios.size, List<RadioId>())
@@ -74,6 +80,7 @@ pub fn Colorer.new(network: Network, tree: Tree, leftovers: [Int]) -> Colorer {
   var colorer = Colorer {
     network,
     tree: proof_only(tree),
+    leftovers: proof_only(leftovers),
     children,
     all_channels: first_channels(network.channels),
     relays,
@@ -112,13 +119,23 @@ pub fn Colorer.fill(edit self, max_slots: u32) {
   }
 }
 
-pub fn Colorer.missing_cells(self) -> Int { @relays.sum(relay => relay.unsent) }
+pub fn Colorer.missing_cells(self) -> Int {
+  proved require is_between_slots(self)
+  claim result >= 0 and (result == 0) == is_finished(self)
 
-pub fn Colorer.held(self, id: Int) -> Int { @relays[id].held }
+  @relays.sum(relay => relay.unsent)
+}
+
+pub fn Colorer.held(self, id: Int) -> Int {
+  claim if is_between_slots(self) and id != portal { result >= 0 }
+
+  @relays[id].held
+}
 
 pub fn Colorer.into_table(take self) -> Timetable {
   proved require is_between_slots(self)
   claim conflicts.is_conflict_free(old @network, result)
+  claim if is_finished(old self) { is_workable(old @network, old @tree, result) }
 
   Timetable { length: @slots_used, cells: @cells }
 }
@@ -137,22 +154,36 @@ fn Colorer.fill_slot(edit self) {
 fn Colorer.place_cells(edit self) {
   proved require is_between_slots(self)
   claim is_placing(self, old @cells.size) and are_relays(@network, @ready)
+  claim is_counted(self, old @cells.size)
 
   // The radios with the most left to do choose first, since the cycle lasts until they finish.
   @ready.sort_by_int(id => -(@relays[id].unsent + @relays[id].unreceived))
   for i in 0..@ready.size {
-    invariant is_placing(self, old @cells.size)
+    invariant is_placing(self, old @cells.size) and (old @cells).is_prefix_of(@cells)
+    invariant follows_routes(@tree, @cells)
+      and every k in old @cells.size..@cells.size { is_able(@relays, @cells[k].sender) }
 
     @try_to_place(@ready[i], proof_only(old @cells.size))
+  }
+
+  prove every id in 1..@relays.size {
+    every done in 0..=old @cells.size {
+      front(@cells, done, id) == front(old @cells, done, id)
+        and level(@network.radios, @cells, done, id) == level(@network.radios, old @cells, done, id)
+    }
+  } by {
+    workable.earlier_counts_stay(old @cells, @cells, done, id)
   }
 }
 
 fn Colorer.move_packets(edit self, first_cell: Int) {
-  claim if is_set_up(old self) { is_set_up(self) }
+  proved require is_set_up(self) and is_placing(self, first_cell) and is_counted(self, first_cell)
+  claim is_set_up(self) and is_counted(self, @cells.size)
 
   for i in first_cell..@cells.size {
-    invariant if is_set_up(old self) { is_set_up(self) }
+    invariant is_set_up(self) and is_counted(self, i)
 
+    prove every k in i + 1..@cells.size { not conflicts.share_a_radio(@cells[i], @cells[k]) }
     @move_packet(@cells[i])
   }
 }
@@ -160,24 +191,32 @@ fn Colorer.move_packets(edit self, first_cell: Int) {
 // Only the cells from first_cell on can have changed who is able to send.
 fn Colorer.update_ready(edit self, first_cell: Int) {
   proved require is_set_up(self) and are_relays(@network, @ready)
-  claim is_set_up(self) and are_relays(@network, @ready)
+  claim is_set_up(self) and same_counts(old @relays, @relays)
+  claim every id in @ready { is_able(@relays, id) }
 
-  for id in @ready {
-    invariant is_set_up(self)
+  for at, id in @ready {
+    invariant is_set_up(self) and same_counts(old @relays, @relays)
+    invariant every k in 0..at {
+      @relays[@ready[k]].is_listed == is_able(old @relays, @ready[k])
+    }
 
     @relays[id].is_listed = can_send(@relays, id)
   }
 
   @ready.retain(id => @relays[id].is_listed)
   for i in first_cell..@cells.size {
-    invariant is_set_up(self) and are_relays(@network, @ready)
+    invariant is_set_up(self)
+      and same_counts(old @relays, @relays)
+      and every id in @ready { is_able(@relays, id) }
 
     Cell { sender, receiver, .. } = @cells[i]
     @list_if_ready(receiver)
     was_full = @relays[sender].held + 1 == @relays[sender].buffer
     if was_full {
       for k in 0..@children[sender].size {
-        invariant is_set_up(self) and are_relays(@network, @ready)
+        invariant is_set_up(self)
+          and same_counts(old @relays, @relays)
+          and every id in @ready { is_able(@relays, id) }
 
         @list_if_ready(@children[sender][k])
       }
@@ -190,6 +229,11 @@ fn Colorer.update_ready(edit self, first_cell: Int) {
 fn Colorer.try_to_place(edit self, sender: RadioId, first_cell: ProofOnly<Int>) {
   proved require is_set_up(self) and is_placing(self, first_cell) and 0 < sender < @relays.size
   claim is_placing(self, first_cell)
+  claim @cells == old @cells
+    or (@cells.size == old @cells.size + 1
+      and (old @cells).is_prefix_of(@cells)
+      and @cells[old @cells.size].sender == sender
+      and @cells[old @cells.size].receiver == @relays[sender].parent)
 
   receiver = @relays[sender].parent
   slot = @slots_used
@@ -274,6 +318,8 @@ fn Colorer.list_if_ready(edit self, id: RadioId) {
 }
 
 fn can_send(relays: [Relay], id: RadioId) -> Bool {
+  claim result == is_able(relays, id)
+
   relay = relays[id]
   parent = relays[relay.parent]
   relay.unsent > 0 and relay.held > 0 and (relay.parent == portal or parent.held < parent.buffer)

@@ -13,7 +13,7 @@ spec fn is_set_up(colorer: Colorer) -> Bool {
     and is_tree(network, colorer.tree)
     and colorer.relays.size == network.radios.size
     and colorer.children.size == network.radios.size
-    and colorer.relays[portal].unsent <= 0
+    and colorer.relays[portal].unsent == 0
     and (every channel in 0..64 {
       has_bit(colorer.all_channels, channel) == (channel < network.channels)
     })
@@ -26,7 +26,8 @@ spec fn is_set_up(colorer: Colorer) -> Bool {
 
 pub spec fn is_between_slots(colorer: Colorer) -> Bool {
   is_set_up(colorer)
-    and are_relays(colorer.network, colorer.ready)
+    and is_counted(colorer, colorer.cells.size)
+    and (every id in colorer.ready { is_able(colorer.relays, id) })
     and can_share_a_cycle(colorer.network, colorer.slots_used, colorer.cells)
 }
 

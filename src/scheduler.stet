@@ -5,12 +5,19 @@ import ./lower_bound
 import ./network { Network, RadioId, is_well_formed, portal }
 import ./routing { Tree, is_tree }
 import ./timetable { Timetable }
+import ./workable { is_workable }
 
 // How many cycles in a row may bring no progress before a length is given up. On random mines, 50
 // shortened the cycles by less than 0.1% more.
 const max_stalls = 8
 
 pub type Refusal = no_traffic | overfull(RadioId) | cycle_too_short(asked: u32, found: u32)
+
+spec fn can_be_scheduled(network: Network, tree: Tree) -> Bool {
+  is_well_formed(network)
+    and is_tree(network, tree)
+    and every radio in network.radios { radio.sends <= radio.buffer }
+}
 
 pub fn schedule(network: Network, tree: Tree) -> Timetable {
   proved require is_well_formed(network) and is_tree(network, tree)
@@ -38,8 +45,9 @@ pub fn schedule(network: Network, tree: Tree) -> Timetable {
 // Tries the lower bound, which usually works, and otherwise bisects between that and the given
 // table.
 fn shorten(network: Network, tree: Tree, take start: Timetable) -> Timetable {
-  proved require is_well_formed(network) and is_tree(network, tree)
+  proved require can_be_scheduled(network, tree)
   claim if is_conflict_free(network, start) { is_conflict_free(network, result) }
+  claim if is_workable(network, tree, start) { is_workable(network, tree, result) }
 
   var best = start
   var target = lower_bound.shortest_cycle(network, tree), too_short = target - 1
@@ -57,7 +65,7 @@ fn shorten(network: Network, tree: Tree, take start: Timetable) -> Timetable {
 
 // Takes every reading to the portal in the cycle that it was made in, which is always possible.
 fn within_one_cycle(network: Network, tree: Tree) -> Timetable {
-  proved require is_well_formed(network) and is_tree(network, tree)
+  proved require can_be_scheduled(network, tree)
   claim is_conflict_free(network, result)
 
   var colorer = Colorer.new(network, tree, List.filled(network.radios.size, 0))
@@ -70,12 +78,14 @@ fn within_one_cycle(network: Network, tree: Tree) -> Timetable {
 // in the relays. Once a cycle gives every radio all of its cells, each relay has passed on as much
 // as it took in, so that cycle can repeat forever.
 fn pipelined(network: Network, tree: Tree, max_slots: u32) -> Timetable? {
-  proved require is_well_formed(network) and is_tree(network, tree)
-  claim if result is some(table) { is_conflict_free(network, table) }
+  proved require can_be_scheduled(network, tree)
+  claim if result is some(table) { is_workable(network, tree, table) }
 
   var leftovers = List.filled(network.radios.size, 0)
   var fewest_missing = Int.max_value(), stalls = 0
   while stalls < max_stalls {
+    invariant coloring.leaves_room(network, leftovers)
+
     var colorer = Colorer.new(network, tree, leftovers)
     colorer.fill(max_slots)
     missing = colorer.missing_cells()
@@ -85,6 +95,8 @@ fn pipelined(network: Network, tree: Tree, max_slots: u32) -> Timetable? {
 
     // These are only a guess at the settled state, in which a relay has room for its own readings.
     for id, radio in network.radios {
+      invariant coloring.leaves_room(network, leftovers)
+
       leftovers[id] = min(colorer.held(id), radio.buffer - radio.sends)
     }
   }
