@@ -1,7 +1,7 @@
 // Fills one cycle, a slot at a time. It follows the packets as it goes, so that a radio is only
 // given a cell when it has something to send and its parent has room. That's what lines up a
 // reading's hops in consecutive slots.
-part coloring_air, coloring_packets
+part coloring_air, coloring_packets, coloring_progress
 
 import ./conflicts { can_share_a_cycle }
 import ./flow { front, received }
@@ -59,8 +59,9 @@ pub fn Colorer.new(network: Network, tree: Tree, leftovers: [Int]) -> Colorer {
   claim is_between_slots(result)
 
   var children = List.filled(network.radios.size, List<RadioId>())
-  for id in tree.parents_first {
+  for at, id in tree.parents_first {
     invariant every siblings in children { are_relays(network, siblings) }
+    invariant every k in 0..at { has_every_child(children, tree, tree.parents_first[k]) }
 
     children[tree.routes[id].uplink.to].push(id)
   }
@@ -90,8 +91,14 @@ pub fn Colorer.new(network: Network, tree: Tree, leftovers: [Int]) -> Colorer {
     slots_used: 0,
   }
 
-  for id in tree.parents_first {
-    invariant is_between_slots(colorer)
+  proof starts_with_every_cell_unsent(colorer.relays, tree, colorer.relays.size)
+  spec first_relays = colorer.relays
+  for at, id in tree.parents_first {
+    invariant is_set_up(colorer)
+      and is_list_true(colorer)
+      and same_counts(first_relays, colorer.relays)
+    invariant unsent_cells(colorer.relays) == workable.cell_count(tree)
+    invariant every k in 0..at { is_listed_if_able(colorer.relays, tree.parents_first[k]) }
 
     colorer.list_if_ready(id)
   }
@@ -111,11 +118,20 @@ fn first_channels(count: u32) -> ChannelSet {
 pub fn Colorer.fill(edit self, max_slots: u32) {
   proved require is_between_slots(self)
   claim is_between_slots(self)
+  claim if starts_empty(self) and workable.cell_count(@tree) <= max_slots { is_finished(self) }
 
   while @slots_used < max_slots and not @ready.is_empty() {
     invariant is_between_slots(self)
 
     @fill_slot()
+  }
+
+  prove if starts_empty(self) and @ready.is_empty() {
+    every id in 1..@relays.size { @relays[id].unsent == 0 }
+  } by {
+    prove every id in 1..@relays.size { @relays[id].unsent == 0 } by {
+      stuck_relays_are_finished(self, id)
+    }
   }
 }
 
@@ -141,20 +157,23 @@ pub fn Colorer.into_table(take self) -> Timetable {
 }
 
 fn Colorer.fill_slot(edit self) {
-  proved require is_between_slots(self)
+  proved require is_between_slots(self) and not @ready.is_empty()
   claim is_between_slots(self)
 
   first_cell = @cells.size
   @place_cells()
   @move_packets(first_cell)
+  spec moved = @relays
   @update_ready(first_cell)
+  proof same_counts_same_total(moved, @relays, moved.size)
   @slots_used += 1
 }
 
 fn Colorer.place_cells(edit self) {
   proved require is_between_slots(self)
-  claim is_placing(self, old @cells.size) and are_relays(@network, @ready)
-  claim is_counted(self, old @cells.size)
+  claim is_placing(self, old @cells.size) and is_counted(self, old @cells.size)
+  claim is_list_true(self) and is_fresh(@air, @slots_used + 1)
+  claim (old @ready).is_empty() or @cells.size > old @cells.size
 
   // The radios with the most left to do choose first, since the cycle lasts until they finish.
   @ready.sort_by_int(id => -(@relays[id].unsent + @relays[id].unreceived))
@@ -162,6 +181,8 @@ fn Colorer.place_cells(edit self) {
     invariant is_placing(self, old @cells.size) and (old @cells).is_prefix_of(@cells)
     invariant follows_routes(@tree, @cells)
       and every k in old @cells.size..@cells.size { is_able(@relays, @cells[k].sender) }
+    invariant is_fresh(@air, @slots_used + 1)
+    invariant if i == 0 { is_fresh(@air, @slots_used) } else { @cells.size > old @cells.size }
 
     @try_to_place(@ready[i], proof_only(old @cells.size))
   }
@@ -179,47 +200,81 @@ fn Colorer.place_cells(edit self) {
 fn Colorer.move_packets(edit self, first_cell: Int) {
   proved require is_set_up(self) and is_placing(self, first_cell) and is_counted(self, first_cell)
   claim is_set_up(self) and is_counted(self, @cells.size)
+  claim unsent_cells(@relays) == unsent_cells(old @relays) - (@cells.size - first_cell)
+  claim every id, relay in @relays { relay.is_listed == (old @relays)[id].is_listed }
+  claim every id in 1..@relays.size {
+    if is_able(@relays, id) {
+      is_able(old @relays, id) or is_woken(@relays, @cells, first_cell, @cells.size, id)
+    }
+  }
 
   for i in first_cell..@cells.size {
     invariant is_set_up(self) and is_counted(self, i)
+    invariant unsent_cells(@relays) == unsent_cells(old @relays) - (i - first_cell)
+    invariant every id, relay in @relays { relay.is_listed == (old @relays)[id].is_listed }
+    invariant every id in 1..@relays.size {
+      if is_able(@relays, id) {
+        is_able(old @relays, id) or is_woken(@relays, @cells, first_cell, i, id)
+      }
+    }
 
     prove every k in i + 1..@cells.size { not conflicts.share_a_radio(@cells[i], @cells[k]) }
+    prove every k in first_cell..i { not conflicts.share_a_radio(@cells[k], @cells[i]) }
+    spec before = @relays
     @move_packet(@cells[i])
+    prove every id in 1..@relays.size {
+      if is_able(@relays, id) { is_able(before, id) or wakes(@relays, @cells[i], id) }
+    }
+
+    prove every id in 1..@relays.size {
+      every k in first_cell..i {
+        wakes(@relays, @cells[k], id) == wakes(before, @cells[k], id)
+      }
+    }
   }
 }
 
 // Only the cells from first_cell on can have changed who is able to send.
 fn Colorer.update_ready(edit self, first_cell: Int) {
-  proved require is_set_up(self) and are_relays(@network, @ready)
-  claim is_set_up(self) and same_counts(old @relays, @relays)
-  claim every id in @ready { is_able(@relays, id) }
+  proved require is_set_up(self)
+    and is_listed_up_to(self, first_cell)
+    and are_relays(@network, @ready)
+    and is_in_list_if_marked(self)
+  claim is_set_up(self) and is_list_true(self) and same_counts(old @relays, @relays)
+  claim every id in 1..@relays.size { is_listed_if_able(@relays, id) }
 
   for at, id in @ready {
-    invariant is_set_up(self) and same_counts(old @relays, @relays)
+    invariant is_set_up(self) and same_counts(old @relays, @relays) and is_in_list_if_marked(self)
     invariant every k in 0..at {
       @relays[@ready[k]].is_listed == is_able(old @relays, @ready[k])
     }
+
+    invariant keeps_listed(old @relays, @relays)
 
     @relays[id].is_listed = can_send(@relays, id)
   }
 
   @ready.retain(id => @relays[id].is_listed)
   for i in first_cell..@cells.size {
-    invariant is_set_up(self)
-      and same_counts(old @relays, @relays)
-      and every id in @ready { is_able(@relays, id) }
+    invariant is_set_up(self) and is_list_true(self) and same_counts(old @relays, @relays)
+    invariant is_listed_up_to(self, i)
 
+    spec before = @relays
     Cell { sender, receiver, .. } = @cells[i]
     @list_if_ready(receiver)
     was_full = @relays[sender].held + 1 == @relays[sender].buffer
     if was_full {
       for k in 0..@children[sender].size {
-        invariant is_set_up(self)
-          and same_counts(old @relays, @relays)
-          and every id in @ready { is_able(@relays, id) }
+        invariant is_set_up(self) and is_list_true(self) and same_counts(old @relays, @relays)
+        invariant keeps_listed(before, @relays) and is_listed_if_able(@relays, receiver)
+        invariant every j in 0..k { is_listed_if_able(@relays, @children[sender][j]) }
 
         @list_if_ready(@children[sender][k])
       }
+    }
+
+    prove every id in 1..@relays.size {
+      if wakes(before, @cells[i], id) { is_listed_if_able(@relays, id) }
     }
   }
 }
@@ -229,6 +284,8 @@ fn Colorer.update_ready(edit self, first_cell: Int) {
 fn Colorer.try_to_place(edit self, sender: RadioId, first_cell: ProofOnly<Int>) {
   proved require is_set_up(self) and is_placing(self, first_cell) and 0 < sender < @relays.size
   claim is_placing(self, first_cell)
+  claim if is_fresh(old @air, @slots_used + 1) { is_fresh(@air, @slots_used + 1) }
+  claim if is_fresh(old @air, @slots_used) { @cells.size > old @cells.size }
   claim @cells == old @cells
     or (@cells.size == old @cells.size + 1
       and (old @cells).is_prefix_of(@cells)
@@ -244,6 +301,8 @@ fn Colorer.try_to_place(edit self, sender: RadioId, first_cell: ProofOnly<Int>) 
   prove is_placing(self, first_cell)
   if @air[sender].is_busy or @air[receiver].is_busy { return }
   free = @all_channels & ~(@air[sender].heard_receivers | @air[receiver].heard_senders)
+  prove has_bit(@all_channels, 0)
+  prove if is_fresh(before, slot) { free == @all_channels }
   if free == 0 { return }
 
   channel = free.trailing_zeros()
@@ -266,6 +325,7 @@ fn Colorer.try_to_place(edit self, sender: RadioId, first_cell: ProofOnly<Int>) 
 inline fn mark(edit air: [Airwaves], network: Network, cell: Cell) {
   proved require cell.channel < 64
   claim keeps_marks(old air, air, cell.slot) and is_marked(network, air, cell)
+  claim if is_fresh(old air, cell.slot + 1) { is_fresh(air, cell.slot + 1) }
 
   Cell { slot, channel, sender, receiver } = cell
   air[sender].advance_to(slot)
@@ -276,6 +336,7 @@ inline fn mark(edit air: [Airwaves], network: Network, cell: Cell) {
     invariant keeps_marks(old air, air, slot)
       and is_busy(air, slot, sender)
       and is_busy(air, slot, receiver)
+    invariant if is_fresh(old air, slot + 1) { is_fresh(air, slot + 1) }
     invariant every k in 0..at { hears_a_sender(air, cell, network.radios[sender].hears[k]) }
 
     air[id].advance_to(slot)
@@ -286,6 +347,7 @@ inline fn mark(edit air: [Airwaves], network: Network, cell: Cell) {
     invariant keeps_marks(old air, air, slot)
       and is_busy(air, slot, sender)
       and is_busy(air, slot, receiver)
+    invariant if is_fresh(old air, slot + 1) { is_fresh(air, slot + 1) }
     invariant every other in network.radios[sender].hears { hears_a_sender(air, cell, other) }
     invariant every k in 0..at {
       hears_a_receiver(air, cell, network.radios[receiver].hears[k])

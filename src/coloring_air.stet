@@ -17,6 +17,7 @@ spec fn is_set_up(colorer: Colorer) -> Bool {
     and (every channel in 0..64 {
       has_bit(colorer.all_channels, channel) == (channel < network.channels)
     })
+    and (every id in 1..network.radios.size { has_every_child(colorer.children, colorer.tree, id) })
     and (every siblings in colorer.children { are_relays(network, siblings) })
     and every id, relay in colorer.relays {
       relay.parent == parent_of(colorer.tree.routes, id)
@@ -27,7 +28,7 @@ spec fn is_set_up(colorer: Colorer) -> Bool {
 pub spec fn is_between_slots(colorer: Colorer) -> Bool {
   is_set_up(colorer)
     and is_counted(colorer, colorer.cells.size)
-    and (every id in colorer.ready { is_able(colorer.relays, id) })
+    and is_making_progress(colorer)
     and can_share_a_cycle(colorer.network, colorer.slots_used, colorer.cells)
 }
 

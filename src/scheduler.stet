@@ -13,6 +13,9 @@ const max_stalls = 8
 
 pub type Refusal = no_traffic | overfull(RadioId) | cycle_too_short(asked: u32, found: u32)
 
+// Slots are numbered in 32 bits, which is enough even if each of the cells needs its own.
+pub spec fn is_countable(tree: Tree) -> Bool { workable.cell_count(tree) <= u32.max_value() }
+
 spec fn can_be_scheduled(network: Network, tree: Tree) -> Bool {
   is_well_formed(network)
     and is_tree(network, tree)
@@ -22,6 +25,7 @@ spec fn can_be_scheduled(network: Network, tree: Tree) -> Bool {
 pub fn schedule(network: Network, tree: Tree) -> Timetable {
   proved require is_well_formed(network) and is_tree(network, tree)
   claim if succeeds { is_conflict_free(network, result) }
+  claim if succeeds and is_countable(tree) { is_workable(network, tree, result) }
 
   if tree.routes[portal].load == 0 { fail Refusal.no_traffic }
   if network.radios.find_where(radio => radio.sends > radio.buffer) is some(id) {
@@ -67,6 +71,7 @@ fn shorten(network: Network, tree: Tree, take start: Timetable) -> Timetable {
 fn within_one_cycle(network: Network, tree: Tree) -> Timetable {
   proved require can_be_scheduled(network, tree)
   claim is_conflict_free(network, result)
+  claim if is_countable(tree) { is_workable(network, tree, result) }
 
   var colorer = Colorer.new(network, tree, List.filled(network.radios.size, 0))
   colorer.fill(u32.max_value())

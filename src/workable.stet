@@ -42,9 +42,70 @@ pub spec fn is_workable(network: Network, tree: Tree, table: Timetable) -> Bool 
     and fits_buffers(network.radios, table.cells)
 }
 
+// The cells in a table for these routes, which is one for each hop of each packet.
+pub spec fn cell_count(tree: Tree) -> Int {
+  range_list(1, tree.routes.size).sum(id => load_of(tree.routes, id))
+}
+
 // Adding cells doesn't change what the earlier ones did.
 pub proof fn earlier_counts_stay(cells: [Cell], longer: [Cell], done: Int, id: Int) {
   require cells.is_prefix_of(longer), 0 <= done <= cells.size
   claim front(longer, done, id) == front(cells, done, id)
   claim received(longer, done, id) == received(cells, done, id)
+}
+
+pub proof fn received_from_children(
+  network: Network,
+  tree: Tree,
+  cells: [Cell],
+  done: Int,
+  id: Int,
+) {
+  require is_tree(network, tree), follows_routes(tree, cells), 0 <= done <= cells.size
+  claim received(cells, done, id)
+    == tree.parents_first.sum(child => sent_to(tree, cells, done, child, id))
+
+  if done == 0 { return }
+  received_from_children(network, tree, cells, done - 1, id)
+  if tree.parents_first.find(cells[done - 1].sender) is some(at) {
+    sum_differs_at(
+      tree.parents_first,
+      at,
+      child => sent_to(tree, cells, done, child, id),
+      child => sent_to(tree, cells, done - 1, child, id),
+    )
+  }
+}
+
+pub spec fn sent_to(tree: Tree, cells: [Cell], done: Int, sender: Int, receiver: Int) -> Int {
+  if parent_of(tree.routes, sender) == receiver { front(cells, done, sender) } else { 0 }
+}
+
+// A radio has all that it carries once its children have sent all of theirs.
+pub proof fn receives_its_load(network: Network, tree: Tree, cells: [Cell], id: Int) {
+  require is_tree(network, tree), follows_routes(tree, cells), 0 <= id < network.radios.size
+  require every child in 1..tree.routes.size {
+    if parent_of(tree.routes, child) == id {
+      front(cells, cells.size, child) == tree.routes[child].load
+    }
+  }
+
+  claim network.radios[id].sends + received(cells, cells.size, id) == tree.routes[id].load
+
+  received_from_children(network, tree, cells, cells.size, id)
+  prove tree.parents_first.sum(child => sent_to(tree, cells, cells.size, child, id))
+    == inflow(tree.routes, tree.parents_first, id)
+}
+
+pub proof fn receives_no_more(network: Network, tree: Tree, cells: [Cell], id: Int) {
+  require is_tree(network, tree), follows_routes(tree, cells), 0 <= id < network.radios.size
+  require every child in 1..tree.routes.size {
+    front(cells, cells.size, child) <= tree.routes[child].load
+  }
+
+  claim network.radios[id].sends + received(cells, cells.size, id) <= tree.routes[id].load
+
+  received_from_children(network, tree, cells, cells.size, id)
+  prove tree.parents_first.sum(child => sent_to(tree, cells, cells.size, child, id))
+    <= inflow(tree.routes, tree.parents_first, id)
 }
