@@ -1,8 +1,12 @@
 // Works out how full each relay gets and how long its readings take, once the table has settled
 // into repeating itself with every cell in use. Relays send their oldest packet first.
-import ./network { Network, portal }
-import ./routing { Tree }
-import ./timetable { Timetable }
+part forecast_proof
+
+import ./flow { arrival, back, front }
+import ./network { Network, Radio, is_well_formed, portal }
+import ./routing { Tree, is_tree, load_of, parent_of }
+import ./timetable { Cell, Timetable }
+import ./workable { is_workable, level }
 
 // In a cycle, a relay's packets line up in this order: those left from the last cycle, its own new
 // readings, and those that it receives. A packet's place is its position in that line.
@@ -14,33 +18,16 @@ pub data Forecast {
 }
 
 pub fn forecast(network: Network, tree: Tree, table: Timetable) -> List<Forecast> {
+  claim if can_be_forecast(network, tree, table) { flow.is_sound(network.radios, table, result) }
+
   var forecasts = buffer_levels(network, table)
-
-  // First note where each packet that's sent ends up: its place at the parent, or at the portal,
-  // the time.
-  var next_place =
-    List.filled_by(forecasts.size, id => { forecasts[id].leftover + network.radios[id].sends })
-  for cell in table.cells {
-    ends_up = if cell.receiver == portal { Int(cell.slot) + 1 } else { next_place[cell.receiver] }
-    forecasts[cell.sender].arrivals.push(ends_up)
-    next_place[cell.receiver] += 1
-  }
-
-  // Then turn places into times, working away from the portal.
-  for id in tree.parents_first {
-    parent = tree.routes[id].uplink.to
-    var arrivals = replace(edit forecasts[id].arrivals, [])
-    if parent != portal {
-      for edit arrival in arrivals { arrival = forecasts[parent].arrivals[arrival] }
-    }
-
-    // The last packets in line are left over, and take the first places of the next cycle.
-    edit own = forecasts[id]
-    for place in 0..own.leftover { arrivals.push(arrivals[place] + table.length) }
-
-    sends = network.radios[id].sends
-    if sends > 0 { own.delay = arrivals[own.leftover + sends - 1] }
-    own.arrivals = arrivals
+  note_places(edit forecasts, network, proof_only(tree), table)
+  spec placed = forecasts
+  turn_into_times(edit forecasts, network, tree, table)
+  prove if can_be_forecast(network, tree, table) {
+    flow.is_sound(network.radios, table, forecasts)
+  } by {
+    timed_is_sound(network, tree, table, placed, forecasts)
   }
 
   forecasts
@@ -49,9 +36,27 @@ pub fn forecast(network: Network, tree: Tree, table: Timetable) -> List<Forecast
 // Runs a cycle from empty buffers, letting them go below zero. A relay's deepest shortfall is what
 // it comes to have left over.
 fn buffer_levels(network: Network, table: Timetable) -> List<Forecast> {
+  spec is_fair = has_fair_cells(network, table.cells)
+  claim if is_fair { has_levels(network.radios, table.cells, result) }
+  claim every found in result { found.arrivals.is_empty() and found.delay == 0 }
+
+  spec (radios, cells) = (network.radios, table.cells)
   var levels = network.radios.map(radio => Int(radio.sends))
   var lowest = List.filled(levels.size, 0), highest = copy levels
-  for cell in table.cells {
+  prove if is_fair {
+    every id in 1..radios.size { level(radios, cells, 0, id) <= radios[id].buffer }
+  }
+
+  for at, cell in table.cells {
+    invariant if is_fair { lowest[portal] == 0 and highest[portal] == 0 }
+    invariant if is_fair {
+      every id in 1..radios.size { levels[id] == level(radios, cells, at, id) }
+    }
+
+    invariant if is_fair {
+      every id in 1..radios.size { spans(radios, cells, at, id, lowest[id], highest[id]) }
+    }
+
     levels[cell.sender] -= 1
     lowest[cell.sender] = min(lowest[cell.sender], levels[cell.sender])
     if cell.receiver == portal { continue }
@@ -63,4 +68,124 @@ fn buffer_levels(network: Network, table: Timetable) -> List<Forecast> {
     leftover: -lowest[id],
     peak: highest[id] - lowest[id],
   })
+}
+
+// Notes where each packet that's sent ends up: its place at the parent, or at the portal, the time.
+fn note_places(
+  edit forecasts: [Forecast],
+  network: Network,
+  tree: ProofOnly<Tree>,
+  table: Timetable,
+) {
+  spec is_fair = can_be_forecast(network, tree, table)
+    and forecasts.size == network.radios.size
+    and every found in old forecasts { found.arrivals.is_empty() }
+  claim has_same_levels(old forecasts, forecasts)
+  claim every id, found in forecasts { found.delay == (old forecasts)[id].delay }
+  claim if is_fair {
+    has_places(network.radios, tree, table, forecasts, table.cells.size)
+  }
+
+  claim if is_fair { forecasts[portal].arrivals.is_empty() }
+
+  var next_place =
+    List.filled_by(forecasts.size, id => { forecasts[id].leftover + network.radios[id].sends })
+  for at, cell in table.cells {
+    invariant has_same_levels(old forecasts, forecasts)
+    invariant every id, found in forecasts { found.delay == (old forecasts)[id].delay }
+    invariant every id, place in next_place {
+      place == back(network.radios, forecasts, table.cells, at, id)
+    }
+
+    invariant if is_fair { has_places(network.radios, tree, table, forecasts, at) }
+    invariant if is_fair { forecasts[portal].arrivals.is_empty() }
+
+    ends_up = if cell.receiver == portal { Int(cell.slot) + 1 } else { next_place[cell.receiver] }
+    forecasts[cell.sender].arrivals.push(ends_up)
+    next_place[cell.receiver] += 1
+  }
+}
+
+// Turns places into times, working away from the portal.
+fn turn_into_times(edit forecasts: [Forecast], network: Network, tree: Tree, table: Timetable) {
+  spec is_fair = is_placed(network, tree, table, old forecasts)
+  claim has_same_levels(old forecasts, forecasts)
+  claim if is_fair { forecasts[portal] == (old forecasts)[portal] }
+  claim if is_fair {
+    every id in 1..forecasts.size {
+      is_timed(network.radios, tree, table.length, old forecasts, forecasts, id)
+    }
+  }
+
+  spec order = tree.parents_first
+  for at, id in tree.parents_first {
+    invariant has_same_levels(old forecasts, forecasts)
+    invariant if is_fair { forecasts[portal] == (old forecasts)[portal] }
+    invariant if is_fair {
+      every k in at..order.size { forecasts[order[k]] == (old forecasts)[order[k]] }
+    }
+
+    invariant if is_fair {
+      every k in 0..at {
+        is_timed(network.radios, tree, table.length, old forecasts, forecasts, order[k])
+      }
+    }
+
+    parent = tree.routes[id].uplink.to
+    prove if is_fair {
+      places_fit(network.radios, tree, table.length, old forecasts, id)
+    } by {
+      placed_fits(network, tree, table, old forecasts, id)
+    }
+
+    prove if is_fair and parent != portal {
+      any k in 0..at { order[k] == parent }
+    }
+
+    prove if is_fair and parent != portal {
+      is_timed(network.radios, tree, table.length, old forecasts, forecasts, parent)
+    }
+
+    spec before = forecasts
+    var arrivals = replace(edit forecasts[id].arrivals, [])
+    if parent != portal {
+      for edit time in arrivals { time = forecasts[parent].arrivals[time] }
+    }
+
+    prove if is_fair and parent != portal {
+      every k, time in arrivals { time == arrival(before[parent], before[id].arrivals[k]) }
+    }
+
+    prove if is_fair { is_steady(arrivals, arrivals.size, table.length) }
+
+    edit own = forecasts[id]
+    add_leftovers(edit arrivals, own.leftover, table.length)
+    sends = network.radios[id].sends
+    if sends > 0 { own.delay = arrivals[own.leftover + sends - 1] }
+    own.arrivals = arrivals
+    prove if is_fair {
+      is_timed(network.radios, tree, table.length, old forecasts, forecasts, id)
+    }
+
+    prove if is_fair {
+      every k in 0..at { order[k] != id and parent_of(tree.routes, order[k]) != id }
+    }
+  }
+}
+
+// The last packets in line are left over, and take the first places of the next cycle.
+fn add_leftovers(edit arrivals: List<Int>, leftover: Int, length: u32) {
+  spec load = old arrivals.size
+  spec is_fair = 0 <= leftover <= load
+  claim if is_fair {
+    arrivals.size == load + leftover and (old arrivals).is_prefix_of(arrivals)
+  }
+
+  claim if is_fair {
+    every place in 0..leftover { arrivals[load + place] == arrivals[place] + length }
+  }
+
+  claim if is_fair and is_steady(old arrivals, load, length) { is_steady(arrivals, load, length) }
+
+  for place in 0..leftover { arrivals.push(arrivals[place] + length) }
 }
