@@ -56,7 +56,7 @@ pub fn Colorer.new(network: Network, tree: Tree, leftovers: [Int]) -> Colorer {
   claim identical(result.network, network)
     and identical(result.tree, tree)
     and result.leftovers == leftovers
-  claim is_between_slots(result)
+  claim is_between_slots(result) and result.slots_used == 0
 
   var children = List.filled(network.radios.size, List<RadioId>())
   for at, id in tree.parents_first {
@@ -117,11 +117,11 @@ fn first_channels(count: u32) -> ChannelSet {
 // nearest the portal can always send.
 pub fn Colorer.fill(edit self, max_slots: u32) {
   proved require is_between_slots(self)
-  claim is_between_slots(self)
+  claim is_between_slots(self) and @slots_used <= max(old @slots_used, max_slots)
   claim if starts_empty(self) and workable.cell_count(@tree) <= max_slots { is_finished(self) }
 
   while @slots_used < max_slots and not @ready.is_empty() {
-    invariant is_between_slots(self)
+    invariant is_between_slots(self) and @slots_used <= max(old @slots_used, max_slots)
 
     @fill_slot()
   }
@@ -150,7 +150,7 @@ pub fn Colorer.held(self, id: Int) -> Int {
 
 pub fn Colorer.into_table(take self) -> Timetable {
   proved require is_between_slots(self)
-  claim conflicts.is_conflict_free(old @network, result)
+  claim conflicts.is_conflict_free(old @network, result) and result.length == old @slots_used
   claim if is_finished(old self) { is_workable(old @network, old @tree, result) }
 
   Timetable { length: @slots_used, cells: @cells }
@@ -158,7 +158,7 @@ pub fn Colorer.into_table(take self) -> Timetable {
 
 fn Colorer.fill_slot(edit self) {
   proved require is_between_slots(self) and not @ready.is_empty()
-  claim is_between_slots(self)
+  claim is_between_slots(self) and @slots_used == old @slots_used + 1
 
   first_cell = @cells.size
   @place_cells()

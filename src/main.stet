@@ -4,12 +4,11 @@
 import cli
 import io
 import system
-import ./forecast
 import ./network { loss_free }
-import ./plan { Plan }
+import ./planner
 import ./report
 import ./routing
-import ./scheduler
+import ./scheduler { Refusal }
 import ./simulation { Conditions, Cycles, Percent }
 import ./survey
 
@@ -50,13 +49,14 @@ fn run(options: Options) {
     fail Failure { exit_code: refused, message: "no links lead from {name} to the portal" }
   }
 
-  table = scheduler.schedule(network, tree) catch refusal {
-    fail Failure { exit_code: refused, message: report.refusal(network, refusal) }
-  }
-
-  forecasts = forecast.forecast(network, tree, table)
-  plan = Plan.accept(network, table, forecasts) catch fault {
-    panic("the scheduler made a bad plan: {fault}")
+  plan = planner.make_plan(network, tree) catch fault {
+    match fault {
+      Refusal(reason) => fail Failure {
+        exit_code: refused,
+        message: report.refusal(network, reason),
+      }
+      else => panic("the scheduler made a bad plan: {fault}")
+    }
   }
 
   conditions = Conditions {

@@ -78,9 +78,11 @@ pub spec fn can_reach_portal(radios: [Radio], id: Int, hops: Int) -> Bool {
 // several tie, it takes the parent with the least to carry, since the busiest radio sets the cycle.
 pub fn route(network: Network) -> Tree {
   proved require is_well_formed(network)
+  claim terminates
   claim if succeeds { is_tree(network, result) }
   claim if fails Unreachable { radio } {
-    every hops: Int { not can_reach_portal(network.radios, radio, hops) }
+    radio < network.radios.size
+      and every hops: Int { not can_reach_portal(network.radios, radio, hops) }
   }
 
   costs = path_costs(network)
@@ -161,13 +163,15 @@ fn path_costs(network: Network) -> List<Int> {
   proved require is_well_formed(network)
   claim if succeeds { result.size == network.radios.size }
   claim if fails Unreachable { radio } {
-    every hops: Int { not can_reach_portal(network.radios, radio, hops) }
+    radio < network.radios.size
+      and every hops: Int { not can_reach_portal(network.radios, radio, hops) }
   }
 
   var costs: List<Int?> = List.filled(network.radios.size, none)
   var frontier = Heap<(Int, RadioId)>()
   frontier.push((0, portal), (a, b) => a < b)
   while frontier.pop((a, b) => a < b) is some((cost, id)) {
+    decreases (costs.count(found => found is none), frontier.size)
     invariant is_found(costs, frontier.items(), portal)
     invariant every k in 0..costs.size {
       if costs[k] is not none {

@@ -53,3 +53,14 @@ proof fn every_path_is_followed(radios: [Radio], costs: [Int?], id: Int, hops: I
     }
   }
 }
+
+pub proof fn portal_carries_most(network: Network, tree: Tree, id: Int) {
+  require is_tree(network, tree), 0 <= id < network.radios.size
+  decreases tree.routes[id].hops
+  claim tree.routes[id].load <= tree.routes[portal].load
+
+  if id == portal { return }
+  parent = parent_of(tree.routes, id)
+  prove tree.routes[id].load <= inflow(tree.routes, tree.parents_first, parent)
+  portal_carries_most(network, tree, parent)
+}

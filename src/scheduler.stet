@@ -26,6 +26,20 @@ pub fn schedule(network: Network, tree: Tree) -> Timetable {
   proved require is_well_formed(network) and is_tree(network, tree)
   claim if succeeds { is_conflict_free(network, result) }
   claim if succeeds and is_countable(tree) { is_workable(network, tree, result) }
+  claim if succeeds and network.cycle is some(asked) { result.length == asked }
+  claim if fails :no_traffic {
+    every radio in network.radios { radio.sends == 0 }
+  }
+
+  claim if fails :overfull(id) {
+    id < network.radios.size and network.radios[id].sends > network.radios[id].buffer
+  }
+
+  claim if fails :cycle_too_short(asked, found) { network.cycle == asked and asked < found }
+
+  prove every id, radio in network.radios { radio.sends <= tree.routes[portal].load } by {
+    routing.portal_carries_most(network, tree, id)
+  }
 
   if tree.routes[portal].load == 0 { fail Refusal.no_traffic }
   if network.radios.find_where(radio => radio.sends > radio.buffer) is some(id) {
@@ -56,6 +70,9 @@ fn shorten(network: Network, tree: Tree, take start: Timetable) -> Timetable {
   var best = start
   var target = lower_bound.shortest_cycle(network, tree), too_short = target - 1
   while target < best.length {
+    invariant too_short < target or target >= best.length
+    decreases best.length - too_short
+
     match take pipelined(network, tree, u32(target)) {
       some(table) => best = table
       none => too_short = target
@@ -84,11 +101,14 @@ fn within_one_cycle(network: Network, tree: Tree) -> Timetable {
 // as it took in, so that cycle can repeat forever.
 fn pipelined(network: Network, tree: Tree, max_slots: u32) -> Timetable? {
   proved require can_be_scheduled(network, tree)
-  claim if result is some(table) { is_workable(network, tree, table) }
+  claim if result is some(table) {
+    is_workable(network, tree, table) and table.length <= max_slots
+  }
 
   var leftovers = List.filled(network.radios.size, 0)
   var fewest_missing = Int.max_value(), stalls = 0
   while stalls < max_stalls {
+    decreases (fewest_missing, max_stalls - stalls)
     invariant coloring.leaves_room(network, leftovers)
 
     var colorer = Colorer.new(network, tree, leftovers)

@@ -1,0 +1,27 @@
+// Goes from routes to an accepted plan, and says when there's sure to be one.
+import ./forecast
+import ./network { Network, is_well_formed }
+import ./plan { Plan }
+import ./routing { Tree, is_tree }
+import ./scheduler { Refusal, is_countable }
+
+pub fn make_plan(network: Network, tree: Tree) -> Plan {
+  proved require is_well_formed(network) and is_tree(network, tree)
+
+  // The scheduler may refuse, but what it makes always passes the checks.
+  claim if is_countable(tree) { succeeds or fails Refusal }
+  claim if is_countable(tree) and is_plannable(network) { succeeds }
+  claim if succeeds { identical(result.network, network) }
+  claim terminates
+
+  table = scheduler.schedule(network, tree)
+  forecasts = forecast.forecast(network, tree, table)
+  Plan.accept(network, table, forecasts)
+}
+
+// Something is sent, each radio can hold its own readings, and the survey leaves the cycle open.
+pub spec fn is_plannable(network: Network) -> Bool {
+  (any radio in network.radios { radio.sends > 0 })
+    and (every radio in network.radios { radio.sends <= radio.buffer })
+    and network.cycle is none
+}
