@@ -109,6 +109,9 @@ pub fn route(network: Network) -> Tree {
     invariant adds_up(network, routes, order[..at])
 
     spec before = routes
+
+    // So the panic below can't happen.
+    prove not choices[id].is_empty()
     uplink = choices[id].min_by(link => routes[link.to].load) else panic("a path has a first link")
     routes[id].uplink = uplink
     routes[uplink.to].load += routes[id].load
@@ -162,6 +165,12 @@ fn link_cost(link: Link) -> Int { 100_000_000 / link.quality }
 fn path_costs(network: Network) -> List<Int> {
   proved require is_well_formed(network)
   claim if succeeds { result.size == network.radios.size }
+  claim if succeeds {
+    every id in 1..result.size {
+      any link in network.radios[id].links { result[link.to] + link_cost(link) == result[id] }
+    }
+  }
+
   claim if fails Unreachable { radio } {
     radio < network.radios.size
       and every hops: Int { not can_reach_portal(network.radios, radio, hops) }
@@ -172,6 +181,7 @@ fn path_costs(network: Network) -> List<Int> {
   frontier.push((0, portal), (a, b) => a < b)
   while frontier.pop((a, b) => a < b) is some((cost, id)) {
     decreases (costs.count(found => found is none), frontier.size)
+    invariant are_real_paths(network.radios, costs, frontier.items())
     invariant is_found(costs, frontier.items(), portal)
     invariant every k in 0..costs.size {
       if costs[k] is not none {
@@ -182,6 +192,7 @@ fn path_costs(network: Network) -> List<Int> {
     if costs[id] is not none { continue }
     costs[id] = cost
     for at, link in network.radios[id].links {
+      invariant are_real_paths(network.radios, costs, frontier.items())
       invariant is_found(costs, frontier.items(), portal)
       invariant every k in 0..costs.size {
         if costs[k] is not none and k != id {

@@ -31,6 +31,21 @@ spec fn is_found(costs: [Int?], frontier: [(Int, RadioId)], id: Int) -> Bool {
   (0 <= id < costs.size and costs[id] is not none) or any entry in frontier { entry.1 == id }
 }
 
+// A path of this cost starts with a link to a radio whose cost is settled.
+spec fn is_real_path(radios: [Radio], costs: [Int?], id: Int, cost: Int) -> Bool {
+  id == portal
+    or (0 < id < radios.size and any link in radios[id].links {
+      costs.get(link.to) is some(some(rest)) and rest + link_cost(link) == cost
+    })
+}
+
+spec fn are_real_paths(radios: [Radio], costs: [Int?], frontier: [(Int, RadioId)]) -> Bool {
+  (every entry in frontier { is_real_path(radios, costs, entry.1, entry.0) })
+    and every id, found in costs {
+      if found is some(cost) { is_real_path(radios, costs, id, cost) }
+    }
+}
+
 proof fn every_path_is_followed(radios: [Radio], costs: [Int?], id: Int, hops: Int) {
   require costs.size == radios.size,
     0 <= id < costs.size,
