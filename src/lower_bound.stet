@@ -1,33 +1,98 @@
 // Says how short a cycle could possibly be on the chosen routes. It's where the search stops, and
 // it tells the user how much a better table could gain.
-import ./network { Network, RadioId, portal }
-import ./routing { Tree }
+part lower_bound_proof
+
+import ./conflicts { is_conflict_free }
+import ./flow { front, received }
+import ./network { Network, RadioId, is_well_formed, portal }
+import ./routing { Tree, is_tree, load_of, parent_of }
+import ./timetable { Cell, Timetable }
+import ./workable { carries_everything }
+
+// The table gets a cycle's packets along these routes without a conflict, whatever buffers it
+// needs.
+pub spec fn serves(network: Network, tree: Tree, table: Timetable) -> Bool {
+  is_well_formed(network)
+    and is_tree(network, tree)
+    and is_conflict_free(network, table)
+    and carries_everything(tree, table.cells)
+}
 
 pub fn shortest_cycle(network: Network, tree: Tree) -> Int {
-  max(busiest_radio(network, tree), crowded_cells(network, tree).ceil_div(network.channels))
+  claim every table: Timetable {
+    if serves(network, tree, table) { table.length >= result }
+  }
+
+  crowd = find_crowd(network, tree)
+  crowded_cells = crowd.sum(id => tree.routes[id].load)
+  prove every table: Timetable {
+    if serves(network, tree, table) { crowded_cells <= table.length * network.channels }
+  } by {
+    crowd_takes_turns(network, tree, table, crowd)
+  }
+
+  max(busiest_radio(network, tree), crowded_cells.ceil_div(network.channels))
 }
 
 // A radio needs a slot for each packet that it receives, and another for each that it sends.
 fn busiest_radio(network: Network, tree: Tree) -> Int {
+  claim every table: Timetable {
+    if serves(network, tree, table) { table.length >= result }
+  }
+
+  prove every table: Timetable {
+    if serves(network, tree, table) { has_time_for_each_radio(network, tree, table.length) }
+  } by {
+    radios_take_turns(network, tree, table)
+  }
+
   var most = tree.routes[portal].load
   for id in tree.parents_first {
+    invariant every table: Timetable {
+      if serves(network, tree, table) { table.length >= most }
+    }
+
     most = max(most, 2 * tree.routes[id].load - network.radios[id].sends)
   }
 
   most
 }
 
-// Counts the cells of some uplinks that all conflict with each other, so that no two of those cells
-// can share a slot and a channel. It takes the uplinks greedily, heaviest first.
-fn crowded_cells(network: Network, tree: Tree) -> Int {
+// Finds the senders of some uplinks that all conflict with each other, so that no two of their
+// cells can share a slot and a channel. It takes the uplinks greedily, heaviest first.
+fn find_crowd(network: Network, tree: Tree) -> List<RadioId> {
+  spec is_fair = is_well_formed(network) and is_tree(network, tree)
+  claim if is_fair { is_crowd(network, tree, result) }
+
   var crowd = List<RadioId>()
 
   // These say which radios the sender in hand hears, and which its parent does.
   var near_sender = List.filled(network.radios.size, portal), near_parent = copy near_sender
-  for sender in tree.parents_first.sorted_by(id => -tree.routes[id].load) {
+  heaviest_first = tree.parents_first.sorted_by(id => -tree.routes[id].load)
+  prove if is_fair {
+    routing.lists_each_relay(heaviest_first, network.radios.size)
+  }
+
+  for at, sender in heaviest_first {
+    invariant if is_fair { is_crowd(network, tree, crowd) }
+    invariant if is_fair {
+      every k in at..heaviest_first.size { not crowd.has(heaviest_first[k]) }
+    }
+
+    invariant if is_fair { are_true_marks(network, tree, near_sender, near_parent) }
+
     parent = tree.routes[sender].uplink.to
-    for id in network.radios[sender].hears { near_sender[id] = sender }
-    for id in network.radios[parent].hears { near_parent[id] = sender }
+    for id in network.radios[sender].hears {
+      invariant if is_fair { are_true_marks(network, tree, near_sender, near_parent) }
+
+      near_sender[id] = sender
+    }
+
+    for id in network.radios[parent].hears {
+      invariant if is_fair { are_true_marks(network, tree, near_sender, near_parent) }
+
+      near_parent[id] = sender
+    }
 
     // Two uplinks conflict if they interfere, as those to one parent do, or if one feeds the other.
     conflicts_with_all = crowd.all(other => {
@@ -40,5 +105,5 @@ fn crowded_cells(network: Network, tree: Tree) -> Int {
     if conflicts_with_all { crowd.push(sender) }
   }
 
-  crowd.sum(id => tree.routes[id].load)
+  crowd
 }
