@@ -1,6 +1,6 @@
 // Runs packets through a table. A relay sends its oldest packet in each of its cells, and keeps it
 // for its next cell if the link loses it. A packet that reaches a full relay is dropped.
-part simulation_proof
+part simulation_proof, simulation_readings
 
 import random { Rng }
 import ./flow
@@ -56,12 +56,29 @@ pub spec fn unaccounted(tallies: [Tally]) -> Int {
 pub fn run(plan: Plan, conditions: Conditions) -> List<Tally> {
   claim if is_loss_free(conditions) { meets_forecasts(result, plan.forecasts) }
   claim unaccounted(result) == 0
+  claim result.size == plan.network.radios.size
+
+  // A run that did nothing would meet those, so these say what it has to do.
+  claim every id, tally in result {
+    planned = plan.network.radios[id].sends * conditions.cycles
+    0 <= tally.delivered <= tally.made <= planned
+      and (conditions.load < 100 or tally.made == planned)
+  }
+
+  claim if is_loss_free(conditions) {
+    every tally in result { tally.delivered == tally.made }
+  }
 
   var mine = Mine.new(plan.network.radios.size)
   var rng = random.new(conditions.seed), cycle = 0, now = 0
   while cycle < conditions.cycles or mine.queues.any(queue => not queue.is_empty()) {
     invariant if is_loss_free(conditions) { is_rested(mine, plan, now) }
     invariant is_balanced(mine)
+    invariant is_traceable(mine) and mine.tallies.size == plan.network.radios.size and cycle >= 0
+    invariant every id, tally in mine.tallies {
+      planned = plan.network.radios[id].sends * min(cycle, conditions.cycles)
+      tally.made <= planned and (conditions.load < 100 or tally.made == planned)
+    }
 
     load = if cycle < conditions.cycles { conditions.load } else { 0 }
     mine.make_readings(plan, load, now, edit rng)
@@ -70,6 +87,7 @@ pub fn run(plan: Plan, conditions: Conditions) -> List<Tally> {
     now += plan.table.length
   }
 
+  prove every tally in mine.tallies { tally.delivered <= tally.made }
   mine.tallies
 }
 
@@ -87,10 +105,14 @@ inline fn happens(chance: Percent, edit rng: Rng) -> Bool {
 fn Mine.make_readings(edit self, plan: Plan, load: Percent, now: Int, edit rng: Rng) {
   claim if is_rested(old self, plan, now) { is_on_track(self, plan, 0, now) }
   claim if is_balanced(old self) { is_balanced(self) }
+  claim if is_traceable(old self) { is_traceable(self) }
+  claim has_made(old @tallies, @tallies, plan, load, plan.network.radios.size, 0)
 
   spec was_rested = is_rested(self, plan, now)
   for id, radio in plan.network.radios {
     for done in 0..radio.sends {
+      invariant has_made(old @tallies, @tallies, plan, load, id, done)
+      invariant if is_traceable(old self) { is_traceable(self) }
       invariant if was_rested { is_filled_up_to(self, plan, id, done, now) }
 
       if happens(load, edit rng) {
@@ -107,10 +129,14 @@ fn Mine.follow_table(edit self, plan: Plan, conditions: Conditions, now: Int, ed
   }
 
   claim if is_balanced(old self) { is_balanced(self) }
+  claim if is_traceable(old self) { is_traceable(self) }
+  claim every id, tally in @tallies { tally.made == (old @tallies)[id].made }
 
   spec is_ideal = is_loss_free(conditions) and is_on_track(self, plan, 0, now)
   for at, cell in plan.table.cells {
     invariant if is_ideal { is_on_track(self, plan, at, now) }
+    invariant if is_traceable(old self) { is_traceable(self) }
+    invariant every id, tally in @tallies { tally.made == (old @tallies)[id].made }
 
     @use_cell(plan, at, conditions.qualities[cell.sender], now, edit rng)
   }
@@ -123,6 +149,8 @@ inline fn Mine.use_cell(edit self, plan: Plan, at: Int, quality: Quality, now: I
   }
 
   claim if is_balanced(old self) { is_balanced(self) }
+  claim if is_traceable(old self) { is_traceable(self) }
+  claim every id, tally in @tallies { tally.made == (old @tallies)[id].made }
 
   cell = plan.table.cells[at]
   if @queues[cell.sender].is_empty() { return }
