@@ -1,12 +1,13 @@
 // Runs packets through a table. A relay sends its oldest packet in each of its cells, and keeps it
 // for its next cell if the link loses it. A packet that reaches a full relay is dropped.
-part simulation_proof, simulation_readings
+part simulation_proof, simulation_readings, simulation_records
 
 import random { Rng }
 import ./flow
 import ./forecast { Forecast }
 import ./network { Quality, RadioId, portal }
 import ./plan { Plan }
+import ./timetable { Cell }
 
 pub type Percent = Int where 0 <= it <= 100
 
@@ -52,6 +53,25 @@ pub spec fn unaccounted(tallies: [Tally]) -> Int {
   tallies.sum(tally => tally.made - tally.delivered - tally.dropped)
 }
 
+// No cell takes a packet more than one hop nearer the portal. That's true of the printed hops.
+pub spec fn are_hop_counts(plan: Plan, hops: [Int]) -> Bool {
+  hops.size == plan.network.radios.size > 0
+    and hops[portal] == 0
+    and every cell in plan.table.cells {
+      (hops.get(cell.sender) else 0) <= (hops.get(cell.receiver) else 0) + 1
+    }
+}
+
+pub spec fn takes_a_slot_per_hop(tallies: [Tally], hops: [Int]) -> Bool {
+  every id, tally in tallies {
+    tally.delivered == 0 or tally.worst_delay >= (hops.get(id) else 0)
+  }
+}
+
+pub spec fn has_held_own_readings(tallies: [Tally], plan: Plan) -> Bool {
+  every id, tally in tallies { tally.peak >= (plan.network.radios.get(id)?.sends else 0) }
+}
+
 // Starts with empty buffers, and runs on after the last reading until they're empty again.
 pub fn run(plan: Plan, conditions: Conditions) -> List<Tally> {
   claim if is_loss_free(conditions) { meets_forecasts(result, plan.forecasts) }
@@ -69,11 +89,22 @@ pub fn run(plan: Plan, conditions: Conditions) -> List<Tally> {
     every tally in result { tally.delivered == tally.made }
   }
 
+  claim every hops: List<Int> {
+    if are_hop_counts(plan, hops) { takes_a_slot_per_hop(result, hops) }
+  }
+
+  claim if conditions.load == 100 and conditions.cycles > 0 { has_held_own_readings(result, plan) }
+
   var mine = Mine.new(plan.network.radios.size)
   var rng = random.new(conditions.seed), cycle = 0, now = 0
   while cycle < conditions.cycles or mine.queues.any(queue => not queue.is_empty()) {
     invariant if is_loss_free(conditions) { is_rested(mine, plan, now) }
     invariant is_balanced(mine)
+    invariant is_unhurried(mine, plan, 0, now) and are_peaks_current(mine)
+    invariant if conditions.load == 100 and min(cycle, conditions.cycles) > 0 {
+      has_held_own_readings(mine.tallies, plan)
+    }
+
     invariant is_traceable(mine) and mine.tallies.size == plan.network.radios.size and cycle >= 0
     invariant every id, tally in mine.tallies {
       planned = plan.network.radios[id].sends * min(cycle, conditions.cycles)
@@ -106,11 +137,22 @@ fn Mine.make_readings(edit self, plan: Plan, load: Percent, now: Int, edit rng: 
   claim if is_rested(old self, plan, now) { is_on_track(self, plan, 0, now) }
   claim if is_balanced(old self) { is_balanced(self) }
   claim if is_traceable(old self) { is_traceable(self) }
+  claim if is_unhurried(old self, plan, 0, now) { is_unhurried(self, plan, 0, now) }
+  claim keeps_records(old self, self)
+  claim if load == 100 and are_peaks_current(old self) { has_held_own_readings(@tallies, plan) }
   claim has_made(old @tallies, @tallies, plan, load, plan.network.radios.size, 0)
 
   spec was_rested = is_rested(self, plan, now)
   for id, radio in plan.network.radios {
     for done in 0..radio.sends {
+      invariant if is_unhurried(old self, plan, 0, now) { is_unhurried(self, plan, 0, now) }
+      invariant keeps_records(old self, self)
+      invariant if load == 100 and are_peaks_current(old self) {
+        (done == 0 or (id < @queues.size and @queues[id].size >= done)) and every k in 0..id {
+          k >= @tallies.size or @tallies[k].peak >= plan.network.radios[k].sends
+        }
+      }
+
       invariant has_made(old @tallies, @tallies, plan, load, id, done)
       invariant if is_traceable(old self) { is_traceable(self) }
       invariant if was_rested { is_filled_up_to(self, plan, id, done, now) }
@@ -131,14 +173,29 @@ fn Mine.follow_table(edit self, plan: Plan, conditions: Conditions, now: Int, ed
   claim if is_balanced(old self) { is_balanced(self) }
   claim if is_traceable(old self) { is_traceable(self) }
   claim every id, tally in @tallies { tally.made == (old @tallies)[id].made }
+  claim if is_unhurried(old self, plan, 0, now) {
+    is_unhurried(self, plan, 0, now + plan.table.length)
+  }
+
+  claim keeps_records(old self, self)
 
   spec is_ideal = is_loss_free(conditions) and is_on_track(self, plan, 0, now)
   for at, cell in plan.table.cells {
     invariant if is_ideal { is_on_track(self, plan, at, now) }
+    invariant if is_unhurried(old self, plan, 0, now) { is_unhurried(self, plan, at, now) }
+    invariant keeps_records(old self, self)
     invariant if is_traceable(old self) { is_traceable(self) }
     invariant every id, tally in @tallies { tally.made == (old @tallies)[id].made }
 
+    spec before = self
     @use_cell(plan, at, conditions.qualities[cell.sender], now, edit rng)
+    prove every hops: List<Int> {
+      if are_hop_counts(plan, hops) and is_paced(before, plan, hops, at, now) {
+        is_paced(self, plan, hops, at + 1, now)
+      }
+    } by {
+      stays_paced(before, self, plan, hops, at, now)
+    }
   }
 }
 
@@ -151,6 +208,9 @@ inline fn Mine.use_cell(edit self, plan: Plan, at: Int, quality: Quality, now: I
   claim if is_balanced(old self) { is_balanced(self) }
   claim if is_traceable(old self) { is_traceable(self) }
   claim every id, tally in @tallies { tally.made == (old @tallies)[id].made }
+  claim keeps_records(old self, self)
+  claim moves_only_its_packet(old @queues, @queues, plan.table.cells[at])
+  claim times_its_packet(old self, @tallies, plan.table.cells[at], now)
 
   cell = plan.table.cells[at]
   if @queues[cell.sender].is_empty() { return }
