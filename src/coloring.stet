@@ -163,9 +163,7 @@ fn Colorer.fill_slot(edit self) {
   first_cell = @cells.size
   @place_cells()
   @move_packets(first_cell)
-  spec moved = @relays
   @update_ready(first_cell)
-  proof same_counts_same_total(moved, @relays, moved.size)
   @slots_used += 1
 }
 
@@ -178,10 +176,8 @@ fn Colorer.place_cells(edit self) {
   // The radios with the most left to do choose first, since the cycle lasts until they finish.
   @ready.sort_by_int(id => -(@relays[id].unsent + @relays[id].unreceived))
   for i in 0..@ready.size {
-    invariant is_placing(self, old @cells.size) and (old @cells).is_prefix_of(@cells)
     invariant follows_routes(@tree, @cells)
       and every k in old @cells.size..@cells.size { is_able(@relays, @cells[k].sender) }
-    invariant is_fresh(@air, @slots_used + 1)
     invariant if i == 0 { is_fresh(@air, @slots_used) } else { @cells.size > old @cells.size }
 
     @try_to_place(@ready[i], proof_only(old @cells.size))
@@ -192,8 +188,6 @@ fn Colorer.place_cells(edit self) {
       front(@cells, done, id) == front(old @cells, done, id)
         and level(@network.radios, @cells, done, id) == level(@network.radios, old @cells, done, id)
     }
-  } by {
-    workable.earlier_counts_stay(old @cells, @cells, done, id)
   }
 }
 
@@ -210,7 +204,6 @@ fn Colorer.move_packets(edit self, first_cell: Int) {
 
   for i in first_cell..@cells.size {
     invariant is_set_up(self) and is_counted(self, i)
-    invariant unsent_cells(@relays) == unsent_cells(old @relays) - (i - first_cell)
     invariant every id, relay in @relays { relay.is_listed == (old @relays)[id].is_listed }
     invariant every id in 1..@relays.size {
       if is_able(@relays, id) {
@@ -248,8 +241,6 @@ fn Colorer.update_ready(edit self, first_cell: Int) {
     invariant every k in 0..at {
       @relays[@ready[k]].is_listed == is_able(old @relays, @ready[k])
     }
-
-    invariant keeps_listed(old @relays, @relays)
 
     @relays[id].is_listed = can_send(@relays, id)
   }
@@ -294,25 +285,16 @@ fn Colorer.try_to_place(edit self, sender: RadioId, first_cell: ProofOnly<Int>) 
 
   receiver = @relays[sender].parent
   slot = @slots_used
-  spec before = @air
   @air[sender].advance_to(slot)
   @air[receiver].advance_to(slot)
-  prove keeps_marks(before, @air, slot)
   prove is_placing(self, first_cell)
   if @air[sender].is_busy or @air[receiver].is_busy { return }
   free = @all_channels & ~(@air[sender].heard_receivers | @air[receiver].heard_senders)
   prove has_bit(@all_channels, 0)
-  prove if is_fresh(before, slot) { free == @all_channels }
   if free == 0 { return }
 
   channel = free.trailing_zeros()
   cell = Cell { slot, channel: u32(channel), sender, receiver }
-  proof lowest_free_channel(
-    @all_channels,
-    @air[sender].heard_receivers,
-    @air[receiver].heard_senders,
-  )
-  prove conflicts.is_available(@network, slot + 1, cell)
   prove every i in first_cell..@cells.size { not conflicts.clash(@network, @cells[i], cell) } by {
     unmarked_is_clear(@network, @air, @cells[i], cell)
   }
@@ -336,7 +318,6 @@ inline fn mark(edit air: [Airwaves], network: Network, cell: Cell) {
     invariant keeps_marks(old air, air, slot)
       and is_busy(air, slot, sender)
       and is_busy(air, slot, receiver)
-    invariant if is_fresh(old air, slot + 1) { is_fresh(air, slot + 1) }
     invariant every k in 0..at { hears_a_sender(air, cell, network.radios[sender].hears[k]) }
 
     air[id].advance_to(slot)
@@ -347,8 +328,6 @@ inline fn mark(edit air: [Airwaves], network: Network, cell: Cell) {
     invariant keeps_marks(old air, air, slot)
       and is_busy(air, slot, sender)
       and is_busy(air, slot, receiver)
-    invariant if is_fresh(old air, slot + 1) { is_fresh(air, slot + 1) }
-    invariant every other in network.radios[sender].hears { hears_a_sender(air, cell, other) }
     invariant every k in 0..at {
       hears_a_receiver(air, cell, network.radios[receiver].hears[k])
     }

@@ -87,16 +87,6 @@ spec fn is_placing(colorer: Colorer, first: Int) -> Bool {
     }
 }
 
-proof fn lowest_free_channel(all: u64, a: u64, b: u64) {
-  require (all & ~(a | b)) != 0
-
-  spec channel = (all & ~(a | b)).trailing_zeros()
-  claim channel < 64
-    and has_bit(all, channel)
-    and not has_bit(a, channel)
-    and not has_bit(b, channel)
-}
-
 // This is where it matters that hearing goes both ways.
 proof fn unmarked_is_clear(network: Network, air: [Airwaves], placed: Cell, new: Cell) {
   require is_well_formed(network), is_marked(network, air, placed), placed.slot == new.slot

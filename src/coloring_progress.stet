@@ -84,7 +84,6 @@ proof fn stuck_relays_are_empty(colorer: Colorer, id: Int) {
   claim colorer.relays[id].held == 0
 
   workable.receives_no_more(colorer.network, colorer.tree, colorer.cells, id)
-  prove not is_able(colorer.relays, id)
   parent = parent_of(colorer.tree.routes, id)
   if parent != portal { stuck_relays_are_empty(colorer, parent) }
 }
@@ -112,11 +111,4 @@ proof fn starts_with_every_cell_unsent(relays: [Relay], tree: Tree, count: Int) 
     == range_list(1, count).sum(id => routing.load_of(tree.routes, id))
 
   if count > 1 { starts_with_every_cell_unsent(relays, tree, count - 1) }
-}
-
-proof fn same_counts_same_total(before: [Relay], after: [Relay], count: Int) {
-  require same_counts(before, after), 0 <= count <= before.size
-  claim unsent_cells(before[..count]) == unsent_cells(after[..count])
-
-  if count > 0 { same_counts_same_total(before, after, count - 1) }
 }

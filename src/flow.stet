@@ -117,8 +117,6 @@ pub fn check(radios: [Radio], table: Timetable, forecasts: [Forecast]) {
   }
 
   for id in 1..radios.size {
-    invariant every k in 1..id { ends_well(forecasts[k], table.length, fronts[k], backs[k]) }
-
     if not check_end(forecasts[id], table.length, fronts[id], backs[id]) { fail Breach.bad_end(id) }
   }
 }

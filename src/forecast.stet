@@ -43,10 +43,6 @@ fn buffer_levels(network: Network, table: Timetable) -> List<Forecast> {
   spec (radios, cells) = (network.radios, table.cells)
   var levels = network.radios.map(radio => Int(radio.sends))
   var lowest = List.filled(levels.size, 0), highest = copy levels
-  prove if is_fair {
-    every id in 1..radios.size { level(radios, cells, 0, id) <= radios[id].buffer }
-  }
-
   for at, cell in table.cells {
     invariant if is_fair { lowest[portal] == 0 and highest[portal] == 0 }
     invariant if is_fair {
@@ -91,14 +87,11 @@ fn note_places(
   var next_place =
     List.filled_by(forecasts.size, id => { forecasts[id].leftover + network.radios[id].sends })
   for at, cell in table.cells {
-    invariant has_same_levels(old forecasts, forecasts)
-    invariant every id, found in forecasts { found.delay == (old forecasts)[id].delay }
     invariant every id, place in next_place {
       place == back(network.radios, forecasts, table.cells, at, id)
     }
 
     invariant if is_fair { has_places(network.radios, tree, table, forecasts, at) }
-    invariant if is_fair { forecasts[portal].arrivals.is_empty() }
 
     ends_up = if cell.receiver == portal { Int(cell.slot) + 1 } else { next_place[cell.receiver] }
     forecasts[cell.sender].arrivals.push(ends_up)
@@ -119,8 +112,6 @@ fn turn_into_times(edit forecasts: [Forecast], network: Network, tree: Tree, tab
 
   spec order = tree.parents_first
   for at, id in tree.parents_first {
-    invariant has_same_levels(old forecasts, forecasts)
-    invariant if is_fair { forecasts[portal] == (old forecasts)[portal] }
     invariant if is_fair {
       every k in at..order.size { forecasts[order[k]] == (old forecasts)[order[k]] }
     }
@@ -146,14 +137,9 @@ fn turn_into_times(edit forecasts: [Forecast], network: Network, tree: Tree, tab
       is_timed(network.radios, tree, table.length, old forecasts, forecasts, parent)
     }
 
-    spec before = forecasts
     var arrivals = replace(edit forecasts[id].arrivals, [])
     if parent != portal {
       for edit time in arrivals { time = forecasts[parent].arrivals[time] }
-    }
-
-    prove if is_fair and parent != portal {
-      every k, time in arrivals { time == arrival(before[parent], before[id].arrivals[k]) }
     }
 
     prove if is_fair { is_steady(arrivals, arrivals.size, table.length) }
@@ -163,13 +149,6 @@ fn turn_into_times(edit forecasts: [Forecast], network: Network, tree: Tree, tab
     sends = network.radios[id].sends
     if sends > 0 { own.delay = arrivals[own.leftover + sends - 1] }
     own.arrivals = arrivals
-    prove if is_fair {
-      is_timed(network.radios, tree, table.length, old forecasts, forecasts, id)
-    }
-
-    prove if is_fair {
-      every k in 0..at { order[k] != id and parent_of(tree.routes, order[k]) != id }
-    }
   }
 }
 

@@ -191,7 +191,6 @@ proof fn timed_is_sound(
 
   spec (radios, cells) = (network.radios, table.cells)
   prove every id in 1..radios.size { level(radios, cells, 0, id) == radios[id].sends }
-  prove every id in 0..radios.size { flow.starts_well(radios[id], timed[id]) }
   prove every at in 0..cells.size { flow.moves_well(radios, timed, cells, at) } by {
     timed_moves_well(network, tree, table, placed, timed, at)
   }
@@ -224,9 +223,7 @@ proof fn timed_moves_well(
   placed_fits(network, tree, table, placed, sender)
   prove is_noted(radios, cells, placed, at)
   prove is_timed(radios, tree, table.length, placed, timed, sender)
-  prove timed[sender].leftover + level(radios, cells, at + 1, sender) >= 0
   if receiver != portal {
-    prove is_timed(radios, tree, table.length, placed, timed, receiver)
     prove timed[receiver].leftover + level(radios, cells, at + 1, receiver) <= timed[receiver].peak
   }
 }

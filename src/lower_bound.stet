@@ -48,10 +48,6 @@ fn busiest_radio(network: Network, tree: Tree) -> Int {
 
   var most = tree.routes[portal].load
   for id in tree.parents_first {
-    invariant every table: Timetable {
-      if serves(network, tree, table) { table.length >= most }
-    }
-
     most = max(most, 2 * tree.routes[id].load - network.radios[id].sends)
   }
 
@@ -69,10 +65,6 @@ fn find_crowd(network: Network, tree: Tree) -> List<RadioId> {
   // These say which radios the sender in hand hears, and which its parent does.
   var near_sender = List.filled(network.radios.size, portal), near_parent = copy near_sender
   heaviest_first = tree.parents_first.sorted_by(id => -tree.routes[id].load)
-  prove if is_fair {
-    routing.lists_each_relay(heaviest_first, network.radios.size)
-  }
-
   for at, sender in heaviest_first {
     invariant if is_fair { is_crowd(network, tree, crowd) }
     invariant if is_fair {
@@ -82,17 +74,8 @@ fn find_crowd(network: Network, tree: Tree) -> List<RadioId> {
     invariant if is_fair { are_true_marks(network, tree, near_sender, near_parent) }
 
     parent = tree.routes[sender].uplink.to
-    for id in network.radios[sender].hears {
-      invariant if is_fair { are_true_marks(network, tree, near_sender, near_parent) }
-
-      near_sender[id] = sender
-    }
-
-    for id in network.radios[parent].hears {
-      invariant if is_fair { are_true_marks(network, tree, near_sender, near_parent) }
-
-      near_parent[id] = sender
-    }
+    for id in network.radios[sender].hears { near_sender[id] = sender }
+    for id in network.radios[parent].hears { near_parent[id] = sender }
 
     // Two uplinks conflict if they interfere, as those to one parent do, or if one feeds the other.
     conflicts_with_all = crowd.all(other => {

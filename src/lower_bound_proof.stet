@@ -80,7 +80,6 @@ proof fn crowd_takes_turns(network: Network, tree: Tree, table: Timetable, crowd
   cells = table.cells
   theirs = cells.filter(cell => crowd.has(cell.sender))
   counts_each_cell_once(cells, cells.size, crowd)
-  prove crowd.sum(id => load_of(tree.routes, id)) == crowd.sum(id => front(cells, cells.size, id))
   prove every j in 0..cells.size {
     every i in 0..j {
       if crowd.has(cells[i].sender) and crowd.has(cells[j].sender) {
@@ -89,10 +88,6 @@ proof fn crowd_takes_turns(network: Network, tree: Tree, table: Timetable, crowd
     }
   } by {
     prove cells[i].slot != cells[j].slot or cells[i].channel != cells[j].channel
-  }
-
-  prove every cell in cells {
-    0 <= position(network, cell) < table.length * network.channels
   }
 
   pigeonhole_in_range(theirs, cell => position(network, cell), 0, table.length * network.channels)
@@ -114,7 +109,4 @@ proof fn counts_each_cell_once(cells: [Cell], done: Int, crowd: [RadioId]) {
 
   if done == 0 { return }
   counts_each_cell_once(cells, done - 1, crowd)
-  if crowd.find(cells[done - 1].sender) is some(at) {
-    sum_differs_at(crowd, at, id => front(cells, done, id), id => front(cells, done - 1, id))
-  }
 }

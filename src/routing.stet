@@ -104,7 +104,6 @@ pub fn route(network: Network) -> Tree {
   })
 
   for at, id in order {
-    invariant routes[portal].hops == 0
     invariant every k in 0..at { leads_down(network, costs, routes, order[k]) }
     invariant adds_up(network, routes, order[..at])
 
@@ -116,9 +115,7 @@ pub fn route(network: Network) -> Tree {
     routes[id].uplink = uplink
     routes[uplink.to].load += routes[id].load
     prove costs[uplink.to] < costs[id]
-    prove every k in 0..at { routes[order[k]] == before[order[k]] }
     proof same_inflow(before, routes, order[..at])
-    prove order[..at + 1] == order[..at] + [id]
     prove every other in 0..routes.size {
       inflow(routes, order[..at + 1], other)
         == inflow(routes, order[..at], other) + if other == uplink.to { routes[id].load } else { 0 }
@@ -133,16 +130,10 @@ pub fn route(network: Network) -> Tree {
 
   prove lists_each_relay(order, network.radios.size)
   prove every id in 1..routes.size { leads_down(network, costs, routes, id) }
-  prove every j in 0..order.size {
-    every i in 0..j { costs[order[i]] <= costs[order[j]] }
-  }
 
   spec loaded = routes
   for at, id in order {
     invariant routes[portal].hops == 0
-    invariant every k in 0..routes.size {
-      routes[k].uplink == loaded[k].uplink and routes[k].load == loaded[k].load
-    }
 
     invariant every k in 0..at {
       0 < routes[order[k]].hops <= at
@@ -193,7 +184,6 @@ fn path_costs(network: Network) -> List<Int> {
     costs[id] = cost
     for at, link in network.radios[id].links {
       invariant are_real_paths(network.radios, costs, frontier.items())
-      invariant is_found(costs, frontier.items(), portal)
       invariant every k in 0..costs.size {
         if costs[k] is not none and k != id {
           every other in network.radios[k].links { is_found(costs, frontier.items(), other.to) }

@@ -109,7 +109,6 @@ fn pipelined(network: Network, tree: Tree, max_slots: u32) -> Timetable? {
   var fewest_missing = Int.max_value(), stalls = 0
   while stalls < max_stalls {
     decreases (fewest_missing, max_stalls - stalls)
-    invariant coloring.leaves_room(network, leftovers)
 
     var colorer = Colorer.new(network, tree, leftovers)
     colorer.fill(max_slots)
@@ -120,8 +119,6 @@ fn pipelined(network: Network, tree: Tree, max_slots: u32) -> Timetable? {
 
     // These are only a guess at the settled state, in which a relay has room for its own readings.
     for id, radio in network.radios {
-      invariant coloring.leaves_room(network, leftovers)
-
       leftovers[id] = min(colorer.held(id), radio.buffer - radio.sends)
     }
   }

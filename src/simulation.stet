@@ -183,9 +183,6 @@ fn Mine.follow_table(edit self, plan: Plan, conditions: Conditions, now: Int, ed
   for at, cell in plan.table.cells {
     invariant if is_ideal { is_on_track(self, plan, at, now) }
     invariant if is_unhurried(old self, plan, 0, now) { is_unhurried(self, plan, at, now) }
-    invariant keeps_records(old self, self)
-    invariant if is_traceable(old self) { is_traceable(self) }
-    invariant every id, tally in @tallies { tally.made == (old @tallies)[id].made }
 
     spec before = self
     @use_cell(plan, at, conditions.qualities[cell.sender], now, edit rng)

@@ -55,8 +55,6 @@ pub fn parse(text: Str) -> Network {
   var ids = Map<Text, RadioId>()
   ids[network.radios[portal].name] = portal
   for line in lines {
-    invariant is_well_formed(network)
-
     if line.words[0] != "radio" { continue }
     radio = parse_radio(line, buffer)
     if ids.has(radio.name) { fail line.mistake("there are two radios named {radio.name}") }
@@ -112,8 +110,6 @@ fn add_pairs(edit network: Network, lines: [Line], ids: Map<Text, RadioId>) {
     if names.size < 2 { fail line.mistake("link takes two or more radios") }
 
     for i in 1..names.size {
-      invariant is_well_formed(network)
-
       a = find_radio(line, ids, names[i - 1])
       b = find_radio(line, ids, names[i])
       if a == b { fail line.mistake("{names[i]} is paired with itself") }

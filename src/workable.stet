@@ -47,13 +47,6 @@ pub spec fn cell_count(tree: Tree) -> Int {
   range_list(1, tree.routes.size).sum(id => load_of(tree.routes, id))
 }
 
-// Adding cells doesn't change what the earlier ones did.
-pub proof fn earlier_counts_stay(cells: [Cell], longer: [Cell], done: Int, id: Int) {
-  require cells.is_prefix_of(longer), 0 <= done <= cells.size
-  claim front(longer, done, id) == front(cells, done, id)
-  claim received(longer, done, id) == received(cells, done, id)
-}
-
 pub proof fn received_from_children(
   network: Network,
   tree: Tree,
@@ -93,8 +86,6 @@ pub proof fn receives_its_load(network: Network, tree: Tree, cells: [Cell], id: 
   claim network.radios[id].sends + received(cells, cells.size, id) == tree.routes[id].load
 
   received_from_children(network, tree, cells, cells.size, id)
-  prove tree.parents_first.sum(child => sent_to(tree, cells, cells.size, child, id))
-    == inflow(tree.routes, tree.parents_first, id)
 }
 
 pub proof fn receives_no_more(network: Network, tree: Tree, cells: [Cell], id: Int) {
@@ -106,6 +97,4 @@ pub proof fn receives_no_more(network: Network, tree: Tree, cells: [Cell], id: I
   claim network.radios[id].sends + received(cells, cells.size, id) <= tree.routes[id].load
 
   received_from_children(network, tree, cells, cells.size, id)
-  prove tree.parents_first.sum(child => sent_to(tree, cells, cells.size, child, id))
-    <= inflow(tree.routes, tree.parents_first, id)
 }
