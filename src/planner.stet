@@ -1,9 +1,11 @@
 // Goes from routes to an accepted plan, and says when there's sure to be one.
 import ./forecast
+import ./lower_bound
 import ./network { Network, is_well_formed }
 import ./plan { Plan }
 import ./routing { Tree, is_tree }
 import ./scheduler { Refusal, is_countable }
+import ./simulation
 
 pub fn make_plan(network: Network, tree: Tree) -> Plan {
   proved require is_well_formed(network) and is_tree(network, tree)
@@ -13,6 +15,12 @@ pub fn make_plan(network: Network, tree: Tree) -> Plan {
   claim if is_countable(tree) and is_plannable(network) { succeeds }
   claim if succeeds { identical(result.network, network) }
   claim terminates
+
+  // So the claims about the lower bound, and about a run's delays, apply to what's printed.
+  claim if succeeds and is_countable(tree) {
+    lower_bound.serves(network, tree, result.table)
+      and simulation.are_hop_counts(result, tree.routes.map(route => route.hops))
+  }
 
   table = scheduler.schedule(network, tree)
   forecasts = forecast.forecast(network, tree, table)
