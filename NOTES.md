@@ -10,6 +10,8 @@
 - **A short cycle and a short delay can pull apart.** The spec asks for the short cycle, so it wins.
 - **Lossy links get no spare slots,** since the spec promises nothing for them. The simulation shows
   what they cost.
+- **The spec sets no limit on traffic,** so nor does the survey, beyond 32 bits for each count. The
+  table is held in memory, so billions of packets in a cycle would exhaust it and not be refused.
 
 ## Rules that must always hold
 1. Two transmissions that interfere never share both a slot and a channel.
@@ -24,14 +26,18 @@
 - A relay sends its oldest packet first. One that the link loses is tried again in the relay's next
   cell, with no limit, and acknowledgments are never lost. A packet that finds a relay full is
   dropped, and so is a new reading.
-- Every radio has one parent. Among equally good paths, it takes the parent that carries least.
+- Every radio has one parent. Among equally good paths, it takes the parent that carries least so
+  far, with the farthest radios choosing first. Each link's expected transmissions are rounded down
+  to a millionth, which can break a tie.
 - A network is refused if any radio can't reach the portal, even one that sends nothing, if a radio
   makes more packets than it can hold, or if nothing is sent at all.
-- A survey's `cycle` is refused if no table is found for it, which is the one exception to rule 6.
-  Any cycle that's as long as the one found without that line is accepted. Asking for a slightly
+- A survey's `cycle` is refused if no table is found for it. That and a network that sends nothing
+  are the only exceptions to rule 6.
+- Any cycle that's as long as the one found without that line is accepted. Asking for a slightly
   longer one can cut the delay.
 - A pair of radios may be listed only once, whether as a link or as interference.
 - A name is one word, in any language, without `%`, `>`, `#` or control characters.
+- A time in a survey is rounded down to the microsecond.
 - Counts in a survey are 32-bit numbers, and `--cycles` goes up to a billion. A plan uses at most 64
   channels.
 - The same survey and options always print the same output.
