@@ -28,6 +28,11 @@ test "a lone sensor far down a tunnel gets a short cycle, and its readings never
   expect forecast.forecast(network, tree, table)[40].delay == 40
 }
 
+test "a sensor with no room to spare doesn't lengthen the cycle of the tunnel that it's in" {
+  sends = List.filled(14, 0) + [1] + List.filled(19, 0) + [1]
+  expect table_for(tunnel(sends, "channels 2\nbuffer 1")).length == 4
+}
+
 // The cycles are as short as can be, shorter than the tunnel, about as long, and much longer.
 test "a lone sensor's readings never wait, whatever cycle the survey sets" {
   slots = each(3, 4, 7, 20, 39, 40, 41, 200)
