@@ -97,6 +97,14 @@ test "every mine gets a plan that keeps the rules" (seed: u64) with scenarios {
   })
 }
 
+test "a long mine with no room to spare gets a plan that keeps the rules" (seed: u64)
+    with scenarios {
+  mine = model.sparse_mine(seed)
+  with_tool(() => {
+    mine.audit(run_command("--cycles 100", input: mine.survey()).stdout, 100)
+  })
+}
+
 // All but five of these get the shortest cycle that there is, and those five take one slot more.
 test "no table for a small mine beats the printed bound" with scenarios {
   with_tool(() => {

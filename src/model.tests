@@ -45,6 +45,28 @@ pub fn tidy_mine(seed: u64) -> Mine {
   mine
 }
 
+// Makes long tunnels with few branches and few sensors, in which no radio has room to spare.
+pub fn sparse_mine(seed: u64) -> Mine {
+  var rng = random.new(seed)
+  var mine = Mine {
+    channels: rng.between(1, 3),
+    sends: [0],
+    buffers: [0],
+    links: [],
+    interference: [],
+  }
+
+  size = rng.between(30, 100)
+  for id in 1..size {
+    sends = if id == size - 1 or rng.chance(0.06) { rng.between(1, 2) } else { 0 }
+    mine.sends.push(sends)
+    mine.buffers.push(max(sends, 1))
+    mine.links.push(Link { a: if rng.chance(0.98) { id - 1 } else { rng.below(id) }, b: id })
+  }
+
+  mine
+}
+
 // A batch of this many packets is expected to take a whole number of transmissions on each of these
 // links.
 const lossy_qualities = [90, 80, 75, 60, 50, 40, 30]

@@ -9,6 +9,12 @@ fn table_for(text: Str) -> Timetable {
   schedule(network, routing.route(network))
 }
 
+fn length_and_bound(text: Str) -> (Int, Int) {
+  network = survey.parse(text)
+  tree = routing.route(network)
+  (schedule(network, tree).length, lower_bound.shortest_cycle(network, tree))
+}
+
 // Both lengths are known to be the shortest: the first radio handles 2n - 1 packets, and on one
 // channel the first three links have to take turns.
 test "a tunnel of n sensors takes 2n - 1 slots, or 3n - 3 on one channel" {
@@ -31,6 +37,32 @@ test "a lone sensor far down a tunnel gets a short cycle, and its readings never
 test "a sensor with no room to spare doesn't lengthen the cycle of the tunnel that it's in" {
   sends = List.filled(14, 0) + [1] + List.filled(19, 0) + [1]
   expect table_for(tunnel(sends, "channels 2\nbuffer 1")).length == 4
+}
+
+// A reading takes many cycles to climb these, so wherever the sensors are, some cycle is likely to
+// end just as one of them is passed.
+test "a tunnel with up to three sensors meets the lower bound, wherever they are" {
+  var worse = List<Text>()
+  for size in [5, 12, 23, 40] {
+    for near in 0..size {
+      for middle in near..size {
+        sends = List.filled_by(size, i => Int(i == near or i == middle or i == size - 1))
+        for channels in 1..=2 {
+          (length, bound) = length_and_bound(tunnel(sends, "channels {channels}\nbuffer 1"))
+          if length > bound {
+            worse.push("{sends.map(n => "{n}").join("")} takes {length} slots for {bound}")
+          }
+        }
+      }
+    }
+  }
+
+  expect (worse.size, worse.first()) == (0, none)
+}
+
+test "long mines with few sensors are within 1% of the lower bound, all told" {
+  found = List.filled_by(300, seed => length_and_bound(model.sparse_mine(u64(seed)).survey()))
+  expect found.sum(((length, _)) => length) <= found.sum(((_, bound)) => bound) * 101 / 100
 }
 
 // The cycles are as short as can be, shorter than the tunnel, about as long, and much longer.
@@ -56,10 +88,9 @@ test "if the survey's cycle has a slot for every hop, no reading waits for the n
 test "random mines' cycles are within 5% of the lower bound, all told" {
   var lengths = 0, bounds = 0
   for seed in 0..200 {
-    network = survey.parse(model.tidy_mine(u64(seed)).survey())
-    tree = routing.route(network)
-    lengths += schedule(network, tree).length
-    bounds += lower_bound.shortest_cycle(network, tree)
+    (length, bound) = length_and_bound(model.tidy_mine(u64(seed)).survey())
+    lengths += length
+    bounds += bound
   }
 
   expect bounds <= lengths <= bounds * 105 / 100
