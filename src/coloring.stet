@@ -142,10 +142,26 @@ pub fn Colorer.missing_cells(self) -> Int {
   @relays.sum(relay => relay.unsent)
 }
 
-pub fn Colorer.held(self, id: Int) -> Int {
-  claim if is_between_slots(self) and id != portal { result >= 0 }
+// Guesses what each relay holds between cycles, once the table has settled. It needs room for its
+// next readings, so a packet that's in their way goes back to the radio that sent it, and waits
+// there. Forgetting that packet would leave the relays beyond with nothing to send in the next
+// cycle.
+pub fn Colorer.next_leftovers(self) -> List<Int> {
+  proved require is_between_slots(self)
+  claim leaves_room(@network, result)
 
-  @relays[id].held
+  rooms = @network.radios.map(radio => Int(radio.buffer) - radio.sends)
+  var held = @relays.map(relay => relay.held)
+  for cell in reverse @cells {
+    invariant every id in 1..held.size { held[id] >= 0 }
+
+    if cell.receiver != portal and held[cell.receiver] > rooms[cell.receiver] {
+      held[cell.receiver] -= 1
+      held[cell.sender] += 1
+    }
+  }
+
+  List.filled_by(held.size, id => min(held[id], rooms[id]))
 }
 
 pub fn Colorer.into_table(take self) -> Timetable {

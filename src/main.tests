@@ -105,7 +105,7 @@ test "a long mine with no room to spare gets a plan that keeps the rules" (seed:
   })
 }
 
-// All but five of these get the shortest cycle that there is, and those five take one slot more.
+// All but two of these get the shortest cycle that there is, and those two take one slot more.
 test "no table for a small mine beats the printed bound" with scenarios {
   with_tool(() => {
     for seed in 0..500 {
@@ -115,7 +115,7 @@ test "no table for a small mine beats the printed bound" with scenarios {
       shortest = exhaustive.shortest_cycle(mine, output)
       length = model.cycle_length(output)
       expect model.printed_bound(output) <= shortest <= length
-      expect length <= shortest + Int(seed is 2 | 144 | 149 | 310 | 421)
+      expect length <= shortest + Int(seed is 144 | 149)
     }
   })
 }

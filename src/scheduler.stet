@@ -116,11 +116,7 @@ fn pipelined(network: Network, tree: Tree, max_slots: u32) -> Timetable? {
     if missing == 0 { return colorer.into_table() }
     stalls = if missing < fewest_missing { 0 } else { stalls + 1 }
     fewest_missing = min(fewest_missing, missing)
-
-    // These are only a guess at the settled state, in which a relay has room for its own readings.
-    for id, radio in network.radios {
-      leftovers[id] = min(colorer.held(id), radio.buffer - radio.sends)
-    }
+    leftovers = colorer.next_leftovers()
   }
 
   none
