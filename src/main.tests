@@ -88,6 +88,15 @@ test "times are printed for the survey's slots" with scenarios {
   })
 }
 
+// That's 256 ticks of a watch crystal, or a 128th of a second.
+test "a slot needn't be a whole number of microseconds" with scenarios {
+  with_tool(() => {
+    output = run_command("", input: "{fork}\nslot 7.8125ms\ncycle 10m").stdout
+    expect output.lines()[0] == "Cycle: 76,800 slots (600s), as the survey asks"
+    expect output.lines()[1] == "Max delay: 4 slots (31.25ms), from east"
+  })
+}
+
 test "every mine gets a plan that keeps the rules" (seed: u64) with scenarios {
   mine = each(model.tidy_mine(seed), model.random_mine(seed))
   with_tool(() => {
