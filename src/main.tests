@@ -1,4 +1,5 @@
 // These tests run the real main on a simulated machine.
+import time { NanoDuration }
 import server/scenarios { CommandResult, run_command, write_file }
 import ./exhaustive
 import ./model
@@ -94,6 +95,33 @@ test "a slot needn't be a whole number of microseconds" with scenarios {
     output = run_command("", input: "{fork}\nslot 7.8125ms\ncycle 10m").stdout
     expect output.lines()[0] == "Cycle: 76,800 slots (600s), as the survey asks"
     expect output.lines()[1] == "Max delay: 4 slots (31.25ms), from east"
+  })
+}
+
+// Reads the time in a line such as "Cycle: 4 slots (40ms)".
+fn printed_ns(line: Str) -> Int {
+  NanoDuration.parse((line.cut('(').1 else panic("there's no time")).cut(')').0).ns
+}
+
+type SlotNs = Int where 1 <= it <= 10_000_000_000
+
+test "any slot's times are exact, and a cycle has as many slots as fit" (slot: SlotNs, extra: u16)
+    with scenarios {
+  slots = Int(extra) + 4
+  cycle = slots * slot + each(0, slot - 1)
+  with_tool(() => {
+    output = run_command("", input: "{fork}\nslot {slot}ns\ncycle {cycle}ns").stdout
+    expect output.starts_with("Cycle: {slots.with_commas()} slots (")
+    expect printed_ns(output.lines()[0]) == slots * slot
+    expect printed_ns(output.lines()[1]) == 4 * slot
+  })
+}
+
+test "a time is printed in full, however long it is" with scenarios {
+  sends = "portal p\nradio a sends 1000 buffer 1000\nlink p a"
+  with_tool(() => {
+    output = run_command("--cycles 1", input: "{sends}\nslot 1000000h").stdout
+    expect output.lines()[1] == "Max delay: 1,000 slots (3600000000000s), from a"
   })
 }
 
