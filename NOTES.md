@@ -37,7 +37,8 @@
   longer one can cut the delay.
 - A pair of radios may be listed only once, whether as a link or as interference.
 - A name is one word, in any language, without `%`, `>`, `#` or control characters.
-- A time in a survey is rounded down to the microsecond.
+- A time is in h, m, s, ms, us or ns, and a cycle may also be in days. Digits that are finer than a
+  nanosecond are dropped. The printed times are exact multiples of the slot.
 - Counts in a survey are 32-bit numbers, and `--cycles` goes up to a billion. A plan uses at most 64
   channels.
 - The same survey and options always print the same output.

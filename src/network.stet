@@ -1,4 +1,5 @@
 // The mine's radios, and who hears whom.
+import time { NanoDuration }
 
 // A radio's position in `Network.radios`.
 pub type RadioId = u32
@@ -24,7 +25,7 @@ pub data Radio {
 pub data Network {
   radios: List<Radio>,
   channels: u32,
-  slot_time: Duration,
+  slot_time: NanoDuration,
   cycle: u32? = none,  // in slots, if the radios have to report at a set pace
 }
 

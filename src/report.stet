@@ -25,7 +25,15 @@ pub fn summary(plan: Plan, tree: Tree) -> Text {
 }
 
 fn slots_and_time(network: Network, slots: Int) -> Text {
-  "{slots.with_noun("slot", "slots")} ({network.slot_time * slots})"
+  "{slots.with_noun("slot", "slots")} ({exact_time(i128(network.slot_time.ns) * slots)})"
+}
+
+// Writes every digit, in milliseconds or else in seconds, since a rounded delay could be exceeded.
+fn exact_time(ns: i128) -> Text {
+  (unit, places) = if ns < 1_000_000_000 { ("ms", 6) } else { ("s", 9) }
+  unit_ns = Int(10).pow(places)
+  number = "{ns / unit_ns}.{Int(ns % unit_ns).zero_pad(places)}"
+  "{number.trim_end_chars("0").trim_suffix(".")}{unit}"
 }
 
 // Writes a line for each slot and channel that's in use. A table can have millions of cells, so

@@ -1,10 +1,10 @@
 // Reads a survey, the text file that describes a network. README.md gives the format.
-import time
+import time { NanoDuration }
 import ./network { Network, Quality, Radio, RadioId, is_well_formed, loss_free, portal }
 
 const default_channels: u32 = 1
 const default_buffer: u32 = 4
-const default_slot_time = 10ms
+const default_slot_time = NanoDuration.of(10ms)
 
 // The line is none if the mistake is something that the whole survey lacks.
 pub data Mistake { line: Int?, message: Text }
@@ -149,17 +149,27 @@ fn parse_quality(line: Line, digits: Str) -> Quality {
   fail line.mistake("a link's quality has to be a whole number from 1% to 100%")
 }
 
-fn parse_slot_time(line: Line, word: Str) -> Duration {
-  if time.parse_duration(word) is some(slot_time) and slot_time > 0s { return slot_time }
+// A slot is counted in a crystal's ticks, so it's seldom a whole number of microseconds.
+fn parse_slot_time(line: Line, word: Str) -> NanoDuration {
+  if parse_nanoseconds(word) is some(ns) and ns > 0 { return NanoDuration { ns } }
   fail line.mistake("slot has to be a time above zero, such as 10ms")
 }
 
 // Rounds down to whole slots, so that the radios report at least as often as was asked.
-fn parse_cycle(line: Line, slot_time: Duration) -> u32 {
-  if time.parse_duration(line.words[1]) is some(cycle)
-      and 1 <= cycle / slot_time <= u32.max_value() {
-    return u32(cycle / slot_time)
+fn parse_cycle(line: Line, slot_time: NanoDuration) -> u32 {
+  if parse_cycle_time(line.words[1]) is some(ns) and 1 <= ns / slot_time.ns <= u32.max_value() {
+    return u32(ns / slot_time.ns)
   }
 
   fail line.mistake("cycle has to be a time, such as 2s, of 1 to {u32.max_value()} slots")
+}
+
+// Returns nanoseconds. Only the coarser parser knows of days.
+fn parse_cycle_time(word: Str) -> i128? {
+  if parse_nanoseconds(word) is some(ns) { return ns }
+  i128((try time.parse_duration(word)).micros()) * 1000
+}
+
+fn parse_nanoseconds(word: Str) -> Int? {
+  NanoDuration.parse(word).ns catch _ { none }
 }

@@ -24,14 +24,14 @@ test "reads every kind of line" {
       Radio { name: "galería", sends: 2, buffer: 7, links: [to_ramp], hears: [1, 0] },
     ],
     channels: 3,
-    slot_time: 7500us,
+    slot_time: NanoDuration.of(7500us),
     cycle: 133,
   }
 }
 
 test "has defaults, and reads a file from Windows" {
   network = parse("\u{feff}portal p\r\nradio a sends 1\r\nlink p\ta\r\n")
-  expect network.channels == 1 and network.slot_time == 10ms
+  expect network.channels == 1 and network.slot_time == NanoDuration.of(10ms)
   expect network.radios[1].buffer == 4
   expect network.radios[1].links == [Link { to: 0, quality: 100 }]
 }
@@ -56,6 +56,7 @@ test complaint {
   "slot 0ms"                 => "slot has to be a time above zero, such as 10ms"
   "cycle 9ms"                => "cycle has to be a time, such as 2s, of 1 to 4294967295 slots"
   "cycle 10ms"               => "accepted"
+  "cycle 497d"               => "accepted"
   "cycle 500d"               => "cycle has to be a time, such as 2s, of 1 to 4294967295 slots"
   "radio c"                  => "expected radio NAME sends COUNT, and optionally buffer COUNT"
   "radio c sends -1"         => "sends has to be a whole number from 0 to 4294967295"
