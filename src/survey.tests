@@ -79,3 +79,9 @@ test complaint {
 test "needs a portal" {
   expect parse("") fails Mistake { line: none, message: "there's no portal line" }
 }
+
+test "a comment ends at a carriage return" {
+  network =
+    parse("portal p\nradio a sends 1\nradio b sends 1\nlink p a b\n# thin rock\rinterfere p b")
+  expect network.radios[portal].hears == [1, 2]
+}
