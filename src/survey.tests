@@ -85,3 +85,25 @@ test "a comment ends at a carriage return" {
     parse("portal p\nradio a sends 1\nradio b sends 1\nlink p a b\n# thin rock\rinterfere p b")
   expect network.radios[portal].hears == [1, 2]
 }
+
+table LineEnd | text: Str {
+  lf          | "\n"
+  crlf        | "\r\n"
+  cr          | "\r"
+}
+
+// Puts a comment on each of the sample's lines, and ends them with these in turn.
+fn retyped(ends: [LineEnd], last_line: Str) -> Text {
+  var text = ""
+  for i, line in sample.lines() { text.add("{line} # noted{ends[i % ends.size].text}") }
+  text + last_line
+}
+
+test "any mix of line endings gives the same network and line numbers" (
+  first: LineEnd,
+  rest: List<LineEnd>,
+) {
+  ends = [first] + rest
+  expect parse(retyped(ends, "")) == parse(sample)
+  expect parse(retyped(ends, "slot")) fails Mistake { line: some(12), .. }
+}
