@@ -35,6 +35,7 @@
   are the only exceptions to rule 6.
 - Any cycle that's as long as the one found without that line is accepted. Asking for a slightly
   longer one can cut the delay.
+- A line of a survey ends in LF, CR LF or CR, in any mix.
 - A pair of radios may be listed only once, whether as a link or as interference.
 - A name is one word, in any language, without `%`, `>`, `#` or control characters.
 - A time is in h, m, s, ms, us or ns, and a cycle may also be in days. Digits that are finer than a

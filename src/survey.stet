@@ -66,9 +66,11 @@ pub fn parse(text: Str) -> Network {
   network
 }
 
+// A lone carriage return ends a line too, as it does in an editor, so a comment can't hide the
+// next.
 fn significant_lines(text: Str) -> List<Line> {
   var lines = List<Line>()
-  for index, line in text.trim_prefix("\u{feff}").lines() {
+  for index, line in text.lines().flat_map(piece => piece.split('\r').list()) {
     words = line.cut('#').0.words().list()
     if not words.is_empty() { lines.push(Line { number: index + 1, words }) }
   }
