@@ -224,6 +224,17 @@ test "bad input exits with 2" with scenarios {
   })
 }
 
+// Each packet takes two hops, which is one cell too many.
+test "a network is refused if its table would be too large to number" with scenarios {
+  flood = "portal p\nradio a sends 0\nradio b sends 2147483648 buffer 2147483648\nlink p a b"
+  with_tool(() => {
+    expect run_command("", input: flood) == failure(
+      1,
+      "a cycle needs 4,294,967,296 transmissions, but a table can only hold 4,294,967,295",
+    )
+  })
+}
+
 test "a network that can't be planned exits with 1" with scenarios {
   with_tool(() => {
     expect run_command("", input: "{fork}\nradio lost sends 0")
