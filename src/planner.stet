@@ -11,13 +11,13 @@ pub fn make_plan(network: Network, tree: Tree) -> Plan {
   proved require is_well_formed(network) and is_tree(network, tree)
 
   // The scheduler may refuse, but what it makes always passes the checks.
-  claim if is_countable(tree) { succeeds or fails Refusal }
+  claim succeeds or fails Refusal
   claim if is_countable(tree) and is_plannable(network) { succeeds }
   claim if succeeds { identical(result.network, network) }
   claim terminates
 
   // So the claims about the lower bound, and about a run's delays, apply to what's printed.
-  claim if succeeds and is_countable(tree) {
+  claim if succeeds {
     lower_bound.serves(network, tree, result.table)
       and simulation.are_hop_counts(result, tree.routes.map(route => route.hops))
   }

@@ -25,7 +25,7 @@ spec fn can_be_scheduled(network: Network, tree: Tree) -> Bool {
 pub fn schedule(network: Network, tree: Tree) -> Timetable {
   proved require is_well_formed(network) and is_tree(network, tree)
   claim if succeeds { is_conflict_free(network, result) }
-  claim if succeeds and is_countable(tree) { is_workable(network, tree, result) }
+  claim if succeeds { is_workable(network, tree, result) }
   claim if succeeds and network.cycle is some(asked) { result.length == asked }
   claim if fails :no_traffic {
     every radio in network.radios { radio.sends == 0 }
