@@ -10,8 +10,9 @@
 - **A short cycle and a short delay can pull apart.** The spec asks for the short cycle, so it wins.
 - **Lossy links get no spare slots,** since the spec promises nothing for them. The simulation shows
   what they cost.
-- **The spec sets no limit on traffic,** so nor does the survey, beyond 32 bits for each count. The
-  table is held in memory, so billions of packets in a cycle would exhaust it and not be refused.
+- **The spec sets no limit on traffic,** so a table may have as many cells as its slots can number,
+  4,294,967,295. It's held in memory, at about 45 bytes a cell, so hundreds of millions can exhaust
+  that first. A lower limit would refuse them, but which?
 
 ## Rules that must always hold
 1. Two transmissions that interfere never share both a slot and a channel.
@@ -30,9 +31,10 @@
   far, with the farthest radios choosing first. Each link's expected transmissions are rounded down
   to a millionth, which can break a tie.
 - A network is refused if any radio can't reach the portal, even one that sends nothing, if a radio
-  makes more packets than it can hold, or if nothing is sent at all.
-- A survey's `cycle` is refused if no table is found for it. That and a network that sends nothing
-  are the only exceptions to rule 6.
+  makes more packets than it can hold, if nothing is sent at all, or if the table would have too many
+  cells.
+- A survey's `cycle` is refused if no table is found for it. That, a network that sends nothing and
+  a table with too many cells are the only exceptions to rule 6.
 - Any cycle that's as long as the one found without that line is accepted. Asking for a slightly
   longer one can cut the delay.
 - A line of a survey ends in LF, CR LF or CR, in any mix.

@@ -115,6 +115,10 @@ pub fn traffic(network: Network, conditions: Conditions, tallies: [Tally]) -> Te
 pub fn refusal(network: Network, reason: Refusal) -> Text {
   match reason {
     :no_traffic => "no radio sends anything"
+    :too_many_cells(count) => {
+      "a cycle needs {"{count}".with_commas()} transmissions, "
+        + "but a table can only hold {Int(u32.max_value()).with_commas()}"
+    }
     :cycle_too_short(asked, found) => {
       "found no table for a cycle of {slots_and_time(network, asked)}: "
         + "the shortest that was found has {slots_and_time(network, found)}"

@@ -11,7 +11,11 @@ import ./workable { is_workable }
 // shortened the cycles by less than 0.1% more.
 const max_stalls = 8
 
-pub type Refusal = no_traffic | overfull(RadioId) | cycle_too_short(asked: u32, found: u32)
+pub type Refusal =
+  | no_traffic
+  | overfull(RadioId)
+  | too_many_cells(i128)
+  | cycle_too_short(asked: u32, found: u32)
 
 // Slots are numbered in 32 bits, which is enough even if each of the cells needs its own.
 pub spec fn is_countable(tree: Tree) -> Bool { workable.cell_count(tree) <= u32.max_value() }
@@ -35,6 +39,10 @@ pub fn schedule(network: Network, tree: Tree) -> Timetable {
     id < network.radios.size and network.radios[id].sends > network.radios[id].buffer
   }
 
+  claim if fails :too_many_cells(count) {
+    count == workable.cell_count(tree) and not is_countable(tree)
+  }
+
   claim if fails :cycle_too_short(asked, found) { network.cycle == asked and asked < found }
 
   prove every id, radio in network.radios { radio.sends <= tree.routes[portal].load } by {
@@ -45,6 +53,9 @@ pub fn schedule(network: Network, tree: Tree) -> Timetable {
   if network.radios.find_where(radio => radio.sends > radio.buffer) is some(id) {
     fail Refusal.overfull(RadioId(id))
   }
+
+  cells = count_cells(tree)
+  if cells > u32.max_value() { fail Refusal.too_many_cells(cells) }
 
   direct = within_one_cycle(network, tree)
   asked = network.cycle else return shorten(network, tree, direct)
@@ -58,6 +69,20 @@ pub fn schedule(network: Network, tree: Tree) -> Timetable {
 
   if table.length > asked { fail Refusal.cycle_too_short(asked, table.length) }
   Timetable { ..table, length: asked }
+}
+
+// With every count in a survey at its limit, this can be too large for an Int.
+fn count_cells(tree: Tree) -> i128 {
+  claim result == workable.cell_count(tree)
+
+  var count: i128 = 0
+  for id in 1..tree.routes.size {
+    invariant count == range_list(1, id).sum(relay => routing.load_of(tree.routes, relay))
+
+    count += tree.routes[id].load
+  }
+
+  count
 }
 
 // Tries the lower bound, which usually works, and otherwise bisects between that and the given
