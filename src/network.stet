@@ -47,6 +47,16 @@ pub spec fn is_mutual(radios: [Radio]) -> Bool {
   }
 }
 
+// Radios that can pass packets can also disturb each other, so the rule against interference
+// covers every link.
+pub spec fn links_are_heard(radios: [Radio]) -> Bool {
+  every radio in radios {
+    every link in radio.links {
+      any heard in radio.hears { heard == link.to }
+    }
+  }
+}
+
 // What the planner relies on, which is true of every survey that's accepted.
 pub spec fn is_well_formed(network: Network) -> Bool {
   radios = network.radios
@@ -55,6 +65,7 @@ pub spec fn is_well_formed(network: Network) -> Bool {
     and radios[portal].sends == 0
     and (every id in 1..radios.size { radios[id].buffer > 0 })
     and is_mutual(radios)
+    and links_are_heard(radios)
 }
 
 // Hearing goes both ways: even if only one of two radios can disturb the other's packets, its

@@ -14,6 +14,7 @@ pub fn make_plan(network: Network, tree: Tree) -> Plan {
   claim succeeds or fails Refusal
   claim if is_countable(tree) and is_plannable(network) { succeeds }
   claim if succeeds { identical(result.network, network) }
+  claim if succeeds and network.cycle is some(asked) { result.table.length == asked }
   claim terminates
 
   // So the claims about the lower bound, and about a run's delays, apply to what's printed.
