@@ -220,7 +220,6 @@ fn Colorer.move_packets(edit self, first_cell: Int) {
 
   for i in first_cell..@cells.size {
     invariant is_set_up(self) and is_counted(self, i)
-    invariant every id, relay in @relays { relay.is_listed == (old @relays)[id].is_listed }
     invariant every id in 1..@relays.size {
       if is_able(@relays, id) {
         is_able(old @relays, id) or is_woken(@relays, @cells, first_cell, i, id)
@@ -228,17 +227,12 @@ fn Colorer.move_packets(edit self, first_cell: Int) {
     }
 
     prove every k in i + 1..@cells.size { not conflicts.share_a_radio(@cells[i], @cells[k]) }
-    prove every k in first_cell..i { not conflicts.share_a_radio(@cells[k], @cells[i]) }
     spec before = @relays
     @move_packet(@cells[i])
+
+    // A radio only becomes able to send by getting this packet, or the room that it leaves.
     prove every id in 1..@relays.size {
       if is_able(@relays, id) { is_able(before, id) or wakes(@relays, @cells[i], id) }
-    }
-
-    prove every id in 1..@relays.size {
-      every k in first_cell..i {
-        wakes(@relays, @cells[k], id) == wakes(before, @cells[k], id)
-      }
     }
   }
 }
@@ -344,6 +338,8 @@ inline fn mark(edit air: [Airwaves], network: Network, cell: Cell) {
     invariant keeps_marks(old air, air, slot)
       and is_busy(air, slot, sender)
       and is_busy(air, slot, receiver)
+
+    // As for the sender, each neighbor that's been visited has its mark.
     invariant every k in 0..at {
       hears_a_receiver(air, cell, network.radios[receiver].hears[k])
     }

@@ -133,10 +133,6 @@ fn turn_into_times(edit forecasts: [Forecast], network: Network, tree: Tree, tab
       any k in 0..at { order[k] == parent }
     }
 
-    prove if is_fair and parent != portal {
-      is_timed(network.radios, tree, table.length, old forecasts, forecasts, parent)
-    }
-
     var arrivals = replace(edit forecasts[id].arrivals, [])
     if parent != portal {
       for edit time in arrivals { time = forecasts[parent].arrivals[time] }

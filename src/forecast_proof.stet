@@ -222,8 +222,4 @@ proof fn timed_moves_well(
   Cell { sender, receiver, .. } = cells[at]
   placed_fits(network, tree, table, placed, sender)
   prove is_noted(radios, cells, placed, at)
-  prove is_timed(radios, tree, table.length, placed, timed, sender)
-  if receiver != portal {
-    prove timed[receiver].leftover + level(radios, cells, at + 1, receiver) <= timed[receiver].peak
-  }
 }

@@ -86,8 +86,6 @@ proof fn crowd_takes_turns(network: Network, tree: Tree, table: Timetable, crowd
         position(network, cells[i]) != position(network, cells[j])
       }
     }
-  } by {
-    prove cells[i].slot != cells[j].slot or cells[i].channel != cells[j].channel
   }
 
   pigeonhole_in_range(theirs, cell => position(network, cell), 0, table.length * network.channels)

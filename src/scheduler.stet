@@ -76,11 +76,7 @@ fn count_cells(tree: Tree) -> i128 {
   claim result == workable.cell_count(tree)
 
   var count: i128 = 0
-  for id in 1..tree.routes.size {
-    invariant count == range_list(1, id).sum(relay => routing.load_of(tree.routes, relay))
-
-    count += tree.routes[id].load
-  }
+  for id in 1..tree.routes.size { count += tree.routes[id].load }
 
   count
 }
