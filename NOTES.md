@@ -6,10 +6,16 @@
   buffer for the next one, and the printed delay doesn't count that wait.
 - **Which transmissions interfere** isn't defined. Here two do when either one's receiver hears the
   other's sender. Hearing is taken to go both ways, because an acknowledgment travels back. Distant
-  signals that are each too weak to hear aren't added up.
+  signals that are each too weak to hear aren't added up. Two senders that hear only each other may
+  share a slot and a channel, which is safe if their packets and acknowledgments keep in step.
 - **A short cycle and a short delay can pull apart.** The spec asks for the short cycle, so it wins.
-- **Lossy links get no spare slots,** since the spec promises nothing for them. The simulation shows
-  what they cost.
+- **Should routes be chosen for the cycle?** Where tunnels form a loop, a radio compares only its
+  next hops' loads, and not those nearer the portal. With two ramps, swapping two `link` lines can
+  take the cycle from 8 slots to 16. Balancing whole paths would need a search over routes.
+- **Lossy links get no spare slots,** since the spec promises nothing for them, even where a set
+  `cycle` leaves most slots idle. The simulation shows what they cost. Yet routes are chosen as if
+  there were slots for retries: one 51% link beats two perfect ones, and at full load half of its
+  readings are dropped. Should idle slots go to retries, or routes prefer links that lose least?
 - **The spec sets no limit on traffic,** so a table may have as many cells as its slots can number,
   4,294,967,295. It's held in memory, at about 45 bytes a cell, so hundreds of millions can exhaust
   that first. A lower limit would refuse them, but which?
@@ -31,15 +37,17 @@
   far, with the farthest radios choosing first. Each link's expected transmissions are rounded down
   to a millionth, which can break a tie.
 - A network is refused if any radio can't reach the portal, even one that sends nothing, if a radio
-  makes more packets than it can hold, if nothing is sent at all, or if the table would have too many
-  cells.
+  makes more packets than it can hold, if nothing is sent at all, or if the table would have too
+  many cells.
 - A survey's `cycle` is refused if no table is found for it. That, a network that sends nothing and
   a table with too many cells are the only exceptions to rule 6.
 - Any cycle that's as long as the one found without that line is accepted. Asking for a slightly
-  longer one can cut the delay.
+  longer one can cut the delay. Now and then a shorter one is accepted too, as the search for the
+  shortest doesn't try every length.
 - A line of a survey ends in LF, CR LF or CR, in any mix.
 - A pair of radios may be listed only once, whether as a link or as interference.
-- A name is one word, in any language, without `%`, `>`, `#` or control characters.
+- A name is one word, in any language, without `%`, `>`, `#` or control characters. Names
+  are compared exactly, including case and how an accent is encoded.
 - A time is in h, m, s, ms, us or ns, and a cycle may also be in days. Digits that are finer than a
   nanosecond are dropped. The printed times are exact multiples of the slot.
 - Counts in a survey are 32-bit numbers, and `--cycles` goes up to a billion. A plan uses at most 64
