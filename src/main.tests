@@ -3,6 +3,7 @@ import time { NanoDuration }
 import server/scenarios { CommandResult, run_command, write_file }
 import ./exhaustive
 import ./model
+import ./ramps
 
 const fork = """
   portal gate
@@ -122,6 +123,39 @@ test "a time is printed in full, however long it is" with scenarios {
   with_tool(() => {
     output = run_command("--cycles 1", input: "{sends}\nslot 1000000h").stdout
     expect output.lines()[1] == "Max delay: 1,000 slots (3600000000000s), from a"
+  })
+}
+
+const both_ramps = "link p east1 east2 face\nlink p west1 west2 face\nlink east1 pump"
+
+test "a face takes the ramp that the pump doesn't, whichever is written first" with scenarios {
+  links = each(both_ramps, "link pump east1\nlink face west2 west1 p\nlink face east2 east1 p")
+  with_tool(() => {
+    expect run_command("", input: "{ramps.pump_and_face}\n{links}")
+      == CommandResult { stdout: ramps.pump_and_face_report }
+  })
+}
+
+test "a cycle that needs both ramps can be asked for" with scenarios {
+  with_tool(() => {
+    expect run_command("", input: "{ramps.pump_and_face}\n{both_ramps}\ncycle 100ms")
+      == CommandResult { stdout: ramps.set_cycle_report }
+  })
+}
+
+test "a face weighs each ramp all the way to the portal" with scenarios {
+  (mine, expected) =
+    each((ramps.busy_top, ramps.busy_top_report), (ramps.two_faces, ramps.two_faces_report))
+  with_tool(() => {
+    expect run_command("", input: mine) == CommandResult { stdout: expected }
+  })
+}
+
+test "a path that needs more transmissions isn't taken to shorten the cycle" with scenarios {
+  links = "link p east1 east2 face\nlink p west1 west2\nlink west2 face 99%\nlink east1 pump"
+  with_tool(() => {
+    expect run_command("", input: "{ramps.pump_and_face}\n{links}")
+      == CommandResult { stdout: ramps.lossy_west_report }
   })
 }
 
