@@ -1,4 +1,5 @@
 // These tests run the real main on a simulated machine.
+import random
 import time { NanoDuration }
 import server/scenarios { CommandResult, run_command, write_file }
 import ./exhaustive
@@ -159,8 +160,47 @@ test "a path that needs more transmissions isn't taken to shorten the cycle" wit
   })
 }
 
+test "however the pairs are ordered, reversed or joined, the report is the same" (
+  seed: u64,
+  rewrite: u64,
+) with scenarios {
+  mine = each(model.ramp_mine(seed), model.random_mine(seed))
+  var rng = random.new(rewrite)
+  rewritten = mine.rewritten_survey(edit rng)
+  with_tool(() => {
+    result = run_command("--cycles 10", input: mine.survey())
+    expect result.exit_code == 0
+    expect run_command("--cycles 10", input: rewritten) == result
+  })
+}
+
+// With channels to spare, the cycle is set by the top of the busier ramp, which has to receive and
+// send each of its packets.
+test "a face gets the better of two ramps, wherever their pumps are" (seed: u64) with scenarios {
+  var rng = random.new(seed)
+  var mine = model.Mine { channels: 8, sends: [0], buffers: [0], links: [], interference: [] }
+  var feet = [0, 0], pumped = [0, 0]
+  for _ in 0..rng.between(2, 8) {
+    for ramp in 0..2 {
+      feet[ramp] = mine.add_radio(0, [feet[ramp]])
+      if rng.chance(0.7) { continue }
+      sends = rng.between(1, 4)
+      _ = mine.add_radio(sends, [feet[ramp]])
+      pumped[ramp] += sends
+    }
+  }
+
+  face = rng.between(1, 4)
+  _ = mine.add_radio(face, feet)
+  busiest = min(max(pumped[0] + face, pumped[1]), max(pumped[0], pumped[1] + face))
+  text = mine.shuffled(edit rng).rewritten_survey(edit rng)
+  with_tool(() => {
+    expect model.cycle_length(run_command("--cycles 1", input: text).stdout) == 2 * busiest
+  })
+}
+
 test "every mine gets a plan that keeps the rules" (seed: u64) with scenarios {
-  mine = each(model.tidy_mine(seed), model.random_mine(seed))
+  mine = each(model.tidy_mine(seed), model.random_mine(seed), model.ramp_mine(seed))
   with_tool(() => {
     result = run_command("--cycles 30 --loss-free", input: mine.survey())
     expect result.exit_code == 0

@@ -92,6 +92,51 @@ pub fn random_mine(seed: u64) -> Mine {
   mine.shuffled(edit rng)
 }
 
+// Makes two ramps that are joined by crosscuts, so that many radios have equally cheap paths, and
+// lists them in any order. Some links lose half, which costs as much as two that lose nothing.
+pub fn ramp_mine(seed: u64) -> Mine {
+  var rng = random.new(seed)
+  var mine = Mine {
+    channels: rng.between(1, 4),
+    sends: [0],
+    buffers: [0],
+    links: [],
+    interference: [],
+  }
+
+  var east = 0, west = 0
+  for _ in 0..rng.between(2, 7) {
+    (upper_east, upper_west) = (east, west)
+    east = mine.add_radio(rng.below(2), [upper_east])
+    west = mine.add_radio(rng.below(2), [upper_west])
+    if rng.chance(0.5) { _ = mine.add_radio(rng.below(5), [east, west]) }
+    if rng.chance(0.3) {
+      _ = mine.add_radio(rng.below(5), [[east, west][rng.below(2)]])
+    }
+
+    if rng.chance(0.3) { mine.interference.push((east, west)) }
+    if upper_east == 0 { continue }
+    if rng.chance(0.3) { mine.links.push(Link { a: east, b: upper_west }) }
+    if rng.chance(0.3) { mine.links.push(Link { a: west, b: upper_east }) }
+  }
+
+  _ = mine.add_radio(rng.between(1, 4), [east, west])
+  for edit link in mine.links {
+    if rng.chance(0.1) { link.quality = 50 }
+  }
+
+  mine.shuffled(edit rng)
+}
+
+// Links a new radio to these, and returns its number.
+pub fn Mine.add_radio(edit self, sends: Int, neighbors: [Int]) -> Int {
+  id = @sends.size
+  @sends.push(sends)
+  @buffers.push(max(sends, 4))
+  for neighbor in neighbors { @links.push(Link { a: neighbor, b: id }) }
+  id
+}
+
 // Gives every radio but the portal a new number.
 pub fn Mine.shuffled(self, edit rng: random.Rng) -> Mine {
   var new_ids = List.filled_by(@sends.size, id => id)
@@ -115,6 +160,33 @@ pub fn Mine.survey(self) -> Text {
   for link in @links { text.add("link r{link.a} r{link.b} {link.quality}%\n") }
   for (a, b) in @interference { text.add("interfere r{a} r{b}\n") }
   text
+}
+
+// Writes the same survey with its pairs in any order and direction, and with some links joined into
+// tunnels. They come before the radios.
+pub fn Mine.rewritten_survey(self, edit rng: random.Rng) -> Text {
+  var links =
+    @links.map(link => if rng.chance(0.5) { link } else { Link { ..link, a: link.b, b: link.a } })
+
+  rng.shuffle(edit links)
+  var lines = @interference.map(((a, b)) => if rng.chance(0.5) {
+    "interfere r{a} r{b}\n"
+  } else {
+    "interfere r{b} r{a}\n"
+  })
+
+  while links.pop() is some(Link { a, b, quality }) {
+    var names = "r{a} r{b}", end = b
+    while links.find_where(link => link.a == end and link.quality == quality) is some(at) {
+      end = links.remove(at).b
+      names.add(" r{end}")
+    }
+
+    lines.push("link {names} {quality}%\n")
+  }
+
+  rng.shuffle(edit lines)
+  lines.join("") + Mine { ..self, links: [], interference: [] }.survey()
 }
 
 fn Mine.quality(self, a: Int, b: Int) -> Int? {
