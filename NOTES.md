@@ -9,9 +9,6 @@
   signals that are each too weak to hear aren't added up. Two senders that hear only each other may
   share a slot and a channel, which is safe if their packets and acknowledgments keep in step.
 - **A short cycle and a short delay can pull apart.** The spec asks for the short cycle, so it wins.
-- **Should routes be chosen for the cycle?** Where tunnels form a loop, a radio compares only its
-  next hops' loads, and not those nearer the portal. With two ramps, swapping two `link` lines can
-  take the cycle from 8 slots to 16. Balancing whole paths would need a search over routes.
 - **Lossy links get no spare slots,** since the spec promises nothing for them, even where a set
   `cycle` leaves most slots idle. The simulation shows what they cost. Yet routes are chosen as if
   there were slots for retries: one 51% link beats two perfect ones, and at full load half of its
@@ -28,14 +25,14 @@
 5. A plan uses only the links and channels that I said I have.
 6. If every radio can reach the portal and hold its own readings, I get a plan.
 7. The simulation accounts for every packet: it's either delivered or reported as dropped.
+8. However I order, reverse or split my `link` and `interfere` lines, I get the same report.
+9. Every route needs the fewest transmissions that any path from its radio does.
 
 ## Other rules
 - A relay sends its oldest packet first. One that the link loses is tried again in the relay's next
   cell, with no limit, and acknowledgments are never lost. A packet that finds a relay full is
   dropped, and so is a new reading.
-- Every radio has one parent. Among equally good paths, it takes the parent that carries least so
-  far, with the farthest radios choosing first. Each link's expected transmissions are rounded down
-  to a millionth, which can break a tie.
+- Each link's expected transmissions are rounded down to a millionth, which can break a tie.
 - A network is refused if any radio can't reach the portal, even one that sends nothing, if a radio
   makes more packets than it can hold, if nothing is sent at all, or if the table would have too
   many cells.

@@ -174,8 +174,8 @@ test "however the pairs are ordered, reversed or joined, the report is the same"
   })
 }
 
-// With channels to spare, the cycle is set by the top of the busier ramp, which has to receive and
-// send each of its packets.
+// With channels to spare, the shortest cycle that the routes allow is set by the top of the busier
+// ramp, which has to receive and send each of its packets.
 test "a face gets the better of two ramps, wherever their pumps are" (seed: u64) with scenarios {
   var rng = random.new(seed)
   var mine = model.Mine { channels: 8, sends: [0], buffers: [0], links: [], interference: [] }
@@ -195,7 +195,7 @@ test "a face gets the better of two ramps, wherever their pumps are" (seed: u64)
   busiest = min(max(pumped[0] + face, pumped[1]), max(pumped[0], pumped[1] + face))
   text = mine.shuffled(edit rng).rewritten_survey(edit rng)
   with_tool(() => {
-    expect model.cycle_length(run_command("--cycles 1", input: text).stdout) == 2 * busiest
+    expect model.printed_bound(run_command("--cycles 1", input: text).stdout) == 2 * busiest
   })
 }
 

@@ -84,3 +84,14 @@ pub fn Network.add_link(edit self, a: RadioId, b: RadioId, quality: Quality) {
   @radios[a].links.push(Link { to: b, quality })
   @radios[b].links.push(Link { to: a, quality })
 }
+
+// Puts each radio's neighbors in the order of the radios, so that nothing that's worked out from
+// the network can depend on the order in which its pairs were added.
+pub fn Network.sort_neighbors(edit self) {
+  claim if is_well_formed(old self) { is_well_formed(self) }
+
+  for edit radio in @radios {
+    radio.links.sort_by(link => link.to)
+    radio.hears.sort()
+  }
+}

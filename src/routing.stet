@@ -1,6 +1,7 @@
 // Chooses the neighbor that each radio passes its packets to, which makes a tree.
 part routing_proof
 
+import ./balance
 import ./network {
   Link, Network, Radio, RadioId, is_linked, is_mutual, is_well_formed, loss_free, portal,
 }
@@ -75,7 +76,7 @@ pub spec fn can_reach_portal(radios: [Radio], id: Int, hops: Int) -> Bool {
 }
 
 // Each radio takes a path that needs the fewest transmissions, counting the expected retries. Where
-// several tie, it takes the parent with the least to carry, since the busiest radio sets the cycle.
+// several tie, `balance` chooses.
 pub fn route(network: Network) -> Tree {
   proved require is_well_formed(network)
   claim terminates
@@ -99,6 +100,7 @@ pub fn route(network: Network) -> Tree {
     every i in 0..j { costs[order[i]] >= costs[order[j]] }
   }
 
+  uplinks = balance.choose_uplinks(network.radios, choices, order)
   var routes = network.radios.map(radio => {
     Route { uplink: Link { to: portal, quality: loss_free }, hops: 0, load: radio.sends }
   })
@@ -108,10 +110,7 @@ pub fn route(network: Network) -> Tree {
     invariant adds_up(network, routes, order[..at])
 
     spec before = routes
-
-    // So the panic below can't happen.
-    prove not choices[id].is_empty()
-    uplink = choices[id].min_by(link => routes[link.to].load) else panic("a path has a first link")
+    uplink = uplinks[id]
     routes[id].uplink = uplink
     routes[uplink.to].load += routes[id].load
     prove costs[uplink.to] < costs[id]

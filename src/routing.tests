@@ -29,6 +29,11 @@ test "a radio that has a choice avoids the busier parent" {
   expect routes_for("link a p b\nlink a c b\nlink a d") == "a>p:1:2 b>p:1:2 c>b:2:1 d>a:2:1"
 }
 
+test "a tie goes to the parent whose radio line is first" {
+  links = each("link p a c d\nlink p b c", "link d c b p\nlink c a p")
+  expect routes_for(links) == "a>p:1:3 b>p:1:1 c>a:2:2 d>c:3:1"
+}
+
 test "interference doesn't carry packets" {
   network = survey.parse(four_radios + "link p a b\nlink c d\ninterfere b c")
   expect route(network) fails Unreachable { radio: 3 }

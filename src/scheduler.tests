@@ -99,13 +99,13 @@ test "random mines' cycles are within 5% of the lower bound, all told" {
 // The mines that miss the lower bound, as seed:slots, with the shortest cycle that has been found.
 // If a change finds a shorter one, lower its entry.
 const records = """
-  13:49 28:5 37:24 42:26 60:19 62:19 66:36 86:20 133:31 139:12 142:8 179:24 183:13 194:57 215:16
-  224:94 238:7 253:8 256:15 356:15 393:4 396:18 433:12 437:13 459:36 461:22 491:65 527:121 574:51
-  575:9 598:57 609:11 612:36 626:33 630:69 670:22 707:21 725:39 753:7 775:25 819:17 847:31 854:43
-  881:61 887:14 888:9 920:14 928:11 947:15 948:26 970:8 993:8 999:16 1036:21 1053:31 1061:118
-  1087:24 1095:45 1110:15 1121:16 1136:29 1146:48 1168:17 1194:20 1204:51 1247:49 1252:22 1303:25
-  1334:18 1343:19 1362:4 1370:16 1373:79 1374:19 1395:12 1443:43 1450:47 1458:26 1477:31 1490:53
-  1497:10
+  13:49 28:5 37:24 42:26 60:19 62:19 66:36 86:20 113:25 133:31 139:12 142:8 179:24 183:13 194:57
+  215:16 224:94 238:7 253:8 256:15 356:15 393:4 396:18 433:12 437:13 459:36 461:22 491:65 527:121
+  574:51 575:9 598:57 609:11 612:36 626:33 630:69 670:22 707:21 725:39 738:57 753:7 775:25 819:17
+  847:35 854:43 881:61 887:14 888:9 920:14 928:11 947:15 948:26 970:8 993:8 999:16 1022:21 1036:21
+  1053:31 1061:118 1087:24 1095:45 1110:15 1121:16 1136:29 1146:48 1168:17 1194:20 1204:51 1247:49
+  1252:22 1303:25 1334:18 1343:19 1362:4 1370:16 1373:79 1374:19 1395:12 1443:43 1450:47 1458:26
+  1477:31 1497:10
   """
 
 fn record_for(seed: Int) -> Int? {

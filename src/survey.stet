@@ -63,6 +63,7 @@ pub fn parse(text: Str) -> Network {
   }
 
   add_pairs(edit network, lines, ids)
+  network.sort_neighbors()
   network
 }
 

@@ -21,7 +21,7 @@ test "reads every kind of line" {
     radios: [
       Radio { name: "gate", sends: 0, buffer: 0, links: [to_ramp], hears: [1, 2] },
       Radio { name: "rampa", sends: 0, buffer: 2, links: [to_gate, to_gallery], hears: [0, 2] },
-      Radio { name: "galería", sends: 2, buffer: 7, links: [to_ramp], hears: [1, 0] },
+      Radio { name: "galería", sends: 2, buffer: 7, links: [to_ramp], hears: [0, 1] },
     ],
     channels: 3,
     slot_time: NanoDuration.of(7500us),

@@ -1,0 +1,62 @@
+// Spreads the traffic over equally cheap paths, since the busiest relay sets the cycle. README.md
+// gives the rule and its limit.
+import ./network { Link, Radio, RadioId, loss_free, portal }
+
+// The first radios choose without knowing what the later ones will do, so all of them choose again.
+// On random ramps, more rounds shortened the cycles by less than 0.1%.
+const rounds = 2
+
+// Until a relay has chosen, its packets aren't counted beyond it.
+type Relay { uplink: Link, load: Int, has_chosen: Bool }
+
+// Returns one of each radio's choices, and for the portal, a link to itself. A tie goes to the
+// first.
+pub fn choose_uplinks(
+  radios: [Radio],
+  choices: [List<Link>],
+  farthest_first: [RadioId],
+) -> List<Link> {
+  var relays = List.filled_by(radios.size, id => {
+    uplink = if id == portal { Link { to: portal, quality: loss_free } } else { choices[id][0] }
+    Relay { uplink, load: radios[id].sends, has_chosen: choices[id].size == 1 }
+  })
+
+  for id in farthest_first {
+    if relays[id].has_chosen { relays[relays[id].uplink.to].load += relays[id].load }
+  }
+
+  for _ in 0..rounds {
+    for id in farthest_first {
+      if choices[id].size == 1 { continue }
+      load = relays[id].load
+      add_beyond(edit relays, id, -load)
+      lightest = choices[id].min_by(link => path_loads(relays, link.to)) else panic("it has a path")
+      relays[id] = Relay { uplink: lightest, load, has_chosen: true }
+      add_beyond(edit relays, id, load)
+    }
+  }
+
+  relays.map(relay => relay.uplink)
+}
+
+// Counts more packets, or fewer, at the relays that a radio's packets pass.
+fn add_beyond(edit relays: [Relay], id: RadioId, packets: Int) {
+  var at = id
+  while at != portal and relays[at].has_chosen {
+    at = relays[at].uplink.to
+    relays[at].load += packets
+  }
+}
+
+// Returns what each relay carries, from the portal out to this one. Lists compare by their first
+// difference, so the relays that two paths share don't hide the rest.
+fn path_loads(relays: [Relay], id: RadioId) -> List<Int> {
+  var loads = List<Int>(), at = id
+  while at != portal {
+    loads.push(relays[at].load)
+    at = relays[at].uplink.to
+  }
+
+  loads.reverse()
+  loads
+}
