@@ -281,16 +281,18 @@ pub fn printed_parents(output: Str) -> List<Int> {
   [0] + rows(output, "carries").map(row => number(row[1]))
 }
 
-// Each radio's path is one of its cheapest, its row describes that path, and the table has a cell
-// for each hop of each packet.
+// Each radio's path is the one of its cheapest that README.md's rule gives, its row describes that
+// path, and the table has a cell for each hop of each packet.
 fn Mine.audit_routes(self, output: Str, hops: [Hop]) {
   parents = printed_parents(output)
-  cheapest = @cheapest_paths()
+  expect parents == @chosen_parents()
+  cheapest = @cheapest_paths(batch)
   var lengths = List.filled(@sends.size, 0), carried = List.filled(@sends.size, 0)
   for id in 1..@sends.size {
     var at = id, cost = 0
     while at != 0 {
-      cost += transmissions(@quality(at, parents[at]) else panic("r{at} has no link to its parent"))
+      quality = @quality(at, parents[at]) else panic("r{at} has no link to its parent")
+      cost += transmissions(batch, quality)
       expect cost <= cheapest[id]
       lengths[id] += 1
       carried[at] += @sends[id]
@@ -309,21 +311,58 @@ fn Mine.audit_routes(self, output: Str, hops: [Hop]) {
   expect hops.size == carried.sum()
 }
 
-// The transmissions that it's expected to take to get a batch across.
-fn transmissions(quality: Int) -> Int { batch * 100 / quality }
+// The transmissions that it's expected to take to get these packets across, rounded down.
+fn transmissions(packets: Int, quality: Int) -> Int { packets * 100 / quality }
 
 // Returns the cost of each radio's cheapest path, by trying every link again and again.
-fn Mine.cheapest_paths(self) -> List<Int> {
-  var costs = List.filled(@sends.size, @sends.size * transmissions(1))
+fn Mine.cheapest_paths(self, packets: Int) -> List<Int> {
+  var costs = List.filled(@sends.size, @sends.size * transmissions(packets, 1))
   costs[0] = 0
   for _ in @sends {
     for Link { a, b, quality } in @links {
-      costs[a] = min(costs[a], costs[b] + transmissions(quality))
-      costs[b] = min(costs[b], costs[a] + transmissions(quality))
+      costs[a] = min(costs[a], costs[b] + transmissions(packets, quality))
+      costs[b] = min(costs[b], costs[a] + transmissions(packets, quality))
     }
   }
 
   costs
+}
+
+// Follows README.md's rule for equally cheap paths, counting every packet afresh for each choice.
+fn Mine.chosen_parents(self) -> List<Int> {
+  million = 1_000_000
+  ids = List.filled_by(@sends.size, id => id)
+  costs = @cheapest_paths(million)
+  choices = ids.map(id => ids.filter(parent => {
+    @quality(id, parent) is some(quality)
+      and costs[parent] + transmissions(million, quality) == costs[id]
+  }))
+
+  var parents = choices.map(options => options.first() else 0)
+  var has_chosen = choices.map(options => options.size == 1)
+  turns = ids.filter(id => choices[id].size > 1).sorted_by(id => (-costs[id], choices[id].size, id))
+  for id in turns + turns {
+    has_chosen[id] = false
+    var carried = List.filled(ids.size, 0)
+    for source in ids {
+      for relay in reverse relays_down_to(parents, source) {
+        carried[relay] += @sends[source]
+        if not has_chosen[relay] { break }
+      }
+    }
+
+    parents[id] = choices[id].sorted_by(parent => {
+      (relays_down_to(parents, parent).map(relay => carried[relay]), parent)
+    })[0]
+
+    has_chosen[id] = true
+  }
+
+  parents
+}
+
+fn relays_down_to(parents: [Int], id: Int) -> List<Int> {
+  if id == 0 { [] } else { relays_down_to(parents, parents[id]) + [id] }
 }
 
 // Returns each radio's fullest queue and longest delay, if queues have no limit.

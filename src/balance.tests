@@ -1,0 +1,41 @@
+import ./routing
+import ./survey
+
+// Returns the parents of the named radios. Each of `radios` is a name and what it sends.
+fn parents_of(names: Str, radios: Str, links: Str) -> Text {
+  var text = "portal p\n{links}\n"
+  for radio in radios.words() { text.add("radio {radio.replace(":", " sends ")}\n") }
+  network = survey.parse(text)
+  routes = routing.route(network).routes
+  names.words()
+    .map(name => {
+      id = network.radios.find_where(radio => radio.name == name) else panic("there's no {name}")
+      network.radios[routes[id].uplink.to].name
+    })
+    .join(" ")
+}
+
+test "a trunk that both ramps share doesn't hide the busier one" {
+  links = "link p trunk e1 e2 face w2 w1 trunk"
+  expect parents_of("face", "trunk:0 e1:1 e2:0 w1:0 w2:0 face:1", links) == "w2"
+}
+
+test "the relay nearest the portal counts for more than all those below it" {
+  links = "link p e1 e2 e3 face w3 w2 w1 p"
+  expect parents_of("face", "e1:4 e2:0 e3:0 w1:0 w2:0 w3:3 face:1", links) == "w3"
+}
+
+test "equal faces take equal ramps in turn, in the order of the radio lines" {
+  links = "link w p e\nlink w a e\nlink w b e\nlink w c e"
+  expect parents_of("a b c", "e:0 w:0 a:1 b:1 c:1", links) == "e w e"
+}
+
+// At first, the face doesn't know that the pump's packets reach e1 whichever way they go.
+test "a radio chooses again, once the packets of those after it are counted" {
+  links = "link p e1 e2 e3 face w3 w2 w1 p\nlink e2 pump bypass e1"
+  expect parents_of("face", "e1:0 e2:0 e3:0 w1:1 w2:0 w3:0 bypass:0 pump:4 face:2", links) == "w3"
+}
+
+test "a link that loses half ties with two that lose nothing, and needs no relay" {
+  expect parents_of("face", "relay:0 face:1", "link p relay face\nlink p face 50%") == "p"
+}
