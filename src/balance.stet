@@ -9,13 +9,33 @@ const rounds = 2
 // Until a relay has chosen, its packets aren't counted beyond it.
 type Relay { uplink: Link, load: Int, has_chosen: Bool }
 
+// The link leads to a radio that's nearer the portal, so following such links comes to an end.
+pub spec fn is_nearer(costs: [Int], id: Int, link: Link) -> Bool {
+  0 <= id < costs.size and link.to < costs.size and 0 <= costs[link.to] < costs[id]
+}
+
+spec fn all_lead_nearer(costs: [Int], relays: [Relay]) -> Bool {
+  relays.size == costs.size
+    and every id in 1..relays.size { is_nearer(costs, id, relays[id].uplink) }
+}
+
 // Returns one of each radio's choices, and for the portal, a link to itself. A tie goes to the
 // first.
 pub fn choose_uplinks(
   radios: [Radio],
   choices: [List<Link>],
   farthest_first: [RadioId],
+  costs: ProofOnly<List<Int>>,
 ) -> List<Link> {
+  proved require choices.size == radios.size and costs.size == radios.size
+  proved require every id in farthest_first { 0 < id < radios.size }
+  proved require every id in 1..choices.size {
+    choices[id].size > 0 and every link in choices[id] { is_nearer(costs, id, link) }
+  }
+
+  claim result.size == radios.size
+  claim every id in 1..result.size { choices[id].has(result[id]) }
+
   var relays = List.filled_by(radios.size, id => {
     uplink = if id == portal { Link { to: portal, quality: loss_free } } else { choices[id][0] }
     Relay { uplink, load: radios[id].sends, has_chosen: choices[id].size == 1 }
@@ -29,10 +49,11 @@ pub fn choose_uplinks(
     for id in farthest_first {
       if choices[id].size == 1 { continue }
       load = relays[id].load
-      add_beyond(edit relays, id, -load)
-      lightest = choices[id].min_by(link => path_loads(relays, link.to)) else panic("it has a path")
+      add_beyond(edit relays, id, -load, costs)
+      lightest =
+        choices[id].min_by(link => path_loads(relays, link.to, costs)) else panic("it has a path")
       relays[id] = Relay { uplink: lightest, load, has_chosen: true }
-      add_beyond(edit relays, id, load)
+      add_beyond(edit relays, id, load, costs)
     }
   }
 
@@ -40,9 +61,14 @@ pub fn choose_uplinks(
 }
 
 // Counts more packets, or fewer, at the relays that a radio's packets pass.
-fn add_beyond(edit relays: [Relay], id: RadioId, packets: Int) {
+fn add_beyond(edit relays: [Relay], id: RadioId, packets: Int, costs: ProofOnly<List<Int>>) {
+  proved require all_lead_nearer(costs, relays) and id < relays.size
+  claim every k, relay in relays { relay.uplink == (old relays)[k].uplink }
+
   var at = id
   while at != portal and relays[at].has_chosen {
+    decreases costs[at]
+
     at = relays[at].uplink.to
     relays[at].load += packets
   }
@@ -50,9 +76,13 @@ fn add_beyond(edit relays: [Relay], id: RadioId, packets: Int) {
 
 // Returns what each relay carries, from the portal out to this one. Lists compare by their first
 // difference, so the relays that two paths share don't hide the rest.
-fn path_loads(relays: [Relay], id: RadioId) -> List<Int> {
+fn path_loads(relays: [Relay], id: RadioId, costs: ProofOnly<List<Int>>) -> List<Int> {
+  proved require all_lead_nearer(costs, relays) and id < relays.size
+
   var loads = List<Int>(), at = id
   while at != portal {
+    decreases costs[at]
+
     loads.push(relays[at].load)
     at = relays[at].uplink.to
   }

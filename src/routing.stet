@@ -100,7 +100,7 @@ pub fn route(network: Network) -> Tree {
     every i in 0..j { costs[order[i]] >= costs[order[j]] }
   }
 
-  uplinks = balance.choose_uplinks(network.radios, choices, order)
+  uplinks = balance.choose_uplinks(network.radios, choices, order, proof_only(costs))
   var routes = network.radios.map(radio => {
     Route { uplink: Link { to: portal, quality: loss_free }, hops: 0, load: radio.sends }
   })
@@ -155,6 +155,10 @@ fn link_cost(link: Link) -> Int { 100_000_000 / link.quality }
 fn path_costs(network: Network) -> List<Int> {
   proved require is_well_formed(network)
   claim if succeeds { result.size == network.radios.size }
+  claim if succeeds {
+    every cost in result { cost >= 0 }
+  }
+
   claim if succeeds {
     every id in 1..result.size {
       any link in network.radios[id].links { result[link.to] + link_cost(link) == result[id] }

@@ -40,9 +40,11 @@ spec fn is_real_path(radios: [Radio], costs: [Int?], id: Int, cost: Int) -> Bool
 }
 
 spec fn are_real_paths(radios: [Radio], costs: [Int?], frontier: [(Int, RadioId)]) -> Bool {
-  (every entry in frontier { is_real_path(radios, costs, entry.1, entry.0) })
+  (every entry in frontier {
+    entry.0 >= 0 and is_real_path(radios, costs, entry.1, entry.0)
+  })
     and every id, found in costs {
-      if found is some(cost) { is_real_path(radios, costs, id, cost) }
+      if found is some(cost) { cost >= 0 and is_real_path(radios, costs, id, cost) }
     }
 }
 
