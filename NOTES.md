@@ -13,6 +13,10 @@
   `cycle` leaves most slots idle. The simulation shows what they cost. Yet routes are chosen as if
   there were slots for retries: one 51% link beats two perfect ones, and at full load half of its
   readings are dropped. Should idle slots go to retries, or routes prefer links that lose least?
+- **Is a millionth of a transmission fine enough for rule 9?** The rounding can break a tie: links of
+  60% and 75% beat three perfect ones, whatever their relays carry. It can also hide less than a
+  millionth a link: 81%, 86% and 96% beat 82%, 82% and 100%, though they need 0.0000009 more. Exact
+  sums would take numbers of more than 128 bits.
 - **The spec sets no limit on traffic,** so a table may have as many cells as its slots can number,
   4,294,967,295. It's held in memory, at about 45 bytes a cell, so hundreds of millions can exhaust
   that first. A lower limit would refuse them, but which?
@@ -26,13 +30,13 @@
 6. If every radio can reach the portal and hold its own readings, I get a plan.
 7. The simulation accounts for every packet: it's either delivered or reported as dropped.
 8. However I order, reverse or split my `link` and `interfere` lines, I get the same report.
-9. Every route needs the fewest transmissions that any path from its radio does.
+9. Every route needs the fewest transmissions that any path from its radio does. Each link's
+   expected transmissions are rounded down to a millionth.
 
 ## Other rules
 - A relay sends its oldest packet first. One that the link loses is tried again in the relay's next
   cell, with no limit, and acknowledgments are never lost. A packet that finds a relay full is
   dropped, and so is a new reading.
-- Each link's expected transmissions are rounded down to a millionth, which can break a tie.
 - A network is refused if any radio can't reach the portal, even one that sends nothing, if a radio
   makes more packets than it can hold, if nothing is sent at all, or if the table would have too
   many cells.

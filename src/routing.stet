@@ -75,12 +75,42 @@ pub spec fn can_reach_portal(radios: [Radio], id: Int, hops: Int) -> Bool {
     and any link in radios[id].links { can_reach_portal(radios, link.to, hops - 1) }
 }
 
+// Taking these links in turn leads from the radio to the portal.
+pub spec fn is_path(radios: [Radio], id: Int, path: [Link]) -> Bool {
+  decreases path.size
+
+  first = path.first() else return id == portal
+  0 <= id < radios.size and radios[id].links.has(first) and is_path(radios, first.to, path[1..])
+}
+
+// The links that a radio's packets take in their next hops.
+pub spec fn path_taken(routes: [Route], id: Int, hops: Int) -> [Link] {
+  decreases hops
+
+  if hops <= 0 or not 0 <= id < routes.size { return [] }
+  [routes[id].uplink] + path_taken(routes, routes[id].uplink.to, hops - 1)
+}
+
+pub spec fn path_cost(path: [Link]) -> Int { path.sum(link => link_cost(link)) }
+
+// The radio's route is a path to the portal, and no other needs fewer transmissions.
+pub spec fn is_cheapest(radios: [Radio], routes: [Route], id: Int) -> Bool {
+  taken = path_taken(routes, id, routes.get(id)?.hops else 0)
+  is_path(radios, id, taken) and every other: [Link] {
+    if is_path(radios, id, other) { path_cost(taken) <= path_cost(other) }
+  }
+}
+
 // Each radio takes a path that needs the fewest transmissions, counting the expected retries. Where
 // several tie, `balance` chooses.
 pub fn route(network: Network) -> Tree {
   proved require is_well_formed(network)
   claim terminates
   claim if succeeds { is_tree(network, result) }
+  claim if succeeds {
+    every id in 0..network.radios.size { is_cheapest(network.radios, result.routes, id) }
+  }
+
   claim if fails Unreachable { radio } {
     radio < network.radios.size
       and every hops: Int { not can_reach_portal(network.radios, radio, hops) }
@@ -145,7 +175,13 @@ pub fn route(network: Network) -> Tree {
 
   proof same_inflow(loaded, routes, order)
 
-  Tree { routes, parents_first: order }
+  tree = Tree { routes, parents_first: order }
+  prove is_tree(network, tree)
+  prove every id in 0..costs.size { is_cheapest(network.radios, tree.routes, id) } by {
+    route_is_cheapest(network, tree, costs, id)
+  }
+
+  tree
 }
 
 // The transmissions that it takes to get a million packets across.
@@ -155,9 +191,7 @@ fn link_cost(link: Link) -> Int { 100_000_000 / link.quality }
 fn path_costs(network: Network) -> List<Int> {
   proved require is_well_formed(network)
   claim if succeeds { result.size == network.radios.size }
-  claim if succeeds {
-    every cost in result { cost >= 0 }
-  }
+  claim if succeeds { has_no_shortcut(network.radios, result) }
 
   claim if succeeds {
     every id in 1..result.size {
@@ -176,25 +210,28 @@ fn path_costs(network: Network) -> List<Int> {
   while frontier.pop((a, b) => a < b) is some((cost, id)) {
     decreases (costs.count(found => found is none), frontier.size)
     invariant are_real_paths(network.radios, costs, frontier.items())
-    invariant is_found(costs, frontier.items(), portal)
+    invariant is_heap(frontier.items(), (a, b) => a < b)
+    invariant every entry in frontier.items() { are_at_most(costs, entry.0) }
+    invariant is_found(costs, frontier.items(), portal, 0)
     invariant every k in 0..costs.size {
-      if costs[k] is not none {
-        every link in network.radios[k].links { is_found(costs, frontier.items(), link.to) }
-      }
+      are_links_tried(network.radios, costs, frontier.items(), k)
     }
 
     if costs[id] is not none { continue }
     costs[id] = cost
+    prove are_at_most(costs, cost)
     for at, link in network.radios[id].links {
       invariant are_real_paths(network.radios, costs, frontier.items())
+      invariant is_heap(frontier.items(), (a, b) => a < b)
+      invariant every entry in frontier.items() { cost <= entry.0 }
+      invariant is_found(costs, frontier.items(), portal, 0)
       invariant every k in 0..costs.size {
-        if costs[k] is not none and k != id {
-          every other in network.radios[k].links { is_found(costs, frontier.items(), other.to) }
-        }
+        if k != id { are_links_tried(network.radios, costs, frontier.items(), k) }
       }
 
       invariant every k in 0..at {
-        is_found(costs, frontier.items(), network.radios[id].links[k].to)
+        tried = network.radios[id].links[k]
+        is_found(costs, frontier.items(), tried.to, cost + link_cost(tried))
       }
 
       if costs[link.to] is none {

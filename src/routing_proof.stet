@@ -1,13 +1,15 @@
 // The terms and lemmas of routing's proofs.
 part of routing
 
-// The radio's parent is a neighbor with a cheaper path.
+// The radio's uplink is the first link of a path that has the radio's cost.
 spec fn leads_down(network: Network, costs: [Int], routes: [Route], id: Int) -> Bool {
   parent = parent_of(routes, id)
-  0 <= id < costs.size
+  costs.size == routes.size == network.radios.size
+    and 0 <= id < costs.size
     and parent < costs.size
     and costs[parent] < costs[id]
-    and is_linked(network.radios, id, parent)
+    and costs[parent] + link_cost(routes[id].uplink) == costs[id]
+    and network.radios[id].links.has(routes[id].uplink)
 }
 
 // Each load counts the radio's own packets, and those from the senders that have chosen it so far.
@@ -26,9 +28,37 @@ proof fn same_inflow(a: [Route], b: [Route], senders: [RadioId]) {
   claim every id in 0..a.size { inflow(a, senders, id) == inflow(b, senders, id) }
 }
 
-// The search has settled the radio's cost, or will come to it.
-spec fn is_found(costs: [Int?], frontier: [(Int, RadioId)], id: Int) -> Bool {
-  (0 <= id < costs.size and costs[id] is not none) or any entry in frontier { entry.1 == id }
+// The search has settled the radio's cost, or will come to it, at no more than the limit.
+spec fn is_found(costs: [Int?], frontier: [(Int, RadioId)], id: Int, limit: Int) -> Bool {
+  (costs.get(id) is some(some(cost)) and cost <= limit)
+    or any entry in frontier { entry.1 == id and entry.0 <= limit }
+}
+
+// If the radio's cost is settled, the search has tried each neighbor's path through it.
+spec fn are_links_tried(
+  radios: [Radio],
+  costs: [Int?],
+  frontier: [(Int, RadioId)],
+  id: Int,
+) -> Bool {
+  if costs.get(id) is some(some(cost)) and 0 <= id < radios.size {
+    every link in radios[id].links { is_found(costs, frontier, link.to, cost + link_cost(link)) }
+  }
+}
+
+spec fn are_at_most(costs: [Int?], limit: Int) -> Bool {
+  every found in costs {
+    if found is some(cost) { cost <= limit }
+  }
+}
+
+// No radio could lower its cost by going through a neighbor.
+spec fn has_no_shortcut(radios: [Radio], costs: [Int]) -> Bool {
+  costs.size == radios.size > 0 and costs[portal] == 0 and every id, radio in radios {
+    costs[id] >= 0 and every link in radio.links {
+      link.to < costs.size and costs[id] <= costs[link.to] + link_cost(link)
+    }
+  }
 }
 
 // A path of this cost starts with a link to a radio whose cost is settled.
@@ -68,6 +98,41 @@ proof fn every_path_is_followed(radios: [Radio], costs: [Int?], id: Int, hops: I
     } by {
       every_path_is_followed(radios, costs, link.to, hops - 1)
     }
+  }
+}
+
+proof fn no_path_is_cheaper(radios: [Radio], costs: [Int], id: Int, path: [Link]) {
+  require has_no_shortcut(radios, costs), 0 <= id < costs.size, is_path(radios, id, path)
+  decreases path.size
+  claim costs[id] <= path_cost(path)
+
+  if path.first() is some(first) { no_path_is_cheaper(radios, costs, first.to, path[1..]) }
+}
+
+proof fn route_has_its_cost(network: Network, tree: Tree, costs: [Int], id: Int) {
+  require is_tree(network, tree), has_no_shortcut(network.radios, costs), 0 <= id < costs.size
+  require every k in 1..costs.size { leads_down(network, costs, tree.routes, k) }
+  decreases tree.routes[id].hops
+
+  spec taken = path_taken(tree.routes, id, tree.routes[id].hops)
+  claim is_path(network.radios, id, taken) and path_cost(taken) == costs[id]
+
+  if id == portal { return }
+  parent = parent_of(tree.routes, id)
+  route_has_its_cost(network, tree, costs, parent)
+  prove taken[1..] == path_taken(tree.routes, parent, tree.routes[parent].hops)
+}
+
+proof fn route_is_cheapest(network: Network, tree: Tree, costs: [Int], id: Int) {
+  require is_tree(network, tree), has_no_shortcut(network.radios, costs), 0 <= id < costs.size
+  require every k in 1..costs.size { leads_down(network, costs, tree.routes, k) }
+  claim is_cheapest(network.radios, tree.routes, id)
+
+  route_has_its_cost(network, tree, costs, id)
+  prove every path: [Link] {
+    if is_path(network.radios, id, path) { costs[id] <= path_cost(path) }
+  } by {
+    no_path_is_cheaper(network.radios, costs, id, path)
   }
 }
 
