@@ -298,14 +298,20 @@ test "bad input exits with 2" with scenarios {
   })
 }
 
-// Each packet takes two hops, which is one cell too many.
-test "a network is refused if its table would be too large to number" with scenarios {
-  flood = "portal p\nradio a sends 0\nradio b sends 2147483648 buffer 2147483648\nlink p a b"
+fn too_large(cells: Str) -> CommandResult {
+  failure(1, "a cycle needs {cells} transmissions, but a table can only hold 10,000,000")
+}
+
+// The second is one cell too many, and the third is more than 32 bits can count.
+test "a network is refused if its table would have more than 10,000,000 cells" with scenarios {
+  (radios, cells) = each(
+    ("radio a sends 4000000000 buffer 4000000000\nlink p a", "4,000,000,000"),
+    ("radio a sends 1\nradio b sends 5000000 buffer 5000000\nlink p a b", "10,000,001"),
+    ("radio a sends 0\nradio b sends 2147483648 buffer 2147483648\nlink p a b", "4,294,967,296"),
+  )
+
   with_tool(() => {
-    expect run_command("", input: flood) == failure(
-      1,
-      "a cycle needs 4,294,967,296 transmissions, but a table can only hold 4,294,967,295",
-    )
+    expect run_command("", input: "portal p\n{radios}") == too_large(cells)
   })
 }
 
