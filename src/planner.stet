@@ -4,18 +4,28 @@ import ./lower_bound
 import ./network { Network, is_well_formed }
 import ./plan { Plan }
 import ./routing { Tree, is_tree }
-import ./scheduler { Refusal, is_countable }
+import ./scheduler { Refusal, is_small_enough }
 import ./simulation
+import ./workable
 
 pub fn make_plan(network: Network, tree: Tree) -> Plan {
   proved require is_well_formed(network) and is_tree(network, tree)
 
   // The scheduler may refuse, but what it makes always passes the checks.
   claim succeeds or fails Refusal
-  claim if is_countable(tree) and is_plannable(network) { succeeds }
+  claim if is_small_enough(tree) and is_plannable(network) { succeeds }
   claim if succeeds { identical(result.network, network) }
   claim if succeeds and network.cycle is some(asked) { result.table.length == asked }
   claim terminates
+
+  // It's refused for its size exactly when it's too large, unless a radio is overfull as well.
+  claim if every radio in network.radios { radio.sends <= radio.buffer } {
+    (fails Refusal.too_many_cells(_)) == not is_small_enough(tree)
+  }
+
+  claim if succeeds {
+    is_small_enough(tree) and result.table.cells.size == workable.cell_count(tree)
+  }
 
   // So the claims about the lower bound, and about a run's delays, apply to what's printed.
   claim if succeeds {
@@ -24,6 +34,7 @@ pub fn make_plan(network: Network, tree: Tree) -> Plan {
   }
 
   table = scheduler.schedule(network, tree)
+  proof workable.has_cell_count(tree, table.cells)
   forecasts = forecast.forecast(network, tree, table)
   Plan.accept(network, table, forecasts)
 }

@@ -17,8 +17,8 @@ pub type Refusal =
   | too_many_cells(i128)
   | cycle_too_short(asked: u32, found: u32)
 
-// Slots are numbered in 32 bits, which is enough even if each of the cells needs its own.
-pub spec fn is_countable(tree: Tree) -> Bool { workable.cell_count(tree) <= u32.max_value() }
+// The limit is the owner's.
+pub spec fn is_small_enough(tree: Tree) -> Bool { workable.cell_count(tree) <= 10_000_000 }
 
 spec fn can_be_scheduled(network: Network, tree: Tree) -> Bool {
   is_well_formed(network)
@@ -40,15 +40,23 @@ pub fn schedule(network: Network, tree: Tree) -> Timetable {
   }
 
   claim if fails :too_many_cells(count) {
-    count == workable.cell_count(tree) and not is_countable(tree)
+    count == workable.cell_count(tree) and not is_small_enough(tree)
   }
 
+  claim if not is_small_enough(tree) { fails :too_many_cells(_) or fails :overfull(_) }
   claim if fails :cycle_too_short(asked, found) { network.cycle == asked and asked < found }
 
   prove every id, radio in network.radios { radio.sends <= tree.routes[portal].load } by {
     routing.portal_carries_most(network, tree, id)
   }
 
+  prove every id in 1..tree.routes.size {
+    routing.load_of(tree.routes, id) <= tree.routes[portal].load
+  } by {
+    routing.portal_carries_most(network, tree, id)
+  }
+
+  prove if tree.routes[portal].load == 0 { is_small_enough(tree) }
   if tree.routes[portal].load == 0 { fail Refusal.no_traffic }
   if network.radios.find_where(radio => radio.sends > radio.buffer) is some(id) {
     fail Refusal.overfull(RadioId(id))
@@ -109,7 +117,7 @@ fn shorten(network: Network, tree: Tree, take start: Timetable) -> Timetable {
 fn within_one_cycle(network: Network, tree: Tree) -> Timetable {
   proved require can_be_scheduled(network, tree)
   claim is_conflict_free(network, result)
-  claim if is_countable(tree) { is_workable(network, tree, result) }
+  claim if is_small_enough(tree) { is_workable(network, tree, result) }
 
   var colorer = Colorer.new(network, tree, List.filled(network.radios.size, 0))
   colorer.fill(u32.max_value())

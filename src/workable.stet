@@ -47,6 +47,27 @@ pub spec fn cell_count(tree: Tree) -> Int {
   range_list(1, tree.routes.size).sum(id => load_of(tree.routes, id))
 }
 
+pub proof fn has_cell_count(tree: Tree, cells: [Cell]) {
+  require carries_everything(tree, cells)
+  claim cells.size == cell_count(tree)
+
+  each_cell_has_one_sender(tree, cells, cells.size)
+}
+
+proof fn each_cell_has_one_sender(tree: Tree, cells: [Cell], done: Int) {
+  require follows_routes(tree, cells), 0 <= done <= cells.size
+  claim range_list(1, tree.routes.size).sum(id => front(cells, done, id)) == done
+
+  if done == 0 { return }
+  each_cell_has_one_sender(tree, cells, done - 1)
+  sum_differs_at(
+    range_list(1, tree.routes.size),
+    cells[done - 1].sender - 1,
+    id => front(cells, done, id),
+    id => front(cells, done - 1, id),
+  )
+}
+
 pub proof fn received_from_children(
   network: Network,
   tree: Tree,
