@@ -17,9 +17,6 @@
   60% and 75% beat three perfect ones, whatever their relays carry. It can also hide less than a
   millionth a link: 81%, 86% and 96% beat 82%, 82% and 100%, though they need 0.0000009 more. Exact
   sums would take numbers of more than 128 bits.
-- **The spec sets no limit on traffic,** so a table may have as many cells as its slots can number,
-  4,294,967,295. It's held in memory, at about 45 bytes a cell, so hundreds of millions can exhaust
-  that first. A lower limit would refuse them, but which?
 
 ## Rules that must always hold
 1. Two transmissions that interfere never share both a slot and a channel.
@@ -32,6 +29,7 @@
 8. However I order, reverse or split my `link` and `interfere` lines, I get the same report.
 9. Every route needs the fewest transmissions that any path from its radio does. Each link's
    expected transmissions are rounded down to a millionth.
+10. A network is refused for its size exactly when its table would have more than 10,000,000 cells.
 
 ## Other rules
 - A relay sends its oldest packet first. One that the link loses is tried again in the relay's next
@@ -39,7 +37,8 @@
   dropped, and so is a new reading.
 - A network is refused if any radio can't reach the portal, even one that sends nothing, if a radio
   makes more packets than it can hold, if nothing is sent at all, or if the table would have too
-  many cells.
+  many cells. The message gives the first of these that applies. The cells are counted on the routes
+  that were chosen.
 - A survey's `cycle` is refused if no table is found for it. That, a network that sends nothing and
   a table with too many cells are the only exceptions to rule 6.
 - Any cycle that's as long as the one found without that line is accepted. Asking for a slightly

@@ -4,7 +4,7 @@ import ./lower_bound
 import ./network { Network, loss_free, portal }
 import ./plan { Plan }
 import ./routing { Tree }
-import ./scheduler { Refusal }
+import ./scheduler { Refusal, max_cells }
 import ./simulation { Conditions, Tally }
 
 pub fn summary(plan: Plan, tree: Tree) -> Text {
@@ -117,7 +117,7 @@ pub fn refusal(network: Network, reason: Refusal) -> Text {
     :no_traffic => "no radio sends anything"
     :too_many_cells(count) => {
       "a cycle needs {"{count}".with_commas()} transmissions, "
-        + "but a table can only hold {Int(u32.max_value()).with_commas()}"
+        + "but a table can only hold {max_cells.with_commas()}"
     }
     :cycle_too_short(asked, found) => {
       "found no table for a cycle of {slots_and_time(network, asked)}: "

@@ -11,13 +11,16 @@ import ./workable { is_workable }
 // shortened the cycles by less than 0.1% more.
 const max_stalls = 8
 
+// A table of this many cells takes about 460 MB.
+pub const max_cells = 10_000_000
+
 pub type Refusal =
   | no_traffic
   | overfull(RadioId)
   | too_many_cells(i128)
   | cycle_too_short(asked: u32, found: u32)
 
-// The limit is the owner's.
+// This repeats the owner's number, so that a slip in max_cells can't change the claims too.
 pub spec fn is_small_enough(tree: Tree) -> Bool { workable.cell_count(tree) <= 10_000_000 }
 
 spec fn can_be_scheduled(network: Network, tree: Tree) -> Bool {
@@ -63,7 +66,7 @@ pub fn schedule(network: Network, tree: Tree) -> Timetable {
   }
 
   cells = count_cells(tree)
-  if cells > u32.max_value() { fail Refusal.too_many_cells(cells) }
+  if cells > max_cells { fail Refusal.too_many_cells(cells) }
 
   direct = within_one_cycle(network, tree)
   asked = network.cycle else return shorten(network, tree, direct)

@@ -27,3 +27,9 @@ awk 'BEGIN {
 expect_text 'Cycle: 2 slots'
 expect_text 'Max delay: 5,000 slots'
 expect_text 'Packets: 100 made, 100 delivered, 0 dropped'
+
+# The largest table that's allowed, which has exactly 10,000,000 cells.
+printf 'portal p\nradio a sends 0\nradio b sends 5000000 buffer 5000000\nlink p a b\n' > full
+"$PROGRAM" full --cycles 1 | grep '^[A-Z]' > out
+expect_text 'Cycle: 10,000,000 slots'
+expect_text 'Packets: 5000000 made, 5000000 delivered, 0 dropped'
