@@ -28,6 +28,19 @@ expect_text 'Cycle: 2 slots'
 expect_text 'Max delay: 5,000 slots'
 expect_text 'Packets: 100 made, 100 delivered, 0 dropped'
 
+# Two ramps of 5,000 relays, with crosscuts both ways at every level, so that nearly every radio has a
+# choice. The 50 sensors are all on the east ramp, which would take 98 slots by itself.
+awk 'BEGIN {
+  print "portal p\nchannels 4\nlink e1 p w1"
+  for (i = 1; i <= 5000; i++) {
+    print "radio e" i " sends " (i % 100 == 0) "\nradio w" i " sends 0"
+    if (i > 1) print "link e" (i - 1) " e" i " w" (i - 1) " w" i " e" (i - 1)
+  }
+}' > ramps
+"$PROGRAM" ramps > out
+expect_text 'Cycle: 51 slots'
+expect_text 'Packets: 5000 made, 5000 delivered, 0 dropped'
+
 # The largest table that's allowed, which has exactly 10,000,000 cells.
 printf 'portal p\nradio a sends 0\nradio b sends 5000000 buffer 5000000\nlink p a b\n' > full
 "$PROGRAM" full --cycles 1 | grep '^[A-Z]' > out
