@@ -25,6 +25,8 @@ expect_text out 'face   gate'
 if [ -w /dev/full ]; then
   expect_exit 3 sh -c '"$PROGRAM" survey > /dev/full'
   expect_text err 'the output is incomplete'
+  expect_exit 3 sh -c '"$PROGRAM" --help > /dev/full'
+  expect_text err 'the output is incomplete'
 fi
 
 echo 'radio lost sends 1' >> survey
