@@ -71,21 +71,35 @@ fn run(options: Options) {
   }
 
   tallies = simulation.run(plan, conditions)
-  io.with_stdout(write => {
+  print(write => {
     write("{report.summary(plan, tree)}\n")
     report.write_table(plan, write)
     write("\n{report.radios(plan, tree)}")
     write("\n{report.traffic(plan.network, conditions, tallies)}")
-  }) catch e {
+  })
+}
+
+// All of standard output goes through here, so that losing any of it has the same exit code.
+fn print(fill: fn(fn([u8]) fails io.Error) fails io.Error) {
+  io.with_stdout(fill) catch e {
     fail Failure { exit_code: output_lost, message: "the output is incomplete: {e}" }
   }
 }
 
+fn Failure.report(self) -> u8 {
+  io.report(@exit_code, "slotplan: {system.unquoted_line(@message)}")
+}
+
 fn main() -> u8 {
-  options = cli.read<Options>("slotplan") catch e { return cli.report(e) }
-  run(options) catch failure {
-    return io.report(failure.exit_code, "slotplan: {system.unquoted_line(failure.message)}")
+  options = cli.read<Options>("slotplan", prints_help: false) catch e {
+    if e.reason is not :help { return cli.report(e) }
+    print(write => for line in e.help { write("{line}\n") }) catch failure {
+      return failure.report()
+    }
+
+    return 0
   }
 
+  run(options) catch failure { return failure.report() }
   0
 }
