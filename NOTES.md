@@ -1,14 +1,6 @@
 # Notes
 
 ## Open questions about the spec
-- **How much a radio sends** is counted in packets per cycle, all made as the cycle begins. A radio
-  may make fewer. A reading that's taken in the middle of a cycle has to wait outside the relay's
-  buffer for the next one, and the printed delay doesn't count that wait.
-- **Which transmissions interfere** isn't defined. Here two do when either one's receiver hears the
-  other's sender. Hearing is taken to go both ways, because an acknowledgment travels back. Distant
-  signals that are each too weak to hear aren't added up. Two senders that hear only each other may
-  share a slot and a channel, which is safe if their packets and acknowledgments keep in step.
-- **A short cycle and a short delay can pull apart.** The spec asks for the short cycle, so it wins.
 - **Lossy links get no spare slots,** since the spec promises nothing for them, even where a set
   `cycle` leaves most slots idle. The simulation shows what they cost. Yet routes are chosen as if
   there were slots for retries: one 51% link beats two perfect ones, and at full load half of its
@@ -32,6 +24,13 @@
 10. A network is refused for its size exactly when its table would have more than 10,000,000 cells.
 
 ## Other rules
+- Readings are made as the cycle begins, and delays count from then. A radio may make fewer than it
+  `sends`. A reading that's taken in the middle of a cycle has to wait outside the relay's buffer for
+  the next one, and the printed delay doesn't count that wait.
+- Two transmissions interfere when either one's receiver hears the other's sender. Two senders that
+  hear only each other may share a slot and a channel. Hearing goes both ways, because an
+  acknowledgment travels back. Distant signals that are each too weak to hear aren't added up.
+- Where a short cycle and a short delay pull apart, the short cycle wins.
 - A relay sends its oldest packet first. One that the link loses is tried again in the relay's next
   cell, with no limit, and acknowledgments are never lost. A packet that finds a relay full is
   dropped, and so is a new reading.
