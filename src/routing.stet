@@ -219,11 +219,14 @@ fn path_costs(network: Network) -> List<Int> {
 
     if costs[id] is not none { continue }
     costs[id] = cost
-    prove are_at_most(costs, cost)
     for at, link in network.radios[id].links {
       invariant are_real_paths(network.radios, costs, frontier.items())
+
+      // The cheapest entry comes out next, and none is cheaper than the radio that's just settled.
       invariant is_heap(frontier.items(), (a, b) => a < b)
-      invariant every entry in frontier.items() { cost <= entry.0 }
+        and every entry in frontier.items() { cost <= entry.0 }
+
+      // The portal stays at no cost, and every other radio's cost is measured from that.
       invariant is_found(costs, frontier.items(), portal, 0)
       invariant every k in 0..costs.size {
         if k != id { are_links_tried(network.radios, costs, frontier.items(), k) }

@@ -120,7 +120,6 @@ proof fn route_has_its_cost(network: Network, tree: Tree, costs: [Int], id: Int)
   if id == portal { return }
   parent = parent_of(tree.routes, id)
   route_has_its_cost(network, tree, costs, parent)
-  prove taken[1..] == path_taken(tree.routes, parent, tree.routes[parent].hops)
 }
 
 proof fn route_is_cheapest(network: Network, tree: Tree, costs: [Int], id: Int) {

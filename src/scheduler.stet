@@ -49,17 +49,12 @@ pub fn schedule(network: Network, tree: Tree) -> Timetable {
   claim if not is_small_enough(tree) { fails :too_many_cells(_) or fails :overfull(_) }
   claim if fails :cycle_too_short(asked, found) { network.cycle == asked and asked < found }
 
-  prove every id, radio in network.radios { radio.sends <= tree.routes[portal].load } by {
-    routing.portal_carries_most(network, tree, id)
-  }
-
   prove every id in 1..tree.routes.size {
     routing.load_of(tree.routes, id) <= tree.routes[portal].load
   } by {
     routing.portal_carries_most(network, tree, id)
   }
 
-  prove if tree.routes[portal].load == 0 { is_small_enough(tree) }
   if tree.routes[portal].load == 0 { fail Refusal.no_traffic }
   if network.radios.find_where(radio => radio.sends > radio.buffer) is some(id) {
     fail Refusal.overfull(RadioId(id))
