@@ -5,8 +5,8 @@
   `cycle` leaves most slots idle. The simulation shows what they cost. Yet routes are chosen as if
   there were slots for retries: one 51% link beats two perfect ones, and at full load half of its
   readings are dropped. Should idle slots go to retries, or routes prefer links that lose least?
-- **Is a millionth of a transmission fine enough for rule 9?** The rounding can break a tie: links of
-  60% and 75% beat three perfect ones, whatever their relays carry. It can also hide less than a
+- **Is a millionth of a transmission fine enough for rule 9?** The rounding can break a tie: links
+  of 60% and 75% beat three perfect ones, whatever their relays carry. It can also hide less than a
   millionth a link: 81%, 86% and 96% beat 82%, 82% and 100%, though they need 0.0000009 more. Exact
   sums would take numbers of more than 128 bits.
 
@@ -25,8 +25,8 @@
 
 ## Other rules
 - Readings are made as the cycle begins, and delays count from then. A radio may make fewer than it
-  `sends`. A reading that's taken in the middle of a cycle has to wait outside the relay's buffer for
-  the next one, and the printed delay doesn't count that wait.
+  `sends`. A reading that's taken in the middle of a cycle has to wait outside the relay's buffer
+  for the next one, and the printed delay doesn't count that wait.
 - Two transmissions interfere when either one's receiver hears the other's sender. Two senders that
   hear only each other may share a slot and a channel. Hearing goes both ways, because an
   acknowledgment travels back. Distant signals that are each too weak to hear aren't added up.
