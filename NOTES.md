@@ -1,14 +1,7 @@
 # Notes
 
 ## Open questions about the spec
-- **Lossy links get no spare slots,** since the spec promises nothing for them, even where a set
-  `cycle` leaves most slots idle. The simulation shows what they cost. Yet routes are chosen as if
-  there were slots for retries: one 51% link beats two perfect ones, and at full load half of its
-  readings are dropped. Should idle slots go to retries, or routes prefer links that lose least?
-- **Is a millionth of a transmission fine enough for rule 9?** The rounding can break a tie: links
-  of 60% and 75% beat three perfect ones, whatever their relays carry. It can also hide less than a
-  millionth a link: 81%, 86% and 96% beat 82%, 82% and 100%, though they need 0.0000009 more. Exact
-  sums would take numbers of more than 128 bits.
+None.
 
 ## Rules that must always hold
 1. Two transmissions that interfere never share both a slot and a channel.
@@ -19,9 +12,15 @@
 6. If every radio can reach the portal and hold its own readings, I get a plan.
 7. The simulation accounts for every packet: it's either delivered or reported as dropped.
 8. However I order, reverse or split my `link` and `interfere` lines, I get the same report.
-9. Every route needs the fewest transmissions that any path from its radio does. Each link's
-   expected transmissions are rounded down to a millionth.
-10. A network is refused for its size exactly when its table would have more than 10,000,000 cells.
+9. Every route is as cheap as any path from its radio. A link costs its expected transmissions,
+   rounded down to a millionth, or with a target, the tries that it would get as the only lossy link
+   on a route.
+10. A network is refused for its size exactly when its table would have more than 10,000,000 cells,
+    spares included.
+11. With a target, on any links and at any load, no relay overflows or exceeds its printed peak, and
+    no reading arrives later than its printed delay.
+12. The table gives every reading at least its printed chance of delivery, and that's never below my
+    target.
 
 ## Other rules
 - Readings are made as the cycle begins, and delays count from then. A radio may make fewer than it
@@ -31,9 +30,13 @@
   hear only each other may share a slot and a channel. Hearing goes both ways, because an
   acknowledgment travels back. Distant signals that are each too weak to hear aren't added up.
 - Where a short cycle and a short delay pull apart, the short cycle wins.
-- A relay sends its oldest packet first. One that the link loses is tried again in the relay's next
-  cell, with no limit, and acknowledgments are never lost. A packet that finds a relay full is
-  dropped, and so is a new reading.
+- A relay sends its oldest packet first, and acknowledgments are never lost.
+- Without a target, lossy links get no spares, even where a set `cycle` leaves slots idle. A packet
+  that the link loses is tried again in the relay's next cell, with no limit. A packet that finds a
+  relay full is dropped, and so is a new reading.
+- A target has a digit on each side of its point, if it has one, so `.5%`, `99.%` and `99,9%` are
+  bad input.
+- A chance of delivery takes each try to be lost independently of the others.
 - A network is refused if any radio can't reach the portal, even one that sends nothing, if a radio
   makes more packets than it can hold, if nothing is sent at all, or if the table would have too
   many cells. The message gives the first of these that applies. The cells are counted on the routes
