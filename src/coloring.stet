@@ -304,7 +304,7 @@ fn Colorer.try_to_place(edit self, sender: RadioId, first_cell: ProofOnly<Int>) 
   if free == 0 { return }
 
   channel = free.trailing_zeros()
-  cell = Cell { slot, channel: u32(channel), sender, receiver }
+  cell = Cell { slot, channel: u16(channel), sender, receiver }
   prove every i in first_cell..@cells.size { not conflicts.clash(@network, @cells[i], cell) } by {
     unmarked_is_clear(@network, @air, @cells[i], cell)
   }
@@ -319,7 +319,7 @@ inline fn mark(edit air: [Airwaves], network: Network, cell: Cell) {
   claim keeps_marks(old air, air, cell.slot) and is_marked(network, air, cell)
   claim if is_fresh(old air, cell.slot + 1) { is_fresh(air, cell.slot + 1) }
 
-  Cell { slot, channel, sender, receiver } = cell
+  Cell { slot, channel, sender, receiver, .. } = cell
   air[sender].advance_to(slot)
   air[receiver].advance_to(slot)
   air[sender].is_busy = true

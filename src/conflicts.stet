@@ -22,7 +22,7 @@ pub spec fn share_a_radio(a: Cell, b: Cell) -> Bool {
 }
 
 pub spec fn is_available(network: Network, length: Int, cell: Cell) -> Bool {
-  cell.slot < length
+  cell.end() <= length
     and cell.channel < network.channels
     and cell.sender < network.radios.size
     and cell.receiver < network.radios.size
@@ -30,8 +30,10 @@ pub spec fn is_available(network: Network, length: Int, cell: Cell) -> Bool {
     and network.radios[cell.sender].links.any(link => link.to == cell.receiver)
 }
 
+pub spec fn share_a_slot(a: Cell, b: Cell) -> Bool { a.slot < b.end() and b.slot < a.end() }
+
 pub spec fn clash(network: Network, a: Cell, b: Cell) -> Bool {
-  a.slot == b.slot
+  share_a_slot(a, b)
     and (share_a_radio(a, b) or (a.channel == b.channel and interfere(network, a, b)))
 }
 
@@ -59,19 +61,21 @@ pub fn check(network: Network, table: Timetable) {
       every k in 0..j { cells[k].slot <= cells[j].slot }
     }
 
-    if cell.slot >= table.length or cell.channel >= network.channels { fail Conflict.misplaced(i) }
+    if cell.end() > table.length or cell.channel >= network.channels { fail Conflict.misplaced(i) }
     if i > 0 and cells[i - 1].slot > cell.slot { fail Conflict.misplaced(i) }
     if not is_link(network, cell.sender, cell.receiver) { fail Conflict.no_such_link(i) }
   }
 
-  var cell_of = List.filled(network.radios.size, 0), start = 0
+  // Cells that share any slot share one in which one of them starts, so only those are checked.
+  var cell_of = List.filled(network.radios.size, 0), on_air = List<Int>(), start = 0
   while start < cells.size {
-    invariant if 0 < start < cells.size { cells[start - 1].slot < cells[start].slot }
-
+    slot = cells[start].slot
+    on_air.retain(i => cells[i].end() > slot)
     var end = start + 1
-    while end < cells.size and cells[end].slot == cells[start].slot { end += 1 }
+    while end < cells.size and cells[end].slot == slot { end += 1 }
+    for i in start..end { on_air.push(i) }
 
-    check_slot(network, cells, start, end, edit cell_of)
+    check_slot(network, cells, on_air, proof_only(slot), edit cell_of)
     start = end
   }
 }
@@ -83,59 +87,77 @@ fn is_link(network: Network, from: RadioId, to: RadioId) -> Bool {
     and network.radios[from].links.any(link => link.to == to)
 }
 
-// The radio's entry points at one of the cells from start to end that it's in.
-spec fn is_in_cell(cells: [Cell], cell_of: [Int], start: Int, end: Int, id: RadioId) -> Bool {
+// The radio's entry points at one of the first `done` cells on the air that it's in.
+spec fn is_in_cell(cells: [Cell], on_air: [Int], cell_of: [Int], done: Int, id: RadioId) -> Bool {
   cell_of.get(id) is some(at)
-    and start <= at < end
-    and cells.get(at) is some(cell)
+    and at < done
+    and on_air.get(at) is some(position)
+    and cells.get(position) is some(cell)
     and (cell.sender == id or cell.receiver == id)
 }
 
-// Checks the cells from start to end, in time that grows with their receivers' neighbors and not
-// with the pairs of cells. cell_of is scratch space, which says which cell each radio is in.
-fn check_slot(network: Network, cells: [Cell], start: Int, end: Int, edit cell_of: [Int]) {
-  require 0 <= start <= end <= cells.size
-  proved require every i in start..end { cells[i].slot == cells[start].slot }
-  claim succeeds == every j in start..end {
-    every i in start..j { not clash(network, cells[i], cells[j]) }
+// These are the positions, in order, of cells that all have a try in the slot.
+spec fn are_on_air(cells: [Cell], on_air: [Int], slot: Int) -> Bool {
+  (every i in on_air {
+    0 <= i < cells.size and cells[i].slot <= slot < cells[i].end()
+  })
+    and every j in 0..on_air.size {
+      every i in 0..j { on_air[i] < on_air[j] }
+    }
+}
+
+// Checks the cells that are on the air in a slot, in time that grows with their receivers'
+// neighbors and not with the pairs of cells. cell_of is scratch space, which says which of them
+// each radio is in.
+fn check_slot(
+  network: Network,
+  cells: [Cell],
+  on_air: [Int],
+  slot: ProofOnly<u32>,
+  edit cell_of: [Int],
+) {
+  proved require are_on_air(cells, on_air, slot)
+  claim succeeds == every j in 0..on_air.size {
+    every i in 0..j { not clash(network, cells[on_air[i]], cells[on_air[j]]) }
   }
 
-  for i in start..end {
-    invariant every k in start..i {
-      is_in_cell(cells, cell_of, start, i, cells[k].sender)
-        and is_in_cell(cells, cell_of, start, i, cells[k].receiver)
+  for i, at in on_air {
+    invariant every k in 0..i {
+      is_in_cell(cells, on_air, cell_of, i, cells[on_air[k]].sender)
+        and is_in_cell(cells, on_air, cell_of, i, cells[on_air[k]].receiver)
     }
 
-    cell_of[cells[i].sender] = i
-    cell_of[cells[i].receiver] = i
+    cell_of[cells[at].sender] = i
+    cell_of[cells[at].receiver] = i
   }
 
   // If a radio is in two cells, the later one has overwritten the other.
-  for i in start..end {
-    invariant every k in start..i {
-      cell_of[cells[k].sender] == k and cell_of[cells[k].receiver] == k
+  for i, at in on_air {
+    invariant every k in 0..i {
+      cell_of[cells[on_air[k]].sender] == k and cell_of[cells[on_air[k]].receiver] == k
     }
 
-    if cell_of[cells[i].sender] != i or cell_of[cells[i].receiver] != i {
-      fail Conflict.radio_busy(i)
+    if cell_of[cells[at].sender] != i or cell_of[cells[at].receiver] != i {
+      fail Conflict.radio_busy(at)
     }
   }
 
-  for i in start..end {
-    invariant every a in start..i {
-      every b in start..end {
-        if a != b and cells[a].channel == cells[b].channel {
-          not hears(network, cells[a].receiver, cells[b].sender)
+  for i, at in on_air {
+    invariant every a in 0..i {
+      every b in 0..on_air.size {
+        if a != b and cells[on_air[a]].channel == cells[on_air[b]].channel {
+          not hears(network, cells[on_air[a]].receiver, cells[on_air[b]].sender)
         }
       }
     }
 
-    neighbors = network.radios[cells[i].receiver].hears
+    neighbors = network.radios[cells[at].receiver].hears
     for neighbor in neighbors {
       j = cell_of[neighbor]
-      if j == i or not start <= j < end { continue }
-      if cells[j].sender == neighbor and cells[j].channel == cells[i].channel {
-        fail Conflict.interference(i)
+      if j == i or not 0 <= j < on_air.size { continue }
+      other = cells[on_air[j]]
+      if other.sender == neighbor and other.channel == cells[at].channel {
+        fail Conflict.interference(at)
       }
     }
   }

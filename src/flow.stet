@@ -50,7 +50,7 @@ pub spec fn starts_well(radio: Radio, forecast: Forecast) -> Bool {
 // portal as early as its old one promised.
 pub spec fn moves_well(radios: [Radio], forecasts: [Forecast], cells: [Cell], at: Int) -> Bool {
   if not 0 <= at < cells.size { return false }
-  Cell { slot, sender, receiver, .. } = cells[at]
+  Cell { sender, receiver, .. } = cells[at]
   if not (0 < sender < forecasts.size and receiver < forecasts.size) { return false }
   from = front(cells, at, sender)
   to = back(radios, forecasts, cells, at, receiver)
@@ -58,7 +58,7 @@ pub spec fn moves_well(radios: [Radio], forecasts: [Forecast], cells: [Cell], at
   sender != receiver
     and from < back(radios, forecasts, cells, at, sender)
     and if receiver == portal {
-      slot + 1 <= promised
+      cells[at].end() <= promised
     } else {
       to - front(cells, at, receiver) < forecasts[receiver].peak
         and to < forecasts[receiver].arrivals.size
@@ -134,10 +134,10 @@ fn check_start(radio: Radio, forecast: Forecast) -> Bool {
 }
 
 fn check_move(cell: Cell, forecasts: [Forecast], fronts: [Int], backs: [Int]) -> Bool {
-  Cell { slot, sender, receiver, .. } = cell
+  Cell { sender, receiver, .. } = cell
   if sender == portal or sender == receiver or fronts[sender] >= backs[sender] { return false }
   promised = forecasts[sender].arrivals[fronts[sender]]
-  if receiver == portal { return slot < promised }
+  if receiver == portal { return cell.end() <= promised }
   backs[receiver] - fronts[receiver] < forecasts[receiver].peak
     and forecasts[receiver].arrivals.get(backs[receiver]) is some(arrives)
     and arrives <= promised

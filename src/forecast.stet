@@ -1,5 +1,6 @@
 // Works out how full each relay gets and how long its readings take, once the table has settled
-// into repeating itself with every cell in use. Relays send their oldest packet first.
+// into repeating itself with every cell in use. Relays send their oldest packet first, and each
+// packet is taken to get through on its last try.
 part forecast_proof
 
 import ./flow { arrival, back, front }
@@ -93,7 +94,7 @@ fn note_places(
 
     invariant if is_fair { has_places(network.radios, tree, table, forecasts, at) }
 
-    ends_up = if cell.receiver == portal { Int(cell.slot) + 1 } else { next_place[cell.receiver] }
+    ends_up = if cell.receiver == portal { cell.end() } else { next_place[cell.receiver] }
     forecasts[cell.sender].arrivals.push(ends_up)
     next_place[cell.receiver] += 1
   }

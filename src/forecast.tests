@@ -24,3 +24,12 @@ test "a relay's own reading waits behind what's left over" {
 test "the delay is that of a radio's last reading" {
   expect outlook([1, 2], [2, 2, 1, 1, 1]) == [(0, 3, 3), (0, 2, 5)]
 }
+
+test "a reading is taken to get through on its last try" {
+  network = survey.parse(tunnel([0, 1], ""))
+  cells: List<Cell> = [
+    Cell { slot: 0, channel: 0, tries: 2, sender: 2, receiver: 1 },
+    Cell { slot: 2, channel: 0, tries: 3, sender: 1, receiver: 0 },
+  ]
+  expect forecast(network, routing.route(network), Timetable { length: 5, cells })[2].delay == 5
+}

@@ -86,8 +86,13 @@ spec fn has_places(
 
 spec fn is_noted(radios: [Radio], cells: [Cell], forecasts: [Forecast], at: Int) -> Bool {
   if not (0 <= at < cells.size and cells[at].sender < forecasts.size) { return false }
-  Cell { slot, sender, receiver, .. } = cells[at]
-  ends_up = if receiver == portal { slot + 1 } else { back(radios, forecasts, cells, at, receiver) }
+  Cell { sender, receiver, .. } = cells[at]
+  ends_up = if receiver == portal {
+    cells[at].end()
+  } else {
+    back(radios, forecasts, cells, at, receiver)
+  }
+
   front(cells, at, sender) < forecasts[sender].arrivals.size
     and forecasts[sender].arrivals[front(cells, at, sender)] == ends_up
 }

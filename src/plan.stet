@@ -1,5 +1,5 @@
 // An accepted plan. The only way to get one is to pass both checks, and nothing else is printed.
-import ./conflicts { hears }
+import ./conflicts { hears, share_a_slot }
 import ./flow
 import ./forecast { Forecast }
 import ./network { Network }
@@ -31,8 +31,8 @@ pub proof fn every_packet_is_heard_clearly(plan: Plan, wanted: Int, other: Int) 
 
   spec mine = plan.table.cells[wanted]
   spec theirs = plan.table.cells[other]
-  claim if theirs.slot == mine.slot { theirs.sender != mine.receiver }
-  claim if other != wanted and theirs.slot == mine.slot {
+  claim if share_a_slot(theirs, mine) { theirs.sender != mine.receiver }
+  claim if other != wanted and share_a_slot(theirs, mine) {
     theirs.receiver != mine.receiver
       and theirs.sender != mine.sender
       and not (theirs.channel == mine.channel and hears(plan.network, mine.receiver, theirs.sender))
