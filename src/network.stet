@@ -11,6 +11,9 @@ pub type Quality = Int where 1 <= it <= 100
 
 pub const loss_free: Quality = 100
 
+// The least chance of delivery that a reading may have, in thousandths of a percent.
+pub type Target = Int where 0 < it < 100_000
+
 pub data Link { to: RadioId, quality: Quality }
 
 pub data Radio {
@@ -26,7 +29,8 @@ pub data Network {
   radios: List<Radio>,
   channels: u32,
   slot_time: NanoDuration,
-  cycle: u32? = none,  // in slots, if the radios have to report at a set pace
+  cycle: u32? = none,      // in slots, if the radios have to report at a set pace
+  target: Target? = none,  // without one, the table has no spares
 }
 
 pub spec fn is_linked(radios: [Radio], from: Int, to: Int) -> Bool {

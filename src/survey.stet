@@ -1,6 +1,6 @@
 // Reads a survey, the text file that describes a network. README.md gives the format.
 import time { NanoDuration }
-import ./network { Network, Quality, Radio, RadioId, is_well_formed, loss_free, portal }
+import ./network { Network, Quality, Radio, RadioId, Target, is_well_formed, loss_free, portal }
 
 const default_channels: u32 = 1
 const default_buffer: u32 = 4
@@ -29,9 +29,14 @@ pub fn parse(text: Str) -> Network {
 
     keyword = line.words[0]
     if keyword is "radio" | "link" | "interfere" { continue }
-    if keyword is not "portal" | "channels" | "buffer" | "slot" | "cycle" {
-      fail line.mistake("expected portal, radio, link, interfere, channels, buffer, slot or cycle")
+    if keyword is not "portal" | "channels" | "buffer" | "slot" | "cycle" | "deliver" {
+      fail line.mistake(
+        "expected portal, radio, link, interfere, channels, buffer, slot, cycle or deliver"
+      )
     }
+
+    // This comes first, so that `deliver 99 %` is told how a target is written.
+    if keyword == "deliver" { network.target = parse_target(line) }
 
     [_, value] = line.words else fail line.mistake("{keyword} takes one value")
     if not settings_seen.add(keyword) { fail line.mistake("{keyword} is given twice") }
@@ -150,6 +155,21 @@ fn parse_count(line: Line, what: Str, word: Str, least: u32) -> u32 {
 fn parse_quality(line: Line, digits: Str) -> Quality {
   if digits.parse_digits(10) is some(n) and 1 <= n <= 100 { return Quality(n) }
   fail line.mistake("a link's quality has to be a whole number from 1% to 100%")
+}
+
+fn parse_target(line: Line) -> Target {
+  if line.words is [_, word] and parse_percentage(word) is some(target) { return target }
+  fail line.mistake(
+    "deliver has to be above 0% and below 100%, with up to three decimals, such as 99.9%"
+  )
+}
+
+fn parse_percentage(word: Str) -> Target? {
+  (whole, after_point) = (try word.strip_suffix("%")).cut('.')
+  decimals = after_point else "0"
+  percent = try whole.parse_digits(10)
+  if percent >= 100 or decimals.size > 3 { return none }
+  Target.of(percent * 1000 + (try decimals.parse_digits(10)) * Int(10).pow(3 - decimals.size))
 }
 
 // A slot is counted in a crystal's ticks, so it's seldom a whole number of microseconds.

@@ -46,7 +46,7 @@ fn complaint(line: Str) -> Text {
 }
 
 test complaint {
-  "lnik a b"                 => "expected portal, radio, link, interfere, channels, buffer, slot or cycle"
+  "lnik a b"                 => "expected portal, radio, link, interfere, channels, buffer, slot, cycle or deliver"
   "portal q"                 => "portal is given twice"
   "channels"                 => "channels takes one value"
   "channels 0"               => "channels has to be a whole number from 1 to 4294967295"
@@ -74,6 +74,48 @@ test complaint {
   "link a b 101%"            => "a link's quality has to be a whole number from 1% to 100%"
   "interfere a p"            => "a and p are paired twice"
   "interfere a b p"          => "interfere takes two radios"
+}
+
+test "reads a target to a thousandth of a percent" (target: Target) {
+  written = "{target / 1000}.{(target % 1000).zero_pad(3)}"
+  word = each(copy written, copy written.trim_end_chars("0").trim_suffix("."))
+  expect parse("portal p\ndeliver {word}%").target == target
+}
+
+test "any other target is a mistake" {
+  value = each(
+    "0%",
+    "0.000%",
+    "100%",
+    "100.001%",
+    "99.9999%",
+    "99.9000%",
+    "99",
+    "0.99",
+    "99,9%",
+    "99 %",
+    "%",
+    ".5%",
+    "99.%",
+    "9.9.9%",
+    "-1%",
+    "+99%",
+    "99.-1%",
+    "1e1%",
+    "99%%",
+    "9223372036854775807%",
+    "",
+  )
+
+  expect complaint("deliver {value}")
+    == "deliver has to be above 0% and below 100%, with up to three decimals, such as 99.9%"
+}
+
+test "a second target is a mistake, even if it's the same" {
+  expect parse("portal p\ndeliver 99%\ndeliver 99%") fails Mistake {
+    line: some(3),
+    message: "deliver is given twice",
+  }
 }
 
 test "needs a portal" {
