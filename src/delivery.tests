@@ -1,3 +1,5 @@
+import ./survey
+
 test "a link gets the fewest tries that lose no more than its share" {
   expect tries_needed(99_000, 90, 1) == 2
   expect tries_needed(99_001, 90, 1) == 3
@@ -11,4 +13,20 @@ test "a link gets the fewest tries that lose no more than its share" {
 test "the worst link meets the highest target, on the longest route that there could be" {
   expect tries_needed(99_999, 1, 1) == 1146
   expect 3353 <= tries_needed(99_999, 1, u32.max_value()) <= 3360
+}
+
+// Returns the tries of radios a, b and c at 99%, if they send these.
+fn tries_for(sends: [Int], links: Str) -> List<Tries> {
+  radios = "radio a sends {sends[0]}\nradio b sends {sends[1]}\nradio c sends {sends[2]}"
+  tree = routing.route(survey.parse("portal p\ndeliver 99%\n{radios}\n{links}"))
+  tree.routes[1..].map(route => route.tries)
+}
+
+test "a link's smallest share counts, of those from radios that make readings" {
+  expect tries_for([1, 1, 1], "link c p a b 90%") == [3, 3, 2]
+  expect tries_for([1, 0, 1], "link c p a b 90%") == [2, 1, 2]
+}
+
+test "a perfect link takes no share" {
+  expect tries_for([1, 1, 1], "link p a\nlink a b 90%\nlink b c") == [1, 2, 1]
 }

@@ -2,14 +2,18 @@
 part routing_proof
 
 import ./balance
+import ./delivery
 import ./network {
-  Link, Network, Radio, RadioId, is_linked, is_mutual, is_well_formed, loss_free, portal,
+  Link, Network, Quality, Radio, RadioId, Target, is_linked, is_mutual, is_well_formed, loss_free,
+  portal,
 }
+import ./timetable { Tries }
 
 pub data Route {
   uplink: Link,  // the link to the radio's parent, or for the portal, to itself
   hops: Int,
-  load: Int,  // the packets that pass through in a cycle, the radio's own included
+  load: Int,         // the packets that pass through in a cycle, the radio's own included
+  tries: Tries = 1,  // what each of those packets gets on the uplink
 }
 
 pub data Tree {
@@ -18,6 +22,11 @@ pub data Tree {
 }
 
 pub data Unreachable { radio: RadioId }
+
+pub type Cost = Int where it > 0
+
+// What a link of each quality costs, from 1% up.
+pub type Prices = [Cost; 100]
 
 pub spec fn parent_of(routes: [Route], id: Int) -> Int { routes.get(id)?.uplink.to else 0 }
 
@@ -91,24 +100,27 @@ pub spec fn path_taken(routes: [Route], id: Int, hops: Int) -> [Link] {
   [routes[id].uplink] + path_taken(routes, routes[id].uplink.to, hops - 1)
 }
 
-pub spec fn path_cost(path: [Link]) -> Int { path.sum(link => link_cost(link)) }
+pub spec fn path_cost(prices: Prices, path: [Link]) -> Int {
+  path.sum(link => link_cost(prices, link))
+}
 
-// The radio's route is a path to the portal, and no other needs fewer transmissions.
-pub spec fn is_cheapest(radios: [Radio], routes: [Route], id: Int) -> Bool {
+// The radio's route is a path to the portal, and no other costs less.
+pub spec fn is_cheapest(radios: [Radio], prices: Prices, routes: [Route], id: Int) -> Bool {
   taken = path_taken(routes, id, routes.get(id)?.hops else 0)
   is_path(radios, id, taken) and every other: [Link] {
-    if is_path(radios, id, other) { path_cost(taken) <= path_cost(other) }
+    if is_path(radios, id, other) { path_cost(prices, taken) <= path_cost(prices, other) }
   }
 }
 
-// Each radio takes a path that needs the fewest transmissions, counting the expected retries. Where
-// several tie, `balance` chooses.
+// Each radio takes a cheapest path. Where several tie, `balance` chooses.
 pub fn route(network: Network) -> Tree {
   proved require is_well_formed(network)
   claim terminates
   claim if succeeds { is_tree(network, result) }
   claim if succeeds {
-    every id in 0..network.radios.size { is_cheapest(network.radios, result.routes, id) }
+    every id in 0..network.radios.size {
+      is_cheapest(network.radios, link_prices(network.target), result.routes, id)
+    }
   }
 
   claim if fails Unreachable { radio } {
@@ -116,9 +128,10 @@ pub fn route(network: Network) -> Tree {
       and every hops: Int { not can_reach_portal(network.radios, radio, hops) }
   }
 
-  costs = path_costs(network)
+  prices = link_prices(network.target)
+  costs = path_costs(network, prices)
   choices = List.filled_by(network.radios.size, id => {
-    network.radios[id].links.filter(link => costs[link.to] + link_cost(link) == costs[id])
+    network.radios[id].links.filter(link => costs[link.to] + link_cost(prices, link) == costs[id])
   })
 
   // Children go before their parents, and radios that have no choice before those that do.
@@ -136,7 +149,7 @@ pub fn route(network: Network) -> Tree {
   })
 
   for at, id in order {
-    invariant every k in 0..at { leads_down(network, costs, routes, order[k]) }
+    invariant every k in 0..at { leads_down(network, prices, costs, routes, order[k]) }
     invariant adds_up(network, routes, order[..at])
 
     spec before = routes
@@ -158,7 +171,7 @@ pub fn route(network: Network) -> Tree {
   }
 
   prove lists_each_relay(order, network.radios.size)
-  prove every id in 1..routes.size { leads_down(network, costs, routes, id) }
+  prove every id in 1..routes.size { leads_down(network, prices, costs, routes, id) }
 
   spec loaded = routes
   for at, id in order {
@@ -175,27 +188,45 @@ pub fn route(network: Network) -> Tree {
 
   proof same_inflow(loaded, routes, order)
 
-  tree = Tree { routes, parents_first: order }
+  var tree = Tree { routes, parents_first: order }
   prove is_tree(network, tree)
-  prove every id in 0..costs.size { is_cheapest(network.radios, tree.routes, id) } by {
-    route_is_cheapest(network, tree, costs, id)
+  if network.target is some(target) { delivery.add_spares(edit tree, network, target) }
+  prove every id in 0..costs.size { is_cheapest(network.radios, prices, tree.routes, id) } by {
+    route_is_cheapest(network, prices, tree, costs, id)
   }
 
   tree
 }
 
-// The transmissions that it takes to get a million packets across.
-fn link_cost(link: Link) -> Int { 100_000_000 / link.quality }
+// Finding a link's tries can take a thousand steps, so each quality is priced once.
+pub fn link_prices(target: Target?) -> Prices {
+  var prices: Prices = [1; 100]
+  for i in 0..100 { prices[i] = price(target, Quality(i + 1)) }
+  prices
+}
+
+// With a target, a link costs the tries that it would get as the only lossy link on a route.
+// Without one, it costs the transmissions that it takes to get a million packets across.
+fn price(target: Target?, quality: Quality) -> Cost {
+  match target {
+    some(wanted) => delivery.tries_needed(wanted, quality, 1)
+    none => 100_000_000 / quality
+  }
+}
+
+fn link_cost(prices: Prices, link: Link) -> Cost { prices[link.quality - 1] }
 
 // Returns the cost of each radio's cheapest path to the portal, by Dijkstra's algorithm.
-fn path_costs(network: Network) -> List<Int> {
+fn path_costs(network: Network, prices: Prices) -> List<Int> {
   proved require is_well_formed(network)
   claim if succeeds { result.size == network.radios.size }
-  claim if succeeds { has_no_shortcut(network.radios, result) }
+  claim if succeeds { has_no_shortcut(network.radios, prices, result) }
 
   claim if succeeds {
     every id in 1..result.size {
-      any link in network.radios[id].links { result[link.to] + link_cost(link) == result[id] }
+      any link in network.radios[id].links {
+        result[link.to] + link_cost(prices, link) == result[id]
+      }
     }
   }
 
@@ -209,18 +240,18 @@ fn path_costs(network: Network) -> List<Int> {
   frontier.push((0, portal), (a, b) => a < b)
   while frontier.pop((a, b) => a < b) is some((cost, id)) {
     decreases (costs.count(found => found is none), frontier.size)
-    invariant are_real_paths(network.radios, costs, frontier.items())
+    invariant are_real_paths(network.radios, prices, costs, frontier.items())
     invariant is_heap(frontier.items(), (a, b) => a < b)
     invariant every entry in frontier.items() { are_at_most(costs, entry.0) }
     invariant is_found(costs, frontier.items(), portal, 0)
     invariant every k in 0..costs.size {
-      are_links_tried(network.radios, costs, frontier.items(), k)
+      are_links_tried(network.radios, prices, costs, frontier.items(), k)
     }
 
     if costs[id] is not none { continue }
     costs[id] = cost
     for at, link in network.radios[id].links {
-      invariant are_real_paths(network.radios, costs, frontier.items())
+      invariant are_real_paths(network.radios, prices, costs, frontier.items())
 
       // The cheapest entry comes out next, and none is cheaper than the radio that's just settled.
       invariant is_heap(frontier.items(), (a, b) => a < b)
@@ -229,16 +260,18 @@ fn path_costs(network: Network) -> List<Int> {
       // The portal stays at no cost, and every other radio's cost is measured from that.
       invariant is_found(costs, frontier.items(), portal, 0)
       invariant every k in 0..costs.size {
-        if k != id { are_links_tried(network.radios, costs, frontier.items(), k) }
+        if k != id {
+          are_links_tried(network.radios, prices, costs, frontier.items(), k)
+        }
       }
 
       invariant every k in 0..at {
         tried = network.radios[id].links[k]
-        is_found(costs, frontier.items(), tried.to, cost + link_cost(tried))
+        is_found(costs, frontier.items(), tried.to, cost + link_cost(prices, tried))
       }
 
       if costs[link.to] is none {
-        frontier.push((cost + link_cost(link), link.to), (a, b) => a < b)
+        frontier.push((cost + link_cost(prices, link), link.to), (a, b) => a < b)
       }
     }
   }

@@ -38,3 +38,14 @@ test "interference doesn't carry packets" {
   network = survey.parse(four_radios + "link p a b\nlink c d\ninterfere b c")
   expect route(network) fails Unreachable { radio: 3 }
 }
+
+test "with a target, a link costs the tries that it would get by itself" {
+  expect routes_for("deliver 99.999%\nlink p a b c d\nlink p b 51%").starts_with("a>p:1:4 b>a")
+  expect routes_for("deliver 99.5%\nlink p a b c d 97%\nlink p b 83%").starts_with("a>p:1:1 b>p")
+}
+
+test "links that need the same tries tie, so the lighter relay wins and not the better link" {
+  links = "link a p b\nlink a d\nlink a c 98%\nlink b c 90%"
+  expect routes_for(links).contains("c>a")
+  expect routes_for("deliver 99%\n{links}").contains("c>b")
+}

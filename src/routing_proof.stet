@@ -2,13 +2,19 @@
 part of routing
 
 // The radio's uplink is the first link of a path that has the radio's cost.
-spec fn leads_down(network: Network, costs: [Int], routes: [Route], id: Int) -> Bool {
+spec fn leads_down(
+  network: Network,
+  prices: Prices,
+  costs: [Int],
+  routes: [Route],
+  id: Int,
+) -> Bool {
   parent = parent_of(routes, id)
   costs.size == routes.size == network.radios.size
     and 0 <= id < costs.size
     and parent < costs.size
     and costs[parent] < costs[id]
-    and costs[parent] + link_cost(routes[id].uplink) == costs[id]
+    and costs[parent] + link_cost(prices, routes[id].uplink) == costs[id]
     and network.radios[id].links.has(routes[id].uplink)
 }
 
@@ -37,12 +43,15 @@ spec fn is_found(costs: [Int?], frontier: [(Int, RadioId)], id: Int, limit: Int)
 // If the radio's cost is settled, the search has tried each neighbor's path through it.
 spec fn are_links_tried(
   radios: [Radio],
+  prices: Prices,
   costs: [Int?],
   frontier: [(Int, RadioId)],
   id: Int,
 ) -> Bool {
   if costs.get(id) is some(some(cost)) and 0 <= id < radios.size {
-    every link in radios[id].links { is_found(costs, frontier, link.to, cost + link_cost(link)) }
+    every link in radios[id].links {
+      is_found(costs, frontier, link.to, cost + link_cost(prices, link))
+    }
   }
 }
 
@@ -53,28 +62,33 @@ spec fn are_at_most(costs: [Int?], limit: Int) -> Bool {
 }
 
 // No radio could lower its cost by going through a neighbor.
-spec fn has_no_shortcut(radios: [Radio], costs: [Int]) -> Bool {
+spec fn has_no_shortcut(radios: [Radio], prices: Prices, costs: [Int]) -> Bool {
   costs.size == radios.size > 0 and costs[portal] == 0 and every id, radio in radios {
     costs[id] >= 0 and every link in radio.links {
-      link.to < costs.size and costs[id] <= costs[link.to] + link_cost(link)
+      link.to < costs.size and costs[id] <= costs[link.to] + link_cost(prices, link)
     }
   }
 }
 
 // A path of this cost starts with a link to a radio whose cost is settled.
-spec fn is_real_path(radios: [Radio], costs: [Int?], id: Int, cost: Int) -> Bool {
+spec fn is_real_path(radios: [Radio], prices: Prices, costs: [Int?], id: Int, cost: Int) -> Bool {
   id == portal
     or (0 < id < radios.size and any link in radios[id].links {
-      costs.get(link.to) is some(some(rest)) and rest + link_cost(link) == cost
+      costs.get(link.to) is some(some(rest)) and rest + link_cost(prices, link) == cost
     })
 }
 
-spec fn are_real_paths(radios: [Radio], costs: [Int?], frontier: [(Int, RadioId)]) -> Bool {
+spec fn are_real_paths(
+  radios: [Radio],
+  prices: Prices,
+  costs: [Int?],
+  frontier: [(Int, RadioId)],
+) -> Bool {
   (every entry in frontier {
-    entry.0 >= 0 and is_real_path(radios, costs, entry.1, entry.0)
+    entry.0 >= 0 and is_real_path(radios, prices, costs, entry.1, entry.0)
   })
     and every id, found in costs {
-      if found is some(cost) { cost >= 0 and is_real_path(radios, costs, id, cost) }
+      if found is some(cost) { cost >= 0 and is_real_path(radios, prices, costs, id, cost) }
     }
 }
 
@@ -101,37 +115,43 @@ proof fn every_path_is_followed(radios: [Radio], costs: [Int?], id: Int, hops: I
   }
 }
 
-proof fn no_path_is_cheaper(radios: [Radio], costs: [Int], id: Int, path: [Link]) {
-  require has_no_shortcut(radios, costs), 0 <= id < costs.size, is_path(radios, id, path)
+proof fn no_path_is_cheaper(radios: [Radio], prices: Prices, costs: [Int], id: Int, path: [Link]) {
+  require has_no_shortcut(radios, prices, costs), 0 <= id < costs.size, is_path(radios, id, path)
   decreases path.size
-  claim costs[id] <= path_cost(path)
+  claim costs[id] <= path_cost(prices, path)
 
-  if path.first() is some(first) { no_path_is_cheaper(radios, costs, first.to, path[1..]) }
+  if path.first() is some(first) {
+    no_path_is_cheaper(radios, prices, costs, first.to, path[1..])
+  }
 }
 
-proof fn route_has_its_cost(network: Network, tree: Tree, costs: [Int], id: Int) {
-  require is_tree(network, tree), has_no_shortcut(network.radios, costs), 0 <= id < costs.size
-  require every k in 1..costs.size { leads_down(network, costs, tree.routes, k) }
+proof fn route_has_its_cost(network: Network, prices: Prices, tree: Tree, costs: [Int], id: Int) {
+  require is_tree(network, tree),
+    has_no_shortcut(network.radios, prices, costs),
+    0 <= id < costs.size
+  require every k in 1..costs.size { leads_down(network, prices, costs, tree.routes, k) }
   decreases tree.routes[id].hops
 
   spec taken = path_taken(tree.routes, id, tree.routes[id].hops)
-  claim is_path(network.radios, id, taken) and path_cost(taken) == costs[id]
+  claim is_path(network.radios, id, taken) and path_cost(prices, taken) == costs[id]
 
   if id == portal { return }
   parent = parent_of(tree.routes, id)
-  route_has_its_cost(network, tree, costs, parent)
+  route_has_its_cost(network, prices, tree, costs, parent)
 }
 
-proof fn route_is_cheapest(network: Network, tree: Tree, costs: [Int], id: Int) {
-  require is_tree(network, tree), has_no_shortcut(network.radios, costs), 0 <= id < costs.size
-  require every k in 1..costs.size { leads_down(network, costs, tree.routes, k) }
-  claim is_cheapest(network.radios, tree.routes, id)
+proof fn route_is_cheapest(network: Network, prices: Prices, tree: Tree, costs: [Int], id: Int) {
+  require is_tree(network, tree),
+    has_no_shortcut(network.radios, prices, costs),
+    0 <= id < costs.size
+  require every k in 1..costs.size { leads_down(network, prices, costs, tree.routes, k) }
+  claim is_cheapest(network.radios, prices, tree.routes, id)
 
-  route_has_its_cost(network, tree, costs, id)
+  route_has_its_cost(network, prices, tree, costs, id)
   prove every path: [Link] {
-    if is_path(network.radios, id, path) { costs[id] <= path_cost(path) }
+    if is_path(network.radios, id, path) { costs[id] <= path_cost(prices, path) }
   } by {
-    no_path_is_cheaper(network.radios, costs, id, path)
+    no_path_is_cheaper(network.radios, prices, costs, id, path)
   }
 }
 
