@@ -1,13 +1,15 @@
 // Fills one cycle, a slot at a time. It follows the packets as it goes, so that a radio is only
 // given a cell when it has something to send and its parent has room. That's what lines up a
-// reading's hops in consecutive slots.
+// reading's hops in consecutive slots. A packet is counted as moved when its first try is placed,
+// since neither radio can do anything else until its last.
 part coloring_air, coloring_packets, coloring_progress
 
 import ./conflicts { can_share_a_cycle }
 import ./flow { front, received }
+import ./lower_bound
 import ./network { Network, RadioId, is_well_formed, portal }
 import ./routing { Tree, is_tree, parent_of }
-import ./timetable { Cell, Timetable }
+import ./timetable { Cell, Timetable, Tries }
 import ./workable { follows_routes, is_workable, level }
 
 // Bit n stands for channel n, so channels past the 64th go unused.
@@ -15,10 +17,11 @@ type ChannelSet = u64
 
 type Relay {
   parent: RadioId,
+  tries: Tries,
   held: Int,
   buffer: Int,
-  unsent: Int,      // the cells that it still needs in this cycle
-  unreceived: Int,  // the cells that its children still need
+  unsent: Int,      // the packets that it still has to send in this cycle
+  slots_left: Int,  // the slots that it still needs, to send and to receive
   is_listed: Bool = false,
 }
 
@@ -46,6 +49,7 @@ pub type Colorer {
   air: List<Airwaves>,
   ready: List<RadioId>,  // the radios that could send, if no other did
   cells: List<Cell>,
+  ongoing: List<Cell>,  // the cells of earlier slots that have a spare in the next
   slots_used: u32,
 }
 
@@ -66,15 +70,17 @@ pub fn Colorer.new(network: Network, tree: Tree, leftovers: [Int]) -> Colorer {
     children[tree.routes[id].uplink.to].push(id)
   }
 
+  busy_slots = lower_bound.busy_slots(tree)
   relays = List.filled_by(network.radios.size, id => {
     radio = network.radios[id]
     route = tree.routes[id]
     Relay {
       parent: route.uplink.to,
+      tries: route.tries,
       held: leftovers[id] + radio.sends,
       buffer: radio.buffer,
       unsent: if id == portal { 0 } else { route.load },
-      unreceived: route.load - radio.sends,
+      slots_left: busy_slots[id],
     }
   })
 
@@ -88,6 +94,7 @@ pub fn Colorer.new(network: Network, tree: Tree, leftovers: [Int]) -> Colorer {
     air: List.filled(network.radios.size, Airwaves {}),
     ready: [],
     cells: [],
+    ongoing: [],
     slots_used: 0,
   }
 
@@ -120,10 +127,10 @@ pub fn Colorer.fill(edit self, max_slots: u32) {
   claim is_between_slots(self) and @slots_used <= max(old @slots_used, max_slots)
   claim if starts_empty(self) and workable.cell_count(@tree) <= max_slots { is_finished(self) }
 
-  while @slots_used < max_slots and not @ready.is_empty() {
+  while not @ongoing.is_empty() or @ready.any(id => @has_time(id, max_slots)) {
     invariant is_between_slots(self) and @slots_used <= max(old @slots_used, max_slots)
 
-    @fill_slot()
+    @fill_slot(max_slots)
   }
 
   prove if starts_empty(self) and @ready.is_empty() {
@@ -172,31 +179,48 @@ pub fn Colorer.into_table(take self) -> Timetable {
   Timetable { length: @slots_used, cells: @cells }
 }
 
-fn Colorer.fill_slot(edit self) {
+// All of a packet's tries have to be within the cycle.
+inline fn Colorer.has_time(self, sender: RadioId, max_slots: u32) -> Bool {
+  Int(@slots_used) + @relays[sender].tries <= max_slots
+}
+
+fn Colorer.fill_slot(edit self, max_slots: u32) {
   proved require is_between_slots(self) and not @ready.is_empty()
   claim is_between_slots(self) and @slots_used == old @slots_used + 1
 
   first_cell = @cells.size
-  @place_cells()
+  @place_cells(max_slots)
   @move_packets(first_cell)
   @update_ready(first_cell)
-  @slots_used += 1
+  @advance(first_cell)
 }
 
-fn Colorer.place_cells(edit self) {
+// Skips to the end of the cell that ends first, since no other can be placed until then.
+fn Colorer.advance(edit self, first_cell: Int) {
+  @ongoing.extend(@cells[first_cell..])
+  first_to_end = @ongoing.min_by(cell => cell.end()) else panic("the slot has a cell")
+  @slots_used = u32(first_to_end.end())
+  @ongoing.retain(cell => cell.end() > @slots_used)
+}
+
+fn Colorer.place_cells(edit self, max_slots: u32) {
   proved require is_between_slots(self)
   claim is_placing(self, old @cells.size) and is_counted(self, old @cells.size)
   claim is_list_true(self) and is_fresh(@air, @slots_used + 1)
   claim (old @ready).is_empty() or @cells.size > old @cells.size
 
+  for cell in @ongoing {
+    mark(edit @air, @network, Cell { ..cell, slot: @slots_used })
+  }
+
   // The radios with the most left to do choose first, since the cycle lasts until they finish.
-  @ready.sort_by_int(id => -(@relays[id].unsent + @relays[id].unreceived))
+  @ready.sort_by_int(id => -@relays[id].slots_left)
   for i in 0..@ready.size {
     invariant follows_routes(@tree, @cells)
       and every k in old @cells.size..@cells.size { is_able(@relays, @cells[k].sender) }
     invariant if i == 0 { is_fresh(@air, @slots_used) } else { @cells.size > old @cells.size }
 
-    @try_to_place(@ready[i], proof_only(old @cells.size))
+    if @has_time(@ready[i], max_slots) { @try_to_place(@ready[i], proof_only(old @cells.size)) }
   }
 
   prove every id in 1..@relays.size {
@@ -304,7 +328,7 @@ fn Colorer.try_to_place(edit self, sender: RadioId, first_cell: ProofOnly<Int>) 
   if free == 0 { return }
 
   channel = free.trailing_zeros()
-  cell = Cell { slot, channel: u16(channel), sender, receiver }
+  cell = Cell { slot, channel: u16(channel), tries: @relays[sender].tries, sender, receiver }
   prove every i in first_cell..@cells.size { not conflicts.clash(@network, @cells[i], cell) } by {
     unmarked_is_clear(@network, @air, @cells[i], cell)
   }
@@ -361,7 +385,8 @@ fn Colorer.move_packet(edit self, cell: Cell) {
   @relays[cell.sender].held -= 1
   @relays[cell.sender].unsent -= 1
   @relays[cell.receiver].held += 1
-  @relays[cell.receiver].unreceived -= 1
+  @relays[cell.sender].slots_left -= cell.tries
+  @relays[cell.receiver].slots_left -= cell.tries
 }
 
 fn Colorer.list_if_ready(edit self, id: RadioId) {

@@ -24,7 +24,7 @@ pub fn shortest_cycle(network: Network, tree: Tree) -> Int {
   }
 
   crowd = find_crowd(network, tree)
-  crowded_cells = crowd.sum(id => tree.routes[id].load)
+  crowded_cells = crowd.sum(id => tree.routes[id].cells())
   prove every table: Timetable {
     if serves(network, tree, table) { crowded_cells <= table.length * network.channels }
   } by {
@@ -34,7 +34,6 @@ pub fn shortest_cycle(network: Network, tree: Tree) -> Int {
   max(busiest_radio(network, tree), crowded_cells.ceil_div(network.channels))
 }
 
-// A radio needs a slot for each packet that it receives, and another for each that it sends.
 fn busiest_radio(network: Network, tree: Tree) -> Int {
   claim every table: Timetable {
     if serves(network, tree, table) { table.length >= result }
@@ -46,12 +45,19 @@ fn busiest_radio(network: Network, tree: Tree) -> Int {
     radios_take_turns(network, tree, table)
   }
 
-  var most = tree.routes[portal].load
+  busy_slots(tree).max() else panic("there's a portal")
+}
+
+// A radio needs a slot for each try of each packet that it receives or sends.
+pub fn busy_slots(tree: Tree) -> List<Int> {
+  var slots = List.filled(tree.routes.size, 0)
   for id in tree.parents_first {
-    most = max(most, 2 * tree.routes[id].load - network.radios[id].sends)
+    route = tree.routes[id]
+    slots[id] += route.cells()
+    slots[route.uplink.to] += route.cells()
   }
 
-  most
+  slots
 }
 
 // Finds the senders of some uplinks that all conflict with each other, so that no two of their
@@ -64,7 +70,7 @@ fn find_crowd(network: Network, tree: Tree) -> List<RadioId> {
 
   // These say which radios the sender in hand hears, and which its parent does.
   var near_sender = List.filled(network.radios.size, portal), near_parent = copy near_sender
-  heaviest_first = tree.parents_first.sorted_by(id => -tree.routes[id].load)
+  heaviest_first = tree.parents_first.sorted_by(id => -tree.routes[id].cells())
   for at, sender in heaviest_first {
     invariant if is_fair { is_crowd(network, tree, crowd) }
     invariant if is_fair {

@@ -24,7 +24,8 @@ pub fn make_plan(network: Network, tree: Tree) -> Plan {
   }
 
   claim if succeeds {
-    is_small_enough(tree) and result.table.cells.size == workable.cell_count(tree)
+    is_small_enough(tree)
+      and result.table.cells.sum(cell => cell.tries) == workable.cell_count(tree)
   }
 
   // So the claims about the lower bound, and about a run's delays, apply to what's printed.

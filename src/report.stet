@@ -6,6 +6,7 @@ import ./plan { Plan }
 import ./routing { Tree }
 import ./scheduler { Refusal, max_cells }
 import ./simulation { Conditions, Tally }
+import ./timetable { Cell }
 
 pub fn summary(plan: Plan, tree: Tree) -> Text {
   Plan { network, table, forecasts } = plan
@@ -41,23 +42,28 @@ fn exact_time(ns: i128) -> Text {
 pub fn write_table<E>(plan: Plan, write: fn([u8]) fails E) {
   Plan { network, table, .. } = plan
   write("slot  channel  sender>receiver\n")
-  var start = 0, line = ""
-  while start < table.cells.size {
-    rest = table.cells[start..]
-    slot = rest[0].slot
-    size = rest.find_where(cell => cell.slot != slot) else rest.size
-    for cells in rest[..size].sorted_by(cell => cell.channel).chunks_by(cell => cell.channel) {
+  var on_air = List<Cell>(), next = 0, slot = 0, line = ""
+  while next < table.cells.size or not on_air.is_empty() {
+    if on_air.is_empty() { slot = table.cells[next].slot }
+    while next < table.cells.size and table.cells[next].slot == slot {
+      on_air.push(table.cells[next])
+      next += 1
+    }
+
+    for cells in on_air.sorted_by(cell => cell.channel).chunks_by(cell => cell.channel) {
       line.clear()
       line.add("{"{slot}".pad_start(4)}  {"{cells[0].channel}".pad_start(7)} ")
       for cell in cells {
-        line.add(" {network.radios[cell.sender].name}>{network.radios[cell.receiver].name}")
+        arrow = if cell.slot == slot { ">" } else { ">>" }
+        line.add(" {network.radios[cell.sender].name}{arrow}{network.radios[cell.receiver].name}")
       }
 
       line.push('\n')
       write(line)
     }
 
-    start += size
+    slot += 1
+    on_air.retain(cell => cell.end() > slot)
   }
 }
 

@@ -16,6 +16,8 @@ pub data Route {
   tries: Tries = 1,  // what each of those packets gets on the uplink
 }
 
+pub fn Route.cells(self) -> Int { @load * @tries }
+
 pub data Tree {
   routes: List<Route>,
   parents_first: List<RadioId>,  // every radio but the portal
@@ -31,6 +33,11 @@ pub type Prices = [Cost; 100]
 pub spec fn parent_of(routes: [Route], id: Int) -> Int { routes.get(id)?.uplink.to else 0 }
 
 pub spec fn load_of(routes: [Route], id: Int) -> Int { routes.get(id)?.load else 0 }
+
+pub spec fn tries_of(routes: [Route], id: Int) -> Int { routes.get(id)?.tries else 1 }
+
+// The cells that a radio sends in, spares included.
+pub spec fn cells_of(routes: [Route], id: Int) -> Int { load_of(routes, id) * tries_of(routes, id) }
 
 // The packets that a radio gets from these senders in a cycle.
 pub spec fn inflow(routes: [Route], senders: [RadioId], id: Int) -> Int {

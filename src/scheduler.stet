@@ -82,7 +82,7 @@ fn count_cells(tree: Tree) -> i128 {
   claim result == workable.cell_count(tree)
 
   var count: i128 = 0
-  for id in 1..tree.routes.size { count += tree.routes[id].load }
+  for id in 1..tree.routes.size { count += i128(tree.routes[id].load) * tree.routes[id].tries }
 
   count
 }

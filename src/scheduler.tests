@@ -143,3 +143,19 @@ test "refuses a radio that can't hold its own readings, or a network with none" 
   expect table_for(tunnel([0, 0], "")) fails :no_traffic
   expect table_for("portal p") fails :no_traffic
 }
+
+test "other hops come and go during a long hop's spares, unless they'd interfere" {
+  apart = """
+    portal p
+    deliver 99%
+    radio a sends 0
+    radio b sends 1
+    radio c sends 3
+    link b a 50%
+    link a p
+    link p c 90%
+    """
+  expect table_for(apart).length == 7 + 1
+  expect table_for("{apart}\ninterfere a c").length == 7 + 1 + 3 * 2
+  expect table_for("{apart}\ninterfere a c\nchannels 2").length == 7 + 1
+}

@@ -3,7 +3,7 @@
 import ./conflicts { is_conflict_free }
 import ./flow { front, received }
 import ./network { Network, Radio }
-import ./routing { Tree, inflow, is_tree, load_of, parent_of }
+import ./routing { Tree, cells_of, inflow, is_tree, parent_of, tries_of }
 import ./timetable { Cell, Timetable }
 
 // What a relay has gained since the last cycle ended, once `done` cells have passed.
@@ -12,10 +12,12 @@ pub spec fn level(radios: [Radio], cells: [Cell], done: Int, id: Int) -> Int {
   radios[id].sends + received(cells, done, id) - front(cells, done, id)
 }
 
-// Every cell goes from a relay to its parent.
+// Every cell goes from a relay to its parent, and has all of that link's tries.
 pub spec fn follows_routes(tree: Tree, cells: [Cell]) -> Bool {
   every cell in cells {
-    0 < cell.sender < tree.routes.size and cell.receiver == parent_of(tree.routes, cell.sender)
+    0 < cell.sender < tree.routes.size
+      and cell.receiver == parent_of(tree.routes, cell.sender)
+      and cell.tries == tries_of(tree.routes, cell.sender)
   }
 }
 
@@ -42,14 +44,14 @@ pub spec fn is_workable(network: Network, tree: Tree, table: Timetable) -> Bool 
     and fits_buffers(network.radios, table.cells)
 }
 
-// The cells in a table for these routes, which is one for each hop of each packet.
+// The cells in a table for these routes, which is one for each try of each hop of each packet.
 pub spec fn cell_count(tree: Tree) -> Int {
-  range_list(1, tree.routes.size).sum(id => load_of(tree.routes, id))
+  range_list(1, tree.routes.size).sum(id => cells_of(tree.routes, id))
 }
 
 pub proof fn has_cell_count(tree: Tree, cells: [Cell]) {
   require carries_everything(tree, cells)
-  claim cells.size == cell_count(tree)
+  claim cells.sum(cell => cell.tries) == cell_count(tree)
 
   each_cell_has_one_sender(tree, cells, cells.size)
 }
