@@ -1,5 +1,6 @@
-// Runs packets through a table. A relay sends its oldest packet in each of its cells, and keeps it
-// for its next cell if the link loses it. A packet that reaches a full relay is dropped.
+// Runs packets through a table. A relay sends its oldest packet in each of its cells, and repeats
+// it in the cell's spares until it gets through. If it never does, a mine with a target gives it
+// up, and any other keeps it for the next cell. A packet that reaches a full relay is dropped.
 part simulation_proof, simulation_readings, simulation_records
 
 import random { Rng }
@@ -7,7 +8,7 @@ import ./flow
 import ./forecast { Forecast }
 import ./network { Quality, RadioId, portal }
 import ./plan { Plan }
-import ./timetable { Cell }
+import ./timetable { Cell, Tries }
 
 pub type Percent = Int where 0 <= it <= 100
 
@@ -27,7 +28,8 @@ pub data Tally {
   delivered: Int = 0,    // of the readings that it made
   worst_delay: Int = 0,  // of those that were delivered
   peak: Int = 0,
-  dropped: Int = 0,  // packets from any radio that found its buffer full
+  dropped: Int = 0,   // packets from any radio that found its buffer full, or that it gave up
+  given_up: Int = 0,  // of those that were dropped
   retries: Int = 0,
 }
 
@@ -39,10 +41,15 @@ pub spec fn is_loss_free(conditions: Conditions) -> Bool {
   every quality in conditions.qualities { quality == 100 }
 }
 
-// Nothing was dropped, and no relay was fuller or reading later than its forecast says.
+// No packet stays behind after its cell, as it's either sure to get through or given up.
+pub spec fn keeps_pace(plan: Plan, conditions: Conditions) -> Bool {
+  is_loss_free(conditions) or plan.network.target is not none
+}
+
+// No relay overflowed, and none was fuller or its readings later than its forecast says.
 pub spec fn meets_forecasts(tallies: [Tally], forecasts: [Forecast]) -> Bool {
   tallies.size == forecasts.size and every id, tally in tallies {
-    tally.dropped == 0
+    tally.dropped == tally.given_up
       and tally.peak <= forecasts[id].peak
       and tally.worst_delay <= forecasts[id].delay
   }
@@ -74,7 +81,7 @@ pub spec fn has_held_own_readings(tallies: [Tally], plan: Plan) -> Bool {
 
 // Starts with empty buffers, and runs on after the last reading until they're empty again.
 pub fn run(plan: Plan, conditions: Conditions) -> List<Tally> {
-  claim if is_loss_free(conditions) { meets_forecasts(result, plan.forecasts) }
+  claim if keeps_pace(plan, conditions) { meets_forecasts(result, plan.forecasts) }
   claim unaccounted(result) == 0
   claim result.size == plan.network.radios.size
 
@@ -86,7 +93,7 @@ pub fn run(plan: Plan, conditions: Conditions) -> List<Tally> {
   }
 
   claim if is_loss_free(conditions) {
-    every tally in result { tally.delivered == tally.made }
+    every tally in result { tally.dropped == 0 and tally.delivered == tally.made }
   }
 
   claim every hops: List<Int> {
@@ -98,7 +105,7 @@ pub fn run(plan: Plan, conditions: Conditions) -> List<Tally> {
   var mine = Mine.new(plan.network.radios.size)
   var rng = random.new(conditions.seed), cycle = 0, now = 0
   while cycle < conditions.cycles or mine.queues.any(queue => not queue.is_empty()) {
-    invariant if is_loss_free(conditions) { is_rested(mine, plan, now) }
+    invariant if keeps_pace(plan, conditions) { is_rested(mine, plan, now) }
     invariant is_balanced(mine)
     invariant is_unhurried(mine, plan, 0, now) and are_peaks_current(mine)
     invariant if conditions.load == 100 and min(cycle, conditions.cycles) > 0 {
@@ -166,7 +173,7 @@ fn Mine.make_readings(edit self, plan: Plan, load: Percent, now: Int, edit rng: 
 }
 
 fn Mine.follow_table(edit self, plan: Plan, conditions: Conditions, now: Int, edit rng: Rng) {
-  claim if is_loss_free(conditions) and is_on_track(old self, plan, 0, now) {
+  claim if keeps_pace(plan, conditions) and is_on_track(old self, plan, 0, now) {
     is_rested(self, plan, now + plan.table.length)
   }
 
@@ -179,7 +186,7 @@ fn Mine.follow_table(edit self, plan: Plan, conditions: Conditions, now: Int, ed
 
   claim keeps_records(old self, self)
 
-  spec is_ideal = is_loss_free(conditions) and is_on_track(self, plan, 0, now)
+  spec is_ideal = keeps_pace(plan, conditions) and is_on_track(self, plan, 0, now)
   for at, cell in plan.table.cells {
     invariant if is_ideal { is_on_track(self, plan, at, now) }
     invariant if is_unhurried(old self, plan, 0, now) { is_unhurried(self, plan, at, now) }
@@ -198,7 +205,8 @@ fn Mine.follow_table(edit self, plan: Plan, conditions: Conditions, now: Int, ed
 
 inline fn Mine.use_cell(edit self, plan: Plan, at: Int, quality: Quality, now: Int, edit rng: Rng) {
   require 0 <= at < plan.table.cells.size
-  claim if quality == 100 and is_on_track(old self, plan, at, now) {
+  claim if (quality == 100 or plan.network.target is not none)
+      and is_on_track(old self, plan, at, now) {
     is_on_track(self, plan, at + 1, now)
   }
 
@@ -211,19 +219,37 @@ inline fn Mine.use_cell(edit self, plan: Plan, at: Int, quality: Quality, now: I
 
   cell = plan.table.cells[at]
   if @queues[cell.sender].is_empty() { return }
-  if not happens(quality, edit rng) {
+  (tries, got_through) = transmit(cell.tries, quality, edit rng)
+  if not got_through and plan.network.target is none {
     @tallies[cell.sender].retries += 1
     return
   }
 
+  if tries > 1 { @tallies[cell.sender].retries += tries - 1 }
   packet = @queues[cell.sender].pop_front() else panic("the sender has a packet")
-  if cell.receiver == portal {
+  if not got_through {
+    @tallies[cell.sender].dropped += 1
+    @tallies[cell.sender].given_up += 1
+  } else if cell.receiver == portal {
     edit tally = @tallies[packet.source]
     tally.delivered += 1
-    tally.worst_delay = max(tally.worst_delay, now + cell.slot + 1 - packet.made_at)
+    tally.worst_delay = max(tally.worst_delay, now + cell.slot + tries - packet.made_at)
   } else {
     @store(cell.receiver, plan.network.radios[cell.receiver].buffer, packet)
   }
+}
+
+// Returns how many tries a packet used, and whether the last of them got through.
+inline fn transmit(allowed: Tries, quality: Quality, edit rng: Rng) -> (Int, Bool) {
+  claim 1 <= result.0 <= allowed
+  claim if quality == 100 { result == (1, true) }
+  claim result.1 or result.0 == allowed
+
+  for tries in 1..=Int(allowed) {
+    if happens(quality, edit rng) { return (tries, true) }
+  }
+
+  (allowed, false)
 }
 
 inline fn Mine.store(edit self, id: RadioId, buffer: u32, packet: Packet) {

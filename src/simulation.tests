@@ -1,5 +1,6 @@
 import ./forecast
 import ./mines { in_turn, tunnel }
+import ./planner
 import ./routing
 import ./survey
 
@@ -41,4 +42,16 @@ test "a light load leaves cells for retries" {
   [_, relay, sensor] = tallies([0, 1], [2, 1], 10, 90) else panic("there are three radios")
   expect 70 < sensor.made < 130
   expect sensor.delivered == sensor.made and relay.retries > 0 and sensor.worst_delay > 2
+}
+
+// Two tries lose a quarter, and the spare is needed half of the time.
+test "with a target, a spare repeats a lost packet, and the sender gives it up after that" {
+  network =
+    survey.parse("portal p\ndeliver 75%\nradio a sends 0\nradio b sends 1\nlink p a 50%\nlink a b")
+  plan = planner.make_plan(network, routing.route(network))
+  conditions = Conditions { cycles: 1000, load: 100, qualities: [100, 50, 100], seed: 1 }
+  [_, relay, sensor] = run(plan, conditions) else panic("there are three radios")
+  expect 700 < sensor.delivered < 800 and sensor.delivered + relay.dropped == 1000
+  expect 450 < relay.retries < 550 and sensor.retries == 0
+  expect relay.peak == 1 and sensor.worst_delay == 3
 }
