@@ -61,6 +61,25 @@ pub fn tries_needed(target: Target, quality: Quality, lossy_links: Int) -> Tries
   tries
 }
 
+// Returns the chance that each radio's readings pass every link to the portal, in thousandths of a
+// percent, rounded down.
+pub fn chances(tree: Tree) -> List<Int> {
+  var found: List<Chance> = List.filled(tree.routes.size, certain)
+  for id in tree.parents_first {
+    route = tree.routes[id]
+    passes = certain - loss_after(route.tries, route.uplink.quality)
+    found[id] = Chance(i128(found[route.uplink.to]) * passes / certain)
+  }
+
+  found.map(chance => chance / thousandth_of_a_percent)
+}
+
+fn loss_after(tries: Tries, quality: Quality) -> Chance {
+  var loss: Chance = certain
+  for _ in 0..tries { loss = lost_again(loss, quality) }
+  loss
+}
+
 // The chance that a packet is still lost after one more try.
 fn lost_again(loss: Chance, quality: Quality) -> Chance {
   Chance((i128(loss) * (100 - quality) + 99) / 100)

@@ -1,5 +1,6 @@
 // Lays out the results as text.
 import unicode { Align }
+import ./delivery
 import ./lower_bound
 import ./network { Network, loss_free, portal }
 import ./plan { Plan }
@@ -23,6 +24,18 @@ pub fn summary(plan: Plan, tree: Tree) -> Text {
 
   "Cycle: {slots_and_time(network, table.length)}, {verdict}\n"
     + "Max delay: {delay}, from {network.radios[slowest].name}\n"
+    + if network.target is none { "" } else { min_delivery(network, tree) }
+}
+
+fn min_delivery(network: Network, tree: Tree) -> Text {
+  chances = delivery.chances(tree)
+  sensors = tree.parents_first.filter(id => network.radios[id].sends > 0)
+  worst = sensors.min_by(id => (chances[id], id)) else panic("something is sent")
+  "Min delivery: {percentage(chances[worst])}, from {network.radios[worst].name}\n"
+}
+
+fn percentage(thousandths: Int) -> Text {
+  "{thousandths / 1000}.{(thousandths % 1000).zero_pad(3)}%"
 }
 
 fn slots_and_time(network: Network, slots: Int) -> Text {
@@ -87,7 +100,23 @@ pub fn radios(plan: Plan, tree: Tree) -> Text {
     ])
   }
 
-  unicode.format_table(rows, [:left, :left, :right, :right, :right, :right, :right, :right])
+  if network.target is not none { add_delivery_columns(edit rows, network, tree) }
+  unicode.format_table(rows, List.filled_by(rows[0].size, i => if i < 2 {
+    Align.left
+  } else {
+    Align.right
+  }))
+}
+
+// The heading stands where the portal's row would.
+fn add_delivery_columns(edit rows: [List<Text>], network: Network, tree: Tree) {
+  chances = delivery.chances(tree)
+  rows[0].append(["tries", "delivery"])
+  for id in 1..rows.size {
+    route = tree.routes[id]
+    rows[id].push(if route.load == 0 { "-" } else { "{route.tries}" })
+    rows[id].push(if network.radios[id].sends == 0 { "-" } else { percentage(chances[id]) })
+  }
 }
 
 pub fn traffic(network: Network, conditions: Conditions, tallies: [Tally]) -> Text {
