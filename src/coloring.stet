@@ -15,13 +15,19 @@ import ./workable { follows_routes, is_workable, level }
 // Bit n stands for channel n, so channels past the 64th go unused.
 type ChannelSet = u64
 
+// Where links differ in their tries, each of these finds short cycles that the others miss.
+pub type Tactic =
+  | most_slots    // the radios with the most slots left to fill choose first
+  | most_packets  // those with the most packets do, so that quick hops keep a slow one going
+  | in_rounds     // the same, but no hop starts until all those before it have ended
+
 type Relay {
   parent: RadioId,
   tries: Tries,
   held: Int,
   buffer: Int,
-  unsent: Int,      // the packets that it still has to send in this cycle
-  slots_left: Int,  // the slots that it still needs, to send and to receive
+  unsent: Int,     // the packets that it still has to send in this cycle
+  work_left: Int,  // to send and to receive, in slots or in packets
   is_listed: Bool = false,
 }
 
@@ -43,6 +49,7 @@ pub type Colorer {
   pub readonly network: read Network,
   pub readonly tree: ProofOnly<Tree>,
   pub readonly leftovers: ProofOnly<List<Int>>,
+  tactic: Tactic,
   children: List<List<RadioId>>,
   all_channels: ChannelSet,
   relays: List<Relay>,
@@ -54,7 +61,7 @@ pub type Colorer {
 }
 
 // `leftovers` has the packets that each relay still holds from the cycle before.
-pub fn Colorer.new(network: Network, tree: Tree, leftovers: [Int]) -> Colorer {
+pub fn Colorer.new(network: Network, tree: Tree, leftovers: [Int], tactic: Tactic) -> Colorer {
   proved require is_well_formed(network) and is_tree(network, tree)
   proved require leaves_room(network, leftovers)
   claim identical(result.network, network)
@@ -80,7 +87,7 @@ pub fn Colorer.new(network: Network, tree: Tree, leftovers: [Int]) -> Colorer {
       held: leftovers[id] + radio.sends,
       buffer: radio.buffer,
       unsent: if id == portal { 0 } else { route.load },
-      slots_left: busy_slots[id],
+      work_left: if tactic == :most_slots { busy_slots[id] } else { 2 * route.load - radio.sends },
     }
   })
 
@@ -88,6 +95,7 @@ pub fn Colorer.new(network: Network, tree: Tree, leftovers: [Int]) -> Colorer {
     network,
     tree: proof_only(tree),
     leftovers: proof_only(leftovers),
+    tactic,
     children,
     all_channels: first_channels(network.channels),
     relays,
@@ -195,11 +203,13 @@ fn Colorer.fill_slot(edit self, max_slots: u32) {
   @advance(first_cell)
 }
 
-// Skips to the end of the cell that ends first, since no other can be placed until then.
+// Skips to the end of the cell that ends first, since no other can be placed until then. A round
+// lasts until they've all ended.
 fn Colorer.advance(edit self, first_cell: Int) {
   @ongoing.extend(@cells[first_cell..])
-  first_to_end = @ongoing.min_by(cell => cell.end()) else panic("the slot has a cell")
-  @slots_used = u32(first_to_end.end())
+  awaited = @ongoing.min_by(cell => if @tactic == :in_rounds { -cell.end() } else { cell.end() })
+    else panic("the slot has a cell")
+  @slots_used = u32(awaited.end())
   @ongoing.retain(cell => cell.end() > @slots_used)
 }
 
@@ -214,7 +224,7 @@ fn Colorer.place_cells(edit self, max_slots: u32) {
   }
 
   // The radios with the most left to do choose first, since the cycle lasts until they finish.
-  @ready.sort_by_int(id => -@relays[id].slots_left)
+  @ready.sort_by_int(id => -@relays[id].work_left)
   for i in 0..@ready.size {
     invariant follows_routes(@tree, @cells)
       and every k in old @cells.size..@cells.size { is_able(@relays, @cells[k].sender) }
@@ -385,8 +395,9 @@ fn Colorer.move_packet(edit self, cell: Cell) {
   @relays[cell.sender].held -= 1
   @relays[cell.sender].unsent -= 1
   @relays[cell.receiver].held += 1
-  @relays[cell.sender].slots_left -= cell.tries
-  @relays[cell.receiver].slots_left -= cell.tries
+  work = if @tactic == :most_slots { cell.tries } else { 1 }
+  @relays[cell.sender].work_left -= work
+  @relays[cell.receiver].work_left -= work
 }
 
 fn Colorer.list_if_ready(edit self, id: RadioId) {

@@ -1,5 +1,5 @@
 // Looks for a short cycle. Finding the shortest is NP-hard, so this is a heuristic.
-import ./coloring { Colorer }
+import ./coloring { Colorer, Tactic }
 import ./conflicts { is_conflict_free }
 import ./lower_bound
 import ./network { Network, RadioId, is_well_formed, portal }
@@ -70,7 +70,7 @@ pub fn schedule(network: Network, tree: Tree) -> Timetable {
   table = if direct.length <= asked {
     direct
   } else {
-    pipelined(network, tree, asked) else shorten(network, tree, direct)
+    by_any_tactic(network, tree, asked) else shorten(network, tree, direct)
   }
 
   if table.length > asked { fail Refusal.cycle_too_short(asked, table.length) }
@@ -87,25 +87,70 @@ fn count_cells(tree: Tree) -> i128 {
   count
 }
 
+fn has_spares(tree: Tree) -> Bool { tree.routes.any(route => route.tries > 1) }
+
+fn other_tactics(tree: Tree) -> List<Tactic> {
+  if has_spares(tree) { [:most_packets, :in_rounds] } else { [] }
+}
+
+fn by_any_tactic(network: Network, tree: Tree, max_slots: u32) -> Timetable? {
+  proved require can_be_scheduled(network, tree)
+  claim if result is some(table) {
+    is_workable(network, tree, table) and table.length <= max_slots
+  }
+
+  if take pipelined(network, tree, max_slots, :most_slots) is some(table) { return table }
+  for tactic in other_tactics(tree) {
+    if take pipelined(network, tree, max_slots, tactic) is some(table) { return table }
+  }
+
+  none
+}
+
 // Tries the lower bound, which usually works, and otherwise bisects between that and the given
-// table.
+// table. That's slow, so another tactic only gets to bisect if it can save a slot.
 fn shorten(network: Network, tree: Tree, take start: Timetable) -> Timetable {
   proved require can_be_scheduled(network, tree)
   claim if is_conflict_free(network, start) { is_conflict_free(network, result) }
   claim if is_workable(network, tree, start) { is_workable(network, tree, result) }
 
-  var best = start
-  var target = lower_bound.shortest_cycle(network, tree), too_short = target - 1
-  while target < best.length {
-    invariant too_short < target or target >= best.length
+  bound = lower_bound.shortest_cycle(network, tree)
+  if start.length <= bound { return start }
+  if take by_any_tactic(network, tree, u32(bound)) is some(table) { return table }
+
+  var best = bisect(network, tree, start, bound, :most_slots)
+  for tactic in other_tactics(tree) {
+    if best.length <= bound { break }
+    shorter = pipelined(network, tree, best.length - 1, tactic) else continue
+    best = bisect(network, tree, shorter, bound, tactic)
+  }
+
+  best
+}
+
+fn bisect(
+  network: Network,
+  tree: Tree,
+  take start: Timetable,
+  bound: Int,
+  tactic: Tactic,
+) -> Timetable {
+  proved require can_be_scheduled(network, tree)
+  claim if is_conflict_free(network, start) { is_conflict_free(network, result) }
+  claim if is_workable(network, tree, start) { is_workable(network, tree, result) }
+
+  // With spares, a large mine often just misses the bound, and the last slots take the longest to
+  // save.
+  close_enough = if has_spares(tree) { start.length / 1000 } else { 0 }
+  var best = start, too_short = bound
+  while too_short + 1 + close_enough < best.length {
     decreases best.length - too_short
 
-    match take pipelined(network, tree, u32(target)) {
+    target = (too_short + best.length).ceil_div(2)
+    match take pipelined(network, tree, u32(target), tactic) {
       some(table) => best = table
       none => too_short = target
     }
-
-    target = (too_short + best.length).ceil_div(2)
   }
 
   best
@@ -117,7 +162,7 @@ fn within_one_cycle(network: Network, tree: Tree) -> Timetable {
   claim is_conflict_free(network, result)
   claim if is_small_enough(tree) { is_workable(network, tree, result) }
 
-  var colorer = Colorer.new(network, tree, List.filled(network.radios.size, 0))
+  var colorer = Colorer.new(network, tree, List.filled(network.radios.size, 0), :most_slots)
   colorer.fill(u32.max_value())
   colorer.into_table()
 }
@@ -126,7 +171,7 @@ fn within_one_cycle(network: Network, tree: Tree) -> Timetable {
 // once. This colors one cycle after another, each starting with the packets that the last one left
 // in the relays. Once a cycle gives every radio all of its cells, each relay has passed on as much
 // as it took in, so that cycle can repeat forever.
-fn pipelined(network: Network, tree: Tree, max_slots: u32) -> Timetable? {
+fn pipelined(network: Network, tree: Tree, max_slots: u32, tactic: Tactic) -> Timetable? {
   proved require can_be_scheduled(network, tree)
   claim if result is some(table) {
     is_workable(network, tree, table) and table.length <= max_slots
@@ -137,7 +182,7 @@ fn pipelined(network: Network, tree: Tree, max_slots: u32) -> Timetable? {
   while stalls < max_stalls {
     decreases (fewest_missing, max_stalls - stalls)
 
-    var colorer = Colorer.new(network, tree, leftovers)
+    var colorer = Colorer.new(network, tree, leftovers, tactic)
     colorer.fill(max_slots)
     missing = colorer.missing_cells()
     if missing == 0 { return colorer.into_table() }

@@ -1,3 +1,4 @@
+import random
 import ./forecast
 import ./mines { tunnel }
 import ./model
@@ -158,4 +159,33 @@ test "other hops come and go during a long hop's spares, unless they'd interfere
   expect table_for(apart).length == 7 + 1
   expect table_for("{apart}\ninterfere a c").length == 7 + 1 + 3 * 2
   expect table_for("{apart}\ninterfere a c\nchannels 2").length == 7 + 1
+}
+
+test "with a target, random mines' cycles are within 3% of the lower bound, all told" {
+  found = List.filled_by(500, seed => {
+    length_and_bound("{model.random_mine(u64(seed)).survey()}deliver 99%")
+  })
+
+  expect found.sum(((length, _)) => length) <= found.sum(((_, bound)) => bound) * 103 / 100
+  expect found.count(((length, bound)) => length == bound) >= 363
+}
+
+// Its links need three or four tries, so its hops soon fall out of step.
+test "a lone sensor's cycle is no longer than if every link were its worst" (seed: u64) {
+  (channels, hops_in_turn) = each((1, 3), (2, 2))
+  var rng = random.new(seed)
+  var mine = model.Mine { channels, sends: [0], buffers: [0], links: [], interference: [] }
+  for id in 0..40 { _ = mine.add_radio(Int(id == 39), [id]) }
+  for edit link in mine.links { link.quality = rng.between(90, 98) }
+  expect table_for("{mine.survey()}deliver 99%").length <= hops_in_turn * 4
+}
+
+test "a lone sensor's readings wait only for their spares, if the cycle ends between hops" {
+  cycle = each("", "cycle 90ms", "cycle 600ms", "cycle 30s")
+  var mine = model.Mine { channels: 2, sends: [0], buffers: [0], links: [], interference: [] }
+  for id in 0..40 { _ = mine.add_radio(Int(id == 39), [id]) }
+  for edit link in mine.links { link.quality = 95 }
+  network = survey.parse("{mine.survey()}deliver 99%\n{cycle}")
+  tree = routing.route(network)
+  expect forecast.forecast(network, tree, schedule(network, tree))[40].delay == 40 * 3
 }
