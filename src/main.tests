@@ -165,7 +165,8 @@ test "however the pairs are ordered, reversed or joined, the report is the same"
   seed: u64,
   rewrite: u64,
 ) with scenarios {
-  mine = each(model.ramp_mine(seed), model.random_mine(seed))
+  plain = each(model.ramp_mine(seed), model.random_mine(seed))
+  mine = each(plain, plain.with_target(seed))
   var rng = random.new(rewrite)
   rewritten = mine.rewritten_survey(edit rng)
   with_tool(() => {
@@ -201,7 +202,8 @@ test "a face gets the better of two ramps, wherever their pumps are" (seed: u64)
 }
 
 test "every mine gets a plan that keeps the rules" (seed: u64) with scenarios {
-  mine = each(model.tidy_mine(seed), model.random_mine(seed), model.ramp_mine(seed))
+  plain = each(model.tidy_mine(seed), model.random_mine(seed), model.ramp_mine(seed))
+  mine = each(plain, plain.with_target(seed))
   with_tool(() => {
     result = run_command("--cycles 30 --loss-free", input: mine.survey())
     expect result.exit_code == 0
@@ -234,7 +236,7 @@ test "no table for a small mine beats the printed bound" with scenarios {
 
 test "any cycle that's no shorter than the shortest can be asked for" (seed: u64, extra: u8)
     with scenarios {
-  mine = model.random_mine(seed)
+  mine = each(model.random_mine(seed), model.random_mine(seed).with_target(seed))
   with_tool(() => {
     slots = model.cycle_length(run_command("", input: mine.survey()).stdout) + extra
     result = run_command("--cycles 30 --loss-free", input: "{mine.survey()}cycle {slots * 10}ms")
@@ -249,7 +251,7 @@ test "the simulation agrees with the model, on any links and at any load" (
   cycles: u8,
   load: Percent,
 ) with scenarios {
-  mine = model.random_mine(seed)
+  mine = each(model.random_mine(seed), model.random_mine(seed).with_target(seed))
   network = survey.parse(mine.survey())
   table = scheduler.schedule(network, routing.route(network))
   turns = table.cells.map(cell => (Int(cell.slot), Int(cell.sender)))

@@ -1,4 +1,5 @@
 // A slow, plain reading of the spec. It judges what the program prints, and calls none of its code.
+import big { Nat }
 import random
 
 // The quality is a percentage.
@@ -11,6 +12,7 @@ pub data Mine {
   buffers: List<Int>,
   links: List<Link>,
   interference: List<(Int, Int)>,
+  target: Int? = none,  // in thousandths of a percent
 }
 
 // Makes branching tunnels, with some crosscuts and some thin rock. No link loses anything, and the
@@ -128,6 +130,18 @@ pub fn ramp_mine(seed: u64) -> Mine {
   mine.shuffled(edit rng)
 }
 
+// Gives the mine a target, which is often a round one that some link meets exactly.
+pub fn Mine.with_target(self, seed: u64) -> Mine {
+  var rng = random.new(seed ^ 1)
+  targets = [50_000, 75_000, 90_000, 96_000, 99_000, 99_900, 99_999, rng.between(1, 99_999)]
+  Mine { ..self, target: targets[rng.below(targets.size)] }
+}
+
+fn percentage(thousandths: Int) -> Text {
+  digits = thousandths.zero_pad(4)
+  "{digits.first_bytes(digits.size - 3)}.{digits.last_bytes(3)}%"
+}
+
 // Links a new radio to these, and returns its number.
 pub fn Mine.add_radio(edit self, sends: Int, neighbors: [Int]) -> Int {
   id = @sends.size
@@ -143,7 +157,7 @@ pub fn Mine.shuffled(self, edit rng: random.Rng) -> Mine {
   rng.shuffle(edit new_ids[1..])
   old_ids = List.filled_by(new_ids.size, id => id).sorted_by(id => new_ids[id])
   Mine {
-    channels: @channels,
+    ..self,
     sends: old_ids.map(id => @sends[id]),
     buffers: old_ids.map(id => @buffers[id]),
     links: @links.map(link => Link { ..link, a: new_ids[link.a], b: new_ids[link.b] }),
@@ -153,6 +167,7 @@ pub fn Mine.shuffled(self, edit rng: random.Rng) -> Mine {
 
 pub fn Mine.survey(self) -> Text {
   var text = "portal r0\nchannels {@channels}\n"
+  if @target is some(target) { text.add("deliver {percentage(target)}\n") }
   for id in 1..@sends.size {
     text.add("radio r{id} sends {@sends[id]} buffer {@buffers[id]}\n")
   }
@@ -199,10 +214,10 @@ pub fn Mine.hears(self, a: Int, b: Int) -> Bool {
   @is_linked(a, b) or @interference.has((a, b)) or @interference.has((b, a))
 }
 
-data Hop { slot: Int, channel: Int, from: Int, to: Int }
+data Hop { slot: Int, channel: Int, from: Int, to: Int, is_spare: Bool }
 
 fn number(word: Str) -> Int {
-  word.trim_prefix("r").to_int() else panic("{word} isn't a number")
+  word.trim_prefix("r").replace(",", "").to_int() else panic("{word} isn't a number")
 }
 
 // Returns the words of each row of the table that has the given heading.
@@ -232,7 +247,8 @@ fn printed_hops(output: Str) -> List<Hop> {
         slot: number(row[0]),
         channel: number(row[1]),
         from: number(from),
-        to: number(to),
+        to: number(to.trim_prefix(">")),
+        is_spare: to.starts_with(">"),
       })
     }
   }
@@ -241,7 +257,8 @@ fn printed_hops(output: Str) -> List<Hop> {
 }
 
 // Checks the output of a loss-free run with the given number of cycles, which has to be enough to
-// fill the tunnels. Then the printed peaks and delays aren't just limits, but are reached.
+// fill the tunnels. Then the printed peaks and delays aren't just limits, but are reached, if
+// each packet gets through on its last try. In the simulation it does on its first.
 pub fn Mine.audit(self, output: Str, cycles: Int) {
   length = cycle_length(output)
   if output.cut_text("at least ").1 is some(rest) { expect number(rest.lines()[0]) < length }
@@ -249,18 +266,102 @@ pub fn Mine.audit(self, output: Str, cycles: Int) {
   @audit_conflicts(hops, length)
   @audit_routes(output, hops)
 
-  (peaks, delays) = @follow_packets(hops, length, cycles)
+  parents = printed_parents(output)
+  tries = @tries(parents)
+  audit_spares(hops, tries)
+  firsts = hops.filter(hop => not hop.is_spare)
+  lasts = firsts.map(hop => Hop { ..hop, slot: hop.slot + tries[hop.from] - 1 })
+  (peaks, delays) = @follow_packets(lasts.sorted_by(hop => hop.slot), length, cycles)
+  (_, best_delays) = @follow_packets(firsts, length, cycles)
   planned = rows(output, "carries")
   simulated = rows(output, "retries")
   for id in 1..@sends.size {
     expect peaks[id] <= @buffers[id]
     delay = if @sends[id] == 0 { "-" } else { "{delays[id]}" }
+    best_delay = if @sends[id] == 0 { "-" } else { "{best_delays[id]}" }
     made = @sends[id] * cycles
-    expect planned[id - 1][5..].join(" ") == "{peaks[id]} {@buffers[id]} {delay}"
-    expect simulated[id - 1].join(" ") == "r{id} {made} {made} {delay} {peaks[id]} 0 0"
+    expect planned[id - 1][5..8].join(" ") == "{peaks[id]} {@buffers[id]} {delay}"
+    expect simulated[id - 1].join(" ") == "r{id} {made} {made} {best_delay} {peaks[id]} 0 0"
   }
 
-  expect output.contains("Max delay: {delays.max() else 0} slot")
+  expect output.contains("Max delay: {(delays.max() else 0).with_commas()} slot")
+  @audit_chances(output, parents, tries)
+}
+
+// Each first try is followed by its spares, on the same channel, and there are no others.
+fn audit_spares(hops: [Hop], tries: [Int]) {
+  expected = hops.filter(hop => not hop.is_spare).flat_map(hop => {
+    List.filled_by(tries[hop.from] - 1, i => Hop { ..hop, slot: hop.slot + 1 + i, is_spare: true })
+  })
+
+  expect hops.filter(hop => hop.is_spare).sorted_by(hop => (hop.slot, hop.from))
+    == expected.sorted_by(hop => (hop.slot, hop.from))
+}
+
+fn exact(number: Int) -> Nat { Nat.from_u64(u64(number)) }
+
+// The fewest tries that lose no more than one of this many shares, with no rounding.
+fn fewest_tries(target: Int, quality: Int, shares: Int) -> Int {
+  var lost = exact(100_000 * shares), allowed = exact(100_000 - target), tries = 0
+  while lost.compare(allowed) > 0 {
+    lost = lost.mul(exact(100 - quality))
+    allowed = allowed.mul(exact(100))
+    tries += 1
+  }
+
+  tries
+}
+
+fn Mine.uplink_qualities(self, parents: [Int]) -> List<Int> {
+  List.filled_by(parents.size, id => @quality(id, parents[id]) else 100)
+}
+
+// Returns each uplink's tries, by having each radio that makes readings hand out its shares.
+fn Mine.tries(self, parents: [Int]) -> List<Int> {
+  var tries = List.filled(parents.size, 1)
+  target = @target else return tries
+  qualities = @uplink_qualities(parents)
+  for source, sends in @sends {
+    if sends == 0 { continue }
+    lossy = relays_down_to(parents, source).filter(id => qualities[id] < 100)
+    for id in lossy {
+      tries[id] = max(tries[id], fewest_tries(target, qualities[id], lossy.size))
+    }
+  }
+
+  tries
+}
+
+// Checks what a target adds to the report, against exact fractions.
+fn Mine.audit_chances(self, output: Str, parents: [Int], tries: [Int]) {
+  planned = rows(output, "carries")
+  target = @target else {
+    expect output.lines()[2] == "" and planned.all(row => row.size == 8)
+    return
+  }
+
+  qualities = @uplink_qualities(parents)
+  var chances = List<(Int, Int)>()
+  for id in 1..@sends.size {
+    var passed = exact(100_000), sent = exact(1)
+    for relay in relays_down_to(parents, id) {
+      outcomes = exact(100).pow(tries[relay])
+      losses = exact(100 - qualities[relay]).pow(tries[relay])
+      passed = passed.mul(outcomes.checked_sub(losses) else panic("a chance is at most 1"))
+      sent = sent.mul(outcomes)
+    }
+
+    chance = Int(passed.div_rem(sent)?.quotient.to_u64() else panic("a chance is at most 1"))
+    row = planned[id - 1]
+    expect row.size == 10
+    expect row[8] == if row[4] == "0" { "-" } else { "{tries[id]}" }
+    expect row[9] == if @sends[id] == 0 { "-" } else { percentage(chance) }
+    if @sends[id] > 0 { chances.push((chance, id)) }
+  }
+
+  (lowest, worst) = chances.sorted()[0]
+  expect lowest >= target
+  expect output.lines()[2] == "Min delivery: {percentage(lowest)}, from r{worst}"
 }
 
 fn Mine.audit_conflicts(self, hops: [Hop], length: Int) {
@@ -282,7 +383,7 @@ pub fn printed_parents(output: Str) -> List<Int> {
 }
 
 // Each radio's path is the one of its cheapest that README.md's rule gives, its row describes that
-// path, and the table has a cell for each hop of each packet.
+// path, and the table has a cell for each try of each hop of each packet.
 fn Mine.audit_routes(self, output: Str, hops: [Hop]) {
   parents = printed_parents(output)
   expect parents == @chosen_parents()
@@ -292,7 +393,7 @@ fn Mine.audit_routes(self, output: Str, hops: [Hop]) {
     var at = id, cost = 0
     while at != 0 {
       quality = @quality(at, parents[at]) else panic("r{at} has no link to its parent")
-      cost += transmissions(batch, quality)
+      cost += @cost(batch, quality)
       expect cost <= cheapest[id]
       lengths[id] += 1
       carried[at] += @sends[id]
@@ -301,27 +402,32 @@ fn Mine.audit_routes(self, output: Str, hops: [Hop]) {
   }
 
   planned = rows(output, "carries")
+  tries = @tries(parents)
+  cells = List.filled_by(tries.size, id => carried[id] * tries[id])
   expect planned.size == @sends.size - 1
   for id in 1..@sends.size {
     expect planned[id - 1][..5].join(" ")
       == "r{id} r{parents[id]} {lengths[id]} {@sends[id]} {carried[id]}"
-    expect hops.count(hop => hop.from == id and hop.to == parents[id]) == carried[id]
+    expect hops.count(hop => hop.from == id and hop.to == parents[id]) == cells[id]
   }
 
-  expect hops.size == carried.sum()
+  expect hops.size == cells.sum()
 }
 
-// The transmissions that it's expected to take to get these packets across, rounded down.
-fn transmissions(packets: Int, quality: Int) -> Int { packets * 100 / quality }
+// Without a target, this is the transmissions that it's expected to take to get these packets
+// across, rounded down.
+fn Mine.cost(self, packets: Int, quality: Int) -> Int {
+  if @target is some(target) { fewest_tries(target, quality, 1) } else { packets * 100 / quality }
+}
 
 // Returns the cost of each radio's cheapest path, by trying every link again and again.
 fn Mine.cheapest_paths(self, packets: Int) -> List<Int> {
-  var costs = List.filled(@sends.size, @sends.size * transmissions(packets, 1))
+  var costs = List.filled(@sends.size, @links.sum(link => @cost(packets, link.quality)))
   costs[0] = 0
   for _ in @sends {
     for Link { a, b, quality } in @links {
-      costs[a] = min(costs[a], costs[b] + transmissions(packets, quality))
-      costs[b] = min(costs[b], costs[a] + transmissions(packets, quality))
+      costs[a] = min(costs[a], costs[b] + @cost(packets, quality))
+      costs[b] = min(costs[b], costs[a] + @cost(packets, quality))
     }
   }
 
@@ -334,8 +440,7 @@ fn Mine.chosen_parents(self) -> List<Int> {
   ids = List.filled_by(@sends.size, id => id)
   costs = @cheapest_paths(million)
   choices = ids.map(id => ids.filter(parent => {
-    @quality(id, parent) is some(quality)
-      and costs[parent] + transmissions(million, quality) == costs[id]
+    @quality(id, parent) is some(quality) and costs[parent] + @cost(million, quality) == costs[id]
   }))
 
   var parents = choices.map(options => options.first() else 0)
@@ -401,20 +506,22 @@ data Row {
   peak: Int = 0,
   dropped: Int = 0,
   retries: Int = 0,
+  overflows: Int = 0,
 }
 
 // Checks every number that's printed for a simulation on the survey's own links. To meet the same
 // luck, it has to know the order in which a slot's cells draw their random numbers, which isn't
-// printed. `turns` gives that, as each cell's (slot, sender).
+// printed. `turns` gives that, as each first try's (slot, sender).
 pub fn Mine.audit_traffic(self, output: Str, run: Run, turns: [(Int, Int)]) {
   parents = printed_parents(output)
-  qualities = List.filled_by(parents.size, id => @quality(id, parents[id]) else 100)
-  expect turns.sorted() == printed_hops(output).map(hop => (hop.slot, hop.from)).sorted()
+  qualities = @uplink_qualities(parents)
+  firsts = printed_hops(output).filter(hop => not hop.is_spare)
+  expect turns.sorted() == firsts.map(hop => (hop.slot, hop.from)).sorted()
 
   expected = @replay(run, cycle_length(output), turns, parents, qualities)
   expect rows(output, "retries").map(words => words.join(" "))
     == List.filled_by(parents.size - 1, i => {
-      Row { made, delivered, delay, peak, dropped, retries } = expected[i + 1]
+      Row { made, delivered, delay, peak, dropped, retries, .. } = expected[i + 1]
       "r{i + 1} {made} {delivered} {if delivered == 0 { "-" } else { "{delay}" }} {peak} {dropped} {retries}"
     })
 
@@ -424,6 +531,12 @@ pub fn Mine.audit_traffic(self, output: Str, run: Run, turns: [(Int, Int)]) {
       + "Packets: {expected.sum(row => row.made)} made, {expected.sum(row => row.delivered)} delivered, "
       + "{expected.sum(row => row.dropped)} dropped\n"
   )
+
+  if @target is none { return }
+  for i, row in rows(output, "carries") {
+    expect expected[i + 1].peak <= number(row[5]) and expected[i + 1].overflows == 0
+    expect row[7] == "-" or expected[i + 1].delay <= number(row[7])
+  }
 }
 
 fn Mine.replay(
@@ -436,6 +549,7 @@ fn Mine.replay(
 ) -> List<Row> {
   var queues = List.filled(@sends.size, List<(Int, Int)>())
   var found = List.filled(@sends.size, Row {})
+  tries = @tries(parents)
   var rng = random.new(run.seed), cycle = 0
   while cycle < run.cycles or queues.any(queue => not queue.is_empty()) {
     for id, sends in @sends {
@@ -448,16 +562,27 @@ fn Mine.replay(
 
     for (slot, from) in turns {
       if queues[from].is_empty() { continue }
-      if not is_lucky(qualities[from], edit rng) {
+      var is_lost = not is_lucky(qualities[from], edit rng)
+      if is_lost and @target is none {
         found[from].retries += 1
         continue
       }
 
       (source, made_at) = queues[from].remove(0)
+      var spares_used = 0
+      while is_lost and spares_used < tries[from] - 1 {
+        spares_used += 1
+        is_lost = not is_lucky(qualities[from], edit rng)
+      }
+
+      found[from].retries += spares_used
       to = parents[from]
-      if to == 0 {
+      if is_lost {
+        found[from].dropped += 1
+      } else if to == 0 {
+        arrives = cycle * length + slot + spares_used + 1
         found[source].delivered += 1
-        found[source].delay = max(found[source].delay, cycle * length + slot + 1 - made_at)
+        found[source].delay = max(found[source].delay, arrives - made_at)
       } else {
         offer((source, made_at), @buffers[to], edit queues[to], edit found[to])
       }
@@ -474,6 +599,7 @@ fn is_lucky(percent: Int, edit rng: random.Rng) -> Bool {
 }
 
 fn offer(packet: (Int, Int), buffer: Int, edit queue: List<(Int, Int)>, edit row: Row) {
+  row.overflows += Int(queue.size >= buffer)
   if queue.size < buffer { queue.push(packet) } else { row.dropped += 1 }
   row.peak = max(row.peak, queue.size)
 }
