@@ -206,6 +206,12 @@ fn Colorer.fill_slot(edit self, max_slots: u32) {
 // Skips to the end of the cell that ends first, since no other can be placed until then. A round
 // lasts until they've all ended.
 fn Colorer.advance(edit self, first_cell: Int) {
+  // A table without spares is quicker to fill if its cells stay out of the list.
+  if @ongoing.is_empty() and @cells[first_cell..].all(cell => cell.tries == 1) {
+    @slots_used += 1
+    return
+  }
+
   @ongoing.extend(@cells[first_cell..])
   awaited = @ongoing.min_by(cell => if @tactic == :in_rounds { -cell.end() } else { cell.end() })
     else panic("the slot has a cell")

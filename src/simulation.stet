@@ -8,7 +8,7 @@ import ./flow
 import ./forecast { Forecast }
 import ./network { Quality, RadioId, portal }
 import ./plan { Plan }
-import ./timetable { Cell, Tries }
+import ./timetable { Cell }
 
 pub type Percent = Int where 0 <= it <= 100
 
@@ -219,37 +219,48 @@ inline fn Mine.use_cell(edit self, plan: Plan, at: Int, quality: Quality, now: I
 
   cell = plan.table.cells[at]
   if @queues[cell.sender].is_empty() { return }
-  (tries, got_through) = transmit(cell.tries, quality, edit rng)
-  if not got_through and plan.network.target is none {
-    @tallies[cell.sender].retries += 1
-    return
+  var spares_used = 0
+  if not happens(quality, edit rng) {
+    if plan.network.target is none {
+      @tallies[cell.sender].retries += 1
+      return
+    }
+
+    spares_used = try_spares(cell, quality, edit rng) else {
+      @give_up(cell)
+      return
+    }
+
+    @tallies[cell.sender].retries += spares_used
   }
 
-  if tries > 1 { @tallies[cell.sender].retries += tries - 1 }
   packet = @queues[cell.sender].pop_front() else panic("the sender has a packet")
-  if not got_through {
-    @tallies[cell.sender].dropped += 1
-    @tallies[cell.sender].given_up += 1
-  } else if cell.receiver == portal {
+  if cell.receiver == portal {
     edit tally = @tallies[packet.source]
     tally.delivered += 1
-    tally.worst_delay = max(tally.worst_delay, now + cell.slot + tries - packet.made_at)
+    tally.worst_delay = max(tally.worst_delay, now + cell.slot + spares_used + 1 - packet.made_at)
   } else {
     @store(cell.receiver, plan.network.radios[cell.receiver].buffer, packet)
   }
 }
 
-// Returns how many tries a packet used, and whether the last of them got through.
-inline fn transmit(allowed: Tries, quality: Quality, edit rng: Rng) -> (Int, Bool) {
-  claim 1 <= result.0 <= allowed
-  claim if quality == 100 { result == (1, true) }
-  claim result.1 or result.0 == allowed
+// Returns how many spares it took to get a lost packet through, or none if they all lost it too.
+fn try_spares(cell: Cell, quality: Quality, edit rng: Rng) -> Int? {
+  claim if result is some(used) { 0 < used < cell.tries }
 
-  for tries in 1..=Int(allowed) {
-    if happens(quality, edit rng) { return (tries, true) }
+  for used in 1..Int(cell.tries) {
+    if happens(quality, edit rng) { return used }
   }
 
-  (allowed, false)
+  none
+}
+
+inline fn Mine.give_up(edit self, cell: Cell) {
+  _ = @queues[cell.sender].pop_front() else panic("the sender has a packet")
+  edit tally = @tallies[cell.sender]
+  tally.retries += cell.tries - 1
+  tally.dropped += 1
+  tally.given_up += 1
 }
 
 inline fn Mine.store(edit self, id: RadioId, buffer: u32, packet: Packet) {
