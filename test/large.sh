@@ -46,3 +46,15 @@ printf 'portal p\nradio a sends 0\nradio b sends 5000000 buffer 5000000\nlink p 
 "$PROGRAM" full --cycles 1 | grep '^[A-Z]' > out
 expect_text 'Cycle: 10,000,000 slots'
 expect_text 'Packets: 5000000 made, 5000000 delivered, 0 dropped'
+
+# The 10,000 sensors again, on links of 95%. Those near the portal get four tries.
+{ sed '/^link/s/$/ 95%/' branches; echo 'deliver 99%'; } > lossy
+"$PROGRAM" lossy | grep '^[A-Z]' > out
+expect_text 'Cycle: 79,996 slots'
+expect_text 'Min delivery: 99.831%, from r1280'
+
+# The largest table again, in which half of the cells are spares.
+printf 'portal p\ndeliver 99%%\nradio a sends 5000000 buffer 5000000\nlink p a 90%%\n' > spares
+"$PROGRAM" spares --cycles 1 | grep '^[A-Z]' > out
+expect_text 'Cycle: 10,000,000 slots'
+expect_text 'Min delivery: 99.000%, from a'
