@@ -67,7 +67,7 @@ pub fn Colorer.new(network: Network, tree: Tree, leftovers: [Int], tactic: Tacti
   claim identical(result.network, network)
     and identical(result.tree, tree)
     and result.leftovers == leftovers
-  claim is_between_slots(result) and result.slots_used == 0
+  claim is_between_slots(result) and is_quiet(result) and result.slots_used == 0
 
   var children = List.filled(network.radios.size, List<RadioId>())
   for at, id in tree.parents_first {
@@ -131,14 +131,19 @@ fn first_channels(count: u32) -> ChannelSet {
 // as it may be. It can't get stuck: of the radios that still need cells and hold a packet, the one
 // nearest the portal can always send.
 pub fn Colorer.fill(edit self, max_slots: u32) {
-  proved require is_between_slots(self)
-  claim is_between_slots(self) and @slots_used <= max(old @slots_used, max_slots)
+  proved require is_between_slots(self) and is_quiet(self)
+  claim is_between_slots(self) and is_quiet(self) and @slots_used <= max(old @slots_used, max_slots)
   claim if starts_empty(self) and workable.cell_count(@tree) <= max_slots { is_finished(self) }
 
   while not @ongoing.is_empty() or @ready.any(id => @has_time(id, max_slots)) {
-    invariant is_between_slots(self) and @slots_used <= max(old @slots_used, max_slots)
+    invariant is_between_slots(self) and ends_by(self, max(old @slots_used, max_slots))
+    decreases max(old @slots_used, max_slots) - @slots_used
 
     @fill_slot(max_slots)
+  }
+
+  prove if workable.cell_count(@tree) <= max_slots { @ready.is_empty() } by {
+    if not @ready.is_empty() { has_time_for_all(self, @ready[0]) }
   }
 
   prove if starts_empty(self) and @ready.is_empty() {
@@ -180,7 +185,7 @@ pub fn Colorer.next_leftovers(self) -> List<Int> {
 }
 
 pub fn Colorer.into_table(take self) -> Timetable {
-  proved require is_between_slots(self)
+  proved require is_between_slots(self) and is_quiet(self)
   claim conflicts.is_conflict_free(old @network, result) and result.length == old @slots_used
   claim if is_finished(old self) { is_workable(old @network, old @tree, result) }
 
@@ -193,8 +198,12 @@ inline fn Colorer.has_time(self, sender: RadioId, max_slots: u32) -> Bool {
 }
 
 fn Colorer.fill_slot(edit self, max_slots: u32) {
-  proved require is_between_slots(self) and not @ready.is_empty()
-  claim is_between_slots(self) and @slots_used == old @slots_used + 1
+  proved require is_between_slots(self)
+  proved require not is_quiet(self) or any id in @ready { @has_time(id, max_slots) }
+  claim is_between_slots(self) and @slots_used > old @slots_used
+  claim every slot: Int {
+    if slot >= max_slots and ends_by(old self, slot) { ends_by(self, slot) }
+  }
 
   first_cell = @cells.size
   @place_cells(max_slots)
@@ -206,6 +215,17 @@ fn Colorer.fill_slot(edit self, max_slots: u32) {
 // Skips to the end of the cell that ends first, since no other can be placed until then. A round
 // lasts until they've all ended.
 fn Colorer.advance(edit self, first_cell: Int) {
+  proved require knows_ongoing(self, first_cell)
+    and (first_cell < @cells.size or not is_quiet(self))
+  proved require every i in first_cell..@cells.size {
+    @cells[i].slot == @slots_used and @cells[i].channel < 64
+  }
+
+  claim knows_ongoing(self, @cells.size) and @slots_used > old @slots_used
+  claim every slot: Int {
+    if ends_by(old self, slot) { ends_by(self, slot) }
+  }
+
   // A table without spares is quicker to fill if its cells stay out of the list.
   if @ongoing.is_empty() and @cells[first_cell..].all(cell => cell.tries == 1) {
     @slots_used += 1
@@ -223,9 +243,18 @@ fn Colorer.place_cells(edit self, max_slots: u32) {
   proved require is_between_slots(self)
   claim is_placing(self, old @cells.size) and is_counted(self, old @cells.size)
   claim is_list_true(self) and is_fresh(@air, @slots_used + 1)
-  claim (old @ready).is_empty() or @cells.size > old @cells.size
+  claim knows_ongoing(self, old @cells.size) and (old @cells).is_prefix_of(@cells)
+  claim every i in old @cells.size..@cells.size { @cells[i].end() <= max_slots }
+  claim if is_quiet(self) and (any id in old @ready { @has_time(id, max_slots) }) {
+    @cells.size > old @cells.size
+  }
 
-  for cell in @ongoing {
+  for at, cell in @ongoing {
+    invariant is_fresh(@air, @slots_used + Int(at > 0))
+    invariant every k in 0..at {
+      is_marked(@network, @air, Cell { ..@ongoing[k], slot: @slots_used })
+    }
+
     mark(edit @air, @network, Cell { ..cell, slot: @slots_used })
   }
 
@@ -234,7 +263,11 @@ fn Colorer.place_cells(edit self, max_slots: u32) {
   for i in 0..@ready.size {
     invariant follows_routes(@tree, @cells)
       and every k in old @cells.size..@cells.size { is_able(@relays, @cells[k].sender) }
-    invariant if i == 0 { is_fresh(@air, @slots_used) } else { @cells.size > old @cells.size }
+    invariant is_placing(self, old @cells.size) and (old @cells).is_prefix_of(@cells)
+    invariant every k in old @cells.size..@cells.size { @cells[k].end() <= max_slots }
+    invariant if is_quiet(self) and @cells.size == old @cells.size {
+      is_fresh(@air, @slots_used) and every k in 0..i { not @has_time(@ready[k], max_slots) }
+    }
 
     if @has_time(@ready[i], max_slots) { @try_to_place(@ready[i], proof_only(old @cells.size)) }
   }
@@ -250,7 +283,7 @@ fn Colorer.place_cells(edit self, max_slots: u32) {
 fn Colorer.move_packets(edit self, first_cell: Int) {
   proved require is_set_up(self) and is_placing(self, first_cell) and is_counted(self, first_cell)
   claim is_set_up(self) and is_counted(self, @cells.size)
-  claim unsent_cells(@relays) == unsent_cells(old @relays) - (@cells.size - first_cell)
+  claim unsent_cells(@relays) == unsent_cells(old @relays) - all_tries(@cells[first_cell..])
   claim every id, relay in @relays { relay.is_listed == (old @relays)[id].is_listed }
   claim every id in 1..@relays.size {
     if is_able(@relays, id) {
@@ -260,6 +293,7 @@ fn Colorer.move_packets(edit self, first_cell: Int) {
 
   for i in first_cell..@cells.size {
     invariant is_set_up(self) and is_counted(self, i)
+    invariant unsent_cells(@relays) == unsent_cells(old @relays) - all_tries(@cells[first_cell..i])
     invariant every id in 1..@relays.size {
       if is_able(@relays, id) {
         is_able(old @relays, id) or is_woken(@relays, @cells, first_cell, i, id)
@@ -331,6 +365,7 @@ fn Colorer.try_to_place(edit self, sender: RadioId, first_cell: ProofOnly<Int>) 
     or (@cells.size == old @cells.size + 1
       and (old @cells).is_prefix_of(@cells)
       and @cells[old @cells.size].sender == sender
+      and @cells[old @cells.size].tries == @relays[sender].tries
       and @cells[old @cells.size].receiver == @relays[sender].parent)
 
   receiver = @relays[sender].parent
@@ -345,8 +380,8 @@ fn Colorer.try_to_place(edit self, sender: RadioId, first_cell: ProofOnly<Int>) 
 
   channel = free.trailing_zeros()
   cell = Cell { slot, channel: u16(channel), tries: @relays[sender].tries, sender, receiver }
-  prove every i in first_cell..@cells.size { not conflicts.clash(@network, @cells[i], cell) } by {
-    unmarked_is_clear(@network, @air, @cells[i], cell)
+  prove every i in 0..@cells.size { not conflicts.clash(@network, @cells[i], cell) } by {
+    if @cells[i].end() > slot { unmarked_is_clear(@network, @air, @cells[i], cell) }
   }
 
   @cells.push(cell)

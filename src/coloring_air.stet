@@ -1,5 +1,6 @@
 // Why the colorer's cells never conflict. Each cell leaves marks on the radios around it, the marks
-// last as long as the slot, and a new cell only goes where there are none.
+// last as long as the slot, and a new cell only goes where there are none. Each spare leaves them
+// again.
 part of coloring
 
 spec fn are_relays(network: Network, ids: [RadioId]) -> Bool {
@@ -21,6 +22,7 @@ spec fn is_set_up(colorer: Colorer) -> Bool {
     and (every siblings in colorer.children { are_relays(network, siblings) })
     and every id, relay in colorer.relays {
       relay.parent == parent_of(colorer.tree.routes, id)
+        and relay.tries == routing.tries_of(colorer.tree.routes, id)
         and relay.buffer == network.radios[id].buffer
     }
 }
@@ -29,7 +31,26 @@ pub spec fn is_between_slots(colorer: Colorer) -> Bool {
   is_set_up(colorer)
     and is_counted(colorer, colorer.cells.size)
     and is_making_progress(colorer)
-    and can_share_a_cycle(colorer.network, colorer.slots_used, colorer.cells)
+    and can_share_a_cycle(colorer.network, all_tries(colorer.cells), colorer.cells)
+    and knows_ongoing(colorer, colorer.cells.size)
+}
+
+pub spec fn is_quiet(colorer: Colorer) -> Bool { colorer.ongoing.is_empty() }
+
+spec fn ends_by(colorer: Colorer, slot: Int) -> Bool {
+  colorer.slots_used <= slot
+    and (every cell in colorer.cells { cell.end() <= slot })
+    and every cell in colorer.ongoing { cell.end() <= slot }
+}
+
+// The first `done` cells began in earlier slots, and are listed as ongoing until they end.
+spec fn knows_ongoing(colorer: Colorer, done: Int) -> Bool {
+  (cells, now) = (colorer.cells, colorer.slots_used)
+  0 <= done <= cells.size
+    and (every i in 0..done {
+      cells[i].slot < now and (cells[i].end() <= now or colorer.ongoing.has(cells[i]))
+    })
+    and every cell in colorer.ongoing { now < cell.end() and cell.channel < 64 }
 }
 
 spec fn is_busy(air: [Airwaves], slot: Int, id: Int) -> Bool {
@@ -80,16 +101,20 @@ spec fn keeps_marks(before: [Airwaves], after: [Airwaves], slot: Int) -> Bool {
 spec fn is_placing(colorer: Colorer, first: Int) -> Bool {
   cells = colorer.cells
   0 <= first <= cells.size
-    and can_share_a_cycle(colorer.network, colorer.slots_used + 1, cells)
+    and can_share_a_cycle(colorer.network, all_tries(cells), cells)
+    and colorer.slots_used <= all_tries(cells)
     and (every i in 0..first { cells[i].slot < colorer.slots_used })
-    and every i in first..cells.size {
-      cells[i].slot == colorer.slots_used and is_marked(colorer.network, colorer.air, cells[i])
+    and (every i in first..cells.size { cells[i].slot == colorer.slots_used })
+    and every cell in cells {
+      if cell.end() > colorer.slots_used {
+        is_marked(colorer.network, colorer.air, Cell { ..cell, slot: colorer.slots_used })
+      }
     }
 }
 
 // This is where it matters that hearing goes both ways.
 proof fn unmarked_is_clear(network: Network, air: [Airwaves], placed: Cell, new: Cell) {
-  require is_well_formed(network), is_marked(network, air, placed), placed.slot == new.slot
+  require is_well_formed(network), is_marked(network, air, Cell { ..placed, slot: new.slot })
   require not is_busy(air, new.slot, new.sender), not is_busy(air, new.slot, new.receiver)
   require not hears_a_receiver(air, new, new.sender), not hears_a_sender(air, new, new.receiver)
   claim not conflicts.clash(network, placed, new)

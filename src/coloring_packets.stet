@@ -24,6 +24,7 @@ spec fn same_counts(before: [Relay], after: [Relay]) -> Bool {
   before.size == after.size and every id, was in before {
     now = after[id]
     now.parent == was.parent
+      and now.tries == was.tries
       and now.buffer == was.buffer
       and now.held == was.held
       and now.unsent == was.unsent

@@ -69,11 +69,24 @@ pub fn check(network: Network, table: Timetable) {
   // Cells that share any slot share one in which one of them starts, so only those are checked.
   var cell_of = List.filled(network.radios.size, 0), on_air = List<Int>(), start = 0
   while start < cells.size {
+    invariant if 0 < start < cells.size { cells[start - 1].slot < cells[start].slot }
+    invariant every j in 0..start {
+      every i in 0..j { not clash(network, cells[i], cells[j]) }
+    }
+
+    invariant is_rising(on_air) and every i in on_air { 0 <= i < start }
+    invariant if start < cells.size { lists_all_on_air(cells, on_air, start, cells[start].slot) }
+
     slot = cells[start].slot
     on_air.retain(i => cells[i].end() > slot)
     var end = start + 1
     while end < cells.size and cells[end].slot == slot { end += 1 }
-    for i in start..end { on_air.push(i) }
+    for i in start..end {
+      invariant are_on_air(cells, on_air, slot) and every listed in on_air { listed < i }
+      invariant lists_all_on_air(cells, on_air, i, slot)
+
+      on_air.push(i)
+    }
 
     check_slot(network, cells, on_air, proof_only(slot), edit cell_of)
     start = end
@@ -100,10 +113,18 @@ spec fn is_in_cell(cells: [Cell], on_air: [Int], cell_of: [Int], done: Int, id: 
 spec fn are_on_air(cells: [Cell], on_air: [Int], slot: Int) -> Bool {
   (every i in on_air {
     0 <= i < cells.size and cells[i].slot <= slot < cells[i].end()
-  })
-    and every j in 0..on_air.size {
-      every i in 0..j { on_air[i] < on_air[j] }
-    }
+  }) and is_rising(on_air)
+}
+
+spec fn is_rising(positions: [Int]) -> Bool {
+  every j in 0..positions.size {
+    every i in 0..j { positions[i] < positions[j] }
+  }
+}
+
+// Each of the first `done` cells is listed, unless it has ended before the slot.
+spec fn lists_all_on_air(cells: [Cell], on_air: [Int], done: Int, slot: Int) -> Bool {
+  done <= cells.size and every i in 0..done { cells[i].end() <= slot or on_air.has(i) }
 }
 
 // Checks the cells that are on the air in a slot, in time that grows with their receivers'

@@ -1,6 +1,6 @@
 // Works out how many tries the links need to meet a delivery target.
 import ./network { Network, Quality, Target, loss_free }
-import ./routing { Tree }
+import ./routing { Route, Tree }
 import ./timetable { Tries }
 
 // Chances are worked to 18 decimal places. A loss is rounded up, and the loss that's allowed is
@@ -10,9 +10,17 @@ const thousandth_of_a_percent = certain / 100_000
 
 type Chance = Int where 0 <= it <= certain
 
+pub spec fn differ_only_in_tries(a: Tree, b: Tree) -> Bool {
+  a.parents_first == b.parents_first
+    and a.routes.size == b.routes.size
+    and every id, route in b.routes { route == Route { ..a.routes[id], tries: route.tries } }
+}
+
 // Each radio that makes readings shares the loss that the target allows equally among the lossy
 // links on its route. So a link's smallest share comes from the route through it that has the most.
 pub fn add_spares(edit tree: Tree, network: Network, target: Target) {
+  claim differ_only_in_tries(old tree, tree)
+
   lossy_links = count_lossy_links(tree)
   most = most_lossy_links(network, tree, lossy_links)
   for id in 1..tree.routes.size {
@@ -54,6 +62,8 @@ pub fn tries_needed(target: Target, quality: Quality, lossy_links: Int) -> Tries
   share = (certain - target * thousandth_of_a_percent) / lossy_links
   var tries: Tries = 1, loss = lost_again(certain, quality)
   while loss > share {
+    decreases u16.max_value() - tries
+
     tries += 1
     loss = lost_again(loss, quality)
   }

@@ -74,7 +74,9 @@ spec fn has_places(
       parent = parent_of(tree.routes, id)
       places.size == front(cells, done, id) and is_rising(places) and every place in places {
         if parent == portal {
-          0 < place <= table.length and (done == cells.size or place <= cells[done].slot + 1)
+          0 < place <= table.length and every later in done..cells.size {
+            if cells[later].receiver == portal { place <= cells[later].slot }
+          }
         } else {
           back(radios, forecasts, cells, 0, parent)
             <= place

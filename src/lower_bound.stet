@@ -3,11 +3,10 @@
 part lower_bound_proof
 
 import ./conflicts { is_conflict_free }
-import ./flow { front, received }
 import ./network { Network, RadioId, is_well_formed, portal }
-import ./routing { Tree, is_tree, load_of, parent_of }
+import ./routing { Tree, cells_of, is_tree, parent_of }
 import ./timetable { Cell, Timetable }
-import ./workable { carries_everything }
+import ./workable { airtime, carries_everything }
 
 // The table gets a cycle's packets along these routes without a conflict, whatever buffers it
 // needs.
@@ -50,8 +49,13 @@ fn busiest_radio(network: Network, tree: Tree) -> Int {
 
 // A radio needs a slot for each try of each packet that it receives or sends.
 pub fn busy_slots(tree: Tree) -> List<Int> {
+  claim result.size == tree.routes.size
+  claim every id, count in result { count == slots_needed(tree, tree.parents_first, id) }
+
   var slots = List.filled(tree.routes.size, 0)
-  for id in tree.parents_first {
+  for at, id in tree.parents_first {
+    invariant every k, count in slots { count == slots_needed(tree, tree.parents_first[..at], k) }
+
     route = tree.routes[id]
     slots[id] += route.cells()
     slots[route.uplink.to] += route.cells()

@@ -198,6 +198,8 @@ pub fn route(network: Network) -> Tree {
   var tree = Tree { routes, parents_first: order }
   prove is_tree(network, tree)
   if network.target is some(target) { delivery.add_spares(edit tree, network, target) }
+  proof same_inflow(loaded, tree.routes, tree.parents_first)
+  prove is_tree(network, tree)
   prove every id in 0..costs.size { is_cheapest(network.radios, prices, tree.routes, id) } by {
     route_is_cheapest(network, prices, tree, costs, id)
   }

@@ -106,6 +106,7 @@ pub fn run(plan: Plan, conditions: Conditions) -> List<Tally> {
   var rng = random.new(conditions.seed), cycle = 0, now = 0
   while cycle < conditions.cycles or mine.queues.any(queue => not queue.is_empty()) {
     invariant if keeps_pace(plan, conditions) { is_rested(mine, plan, now) }
+    invariant if is_loss_free(conditions) { gives_nothing_up(mine) }
     invariant is_balanced(mine)
     invariant is_unhurried(mine, plan, 0, now) and are_peaks_current(mine)
     invariant if conditions.load == 100 and min(cycle, conditions.cycles) > 0 {
@@ -147,6 +148,7 @@ fn Mine.make_readings(edit self, plan: Plan, load: Percent, now: Int, edit rng: 
   claim if is_unhurried(old self, plan, 0, now) { is_unhurried(self, plan, 0, now) }
   claim keeps_records(old self, self)
   claim if load == 100 and are_peaks_current(old self) { has_held_own_readings(@tallies, plan) }
+  claim if gives_nothing_up(old self) { gives_nothing_up(self) }
   claim has_made(old @tallies, @tallies, plan, load, plan.network.radios.size, 0)
 
   spec was_rested = is_rested(self, plan, now)
@@ -185,6 +187,7 @@ fn Mine.follow_table(edit self, plan: Plan, conditions: Conditions, now: Int, ed
   }
 
   claim keeps_records(old self, self)
+  claim if is_loss_free(conditions) and gives_nothing_up(old self) { gives_nothing_up(self) }
 
   spec is_ideal = keeps_pace(plan, conditions) and is_on_track(self, plan, 0, now)
   for at, cell in plan.table.cells {
@@ -214,6 +217,7 @@ inline fn Mine.use_cell(edit self, plan: Plan, at: Int, quality: Quality, now: I
   claim if is_traceable(old self) { is_traceable(self) }
   claim every id, tally in @tallies { tally.made == (old @tallies)[id].made }
   claim keeps_records(old self, self)
+  claim if quality == 100 and gives_nothing_up(old self) { gives_nothing_up(self) }
   claim moves_only_its_packet(old @queues, @queues, plan.table.cells[at])
   claim times_its_packet(old self, @tallies, plan.table.cells[at], now)
 

@@ -1,6 +1,7 @@
-// Why a loss-free run meets the plan's forecasts. The forecasts describe a mine in which every cell
-// is in use. A real run may have fewer packets, as it does at the start, but then each queue is
-// only shorter, each packet is only nearer the front, and so it only arrives sooner.
+// Why a run that keeps pace meets the plan's forecasts. The forecasts describe a mine in which
+// every cell is in use. A real run may have fewer packets, as it does at the start or once one is
+// given up, but then each queue is only shorter, each packet is only nearer the front, and so it
+// only arrives sooner.
 part of simulation
 
 spec fn is_in_time(packet: Packet, forecasts: [Forecast], arrives: Int) -> Bool {
@@ -55,4 +56,8 @@ spec fn is_on_track(mine: Mine, plan: Plan, done: Int, now: Int) -> Bool {
 // Every packet that hasn't been delivered or dropped is in a queue, whatever the links lose.
 spec fn is_balanced(mine: Mine) -> Bool {
   unaccounted(mine.tallies) == mine.queues.sum(queue => queue.size)
+}
+
+spec fn gives_nothing_up(mine: Mine) -> Bool {
+  every tally in mine.tallies { tally.given_up == 0 }
 }

@@ -9,7 +9,11 @@ pub type Tries = u16 where it >= 1
 pub data Cell { slot: u32, channel: u16, tries: Tries = 1, sender: RadioId, receiver: RadioId }
 
 // The slot after its last try.
-pub inline fn Cell.end(self) -> Int { Int(@slot) + @tries }
+pub inline fn Cell.end(self) -> Int {
+  claim result - @slot == @tries
+
+  Int(@slot) + @tries
+}
 
 // The length is in slots, and the cells are in order of their slots.
 pub data Timetable { length: u32, cells: List<Cell> }

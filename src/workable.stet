@@ -49,24 +49,49 @@ pub spec fn cell_count(tree: Tree) -> Int {
   range_list(1, tree.routes.size).sum(id => cells_of(tree.routes, id))
 }
 
+// The slots that a radio sends in, once `done` cells have passed.
+pub spec fn airtime(cells: [Cell], done: Int, id: Int) -> Int {
+  if not 0 < done <= cells.size { return 0 }
+  airtime(cells, done - 1, id)
+    + if cells[done - 1].sender == id { cells[done - 1].tries } else { 0 }
+}
+
+pub proof fn uses_every_try(tree: Tree, cells: [Cell]) {
+  require carries_everything(tree, cells)
+  claim every id in 1..tree.routes.size {
+    airtime(cells, cells.size, id) == cells_of(tree.routes, id)
+  } by {
+    airtime_counts_tries(tree, cells, cells.size, id)
+  }
+}
+
+proof fn airtime_counts_tries(tree: Tree, cells: [Cell], done: Int, id: Int) {
+  require follows_routes(tree, cells), 0 <= done <= cells.size
+  claim airtime(cells, done, id) == front(cells, done, id) * tries_of(tree.routes, id)
+
+  if done > 0 { airtime_counts_tries(tree, cells, done - 1, id) }
+}
+
 pub proof fn has_cell_count(tree: Tree, cells: [Cell]) {
   require carries_everything(tree, cells)
   claim cells.sum(cell => cell.tries) == cell_count(tree)
 
   each_cell_has_one_sender(tree, cells, cells.size)
+  uses_every_try(tree, cells)
 }
 
 proof fn each_cell_has_one_sender(tree: Tree, cells: [Cell], done: Int) {
   require follows_routes(tree, cells), 0 <= done <= cells.size
-  claim range_list(1, tree.routes.size).sum(id => front(cells, done, id)) == done
+  claim range_list(1, tree.routes.size).sum(id => airtime(cells, done, id))
+    == cells[..done].sum(cell => cell.tries)
 
   if done == 0 { return }
   each_cell_has_one_sender(tree, cells, done - 1)
   sum_differs_at(
     range_list(1, tree.routes.size),
     cells[done - 1].sender - 1,
-    id => front(cells, done, id),
-    id => front(cells, done - 1, id),
+    id => airtime(cells, done, id),
+    id => airtime(cells, done - 1, id),
   )
 }
 
