@@ -28,7 +28,7 @@ pub fn summary(plan: Plan, tree: Tree) -> Text {
 }
 
 fn min_delivery(network: Network, tree: Tree) -> Text {
-  chances = delivery.chances(tree)
+  chances = delivery.chances(network, tree)
   sensors = tree.parents_first.filter(id => network.radios[id].sends > 0)
   worst = sensors.min_by(id => (chances[id], id)) else panic("something is sent")
   "Min delivery: {percentage(chances[worst])}, from {network.radios[worst].name}\n"
@@ -110,7 +110,7 @@ pub fn radios(plan: Plan, tree: Tree) -> Text {
 
 // The heading stands where the portal's row would.
 fn add_delivery_columns(edit rows: [List<Text>], network: Network, tree: Tree) {
-  chances = delivery.chances(tree)
+  chances = delivery.chances(network, tree)
   rows[0].append(["tries", "delivery"])
   for id in 1..rows.size {
     route = tree.routes[id]

@@ -124,6 +124,10 @@ pub fn route(network: Network) -> Tree {
   proved require is_well_formed(network)
   claim terminates
   claim if succeeds { is_tree(network, result) }
+  claim if succeeds and network.target is some(target) {
+    delivery.meets_target(network, result, target)
+  }
+
   claim if succeeds {
     every id in 0..network.radios.size {
       is_cheapest(network.radios, link_prices(network.target), result.routes, id)
@@ -198,8 +202,6 @@ pub fn route(network: Network) -> Tree {
   var tree = Tree { routes, parents_first: order }
   prove is_tree(network, tree)
   if network.target is some(target) { delivery.add_spares(edit tree, network, target) }
-  proof same_inflow(loaded, tree.routes, tree.parents_first)
-  prove is_tree(network, tree)
   prove every id in 0..costs.size { is_cheapest(network.radios, prices, tree.routes, id) } by {
     route_is_cheapest(network, prices, tree, costs, id)
   }

@@ -1,0 +1,132 @@
+// Why the printed chances meet the target, and why the true ones are no lower.
+part of delivery
+
+spec fn quality_of(routes: [Route], id: Int) -> Quality {
+  routes.get(id)?.uplink.quality else loss_free
+}
+
+spec fn allowed_loss(target: Target) -> Int { (100_000 - target) * 10_000_000_000_000 }
+
+spec fn rounded_loss(tries: Int, quality: Quality) -> Int {
+  decreases tries
+  claim 0 <= result <= certain
+  claim if tries > 0 and quality == loss_free { result == 0 }
+
+  if tries <= 0 {
+    certain
+  } else {
+    (rounded_loss(tries - 1, quality) * (100 - quality) + 99) / 100
+  }
+}
+
+spec fn uplink_loss(routes: [Route], id: Int) -> Int {
+  rounded_loss(tries_of(routes, id), quality_of(routes, id))
+}
+
+spec fn rounded_chance(routes: [Route], id: Int, hops: Int) -> Int {
+  decreases hops
+  claim 0 <= result <= certain
+
+  if hops <= 0 { return certain }
+  rounded_chance(routes, parent_of(routes, id), hops - 1) * (certain - uplink_loss(routes, id))
+    / certain
+}
+
+// A radio's count is its parent's, and one more if its uplink is lossy.
+spec fn is_counted(routes: [Route], lossy_links: [Int], id: Int) -> Bool {
+  parent = parent_of(routes, id)
+  0 <= id < lossy_links.size
+    and parent < lossy_links.size
+    and lossy_links[id] == lossy_links[parent] + Int(quality_of(routes, id) != loss_free)
+}
+
+spec fn are_lossy_counts(routes: [Route], lossy_links: [Int]) -> Bool {
+  lossy_links.size == routes.size > 0
+    and lossy_links[portal] == 0
+    and (every count in lossy_links { count >= 0 })
+    and every id in 1..routes.size { is_counted(routes, lossy_links, id) }
+}
+
+spec fn is_passed_on(routes: [Route], most: [Int], id: Int) -> Bool {
+  parent = parent_of(routes, id)
+  0 <= id < most.size and parent < most.size and most[id] <= most[parent]
+}
+
+// The uplink loses no more than its share, of however many.
+spec fn keeps_to_share(routes: [Route], target: Target, id: Int, shares: Int) -> Bool {
+  if shares > 0 { uplink_loss(routes, id) * shares <= allowed_loss(target) }
+}
+
+// A route loses no more than its links do, added up, and that's at most a share for each lossy one.
+proof fn shares_add_up(
+  network: Network,
+  tree: Tree,
+  target: Target,
+  lossy_links: [Int],
+  most: [Int],
+  id: Int,
+  shares: Int,
+) {
+  require is_tree(network, tree), are_lossy_counts(tree.routes, lossy_links)
+  require most.size == tree.routes.size, 0 <= id < most.size, 0 <= shares <= most[id]
+  require every k in 1..most.size {
+    is_passed_on(tree.routes, most, k) and keeps_to_share(tree.routes, target, k, most[k])
+  }
+
+  decreases tree.routes[id].hops
+
+  spec lost = certain - rounded_chance(tree.routes, id, tree.routes[id].hops)
+  claim lost * shares <= lossy_links[id] * allowed_loss(target)
+  claim if lossy_links[id] == 0 { lost == 0 }
+
+  if id == portal { return }
+  parent = parent_of(tree.routes, id)
+  shares_add_up(network, tree, target, lossy_links, most, parent, shares)
+  here = uplink_loss(tree.routes, id)
+  beyond = certain - rounded_chance(tree.routes, parent, tree.routes[parent].hops)
+  prove here * shares <= allowed_loss(target) by { mul_monotonic(shares, most[id], here) }
+  prove lost <= beyond + here by { mul_nonnegative(beyond, here) }
+  mul_monotonic(lost, beyond + here, shares)
+}
+
+proof fn loss_is_rounded_up(tries: Int, quality: Quality) {
+  decreases tries
+  claim certain * (100 - quality).power(tries)
+    <= rounded_loss(tries, quality) * Int(100).power(tries)
+
+  if tries <= 0 { return }
+  loss_is_rounded_up(tries - 1, quality)
+  (before, outcomes) = (rounded_loss(tries - 1, quality), Int(100).power(tries - 1))
+  mul_monotonic(certain * (100 - quality).power(tries - 1), before * outcomes, 100 - quality)
+  mul_monotonic(before * (100 - quality), rounded_loss(tries, quality) * 100, outcomes)
+}
+
+proof fn chance_is_rounded_down(routes: [Route], id: Int, hops: Int) {
+  decreases hops
+  claim rounded_chance(routes, id, hops) * all_outcomes(routes, id, hops)
+    <= certain * good_outcomes(routes, id, hops)
+
+  if hops <= 0 { return }
+  (parent, tries, quality) = (parent_of(routes, id), tries_of(routes, id), quality_of(routes, id))
+  chance_is_rounded_down(routes, parent, hops - 1)
+  loss_is_rounded_up(tries, quality)
+  product_is_rounded_down(
+    rounded_chance(routes, parent, hops - 1),
+    good_outcomes(routes, parent, hops - 1),
+    all_outcomes(routes, parent, hops - 1),
+    certain - uplink_loss(routes, id),
+    Int(100).power(tries) - (100 - quality).power(tries),
+    Int(100).power(tries),
+  )
+}
+
+// Each of the chances a and b is at most a fraction, which is its good outcomes over all of them.
+proof fn product_is_rounded_down(a: Int, a_good: Int, a_all: Int, b: Int, b_good: Int, b_all: Int) {
+  require a >= 0, a_all >= 0, a * a_all <= certain * a_good
+  require b >= 0, b_all >= 0, b * b_all <= certain * b_good
+  claim a * b / certain * (a_all * b_all) <= certain * (a_good * b_good)
+
+  mul_monotonic(a * a_all, certain * a_good, b * b_all)
+  mul_monotonic(b * b_all, certain * b_good, certain * a_good)
+  mul_monotonic(a * b / certain * certain, a * b, a_all * b_all)
+}
