@@ -71,7 +71,6 @@ pub fn Colorer.new(network: Network, tree: Tree, leftovers: [Int], tactic: Tacti
 
   var children = List.filled(network.radios.size, List<RadioId>())
   for at, id in tree.parents_first {
-    invariant every siblings in children { are_relays(network, siblings) }
     invariant every k in 0..at { has_every_child(children, tree, tree.parents_first[k]) }
 
     children[tree.routes[id].uplink.to].push(id)
@@ -112,7 +111,6 @@ pub fn Colorer.new(network: Network, tree: Tree, leftovers: [Int], tactic: Tacti
     invariant is_set_up(colorer)
       and is_list_true(colorer)
       and same_counts(first_relays, colorer.relays)
-    invariant unsent_cells(colorer.relays) == workable.cell_count(tree)
     invariant every k in 0..at { is_listed_if_able(colorer.relays, tree.parents_first[k]) }
 
     colorer.list_if_ready(id)
@@ -250,7 +248,6 @@ fn Colorer.place_cells(edit self, max_slots: u32) {
   }
 
   for at, cell in @ongoing {
-    invariant is_fresh(@air, @slots_used + Int(at > 0))
     invariant every k in 0..at {
       is_marked(@network, @air, Cell { ..@ongoing[k], slot: @slots_used })
     }
@@ -264,7 +261,6 @@ fn Colorer.place_cells(edit self, max_slots: u32) {
     invariant follows_routes(@tree, @cells)
       and every k in old @cells.size..@cells.size { is_able(@relays, @cells[k].sender) }
     invariant is_placing(self, old @cells.size) and (old @cells).is_prefix_of(@cells)
-    invariant every k in old @cells.size..@cells.size { @cells[k].end() <= max_slots }
     invariant if is_quiet(self) and @cells.size == old @cells.size {
       is_fresh(@air, @slots_used) and every k in 0..i { not @has_time(@ready[k], max_slots) }
     }
@@ -400,9 +396,6 @@ inline fn mark(edit air: [Airwaves], network: Network, cell: Cell) {
   air[sender].is_busy = true
   air[receiver].is_busy = true
   for at, id in network.radios[sender].hears {
-    invariant keeps_marks(old air, air, slot)
-      and is_busy(air, slot, sender)
-      and is_busy(air, slot, receiver)
     invariant every k in 0..at { hears_a_sender(air, cell, network.radios[sender].hears[k]) }
 
     air[id].advance_to(slot)

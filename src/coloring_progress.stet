@@ -113,9 +113,7 @@ proof fn has_time_for_all(colorer: Colorer, id: Int) {
   require is_between_slots(colorer), is_able(colorer.relays, id)
   claim colorer.slots_used + colorer.relays[id].tries <= workable.cell_count(colorer.tree)
 
-  prove every relay in colorer.relays { relay.unsent >= 0 }
   prove every relay in colorer.relays { cells_left(relay) >= 0 }
-  prove colorer.relays[id].tries <= cells_left(colorer.relays[id]) <= unsent_cells(colorer.relays)
 }
 
 proof fn starts_with_every_cell_unsent(relays: [Relay], tree: Tree, count: Int) {

@@ -69,11 +69,6 @@ pub fn check(network: Network, table: Timetable) {
   // Cells that share any slot share one in which one of them starts, so only those are checked.
   var cell_of = List.filled(network.radios.size, 0), on_air = List<Int>(), start = 0
   while start < cells.size {
-    invariant if 0 < start < cells.size { cells[start - 1].slot < cells[start].slot }
-    invariant every j in 0..start {
-      every i in 0..j { not clash(network, cells[i], cells[j]) }
-    }
-
     invariant is_rising(on_air) and every i in on_air { 0 <= i < start }
     invariant if start < cells.size { lists_all_on_air(cells, on_air, start, cells[start].slot) }
 

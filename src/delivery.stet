@@ -75,17 +75,12 @@ pub fn add_spares(edit tree: Tree, network: Network, target: Target) {
   lossy_links = count_lossy_links(network, tree)
   most = most_lossy_links(network, tree, lossy_links)
   for id in 1..tree.routes.size {
-    invariant differ_only_in_tries(old tree, tree)
-    invariant every k in 1..id { keeps_to_share(tree.routes, target, k, most[k]) }
-
     edit route = tree.routes[id]
     if most[id] > 0 {
       route.tries = tries_needed(target, route.uplink.quality, most[id])
     }
   }
 
-  proof routing.same_inflow(old tree.routes, tree.routes, tree.parents_first)
-  prove is_tree(network, tree)
   prove every id in 0..network.radios.size {
     if network.radios[id].sends > 0 { printed_chance(tree.routes, id) >= target }
   } by {
@@ -99,9 +94,8 @@ fn count_lossy_links(network: Network, tree: Tree) -> List<Int> {
   claim are_lossy_counts(tree.routes, result)
 
   var counts = List.filled(network.radios.size, 0)
-  for at, id in tree.parents_first {
+  for id in tree.parents_first {
     invariant counts[portal] == 0 and every count in counts { count >= 0 }
-    invariant every k in 0..at { is_counted(tree.routes, counts, tree.parents_first[k]) }
 
     uplink = tree.routes[id].uplink
     counts[id] = counts[uplink.to] + Int(uplink.quality != loss_free)
@@ -147,7 +141,6 @@ pub fn tries_needed(target: Target, quality: Quality, lossy_links: Int) -> Tries
   while loss > share {
     decreases u16.max_value() - tries
     invariant loss == rounded_loss(tries, quality)
-    invariant every fewer in 1..Int(tries) { rounded_loss(fewer, quality) > share }
 
     tries += 1
     loss = lost_again(loss, quality)

@@ -84,9 +84,10 @@ proof fn shares_add_up(
   shares_add_up(network, tree, target, lossy_links, most, parent, shares)
   here = uplink_loss(tree.routes, id)
   beyond = certain - rounded_chance(tree.routes, parent, tree.routes[parent].hops)
+
+  // The link keeps to its smallest share, and so to this route's.
   prove here * shares <= allowed_loss(target) by { mul_monotonic(shares, most[id], here) }
   prove lost <= beyond + here by { mul_nonnegative(beyond, here) }
-  mul_monotonic(lost, beyond + here, shares)
 }
 
 proof fn loss_is_rounded_up(tries: Int, quality: Quality) {
@@ -98,7 +99,6 @@ proof fn loss_is_rounded_up(tries: Int, quality: Quality) {
   loss_is_rounded_up(tries - 1, quality)
   (before, outcomes) = (rounded_loss(tries - 1, quality), Int(100).power(tries - 1))
   mul_monotonic(certain * (100 - quality).power(tries - 1), before * outcomes, 100 - quality)
-  mul_monotonic(before * (100 - quality), rounded_loss(tries, quality) * 100, outcomes)
 }
 
 proof fn chance_is_rounded_down(routes: [Route], id: Int, hops: Int) {

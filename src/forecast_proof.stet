@@ -228,5 +228,4 @@ proof fn timed_moves_well(
   spec (radios, cells) = (network.radios, table.cells)
   Cell { sender, receiver, .. } = cells[at]
   placed_fits(network, tree, table, placed, sender)
-  prove is_noted(radios, cells, placed, at)
 }

@@ -127,10 +127,7 @@ proof fn fits_on_channels(
   decreases channels
   claim crowd_time(table.cells, table.cells.size, crowd, channels) <= table.length * channels
 
-  if channels == 0 {
-    prove every done in 0..=table.cells.size { crowd_time(table.cells, done, crowd, 0) == 0 }
-    return
-  }
+  if channels == 0 { return }
 
   fits_on_channels(network, tree, table, crowd, channels - 1)
   fits_on_channel(network, tree, table, crowd, channels - 1, table.cells.size, table.length)

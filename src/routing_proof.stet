@@ -26,7 +26,7 @@ spec fn adds_up(network: Network, routes: [Route], senders: [RadioId]) -> Bool {
   }
 }
 
-pub proof fn same_inflow(a: [Route], b: [Route], senders: [RadioId]) {
+proof fn same_inflow(a: [Route], b: [Route], senders: [RadioId]) {
   require every id in senders {
     parent_of(a, id) == parent_of(b, id) and load_of(a, id) == load_of(b, id)
   }
