@@ -70,6 +70,17 @@ test "the README's example loses packets only on its lossy link" with scenarios 
   })
 }
 
+test "the README's example has room for its spares in the same cycle" with scenarios {
+  with_tool(() => {
+    write_file("mine", concat([example, "deliver 99.9%"]))
+    expect run_command("mine").stdout.lines()[..3] == [
+      "Cycle: 6 slots (60ms), the shortest that these routes allow",
+      "Max delay: 9 slots (90ms), from south-face",
+      "Min delivery: 99.900%, from south-face",
+    ]
+  })
+}
+
 test "the README's example is no slower for a longer cycle" with scenarios {
   cycle = each("70ms", "80ms", "90ms", "2s")
   with_tool(() => {
