@@ -385,3 +385,15 @@ test "a target of 100% is bad input" with scenarios {
     )
   })
 }
+
+test "a limit of no tries is bad input, and so is a second limit" with scenarios {
+  (settings, message) = each(
+    ("deliver 99%\ntries 0", "line 3: tries has to be a whole number from 1 to 4294967295"),
+    ("tries 3\ntries 3", "line 3: tries is given twice"),
+  )
+
+  with_tool(() => {
+    expect run_command("", input: "portal p\n{settings}\nradio gas sends 1\nlink p gas")
+      == failure(2, message)
+  })
+}

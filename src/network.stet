@@ -31,6 +31,7 @@ pub data Network {
   slot_time: NanoDuration,
   cycle: u32? = none,      // in slots, if the radios have to report at a set pace
   target: Target? = none,  // without one, the table has no spares
+  max_tries: u32? = none,  // for each hop of a packet, counting the first
 }
 
 pub spec fn is_linked(radios: [Radio], from: Int, to: Int) -> Bool {

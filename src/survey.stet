@@ -29,9 +29,9 @@ pub fn parse(text: Str) -> Network {
 
     keyword = line.words[0]
     if keyword is "radio" | "link" | "interfere" { continue }
-    if keyword is not "portal" | "channels" | "buffer" | "slot" | "cycle" | "deliver" {
+    if keyword is not "portal" | "channels" | "buffer" | "slot" | "cycle" | "deliver" | "tries" {
       fail line.mistake(
-        "expected portal, radio, link, interfere, channels, buffer, slot, cycle or deliver"
+        "expected portal, radio, link, interfere, channels, buffer, slot, cycle, deliver or tries"
       )
     }
 
@@ -45,6 +45,7 @@ pub fn parse(text: Str) -> Network {
       "channels" => network.channels = parse_count(line, "channels", value, 1)
       "buffer" => buffer = parse_count(line, "buffer", value, 1)
       "slot" => network.slot_time = parse_slot_time(line, value)
+      "tries" => network.max_tries = parse_count(line, "tries", value, 1)
       else => {}  // The cycle has to wait until the slot's length is known.
     }
   }

@@ -46,7 +46,7 @@ fn complaint(line: Str) -> Text {
 }
 
 test complaint {
-  "lnik a b"                 => "expected portal, radio, link, interfere, channels, buffer, slot, cycle or deliver"
+  "lnik a b"                 => "expected portal, radio, link, interfere, channels, buffer, slot, cycle, deliver or tries"
   "portal q"                 => "portal is given twice"
   "channels"                 => "channels takes one value"
   "channels 0"               => "channels has to be a whole number from 1 to 4294967295"
@@ -58,6 +58,11 @@ test complaint {
   "cycle 10ms"               => "accepted"
   "cycle 497d"               => "accepted"
   "cycle 500d"               => "cycle has to be a time, such as 2s, of 1 to 4294967295 slots"
+  "tries"                    => "tries takes one value"
+  "tries 0"                  => "tries has to be a whole number from 1 to 4294967295"
+  "tries -1"                 => "tries has to be a whole number from 1 to 4294967295"
+  "tries 2.5"                => "tries has to be a whole number from 1 to 4294967295"
+  "tries 4294967296"         => "tries has to be a whole number from 1 to 4294967295"
   "radio c"                  => "expected radio NAME sends COUNT, and optionally buffer COUNT"
   "radio c sends -1"         => "sends has to be a whole number from 0 to 4294967295"
   "radio c sends 0 buffer 0" => "buffer has to be a whole number from 1 to 4294967295"
@@ -116,6 +121,12 @@ test "a second target is a mistake, even if it's the same" {
     line: some(3),
     message: "deliver is given twice",
   }
+}
+
+test "reads a limit on tries, wherever it is" {
+  limit: u32 = each(1, 3, 65_536, 4_294_967_295)
+  text = each("tries {limit}\n{sample}", "{sample}\ntries {limit}")
+  expect parse(text) == Network { ..parse(sample), max_tries: limit }
 }
 
 test "needs a portal" {
