@@ -2,7 +2,7 @@
 // give.
 part delivery_proof
 
-import ./network { Network, Quality, Target, loss_free, portal }
+import ./network { Network, Quality, Target, TryLimit, loss_free, portal }
 import ./routing { Route, Tree, is_tree, parent_of, tries_of }
 import ./timetable { Tries }
 
@@ -73,7 +73,7 @@ pub fn add_spares(edit tree: Tree, network: Network, target: Target) {
   claim meets_target(network, tree, target)
 
   lossy_links = count_lossy_links(network, tree)
-  most = most_lossy_links(network, tree, lossy_links)
+  most = most_carried(network, tree, lossy_links)
   for id in 1..tree.routes.size {
     edit route = tree.routes[id]
     if most[id] > 0 {
@@ -86,6 +86,26 @@ pub fn add_spares(edit tree: Tree, network: Network, target: Target) {
   } by {
     shares_add_up(network, tree, target, lossy_links, most, id, lossy_links[id])
   }
+}
+
+// Cuts each link's tries to the limit. The target outranks that, so where a radio's readings would
+// then fall short of it, its route keeps the tries that it had.
+pub fn limit_tries(edit tree: Tree, network: Network, target: Target, limit: TryLimit) {
+  proved require is_tree(network, tree) and meets_target(network, tree, target)
+  claim differ_only_in_tries(old tree, tree) and is_tree(network, tree)
+  claim meets_target(network, tree, target)
+
+  limited = cut_to_limit(tree, limit)
+  shortfalls = most_carried(network, tree, chances(network, limited).map(chance => target - chance))
+  for id in 1..tree.routes.size {
+    if shortfalls[id] <= 0 { tree.routes[id].tries = limited.routes[id].tries }
+  }
+}
+
+// The same routes with no more tries than the limit, whatever that does to the chances.
+pub fn cut_to_limit(tree: Tree, limit: TryLimit) -> Tree {
+  routes = tree.routes.map(route => Route { ..route, tries: Tries(min(Int(route.tries), limit)) })
+  Tree { routes, parents_first: tree.parents_first }
 }
 
 // Returns how many lossy links each radio's route has.
@@ -104,15 +124,15 @@ fn count_lossy_links(network: Network, tree: Tree) -> List<Int> {
   counts
 }
 
-// Returns, for each radio, the most lossy links on the route of any reading that it carries.
-fn most_lossy_links(network: Network, tree: Tree, lossy_links: [Int]) -> List<Int> {
-  proved require is_tree(network, tree) and lossy_links.size == tree.routes.size
-  claim result.size == lossy_links.size
-  claim every id, radio in network.radios { radio.sends == 0 or result[id] >= lossy_links[id] }
+// Given an amount for each radio's readings, returns the most for any reading that each carries.
+fn most_carried(network: Network, tree: Tree, amounts: [Int]) -> List<Int> {
+  proved require is_tree(network, tree) and amounts.size == tree.routes.size
+  claim result.size == amounts.size
+  claim every id, radio in network.radios { radio.sends == 0 or result[id] >= amounts[id] }
   claim every id in 1..result.size { is_passed_on(tree.routes, result, id) }
 
-  var most = List.filled_by(lossy_links.size, id => {
-    if network.radios[id].sends > 0 { lossy_links[id] } else { 0 }
+  var most = List.filled_by(amounts.size, id => {
+    if network.radios[id].sends > 0 { amounts[id] } else { 0 }
   })
 
   for at, id in reverse tree.parents_first {

@@ -30,3 +30,22 @@ test "a link's smallest share counts, of those from radios that make readings" {
 test "a perfect link takes no share" {
   expect tries_for([1, 1, 1], "link p a\nlink a b 90%\nlink b c") == [1, 2, 1]
 }
+
+// Without a limit, the 92% link gets three tries.
+test "a link that would exceed the limit gets the limit, and no other changes" {
+  links = "link p a 92%\nlink a b 96%\nlink p c"
+  expect tries_for([0, 1, 1], "{links}\ntries {each(3, 65_536, 4_294_967_295)}") == [3, 2, 1]
+  expect tries_for([0, 1, 1], "{links}\ntries 2") == [2, 2, 1]
+}
+
+test "a limit that meets the target exactly is kept" {
+  mine = "portal p\nradio a sends 0\nradio b sends 1\nlink p a 90%\nlink a b 99%\ntries 1"
+  (target, tries) = each(("89.1%", 1), ("89.101%", 2))
+  expect routing.route(survey.parse("{mine}\ndeliver {target}")).routes[1].tries == tries
+}
+
+test "only a route that would miss the target keeps its tries" {
+  expect tries_for([0, 1, 1], "link p a 92%\nlink a b 96%\nlink p c 50%\ntries 2") == [2, 2, 7]
+  expect tries_for([0, 1, 1], "link p a 92%\nlink a b 96%\nlink a c 50%\ntries 2") == [3, 2, 8]
+  expect tries_for([1, 1, 1], "link p a 90%\nlink p b 99%\nlink p c\ntries 1") == [2, 1, 1]
+}

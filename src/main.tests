@@ -3,6 +3,7 @@ import random
 import time { NanoDuration }
 import server/scenarios { CommandResult, run_command, write_file }
 import ./exhaustive
+import ./limits
 import ./model
 import ./ramps
 import ./targets
@@ -395,5 +396,20 @@ test "a limit of no tries is bad input, and so is a second limit" with scenarios
   with_tool(() => {
     expect run_command("", input: "portal p\n{settings}\nradio gas sends 1\nlink p gas")
       == failure(2, message)
+  })
+}
+
+test "the report follows the tries that a limit leaves" with scenarios {
+  (mine, expected) = each(
+    (limits.one_link_cut, limits.one_link_cut_report),
+    (limits.nothing_cut, limits.nothing_cut_report),
+    (limits.no_spares, limits.no_spares_report),
+    (limits.set_cycle, limits.set_cycle_report),
+    (limits.costly_shortcut, limits.costly_shortcut_report),
+    (limits.no_target, limits.no_target_report),
+  )
+
+  with_tool(() => {
+    expect run_command("--loss-free", input: mine) == CommandResult { stdout: expected }
   })
 }

@@ -14,6 +14,9 @@ pub const loss_free: Quality = 100
 // The least chance of delivery that a reading may have, in thousandths of a percent.
 pub type Target = Int where 0 < it < 100_000
 
+// How many times in a row a radio can send a packet, counting the first.
+pub type TryLimit = u32 where it >= 1
+
 pub data Link { to: RadioId, quality: Quality }
 
 pub data Radio {
@@ -31,7 +34,7 @@ pub data Network {
   slot_time: NanoDuration,
   cycle: u32? = none,      // in slots, if the radios have to report at a set pace
   target: Target? = none,  // without one, the table has no spares
-  max_tries: u32? = none,  // for each hop of a packet, counting the first
+  max_tries: TryLimit? = none,
 }
 
 pub spec fn is_linked(radios: [Radio], from: Int, to: Int) -> Bool {

@@ -201,7 +201,11 @@ pub fn route(network: Network) -> Tree {
 
   var tree = Tree { routes, parents_first: order }
   prove is_tree(network, tree)
-  if network.target is some(target) { delivery.add_spares(edit tree, network, target) }
+  if network.target is some(target) {
+    delivery.add_spares(edit tree, network, target)
+    if network.max_tries is some(limit) { delivery.limit_tries(edit tree, network, target, limit) }
+  }
+
   prove every id in 0..costs.size { is_cheapest(network.radios, prices, tree.routes, id) } by {
     route_is_cheapest(network, prices, tree, costs, id)
   }

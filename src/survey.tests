@@ -124,7 +124,7 @@ test "a second target is a mistake, even if it's the same" {
 }
 
 test "reads a limit on tries, wherever it is" {
-  limit: u32 = each(1, 3, 65_536, 4_294_967_295)
+  limit: network.TryLimit = each(1, 3, 65_536, 4_294_967_295)
   text = each("tries {limit}\n{sample}", "{sample}\ntries {limit}")
   expect parse(text) == Network { ..parse(sample), max_tries: limit }
 }
