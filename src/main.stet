@@ -49,6 +49,11 @@ fn run(options: Options) {
     fail Failure { exit_code: refused, message: "no links lead from {name} to the portal" }
   }
 
+  // This comes first, as the tries that are over the limit may be why a plan is refused.
+  if report.limit_warning(network, tree) is some(warning) {
+    io.print_error("slotplan: warning: {warning}")
+  }
+
   plan = planner.make_plan(network, tree) catch fault {
     match fault {
       Refusal(reason) => fail Failure {

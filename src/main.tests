@@ -413,3 +413,47 @@ test "the report follows the tries that a limit leaves" with scenarios {
     expect run_command("--loss-free", input: mine) == CommandResult { stdout: expected }
   })
 }
+
+fn over_limit(links: Str, limit: Str, delivery: Str) -> Text {
+  "slotplan: warning: {links} more than the limit of {limit}, to meet the delivery target: "
+    + "within the limit, min delivery would be {delivery}\n"
+}
+
+test "a limit that's too low for the target gives way, with a warning" with scenarios {
+  (mine, limit, stdout, stderr) = each(
+    (
+      targets.one_link,
+      1,
+      targets.one_link_report,
+      over_limit("1 link gets", "1 try", "90.000%, from gas"),
+    ),
+    (
+      targets.two_links,
+      2,
+      targets.two_links_report,
+      over_limit("2 links get", "2 tries", "98.010%, from face"),
+    ),
+  )
+
+  with_tool(() => {
+    expect run_command("--loss-free", input: "{mine}\ntries {limit}")
+      == CommandResult { stdout, stderr }
+  })
+}
+
+test "a set cycle and the table's size count the tries that a limit leaves" with scenarios {
+  crowded = "portal p\ndeliver 98%\ntries 2\nradio a sends 0\nradio b sends 2500001 buffer 2500001\nlink p a 95%\nlink a b 88%"
+  too_short = failure(
+    1,
+    "found no table for a cycle of 3 slots (30ms): the shortest that was found has 4 slots (40ms)",
+  )
+  with_tool(() => {
+    expect run_command("", input: crowded) == too_large("10,000,004")
+    expect run_command("", input: "{limits.one_link_cut}\ncycle 40ms").exit_code == 0
+    expect run_command("", input: "{limits.one_link_cut}\ncycle 30ms") == too_short
+    expect run_command("", input: "{targets.one_link}\ntries 1\ncycle 30ms") == CommandResult {
+      ..too_short,
+      stderr: over_limit("1 link gets", "1 try", "90.000%, from gas") + too_short.stderr,
+    }
+  })
+}

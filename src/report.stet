@@ -24,14 +24,25 @@ pub fn summary(plan: Plan, tree: Tree) -> Text {
 
   "Cycle: {slots_and_time(network, table.length)}, {verdict}\n"
     + "Max delay: {delay}, from {network.radios[slowest].name}\n"
-    + if network.target is none { "" } else { min_delivery(network, tree) }
+    + if network.target is none { "" } else { "Min delivery: {min_delivery(network, tree)}\n" }
+}
+
+// If any link has more tries than the survey allows, says how many do, and why.
+pub fn limit_warning(network: Network, tree: Tree) -> Text? {
+  limit = try network.max_tries
+  count = tree.routes.count(route => route.tries > limit)
+  if count == 0 { return none }
+  "{count.with_noun("link gets", "links get")} more than the limit of "
+    + "{Int(limit).with_noun("try", "tries")}, to meet the delivery target: "
+    + "within the limit, min delivery would be "
+    + min_delivery(network, delivery.cut_to_limit(tree, limit))
 }
 
 fn min_delivery(network: Network, tree: Tree) -> Text {
   chances = delivery.chances(network, tree)
   sensors = tree.parents_first.filter(id => network.radios[id].sends > 0)
   worst = sensors.min_by(id => (chances[id], id)) else panic("something is sent")
-  "Min delivery: {percentage(chances[worst])}, from {network.radios[worst].name}\n"
+  "{percentage(chances[worst])}, from {network.radios[worst].name}"
 }
 
 fn percentage(thousandths: Int) -> Text {
