@@ -178,7 +178,7 @@ test "however the pairs are ordered, reversed or joined, the report is the same"
   rewrite: u64,
 ) with scenarios {
   plain = each(model.ramp_mine(seed), model.random_mine(seed))
-  mine = each(plain, plain.with_target(seed))
+  mine = each(plain, plain.with_target(seed), plain.with_target(seed).with_limit(seed))
   var rng = random.new(rewrite)
   rewritten = mine.rewritten_survey(edit rng)
   with_tool(() => {
@@ -248,7 +248,8 @@ test "no table for a small mine beats the printed bound" with scenarios {
 
 test "any cycle that's no shorter than the shortest can be asked for" (seed: u64, extra: u8)
     with scenarios {
-  mine = each(model.random_mine(seed), model.random_mine(seed).with_target(seed))
+  plain = model.random_mine(seed)
+  mine = each(plain, plain.with_target(seed), plain.with_target(seed).with_limit(seed))
   with_tool(() => {
     slots = model.cycle_length(run_command("", input: mine.survey()).stdout) + extra
     result = run_command("--cycles 30 --loss-free", input: "{mine.survey()}cycle {slots * 10}ms")
@@ -263,7 +264,8 @@ test "the simulation agrees with the model, on any links and at any load" (
   cycles: u8,
   load: Percent,
 ) with scenarios {
-  mine = each(model.random_mine(seed), model.random_mine(seed).with_target(seed))
+  plain = model.random_mine(seed)
+  mine = each(plain, plain.with_target(seed), plain.with_target(seed).with_limit(seed))
   network = survey.parse(mine.survey())
   table = scheduler.schedule(network, routing.route(network))
   turns = table.cells.map(cell => (Int(cell.slot), Int(cell.sender)))
@@ -456,4 +458,43 @@ test "a set cycle and the table's size count the tries that a limit leaves" with
       stderr: over_limit("1 link gets", "1 try", "90.000%, from gas") + too_short.stderr,
     }
   })
+}
+
+test "every mine with a limit gets a plan that keeps the rules, on the same routes" (seed: u64)
+    with scenarios {
+  unlimited = each(model.random_mine(seed), model.ramp_mine(seed)).with_target(seed)
+  mine = unlimited.with_limit(seed)
+  with_tool(() => {
+    result = run_command("--cycles 30 --loss-free", input: mine.survey())
+    expect result.exit_code == 0
+    mine.audit(result.stdout, 30)
+    mine.audit_warning(result.stdout, result.stderr)
+    expect model.printed_parents(result.stdout)
+      == model.printed_parents(run_command("--cycles 1", input: unlimited.survey()).stdout)
+  })
+}
+
+// Without a target, each link has one try, so that's any limit.
+test "a limit that no link would exceed changes nothing" (seed: u64) with scenarios {
+  mine = each(model.random_mine(seed), model.random_mine(seed).with_target(seed))
+  limit = each(mine.most_tries(), 65_537, 4_294_967_295)
+  with_tool(() => {
+    result = run_command("--cycles 10", input: mine.survey())
+    expect result.exit_code == 0
+    expect run_command("--cycles 10", input: "{mine.survey()}tries {limit}") == result
+  })
+}
+
+// This keeps the generated tests from passing just because the limit never binds, or never holds.
+test "of the mines that get a limit, many are cut to it, and many have to exceed it" {
+  var cut = 0, exceeded = 0
+  for seed in 0..200 {
+    mine = model.random_mine(u64(seed)).with_target(u64(seed)).with_limit(u64(seed))
+    tree = routing.route(survey.parse(mine.survey()))
+    most = tree.routes.map(route => Int(route.tries)).max() else panic("there's a portal")
+    cut += Int(most == mine.max_tries and most < mine.most_tries())
+    exceeded += Int(mine.max_tries is some(limit) and most > limit)
+  }
+
+  expect cut >= 40 and exceeded >= 40
 }

@@ -13,6 +13,7 @@ pub data Mine {
   links: List<Link>,
   interference: List<(Int, Int)>,
   target: Int? = none,  // in thousandths of a percent
+  max_tries: Int? = none,
 }
 
 // Makes branching tunnels, with some crosscuts and some thin rock. No link loses anything, and the
@@ -137,6 +138,18 @@ pub fn Mine.with_target(self, seed: u64) -> Mine {
   Mine { ..self, target: targets[rng.below(targets.size)] }
 }
 
+// Gives the mine a limit on tries, which is often just below the most that a link would get.
+pub fn Mine.with_limit(self, seed: u64) -> Mine {
+  var rng = random.new(seed ^ 2)
+  most = @most_tries()
+  Mine { ..self, max_tries: if rng.chance(0.5) { max(most - 1, 1) } else { rng.between(1, most) } }
+}
+
+// The most tries that any link would get without a limit.
+pub fn Mine.most_tries(self) -> Int {
+  @unlimited_tries(@chosen_parents()).max() else panic("there's a portal")
+}
+
 fn percentage(thousandths: Int) -> Text {
   digits = thousandths.zero_pad(4)
   "{digits.first_bytes(digits.size - 3)}.{digits.last_bytes(3)}%"
@@ -168,6 +181,7 @@ pub fn Mine.shuffled(self, edit rng: random.Rng) -> Mine {
 pub fn Mine.survey(self) -> Text {
   var text = "portal r0\nchannels {@channels}\n"
   if @target is some(target) { text.add("deliver {percentage(target)}\n") }
+  if @max_tries is some(limit) { text.add("tries {limit}\n") }
   for id in 1..@sends.size {
     text.add("radio r{id} sends {@sends[id]} buffer {@buffers[id]}\n")
   }
@@ -316,8 +330,22 @@ fn Mine.uplink_qualities(self, parents: [Int]) -> List<Int> {
   List.filled_by(parents.size, id => @quality(id, parents[id]) else 100)
 }
 
-// Returns each uplink's tries, by having each radio that makes readings hand out its shares.
+// Returns each uplink's tries, which are within the limit except on a route that it would take
+// below the target.
 fn Mine.tries(self, parents: [Int]) -> List<Int> {
+  unlimited = @unlimited_tries(parents)
+  (some(target), some(limit)) = (@target, @max_tries) else return unlimited
+  var tries = unlimited.map(count => min(count, limit))
+  for (chance, source) in @chances(parents, tries) {
+    if chance >= target { continue }
+    for id in relays_down_to(parents, source) { tries[id] = unlimited[id] }
+  }
+
+  tries
+}
+
+// Returns each uplink's tries, by having each radio that makes readings hand out its shares.
+fn Mine.unlimited_tries(self, parents: [Int]) -> List<Int> {
   var tries = List.filled(parents.size, 1)
   target = @target else return tries
   qualities = @uplink_qualities(parents)
@@ -332,17 +360,13 @@ fn Mine.tries(self, parents: [Int]) -> List<Int> {
   tries
 }
 
-// Checks what a target adds to the report, against exact fractions.
-fn Mine.audit_chances(self, output: Str, parents: [Int], tries: [Int]) {
-  planned = rows(output, "carries")
-  target = @target else {
-    expect output.lines()[2] == "" and planned.all(row => row.size == 8)
-    return
-  }
-
+// Returns (chance, radio) for each radio that makes readings. A chance is an exact fraction until
+// it's rounded down to thousandths of a percent.
+fn Mine.chances(self, parents: [Int], tries: [Int]) -> List<(Int, Int)> {
   qualities = @uplink_qualities(parents)
   var chances = List<(Int, Int)>()
-  for id in 1..@sends.size {
+  for id, sends in @sends {
+    if sends == 0 { continue }
     var passed = exact(100_000), sent = exact(1)
     for relay in relays_down_to(parents, id) {
       outcomes = exact(100).pow(tries[relay])
@@ -352,11 +376,50 @@ fn Mine.audit_chances(self, output: Str, parents: [Int], tries: [Int]) {
     }
 
     chance = Int(passed.div_rem(sent)?.quotient.to_u64() else panic("a chance is at most 1"))
+    chances.push((chance, id))
+  }
+
+  chances
+}
+
+// Checks that there's a warning exactly when the `tries` column exceeds the limit, and that keeping
+// to the limit would then have missed the target.
+pub fn Mine.audit_warning(self, output: Str, warning: Str) {
+  (some(target), some(limit)) = (@target, @max_tries) else {
+    expect warning == ""
+    return
+  }
+
+  count = rows(output, "carries").count(row => row[8] != "-" and number(row[8]) > limit)
+  parents = printed_parents(output)
+  limited = @unlimited_tries(parents).map(tries => min(tries, limit))
+  (lowest, worst) = @chances(parents, limited).sorted()[0]
+  expect (count > 0) == (lowest < target)
+  expect (count > 0) == (warning != "")
+  if count == 0 { return }
+  expect warning.starts_with("slotplan: warning: {count} link")
+  expect warning.ends_with(" would be {percentage(lowest)}, from r{worst}\n")
+}
+
+// Checks what a target adds to the report, against exact fractions.
+fn Mine.audit_chances(self, output: Str, parents: [Int], tries: [Int]) {
+  planned = rows(output, "carries")
+  target = @target else {
+    expect output.lines()[2] == "" and planned.all(row => row.size == 8)
+    return
+  }
+
+  chances = @chances(parents, tries)
+  for id in 1..@sends.size {
     row = planned[id - 1]
     expect row.size == 10
     expect row[8] == if row[4] == "0" { "-" } else { "{tries[id]}" }
-    expect row[9] == if @sends[id] == 0 { "-" } else { percentage(chance) }
-    if @sends[id] > 0 { chances.push((chance, id)) }
+    expect row[9]
+      == if chances.first_where(found => found.1 == id) is some((chance, _)) {
+        percentage(chance)
+      } else {
+        "-"
+      }
   }
 
   (lowest, worst) = chances.sorted()[0]
