@@ -95,15 +95,55 @@ pub fn limit_tries(edit tree: Tree, network: Network, target: Target, limit: Try
   claim differ_only_in_tries(old tree, tree) and is_tree(network, tree)
   claim meets_target(network, tree, target)
 
+  // A link keeps its tries, or else had more than the limit and gets the limit.
+  claim every id, route in tree.routes {
+    had = (old tree).routes[id].tries
+    route.tries == had or route.tries == limit < had
+  }
+
+  claim if every route in (old tree).routes { route.tries <= limit } { tree == old tree }
+  claim if meets_target(network, cut_to_limit(old tree, limit), target) {
+    every id in 1..tree.routes.size { tree.routes[id].tries <= limit }
+  }
+
   limited = cut_to_limit(tree, limit)
   shortfalls = most_carried(network, tree, chances(network, limited).map(chance => target - chance))
+  prove is_tree(network, limited)
+  prove every id in 1..shortfalls.size { is_passed_on(limited.routes, shortfalls, id) }
   for id in 1..tree.routes.size {
+    invariant differ_only_in_tries(old tree, tree)
+    invariant every k, route in tree.routes {
+      route.tries
+        == if 0 < k < id and shortfalls[k] <= 0 {
+          limited.routes[k].tries
+        } else {
+          (old tree).routes[k].tries
+        }
+    }
+
     if shortfalls[id] <= 0 { tree.routes[id].tries = limited.routes[id].tries }
+  }
+
+  prove differ_only_in_tries(limited, tree)
+  prove every id in 1..shortfalls.size { tries_of(limited.routes, id) <= tries_of(tree.routes, id) }
+
+  // Each route has all the tries that it had, or else no fewer than were enough within the limit.
+  prove every id in 0..network.radios.size {
+    if network.radios[id].sends > 0 { printed_chance(tree.routes, id) >= target }
+  } by {
+    if shortfalls[id] > 0 {
+      more_tries_deliver_more(network, old tree, tree, shortfalls, id)
+    } else {
+      more_tries_deliver_more(network, limited, tree, shortfalls, id)
+    }
   }
 }
 
 // The same routes with no more tries than the limit, whatever that does to the chances.
 pub fn cut_to_limit(tree: Tree, limit: TryLimit) -> Tree {
+  claim differ_only_in_tries(tree, result)
+  claim every id, route in result.routes { route.tries == min(Int(tree.routes[id].tries), limit) }
+
   routes = tree.routes.map(route => Route { ..route, tries: Tries(min(Int(route.tries), limit)) })
   Tree { routes, parents_first: tree.parents_first }
 }
@@ -130,6 +170,9 @@ fn most_carried(network: Network, tree: Tree, amounts: [Int]) -> List<Int> {
   claim result.size == amounts.size
   claim every id, radio in network.radios { radio.sends == 0 or result[id] >= amounts[id] }
   claim every id in 1..result.size { is_passed_on(tree.routes, result, id) }
+  claim if every id, radio in network.radios { radio.sends == 0 or amounts[id] <= 0 } {
+    every amount in result { amount <= 0 }
+  }
 
   var most = List.filled_by(amounts.size, id => {
     if network.radios[id].sends > 0 { amounts[id] } else { 0 }

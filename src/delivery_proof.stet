@@ -90,6 +90,39 @@ proof fn shares_add_up(
   prove lost <= beyond + here by { mul_nonnegative(beyond, here) }
 }
 
+// No link of a radio's route has less in `most` than the radio does, so these cover all of them.
+proof fn more_tries_deliver_more(network: Network, a: Tree, b: Tree, most: [Int], id: Int) {
+  require is_tree(network, a), differ_only_in_tries(a, b)
+  require most.size == a.routes.size, 0 <= id < most.size
+  require every k in 1..most.size {
+    is_passed_on(a.routes, most, k)
+      and (most[k] < most[id] or tries_of(a.routes, k) <= tries_of(b.routes, k))
+  }
+
+  decreases a.routes[id].hops
+
+  spec hops = a.routes[id].hops
+  claim rounded_chance(a.routes, id, hops) <= rounded_chance(b.routes, id, hops)
+
+  if id == portal { return }
+  parent = parent_of(a.routes, id)
+  more_tries_deliver_more(network, a, b, most, parent)
+  more_tries_lose_less(tries_of(a.routes, id), tries_of(b.routes, id), quality_of(a.routes, id))
+  (a_beyond, b_beyond) =
+    (rounded_chance(a.routes, parent, hops - 1), rounded_chance(b.routes, parent, hops - 1))
+  (a_here, b_here) = (certain - uplink_loss(a.routes, id), certain - uplink_loss(b.routes, id))
+  mul_monotonic(a_beyond, b_beyond, a_here)
+  mul_monotonic(a_here, b_here, b_beyond)
+}
+
+proof fn more_tries_lose_less(fewer: Int, more: Int, quality: Quality) {
+  require 0 <= fewer <= more
+  decreases more
+  claim rounded_loss(more, quality) <= rounded_loss(fewer, quality)
+
+  if fewer < more { more_tries_lose_less(fewer, more - 1, quality) }
+}
+
 proof fn loss_is_rounded_up(tries: Int, quality: Quality) {
   decreases tries
   claim certain * (100 - quality).power(tries)
