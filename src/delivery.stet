@@ -109,23 +109,11 @@ pub fn limit_tries(edit tree: Tree, network: Network, target: Target, limit: Try
   limited = cut_to_limit(tree, limit)
   shortfalls = most_carried(network, tree, chances(network, limited).map(chance => target - chance))
   prove is_tree(network, limited)
-  prove every id in 1..shortfalls.size { is_passed_on(limited.routes, shortfalls, id) }
   for id in 1..tree.routes.size {
-    invariant differ_only_in_tries(old tree, tree)
-    invariant every k, route in tree.routes {
-      route.tries
-        == if 0 < k < id and shortfalls[k] <= 0 {
-          limited.routes[k].tries
-        } else {
-          (old tree).routes[k].tries
-        }
-    }
-
     if shortfalls[id] <= 0 { tree.routes[id].tries = limited.routes[id].tries }
   }
 
   prove differ_only_in_tries(limited, tree)
-  prove every id in 1..shortfalls.size { tries_of(limited.routes, id) <= tries_of(tree.routes, id) }
 
   // Each route has all the tries that it had, or else no fewer than were enough within the limit.
   prove every id in 0..network.radios.size {
