@@ -58,3 +58,22 @@ printf 'portal p\ndeliver 99%%\nradio a sends 5000000 buffer 5000000\nlink p a 9
 "$PROGRAM" spares --cycles 1 | grep '^[A-Z]' > out
 expect_text 'Cycle: 10,000,000 slots'
 expect_text 'Min delivery: 99.000%, from a'
+
+# The 10,000 sensors at a target that three tries just meet, though some links would get four.
+{ sed '/^deliver/s/99/98.757/' lossy; echo 'tries 3'; } > limited
+"$PROGRAM" limited | grep '^[A-Z]' > out
+expect_text 'Cycle: 59,997 slots'
+expect_text 'Min delivery: 98.757%, from r5120'
+
+# At 99%, three are too few for the longest routes.
+{ cat lossy; echo 'tries 3'; } > limited
+"$PROGRAM" limited 2>&1 | grep -E '^([A-Z]|slotplan)' > out
+expect_text 'warning: 8,730 links get more than the limit of 3 tries'
+expect_text 'Min delivery: 99.831%, from r1280'
+
+# A table that would have 12,500,000 cells, and that the limit cuts to the largest that's allowed.
+printf 'portal p\ndeliver 98%%\ntries 2\nradio a sends 0\nradio b sends 2500000 buffer 2500000\n' > cut
+printf 'link p a 95%%\nlink a b 88%%\n' >> cut
+"$PROGRAM" cut --cycles 1 | grep '^[A-Z]' > out
+expect_text 'Cycle: 10,000,000 slots'
+expect_text 'Min delivery: 98.313%, from b'
