@@ -82,6 +82,14 @@ test "the README's example has room for its spares in the same cycle" with scena
   })
 }
 
+test "the README's example needs more than two tries for its target" with scenarios {
+  with_tool(() => {
+    write_file("mine", concat([example, "deliver 99.9%\ntries 2"]))
+    expect run_command("mine").stderr
+      == over_limit("1 link gets", "2 tries", "99.000%, from south-face")
+  })
+}
+
 test "the README's example is no slower for a longer cycle" with scenarios {
   cycle = each("70ms", "80ms", "90ms", "2s")
   with_tool(() => {
