@@ -61,13 +61,13 @@ expect_text 'Min delivery: 99.000%, from a'
 
 # The 10,000 sensors at a target that three tries just meet, though some links would get four.
 { sed '/^deliver/s/99/98.757/' lossy; echo 'tries 3'; } > limited
-"$PROGRAM" limited | grep '^[A-Z]' > out
+"$PROGRAM" limited --cycles 1 | grep '^[A-Z]' > out
 expect_text 'Cycle: 59,997 slots'
 expect_text 'Min delivery: 98.757%, from r5120'
 
 # At 99%, three are too few for the longest routes.
 { cat lossy; echo 'tries 3'; } > limited
-"$PROGRAM" limited 2>&1 | grep -E '^([A-Z]|slotplan)' > out
+"$PROGRAM" limited --cycles 1 2>&1 | grep -E '^([A-Z]|slotplan)' > out
 expect_text 'warning: 8,730 links get more than the limit of 3 tries'
 expect_text 'Min delivery: 99.831%, from r1280'
 
