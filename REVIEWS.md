@@ -51,3 +51,76 @@ for a new line. Items 1 to 3 add to this survey:
    on one channel, so one burst of noise can take them all. A 90% link with `deliver 99.9%` prints
    99.900%, but would deliver nearer 90% if its losses came in long bursts. The simulation assumes
    the same, so it can't show this.
+
+## 2027-01-07, of a633ff5: no bug found
+What was tried, where the review above didn't look:
+- About 50 ways to write a time, names in several scripts, UTF-16 and Latin-1 files, odd options,
+  symbolic links, a slow pipe, and closed or full input, output and standard error.
+- 12,000 random mines, each again with one more channel, no `interfere` lines, an idle radio, the
+  `radio` lines reversed, and set cycles from up to 25 slots below the one found to 2 above. Those
+  with a target also got `tries 3`.
+- 800 mines with a target, for 50,000 cycles each. Their losses match the printed `delivery`, and no
+  peak or delay exceeded the plan's.
+- 3,000 short tunnels with one sensor and a target, against a search of every table. All but six
+  got the shortest cycle, and the worst had 6 slots where 5 would do.
+- Running time, on 8,000 mines of up to 300 radios, 1,200 with radios that send up to 1,000
+  packets, and about 100 long tunnels and grids.
+
+### For the owner to decide
+Again, README.md or NOTES.md allows each of these, the worst is first, and `;` is a new line.
+
+8. **A tie between routes ignores their losses.** This survey sends b over the 50% link, and drops
+   half of its readings. With 49% it goes by way of a, in one more slot, and drops none.
+
+       portal p; radio a sends 0; radio b sends 1; link p a b; link p b 50%
+
+   With a target, ties are common, as every link from 79% to 89% costs 3 at `deliver 99%`. This one
+   takes the 79% links, gives them 4 tries against the limit, and needs 8 slots. With b's `radio`
+   line first, it keeps the limit, needs 6 slots and delivers more. Unlike item 2, the better route
+   costs the same.
+
+       portal p; deliver 99%; tries 3; radio a sends 0; radio b sends 0; radio c sends 1
+       link p a c 79%; link p b c 89%
+
+9. **Without `deliver`, a nearly idle cycle still drops readings.** `portal p; radio a sends 1;
+   link p a 90%; cycle 2s` uses 1 slot of 200, and drops 10% over 10,000 cycles. The top of the
+   report says "Max delay: 1 slot (10ms)", without saying that it's for loss-free links, while the
+   simulation's worst is 16 s. `deliver 99.9%` cures it, but nothing in the report suggests that.
+10. **A set `cycle` can be refused where a shorter table would do.** This is accepted, with 4 tries
+    from c to b. Adding `tries 3` gets it refused, though that table would do with one spare less.
+
+        portal p; deliver 99%; channels 3; buffer 2; cycle 60ms
+        radio a sends 0; radio b sends 1; radio c sends 1; link p a 99%; link a b; link b c 81%
+
+    This one is accepted with `cycle 170ms`, but refused with `cycle 180ms` ("the shortest that was
+    found has 19 slots"). Of the 12,000 mines, 63 refused a cycle longer than one they accepted.
+    One more channel lengthened the cycle in 13, and removing the interference did in 49, by up
+    to 6%.
+
+        portal p; deliver 99%; buffer 2; radio a sends 0; radio b sends 0; radio c sends 1
+        radio d sends 0; radio e sends 0; radio f sends 1; link p a 93%; link a b 97%
+        link b c 92%; link c d 70%; link d e 97%; link e f 74%
+
+11. **The order of the `radio` lines can cost a third more slots.** This gets 4 slots, "the shortest
+    that these routes allow", and 3 with a's line first. Reversing the lines changed the cycle in
+    100 of the 12,000 mines.
+
+        portal p; channels 2; radio c sends 0; radio a sends 1; radio b sends 1; radio d sends 1
+        link p a b c d; link p c
+
+12. **Planning can take minutes with the default buffer too,** which item 5 didn't find. This
+    tunnel took 126 s, running alone. It takes 0.3 s without `deliver`, and 2 s with `cycle 1h`,
+    whose table is a fifth longer. 1,000 such sensors took 41 s, and a grid of 100 by 100 took 84 s,
+    each with four runs sharing four cores. It isn't counted as a bug, as the owner's mine has 66
+    radios, and no mine of up to 500 took 20 s.
+
+        awk 'BEGIN { print "portal r0\ndeliver 99%"; x = 4
+          for (i = 1; i <= 1800; i++) {
+            x = x * 75 % 65537
+            print "radio r" i " sends 1\nlink r" i - 1 " r" i " " 85 + x % 15 "%"
+            if (i > 1) print "interfere r" i - 2 " r" i } }' > mine
+        tmp/slotplan mine --cycles 1
+
+13. **Where radios are numbered, a forgotten `%` invents a link.** If there's a radio named 90,
+    `link 1 2 90` makes the link from 1 to 2 loss-free, and adds one from 2 to 90, which the plan
+    then uses. Nothing warns of it.
