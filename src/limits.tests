@@ -196,3 +196,38 @@ pub const no_target_report = """
   gas     100        100          1     1             0        0
 
   """
+
+pub const weak_link = """
+  portal p
+  deliver 99%
+  tries 3
+  radio a sends 0
+  radio b sends 1
+  link p b 75%
+  link p a
+  """
+
+pub const weak_link_and_short_cycle = """
+  portal p
+  deliver 99%
+  tries 3
+  cycle 10ms
+  radio a sends 1
+  radio b sends 1
+  link p a 93%
+  link a b 75%
+  """
+
+pub const three_weak_links = """
+  portal p
+  deliver 99%
+  tries 1
+  radio first sends 1
+  radio second sends 1
+  radio third sends 1
+  radio idle sends 0
+  link p first 95%
+  link p third 90%
+  link p second 90%
+  link p idle 50%
+  """

@@ -451,6 +451,35 @@ test "a limit that's too low for the target gives way, with a warning" with scen
   })
 }
 
+fn out_of_tries(limit: Str, delivery: Str) -> CommandResult {
+  failure(
+    1,
+    "can't meet the delivery target within {limit} on these routes: min delivery would be {delivery}",
+  )
+}
+
+test "a limit that's too low for the target is refused, with the lowest chance" with scenarios {
+  (mine, limit, delivery) = each(
+    (limits.weak_link, "3 tries", "98.437%, from b"),
+    (limits.weak_link_and_short_cycle, "3 tries", "98.403%, from b"),
+    (limits.three_weak_links, "1 try", "90.000%, from second"),
+  )
+
+  with_tool(() => {
+    expect run_command("", input: mine) == out_of_tries(limit, delivery)
+  })
+}
+
+test "only a radio that can't be reached is refused ahead of the limit" with scenarios {
+  other = each("radio c sends 5", "radio c sends 10000001 buffer 10000001")
+  with_tool(() => {
+    expect run_command("", input: "{limits.weak_link}\n{other}\nlink p c")
+      == out_of_tries("3 tries", "98.437%, from b")
+    expect run_command("", input: "{limits.weak_link}\n{other}")
+      == failure(1, "no links lead from c to the portal")
+  })
+}
+
 test "a set cycle and the table's size count the tries that a limit leaves" with scenarios {
   crowded = "portal p\ndeliver 98%\ntries 2\nradio a sends 0\nradio b sends 2500001 buffer 2500001\nlink p a 95%\nlink a b 88%"
   too_short = failure(
