@@ -231,3 +231,80 @@ pub const three_weak_links = """
   link p second 90%
   link p idle 50%
   """
+
+pub const one_cut_one_raised = """
+  portal p
+  deliver 99%
+  tries 3
+  radio a sends 0
+  radio b sends 1
+  link p a 93%
+  link a b 80%
+  """
+
+pub const one_cut_one_raised_report = """
+  Cycle: 6 slots (60ms), the shortest that these routes allow
+  Max delay: 6 slots (60ms), from b
+  Min delivery: 99.165%, from b
+
+  slot  channel  sender>receiver
+     0        0  b>a
+     1        0  b>>a
+     2        0  b>>a
+     3        0  a>p
+     4        0  a>>p
+     5        0  a>>p
+
+  radio  parent  hops  sends  carries  peak  buffer  max delay  tries  delivery
+  a      p          1      0        1     1       4          -      3         -
+  b      a          2      1        1     1       4          6      3   99.165%
+
+  Simulated 100 cycles at 100% load, on loss-free links
+  Packets: 100 made, 100 delivered, 0 dropped
+
+  radio  made  delivered  max delay  peak  dropped here  retries
+  a         0          0          -     1             0        0
+  b       100        100          4     1             0        0
+
+  """
+
+pub const perfect_link_between = """
+  portal p
+  deliver 99%
+  tries 3
+  radio a sends 0
+  radio b sends 0
+  radio c sends 1
+  link p a 93%
+  link a b
+  link b c 80%
+  """
+
+pub const perfect_link_between_report = """
+  Cycle: 7 slots (70ms), the shortest that these routes allow
+  Max delay: 7 slots (70ms), from c
+  Min delivery: 99.165%, from c
+
+  slot  channel  sender>receiver
+     0        0  c>b
+     1        0  c>>b
+     2        0  c>>b
+     3        0  b>a
+     4        0  a>p
+     5        0  a>>p
+     6        0  a>>p
+
+  radio  parent  hops  sends  carries  peak  buffer  max delay  tries  delivery
+  a      p          1      0        1     1       4          -      3         -
+  b      a          2      0        1     1       4          -      1         -
+  c      b          3      1        1     1       4          7      3   99.165%
+
+  Simulated 100 cycles at 100% load, on loss-free links
+  Packets: 100 made, 100 delivered, 0 dropped
+
+  radio  made  delivered  max delay  peak  dropped here  retries
+  a         0          0          -     1             0        0
+  b         0          0          -     1             0        0
+  c       100        100          5     1             0        0
+
+  """

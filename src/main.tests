@@ -424,6 +424,18 @@ test "the report follows the tries that a limit leaves" with scenarios {
   })
 }
 
+test "a route that the cut leaves below the target gets the limit on each lossy link"
+    with scenarios {
+  (mine, expected) = each(
+    (limits.one_cut_one_raised, limits.one_cut_one_raised_report),
+    (limits.perfect_link_between, limits.perfect_link_between_report),
+  )
+
+  with_tool(() => {
+    expect run_command("--loss-free", input: mine) == CommandResult { stdout: expected }
+  })
+}
+
 fn over_limit(links: Str, limit: Str, delivery: Str) -> Text {
   "slotplan: warning: {links} more than the limit of {limit}, to meet the delivery target: "
     + "within the limit, min delivery would be {delivery}\n"
