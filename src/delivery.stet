@@ -59,6 +59,10 @@ pub spec fn meets_target(network: Network, tree: Tree, target: Target) -> Bool {
   }
 }
 
+pub spec fn keeps_limit(tree: Tree, limit: TryLimit) -> Bool {
+  every id in 1..tree.routes.size { tree.routes[id].tries <= limit }
+}
+
 pub spec fn differ_only_in_tries(a: Tree, b: Tree) -> Bool {
   a.parents_first == b.parents_first
     and a.routes.size == b.routes.size

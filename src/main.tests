@@ -523,6 +523,30 @@ test "every mine with a limit gets a plan that keeps the rules, on the same rout
   })
 }
 
+test "a limit is kept whenever the routes can meet the target within it, and is otherwise refused" (
+  seed: u64,
+) with scenarios {
+  unlimited = each(model.random_mine(seed), model.ramp_mine(seed)).with_target(seed)
+  mine = unlimited.with_limit(seed)
+  (some(target), some(limit)) = (mine.target, mine.max_tries) else panic("it has both")
+  with_tool(() => {
+    parents = model.printed_parents(run_command("--cycles 1", input: unlimited.survey()).stdout)
+    (lowest, worst) = mine.lowest_chance(parents, limit)
+    result = run_command("--cycles 30 --loss-free", input: mine.survey())
+    if lowest < target {
+      expect result == out_of_tries(
+        limit.with_noun("try", "tries"),
+        "{model.percentage(lowest)}, from r{worst}",
+      )
+    } else {
+      expect result.exit_code == 0 and result.stderr == ""
+      expect model.printed_tries(result.stdout).all(tries => tries <= limit)
+      expect model.printed_parents(result.stdout) == parents
+      mine.audit(result.stdout, 30)
+    }
+  })
+}
+
 // Without a target, each link has one try, so that's any limit.
 test "a limit that no link would exceed changes nothing" (seed: u64) with scenarios {
   mine = each(model.random_mine(seed), model.random_mine(seed).with_target(seed))

@@ -150,7 +150,7 @@ pub fn Mine.most_tries(self) -> Int {
   @unlimited_tries(@chosen_parents()).max() else panic("there's a portal")
 }
 
-fn percentage(thousandths: Int) -> Text {
+pub fn percentage(thousandths: Int) -> Text {
   digits = thousandths.zero_pad(4)
   "{digits.first_bytes(digits.size - 3)}.{digits.last_bytes(3)}%"
 }
@@ -382,6 +382,11 @@ fn Mine.chances(self, parents: [Int], tries: [Int]) -> List<(Int, Int)> {
   chances
 }
 
+// The lowest (chance, radio) on these routes, if every link had this many tries.
+pub fn Mine.lowest_chance(self, parents: [Int], tries: Int) -> (Int, Int) {
+  @chances(parents, List.filled(parents.size, tries)).sorted()[0]
+}
+
 // Checks that there's a warning exactly when the `tries` column exceeds the limit, and that keeping
 // to the limit would then have missed the target.
 pub fn Mine.audit_warning(self, output: Str, warning: Str) {
@@ -443,6 +448,11 @@ pub fn printed_loads(output: Str) -> List<Int> {
 
 pub fn printed_parents(output: Str) -> List<Int> {
   [0] + rows(output, "carries").map(row => number(row[1]))
+}
+
+// The `tries` column, for the links that carry packets.
+pub fn printed_tries(output: Str) -> List<Int> {
+  rows(output, "carries").filter(row => row[8] != "-").map(row => number(row[8]))
 }
 
 // Each radio's path is the one of its cheapest that README.md's rule gives, its row describes that

@@ -128,6 +128,7 @@ pub fn route(network: Network) -> Tree {
     delivery.meets_target(network, result, target)
   }
 
+  claim if succeeds and network.max_tries is some(limit) { delivery.keeps_limit(result, limit) }
   claim if succeeds {
     every id in 0..network.radios.size {
       is_cheapest(network.radios, link_prices(network.target), result.routes, id)
