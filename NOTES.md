@@ -1,12 +1,7 @@
 # Notes
 
 ## Open questions about the spec
-- **What should happen when `tries` is too low for `deliver`?** One link of 90% with `deliver 99%`
-  and `tries 1` would deliver 90%. The ticket for `tries` gives that link the limit, but rule 12
-  forbids a plan below the target, rule 6 forbids a refusal, and the ticket names neither. So for
-  now the limit gives way, on just the routes that would miss the target, with a warning. Radios
-  that are held to the limit can't follow such a table. Would you rather have a refusal (a new
-  exception to rule 6), or a plan that keeps the limit and misses the target (one to rule 12)?
+None.
 
 ## Rules that must always hold
 1. Two transmissions that interfere never share both a slot and a channel.
@@ -28,6 +23,8 @@
     target.
 13. A limit on tries that no link would exceed changes nothing in the report.
 14. The `tries` column, the table and the simulation agree on every link's tries.
+15. No plan gives a link more tries than my limit.
+16. I'm refused for my limit only if a route misses the target with the limit on every link.
 
 ## Other rules
 - Readings are made as the cycle begins, and delays count from then. A radio may make fewer than it
@@ -43,19 +40,14 @@
   relay full is dropped, and so is a new reading.
 - A target has a digit on each side of its point, if it has one, so `.5%`, `99.%` and `99,9%` are
   bad input.
-- A link that would get more tries than `tries` allows gets that limit, and the others keep theirs.
-  The limit changes no route, and does nothing without a target.
-- If that would leave a radio's readings below the target, every link of its route keeps the tries
-  that it has without the limit. A warning goes to standard error, and the exit code is unaffected.
-  No link gets extra tries to make up for another's, and a set `cycle` and the table's size count
-  the tries that are kept.
 - A chance of delivery takes each try to be lost independently of the others.
-- A network is refused if any radio can't reach the portal, even one that sends nothing, if a radio
-  makes more packets than it can hold, if nothing is sent at all, or if the table would have too
-  many cells. The message gives the first of these that applies. The cells are counted on the routes
-  that were chosen.
-- A survey's `cycle` is refused if no table is found for it. That, a network that sends nothing and
-  a table with too many cells are the only exceptions to rule 6.
+- A network is refused if any radio can't reach the portal, even one that sends nothing, if the
+  target can't be met within the limit on tries, if a radio makes more packets than it can hold, if
+  nothing is sent at all, or if the table would have too many cells. The message gives the first of
+  these that applies. The cells are counted on the routes that were chosen.
+- A survey's `cycle` is refused if no table is found for it. That, a limit that's too low for the
+  target, a network that sends nothing and a table with too many cells are the only exceptions to
+  rule 6.
 - Any cycle that's as long as the one found without that line is accepted. Asking for a slightly
   longer one can cut the delay. Now and then a shorter one is accepted too, as the search for the
   shortest doesn't try every length.

@@ -13,6 +13,9 @@ const thousandth_of_a_percent = certain / 100_000
 
 type Chance = Int where 0 <= it <= certain
 
+// In `best`, each route that misses the target has the limit on every lossy link.
+pub data LimitTooLow { limit: TryLimit, best: Tree }
+
 // Each try has 100 equally likely outcomes. These are all that a reading's next hops can have.
 pub spec fn all_outcomes(routes: [Route], id: Int, hops: Int) -> Int {
   decreases hops
@@ -69,6 +72,15 @@ pub spec fn differ_only_in_tries(a: Tree, b: Tree) -> Bool {
     and every id, route in b.routes { route == Route { ..a.routes[id], tries: route.tries } }
 }
 
+// However these routes' links are given tries within the limit, some reading misses the target.
+pub spec fn is_out_of_reach(network: Network, tree: Tree, target: Target, limit: TryLimit) -> Bool {
+  every other: Tree {
+    if differ_only_in_tries(tree, other) and keeps_limit(other, limit) {
+      not meets_target(network, other, target)
+    }
+  }
+}
+
 // Each radio that makes readings shares the loss that the target allows equally among the lossy
 // links on its route. So a link's smallest share comes from the route through it that has the most.
 pub fn add_spares(edit tree: Tree, network: Network, target: Target) {
@@ -92,52 +104,50 @@ pub fn add_spares(edit tree: Tree, network: Network, target: Target) {
   }
 }
 
-// Cuts each link's tries to the limit. The target outranks that, so where a radio's readings would
-// then fall short of it, its route keeps the tries that it had.
+// Cuts each link's tries to the limit. Where that leaves a radio's readings below the target, every
+// lossy link of its route gets the limit.
 pub fn limit_tries(edit tree: Tree, network: Network, target: Target, limit: TryLimit) {
   proved require is_tree(network, tree) and meets_target(network, tree, target)
   claim differ_only_in_tries(old tree, tree) and is_tree(network, tree)
-  claim meets_target(network, tree, target)
+  claim if succeeds {
+    keeps_limit(tree, limit) and meets_target(network, tree, target)
+  }
 
-  // A link keeps its tries, or else had more than the limit and gets the limit.
+  claim if fails LimitTooLow { limit: named, best } {
+    named == limit and best == tree and is_out_of_reach(network, tree, target, limit)
+  }
+
+  // A link keeps its tries, or else gets the limit.
   claim every id, route in tree.routes {
-    had = (old tree).routes[id].tries
-    route.tries == had or route.tries == limit < had
+    route.tries == (old tree).routes[id].tries or route.tries == limit
   }
 
-  claim if every route in (old tree).routes { route.tries <= limit } { tree == old tree }
-  claim if meets_target(network, cut_to_limit(old tree, limit), target) {
-    every id in 1..tree.routes.size { tree.routes[id].tries <= limit }
+  claim if every route in (old tree).routes { route.tries <= limit } {
+    succeeds and tree == old tree
   }
 
-  limited = cut_to_limit(tree, limit)
-  shortfalls = most_carried(network, tree, chances(network, limited).map(chance => target - chance))
-  prove is_tree(network, limited)
+  for edit route in tree.routes { route.tries = Tries(min(Int(route.tries), limit)) }
+
+  spec cut = tree
+  prove is_tree(network, cut)
+  missed = shortfalls(network, tree, target)
   for id in 1..tree.routes.size {
-    if shortfalls[id] <= 0 { tree.routes[id].tries = limited.routes[id].tries }
+    edit route = tree.routes[id]
+    if missed[id] > 0 and route.uplink.quality != loss_free { route.tries = Tries(limit) }
   }
 
-  prove differ_only_in_tries(limited, tree)
-
-  // Each route has all the tries that it had, or else no fewer than were enough within the limit.
-  prove every id in 0..network.radios.size {
-    if network.radios[id].sends > 0 { printed_chance(tree.routes, id) >= target }
-  } by {
-    if shortfalls[id] > 0 {
-      more_tries_deliver_more(network, old tree, tree, shortfalls, id)
-    } else {
-      more_tries_deliver_more(network, limited, tree, shortfalls, id)
-    }
+  prove differ_only_in_tries(cut, tree) and is_tree(network, tree)
+  if shortfalls(network, tree, target).any(amount => amount > 0) {
+    proof no_tries_are_enough(network, cut, tree, target, limit, missed)
+    fail LimitTooLow { limit, best: tree }
   }
 }
 
-// The same routes with no more tries than the limit, whatever that does to the chances.
-pub fn cut_to_limit(tree: Tree, limit: TryLimit) -> Tree {
-  claim differ_only_in_tries(tree, result)
-  claim every id, route in result.routes { route.tries == min(Int(tree.routes[id].tries), limit) }
+// Returns the most by which a reading that each radio carries misses the target.
+fn shortfalls(network: Network, tree: Tree, target: Target) -> List<Int> {
+  proved require is_tree(network, tree)
 
-  routes = tree.routes.map(route => Route { ..route, tries: Tries(min(Int(route.tries), limit)) })
-  Tree { routes, parents_first: tree.parents_first }
+  most_carried(network, tree, chances(network, tree).map(chance => target - chance))
 }
 
 // Returns how many lossy links each radio's route has.

@@ -38,14 +38,26 @@ test "a link that would exceed the limit gets the limit, and no other changes" {
   expect tries_for([0, 1, 1], "{links}\ntries 2") == [2, 2, 1]
 }
 
-test "a limit that meets the target exactly is kept" {
+test "a limit that meets the target exactly is accepted" {
   mine = "portal p\nradio a sends 0\nradio b sends 1\nlink p a 90%\nlink a b 99%\ntries 1"
-  (target, tries) = each(("89.1%", 1), ("89.101%", 2))
-  expect routing.route(survey.parse("{mine}\ndeliver {target}")).routes[1].tries == tries
+  expect routing.route(survey.parse("{mine}\ndeliver 89.1%")).routes[1].tries == 1
+  expect routing.route(survey.parse("{mine}\ndeliver 89.101%")) fails LimitTooLow { limit: 1, .. }
 }
 
-test "only a route that would miss the target keeps its tries" {
-  expect tries_for([0, 1, 1], "link p a 92%\nlink a b 96%\nlink p c 50%\ntries 2") == [2, 2, 7]
-  expect tries_for([0, 1, 1], "link p a 92%\nlink a b 96%\nlink a c 50%\ntries 2") == [3, 2, 8]
-  expect tries_for([1, 1, 1], "link p a 90%\nlink p b 99%\nlink p c\ntries 1") == [2, 1, 1]
+// Without a limit, a 93% link gets two tries, and the 80% link gets four.
+test "only the lossy links of a route that would miss the target get more tries" {
+  links = "link p a 93%\nlink a b 80%\ntries 3"
+  expect tries_for([0, 1, 1], "{links}\nlink {each("p", "a")} c 93%") == [3, 3, 2]
+  expect tries_for([0, 1, 1], "{links}\nlink b c") == [3, 3, 1]
+  expect tries_for([0, 1, 0], "{links}\nlink b c 50%") == [3, 3, 1]
+}
+
+test "one route that can't meet the target is enough to refuse a limit" {
+  (sends, links) = each(
+    ([0, 1, 1], "link p a 92%\nlink a b 96%\nlink p c 50%\ntries 2"),
+    ([0, 1, 1], "link p a 92%\nlink a b 96%\nlink a c 50%\ntries 2"),
+    ([1, 1, 1], "link p a 90%\nlink p b 99%\nlink p c\ntries 1"),
+  )
+
+  expect tries_for(sends, links) fails LimitTooLow { .. }
 }

@@ -90,13 +90,58 @@ proof fn shares_add_up(
   prove lost <= beyond + here by { mul_nonnegative(beyond, here) }
 }
 
+// A reading that misses the target in `best` missed it after the cut too, so its route has the
+// limit on every lossy link.
+proof fn no_tries_are_enough(
+  network: Network,
+  cut: Tree,
+  best: Tree,
+  target: Target,
+  limit: TryLimit,
+  missed: [Int],
+) {
+  require is_tree(network, cut), is_tree(network, best), differ_only_in_tries(cut, best)
+  require missed.size == cut.routes.size, not meets_target(network, best, target)
+  require every id, radio in network.radios {
+    radio.sends == 0 or missed[id] >= target - printed_chance(cut.routes, id)
+  }
+
+  require every k in 1..missed.size {
+    is_passed_on(cut.routes, missed, k)
+      and loses_no_more(best.routes, cut.routes, k)
+      and (missed[k] <= 0
+        or quality_of(best.routes, k) == loss_free
+        or best.routes[k].tries == limit)
+  }
+
+  claim is_out_of_reach(network, best, target, limit)
+
+  id = range_list(0, missed.size).find_where(k => {
+    network.radios[k].sends > 0 and printed_chance(best.routes, k) < target
+  }) else return
+
+  more_tries_deliver_more(network, cut, best, missed, id)
+  prove missed[id] > 0
+  prove every other: Tree {
+    if differ_only_in_tries(best, other) and keeps_limit(other, limit) {
+      printed_chance(other.routes, id) < target
+    }
+  } by {
+    prove is_tree(network, other)
+    more_tries_deliver_more(network, other, best, missed, id)
+  }
+}
+
+spec fn loses_no_more(these: [Route], those: [Route], id: Int) -> Bool {
+  quality_of(these, id) == loss_free or tries_of(these, id) >= tries_of(those, id)
+}
+
 // No link of a radio's route has less in `most` than the radio does, so these cover all of them.
 proof fn more_tries_deliver_more(network: Network, a: Tree, b: Tree, most: [Int], id: Int) {
   require is_tree(network, a), differ_only_in_tries(a, b)
   require most.size == a.routes.size, 0 <= id < most.size
   require every k in 1..most.size {
-    is_passed_on(a.routes, most, k)
-      and (most[k] < most[id] or tries_of(a.routes, k) <= tries_of(b.routes, k))
+    is_passed_on(a.routes, most, k) and (most[k] < most[id] or loses_no_more(b.routes, a.routes, k))
   }
 
   decreases a.routes[id].hops
@@ -107,7 +152,10 @@ proof fn more_tries_deliver_more(network: Network, a: Tree, b: Tree, most: [Int]
   if id == portal { return }
   parent = parent_of(a.routes, id)
   more_tries_deliver_more(network, a, b, most, parent)
-  more_tries_lose_less(tries_of(a.routes, id), tries_of(b.routes, id), quality_of(a.routes, id))
+  if quality_of(a.routes, id) != loss_free {
+    more_tries_lose_less(tries_of(a.routes, id), tries_of(b.routes, id), quality_of(a.routes, id))
+  }
+
   (a_beyond, b_beyond) =
     (rounded_chance(a.routes, parent, hops - 1), rounded_chance(b.routes, parent, hops - 1))
   (a_here, b_here) = (certain - uplink_loss(a.routes, id), certain - uplink_loss(b.routes, id))

@@ -4,10 +4,11 @@
 import cli
 import io
 import system
+import ./delivery { LimitTooLow }
 import ./network { loss_free }
 import ./planner
 import ./report
-import ./routing
+import ./routing { Unreachable }
 import ./scheduler { Refusal }
 import ./simulation { Conditions, Cycles, Percent }
 import ./survey
@@ -44,14 +45,13 @@ fn run(options: Options) {
     fail Failure { exit_code: bad_input, message: "{place}{mistake.message}" }
   }
 
-  tree = routing.route(network) catch unreachable {
-    name = network.radios[unreachable.radio].name
-    fail Failure { exit_code: refused, message: "no links lead from {name} to the portal" }
-  }
+  tree = routing.route(network) catch reason {
+    message = match reason {
+      Unreachable(lost) => "no links lead from {network.radios[lost.radio].name} to the portal"
+      LimitTooLow(too_low) => report.limit_refusal(network, too_low)
+    }
 
-  // This comes first, as the tries that are over the limit may be why a plan is refused.
-  if report.limit_warning(network, tree) is some(warning) {
-    io.print_error("slotplan: warning: {warning}")
+    fail Failure { exit_code: refused, message }
   }
 
   plan = planner.make_plan(network, tree) catch fault {

@@ -85,8 +85,7 @@ test "the README's example has room for its spares in the same cycle" with scena
 test "the README's example needs more than two tries for its target" with scenarios {
   with_tool(() => {
     write_file("mine", concat([example, "deliver 99.9%\ntries 2"]))
-    expect run_command("mine").stderr
-      == over_limit("1 link gets", "2 tries", "99.000%, from south-face")
+    expect run_command("mine") == out_of_tries("2 tries", "99.000%, from south-face")
   })
 }
 
@@ -186,7 +185,7 @@ test "however the pairs are ordered, reversed or joined, the report is the same"
   rewrite: u64,
 ) with scenarios {
   plain = each(model.ramp_mine(seed), model.random_mine(seed))
-  mine = each(plain, plain.with_target(seed), plain.with_target(seed).with_limit(seed))
+  mine = each(plain, plain.with_target(seed), plain.with_target(seed).with_workable_limit(seed))
   var rng = random.new(rewrite)
   rewritten = mine.rewritten_survey(edit rng)
   with_tool(() => {
@@ -257,7 +256,7 @@ test "no table for a small mine beats the printed bound" with scenarios {
 test "any cycle that's no shorter than the shortest can be asked for" (seed: u64, extra: u8)
     with scenarios {
   plain = model.random_mine(seed)
-  mine = each(plain, plain.with_target(seed), plain.with_target(seed).with_limit(seed))
+  mine = each(plain, plain.with_target(seed), plain.with_target(seed).with_workable_limit(seed))
   with_tool(() => {
     slots = model.cycle_length(run_command("", input: mine.survey()).stdout) + extra
     result = run_command("--cycles 30 --loss-free", input: "{mine.survey()}cycle {slots * 10}ms")
@@ -273,7 +272,7 @@ test "the simulation agrees with the model, on any links and at any load" (
   load: Percent,
 ) with scenarios {
   plain = model.random_mine(seed)
-  mine = each(plain, plain.with_target(seed), plain.with_target(seed).with_limit(seed))
+  mine = each(plain, plain.with_target(seed), plain.with_target(seed).with_workable_limit(seed))
   network = survey.parse(mine.survey())
   table = scheduler.schedule(network, routing.route(network))
   turns = table.cells.map(cell => (Int(cell.slot), Int(cell.sender)))
@@ -436,33 +435,6 @@ test "a route that the cut leaves below the target gets the limit on each lossy 
   })
 }
 
-fn over_limit(links: Str, limit: Str, delivery: Str) -> Text {
-  "slotplan: warning: {links} more than the limit of {limit}, to meet the delivery target: "
-    + "within the limit, min delivery would be {delivery}\n"
-}
-
-test "a limit that's too low for the target gives way, with a warning" with scenarios {
-  (mine, limit, stdout, stderr) = each(
-    (
-      targets.one_link,
-      1,
-      targets.one_link_report,
-      over_limit("1 link gets", "1 try", "90.000%, from gas"),
-    ),
-    (
-      targets.two_links,
-      2,
-      targets.two_links_report,
-      over_limit("2 links get", "2 tries", "98.010%, from face"),
-    ),
-  )
-
-  with_tool(() => {
-    expect run_command("--loss-free", input: "{mine}\ntries {limit}")
-      == CommandResult { stdout, stderr }
-  })
-}
-
 fn out_of_tries(limit: Str, delivery: Str) -> CommandResult {
   failure(
     1,
@@ -475,6 +447,9 @@ test "a limit that's too low for the target is refused, with the lowest chance" 
     (limits.weak_link, "3 tries", "98.437%, from b"),
     (limits.weak_link_and_short_cycle, "3 tries", "98.403%, from b"),
     (limits.three_weak_links, "1 try", "90.000%, from second"),
+    ("{targets.one_link}\ntries 1", "1 try", "90.000%, from gas"),
+    ("{targets.one_link}\ntries 1\ncycle 30ms", "1 try", "90.000%, from gas"),
+    ("{targets.two_links}\ntries 2", "2 tries", "98.010%, from face"),
   )
 
   with_tool(() => {
@@ -502,24 +477,6 @@ test "a set cycle and the table's size count the tries that a limit leaves" with
     expect run_command("", input: crowded) == too_large("10,000,004")
     expect run_command("", input: "{limits.one_link_cut}\ncycle 40ms").exit_code == 0
     expect run_command("", input: "{limits.one_link_cut}\ncycle 30ms") == too_short
-    expect run_command("", input: "{targets.one_link}\ntries 1\ncycle 30ms") == CommandResult {
-      ..too_short,
-      stderr: over_limit("1 link gets", "1 try", "90.000%, from gas") + too_short.stderr,
-    }
-  })
-}
-
-test "every mine with a limit gets a plan that keeps the rules, on the same routes" (seed: u64)
-    with scenarios {
-  unlimited = each(model.random_mine(seed), model.ramp_mine(seed)).with_target(seed)
-  mine = unlimited.with_limit(seed)
-  with_tool(() => {
-    result = run_command("--cycles 30 --loss-free", input: mine.survey())
-    expect result.exit_code == 0
-    mine.audit(result.stdout, 30)
-    mine.audit_warning(result.stdout, result.stderr)
-    expect model.printed_parents(result.stdout)
-      == model.printed_parents(run_command("--cycles 1", input: unlimited.survey()).stdout)
   })
 }
 
@@ -527,7 +484,7 @@ test "a limit is kept whenever the routes can meet the target within it, and is 
   seed: u64,
 ) with scenarios {
   unlimited = each(model.random_mine(seed), model.ramp_mine(seed)).with_target(seed)
-  mine = unlimited.with_limit(seed)
+  mine = each(unlimited.with_limit(seed), unlimited.with_workable_limit(seed))
   (some(target), some(limit)) = (mine.target, mine.max_tries) else panic("it has both")
   with_tool(() => {
     parents = model.printed_parents(run_command("--cycles 1", input: unlimited.survey()).stdout)
@@ -559,15 +516,23 @@ test "a limit that no link would exceed changes nothing" (seed: u64) with scenar
 }
 
 // This keeps the generated tests from passing just because the limit never binds, or never holds.
-test "of the mines that get a limit, many are cut to it, and many have to exceed it" {
-  var cut = 0, exceeded = 0
+test "of the mines that get a limit, many are cut to it, many are refused, and many get more tries" {
+  var cut = 0, refusals = 0, raised = 0
   for seed in 0..200 {
-    mine = model.random_mine(u64(seed)).with_target(u64(seed)).with_limit(u64(seed))
-    tree = routing.route(survey.parse(mine.survey()))
-    most = tree.routes.map(route => Int(route.tries)).max() else panic("there's a portal")
-    cut += Int(most == mine.max_tries and most < mine.most_tries())
-    exceeded += Int(mine.max_tries is some(limit) and most > limit)
+    unlimited = model.random_mine(u64(seed)).with_target(u64(seed))
+    before = routing.route(survey.parse(unlimited.survey())).routes
+    for mine in [unlimited.with_limit(u64(seed)), unlimited.with_workable_limit(u64(seed))] {
+      network = survey.parse(mine.survey())
+      tree = routing.route(network) catch LimitTooLow(_) {
+        refusals += 1
+        continue
+      }
+
+      changes = List.filled_by(before.size, id => Int(tree.routes[id].tries) - before[id].tries)
+      cut += Int(changes.any(change => change < 0))
+      raised += Int(changes.any(change => change > 0))
+    }
   }
 
-  expect cut >= 40 and exceeded >= 40
+  expect cut >= 40 and refusals >= 40 and raised >= 40
 }

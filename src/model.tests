@@ -145,6 +145,15 @@ pub fn Mine.with_limit(self, seed: u64) -> Mine {
   Mine { ..self, max_tries: if rng.chance(0.5) { max(most - 1, 1) } else { rng.between(1, most) } }
 }
 
+// The same, but the limit is raised until the target can be met.
+pub fn Mine.with_workable_limit(self, seed: u64) -> Mine {
+  (some(target), some(drawn)) = (@target, @with_limit(seed).max_tries) else panic("it has both")
+  parents = @chosen_parents()
+  var limit = drawn
+  while @lowest_chance(parents, limit).0 < target { limit += 1 }
+  Mine { ..self, max_tries: limit }
+}
+
 // The most tries that any link would get without a limit.
 pub fn Mine.most_tries(self) -> Int {
   @unlimited_tries(@chosen_parents()).max() else panic("there's a portal")
@@ -330,15 +339,18 @@ fn Mine.uplink_qualities(self, parents: [Int]) -> List<Int> {
   List.filled_by(parents.size, id => @quality(id, parents[id]) else 100)
 }
 
-// Returns each uplink's tries, which are within the limit except on a route that it would take
-// below the target.
+// Returns each uplink's tries, which are cut to the limit. Where that takes a route below the
+// target, each of its lossy links has the limit.
 fn Mine.tries(self, parents: [Int]) -> List<Int> {
   unlimited = @unlimited_tries(parents)
   (some(target), some(limit)) = (@target, @max_tries) else return unlimited
+  qualities = @uplink_qualities(parents)
   var tries = unlimited.map(count => min(count, limit))
   for (chance, source) in @chances(parents, tries) {
     if chance >= target { continue }
-    for id in relays_down_to(parents, source) { tries[id] = unlimited[id] }
+    for id in relays_down_to(parents, source).filter(id => qualities[id] < 100) {
+      tries[id] = limit
+    }
   }
 
   tries
@@ -385,25 +397,6 @@ fn Mine.chances(self, parents: [Int], tries: [Int]) -> List<(Int, Int)> {
 // The lowest (chance, radio) on these routes, if every link had this many tries.
 pub fn Mine.lowest_chance(self, parents: [Int], tries: Int) -> (Int, Int) {
   @chances(parents, List.filled(parents.size, tries)).sorted()[0]
-}
-
-// Checks that there's a warning exactly when the `tries` column exceeds the limit, and that keeping
-// to the limit would then have missed the target.
-pub fn Mine.audit_warning(self, output: Str, warning: Str) {
-  (some(target), some(limit)) = (@target, @max_tries) else {
-    expect warning == ""
-    return
-  }
-
-  count = rows(output, "carries").count(row => row[8] != "-" and number(row[8]) > limit)
-  parents = printed_parents(output)
-  limited = @unlimited_tries(parents).map(tries => min(tries, limit))
-  (lowest, worst) = @chances(parents, limited).sorted()[0]
-  expect (count > 0) == (lowest < target)
-  expect (count > 0) == (warning != "")
-  if count == 0 { return }
-  expect warning.starts_with("slotplan: warning: {count} link")
-  expect warning.ends_with(" would be {percentage(lowest)}, from r{worst}\n")
 }
 
 // Checks what a target adds to the report, against exact fractions.

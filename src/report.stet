@@ -1,6 +1,6 @@
 // Lays out the results as text.
 import unicode { Align }
-import ./delivery
+import ./delivery { LimitTooLow }
 import ./lower_bound
 import ./network { Network, loss_free, portal }
 import ./plan { Plan }
@@ -25,17 +25,6 @@ pub fn summary(plan: Plan, tree: Tree) -> Text {
   "Cycle: {slots_and_time(network, table.length)}, {verdict}\n"
     + "Max delay: {delay}, from {network.radios[slowest].name}\n"
     + if network.target is none { "" } else { "Min delivery: {min_delivery(network, tree)}\n" }
-}
-
-// If any link has more tries than the survey allows, says how many do, and why.
-pub fn limit_warning(network: Network, tree: Tree) -> Text? {
-  limit = try network.max_tries
-  count = tree.routes.count(route => route.tries > limit)
-  if count == 0 { return none }
-  "{count.with_noun("link gets", "links get")} more than the limit of "
-    + "{Int(limit).with_noun("try", "tries")}, to meet the delivery target: "
-    + "within the limit, min delivery would be "
-    + min_delivery(network, delivery.cut_to_limit(tree, limit))
 }
 
 fn min_delivery(network: Network, tree: Tree) -> Text {
@@ -174,4 +163,9 @@ pub fn refusal(network: Network, reason: Refusal) -> Text {
       "{radio.name} makes {radio.sends} packets in a cycle, but can only hold {radio.buffer}"
     }
   }
+}
+
+pub fn limit_refusal(network: Network, reason: LimitTooLow) -> Text {
+  "can't meet the delivery target within {Int(reason.limit).with_noun("try", "tries")} "
+    + "on these routes: min delivery would be {min_delivery(network, reason.best)}"
 }

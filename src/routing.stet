@@ -2,7 +2,7 @@
 part routing_proof
 
 import ./balance
-import ./delivery
+import ./delivery { LimitTooLow }
 import ./network {
   Link, Network, Quality, Radio, RadioId, Target, is_linked, is_mutual, is_well_formed, loss_free,
   portal,
@@ -138,6 +138,13 @@ pub fn route(network: Network) -> Tree {
   claim if fails Unreachable { radio } {
     radio < network.radios.size
       and every hops: Int { not can_reach_portal(network.radios, radio, hops) }
+  }
+
+  claim if fails LimitTooLow { limit, best } {
+    network.max_tries == limit
+      and is_tree(network, best)
+      and network.target is some(target)
+      and delivery.is_out_of_reach(network, best, target, limit)
   }
 
   prices = link_prices(network.target)

@@ -67,9 +67,10 @@ expect_text 'Min delivery: 98.757%, from r5120'
 
 # At 99%, three are too few for the longest routes.
 { cat lossy; echo 'tries 3'; } > limited
-"$PROGRAM" limited --cycles 1 2>&1 | grep -E '^([A-Z]|slotplan)' > out
-expect_text 'warning: 8,730 links get more than the limit of 3 tries'
-expect_text 'Min delivery: 99.831%, from r1280'
+code=0
+"$PROGRAM" limited --cycles 1 > out 2>&1 || code=$?
+[ "$code" = 1 ] || { echo "expected exit code 1, but got $code"; exit 1; }
+expect_text 'within 3 tries on these routes: min delivery would be 98.757%, from r5120'
 
 # A table that would have 12,500,000 cells, and that the limit cuts to the largest that's allowed.
 printf 'portal p\ndeliver 98%%\ntries 2\nradio a sends 0\nradio b sends 2500000 buffer 2500000\n' > cut
