@@ -39,3 +39,16 @@ test "a radio chooses again, once the packets of those after it are counted" {
 test "a link that loses half ties with two that lose nothing, and needs no relay" {
   expect parents_of("face", "relay:0 face:1", "link p relay face\nlink p face 50%") == "p"
 }
+
+// Both paths take five transmissions, but one's losses add up to 120% and the other's to 75%.
+test "without a target too, the smaller losses settle a tie, unless their relay carries more" {
+  links = "link p a face 40%\nlink p b\nlink b face 25%"
+  expect parents_of("face", "a:0 b:0 face:1", links) == "b"
+  expect parents_of("face", "a:0 b:1 face:1", links) == "a"
+}
+
+test "paths whose losses add up to the same go by the radio lines" {
+  links = "deliver 99%\nlink p a face 85%\nlink p b 89%\nlink b face 81%"
+  expect parents_of("face", "a:0 b:0 face:1", links) == "a"
+  expect parents_of("face", "b:0 a:0 face:1", links) == "b"
+}

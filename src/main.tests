@@ -172,6 +172,17 @@ test "a face weighs each ramp all the way to the portal" with scenarios {
   })
 }
 
+test "of two ramps that tie, a face takes the one whose links lose less" with scenarios {
+  (mine, expected) = each(
+    (ramps.better_links, ramps.better_links_report),
+    (ramps.better_in_all, ramps.better_in_all_report),
+  )
+
+  with_tool(() => {
+    expect run_command("--loss-free", input: mine) == CommandResult { stdout: expected }
+  })
+}
+
 test "a path that needs more transmissions isn't taken to shorten the cycle" with scenarios {
   links = "link p east1 east2 face\nlink p west1 west2\nlink west2 face 99%\nlink east1 pump"
   with_tool(() => {

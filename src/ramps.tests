@@ -247,3 +247,82 @@ pub const two_faces_report = """
   lower   200        200          6     2             0        0
 
   """
+
+pub const better_links = """
+  portal p
+  deliver 99%
+  tries 3
+  radio a sends 0
+  radio b sends 0
+  radio c sends 1
+  link p a c 79%
+  link p b c 89%
+  """
+
+pub const better_links_report = """
+  Cycle: 6 slots (60ms), the shortest that these routes allow
+  Max delay: 6 slots (60ms), from c
+  Min delivery: 99.733%, from c
+
+  slot  channel  sender>receiver
+     0        0  c>b
+     1        0  c>>b
+     2        0  c>>b
+     3        0  b>p
+     4        0  b>>p
+     5        0  b>>p
+
+  radio  parent  hops  sends  carries  peak  buffer  max delay  tries  delivery
+  a      p          1      0        0     0       4          -      -         -
+  b      p          1      0        1     1       4          -      3         -
+  c      b          2      1        1     1       4          6      3   99.733%
+
+  Simulated 100 cycles at 100% load, on loss-free links
+  Packets: 100 made, 100 delivered, 0 dropped
+
+  radio  made  delivered  max delay  peak  dropped here  retries
+  a         0          0          -     0             0        0
+  b         0          0          -     1             0        0
+  c       100        100          4     1             0        0
+
+  """
+
+pub const better_in_all = """
+  portal p
+  deliver 99%
+  radio a sends 0
+  radio b sends 0
+  radio c sends 1
+  link p a 79%
+  link a c 89%
+  link p b 86%
+  link b c 85%
+  """
+
+pub const better_in_all_report = """
+  Cycle: 6 slots (60ms), the shortest that these routes allow
+  Max delay: 6 slots (60ms), from c
+  Min delivery: 99.389%, from c
+
+  slot  channel  sender>receiver
+     0        0  c>b
+     1        0  c>>b
+     2        0  c>>b
+     3        0  b>p
+     4        0  b>>p
+     5        0  b>>p
+
+  radio  parent  hops  sends  carries  peak  buffer  max delay  tries  delivery
+  a      p          1      0        0     0       4          -      -         -
+  b      p          1      0        1     1       4          -      3         -
+  c      b          2      1        1     1       4          6      3   99.389%
+
+  Simulated 100 cycles at 100% load, on loss-free links
+  Packets: 100 made, 100 delivered, 0 dropped
+
+  radio  made  delivered  max delay  peak  dropped here  retries
+  a         0          0          -     0             0        0
+  b         0          0          -     1             0        0
+  c       100        100          4     1             0        0
+
+  """
