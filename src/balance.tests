@@ -1,3 +1,4 @@
+import ./model
 import ./routing
 import ./survey
 
@@ -51,4 +52,28 @@ test "paths whose losses add up to the same go by the radio lines" {
   links = "deliver 99%\nlink p a face 85%\nlink p b 89%\nlink b face 81%"
   expect parents_of("face", "a:0 b:0 face:1", links) == "a"
   expect parents_of("face", "b:0 a:0 face:1", links) == "b"
+}
+
+fn parents_in(mine: model.Mine) -> List<Int> {
+  routing.route(survey.parse(mine.survey())).routes.map(route => Int(route.uplink.to))
+}
+
+// No relay carries anything else, so all of its cheapest paths tie.
+test "a lone sensor's path loses as little as any that costs the same" (seed: u64) {
+  mine = model.uneven_mine(seed)
+  least = mine.least_losses()
+  for sensor in 1..mine.sends.size {
+    lone = model.Mine { ..mine, sends: List.filled_by(least.size, id => Int(id == sensor)) }
+    expect mine.path_loss(parents_in(lone), sensor) == least[sensor]
+  }
+}
+
+test "no radio is left on a path that ties with one that loses less" {
+  for seed in 0..1000 {
+    mine = model.uneven_mine(u64(seed))
+    parents = parents_in(mine)
+    for id in 1..parents.size {
+      expect (seed, id, mine.better_ties(parents, id)) == (seed, id, [])
+    }
+  }
 }

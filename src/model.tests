@@ -131,6 +131,13 @@ pub fn ramp_mine(seed: u64) -> Mine {
   mine.shuffled(edit rng)
 }
 
+// Makes such ramps with a target, and with links that all cost the same but differ in their losses.
+pub fn uneven_mine(seed: u64) -> Mine {
+  var mine = ramp_mine(seed), rng = random.new(~seed)
+  for edit link in mine.links { link.quality = rng.between(79, 89) }
+  Mine { ..mine, target: 99_000 }
+}
+
 // Gives the mine a target, which is often a round one that some link meets exactly.
 pub fn Mine.with_target(self, seed: u64) -> Mine {
   var rng = random.new(seed ^ 1)
@@ -500,28 +507,71 @@ fn Mine.cheapest_paths(self, packets: Int) -> List<Int> {
   costs
 }
 
-// Follows README.md's rule for equally cheap paths, counting every packet afresh for each choice.
-fn Mine.chosen_parents(self) -> List<Int> {
-  million = 1_000_000
+const million = 1_000_000
+
+// Returns each radio's neighbors that are on one of its cheapest paths.
+fn Mine.cheapest_parents(self) -> List<List<Int>> {
   ids = List.filled_by(@sends.size, id => id)
   costs = @cheapest_paths(million)
-  choices = ids.map(id => ids.filter(parent => {
+  ids.map(id => ids.filter(parent => {
     @quality(id, parent) is some(quality) and costs[parent] + @cost(million, quality) == costs[id]
   }))
+}
 
+// Returns what each relay carries, if only some radios pass their packets on.
+fn Mine.carried(self, parents: [Int], passes_on: [Bool]) -> List<Int> {
+  var carried = List.filled(@sends.size, 0)
+  for source, sends in @sends {
+    for relay in reverse relays_down_to(parents, source) {
+      carried[relay] += sends
+      if not passes_on[relay] { break }
+    }
+  }
+
+  carried
+}
+
+fn Mine.link_loss(self, a: Int, b: Int) -> Int {
+  100 - (@quality(a, b) else panic("there's a link"))
+}
+
+// The losses of a radio's links, in percent, added up.
+pub fn Mine.path_loss(self, parents: [Int], id: Int) -> Int {
+  relays_down_to(parents, id).sum(relay => @link_loss(relay, parents[relay]))
+}
+
+// Returns the least that any cheapest path of each radio loses, by trying them all.
+pub fn Mine.least_losses(self) -> List<Int> {
+  choices = @cheapest_parents()
+  List.filled_by(choices.size, id => @least_loss(choices, id))
+}
+
+fn Mine.least_loss(self, choices: [List<Int>], id: Int) -> Int {
+  choices[id].map(parent => @link_loss(id, parent) + @least_loss(choices, parent)).min() else 0
+}
+
+// Returns the parents whose paths tie with the radio's own, in their cost and in what their relays
+// carry for other radios, but lose less.
+pub fn Mine.better_ties(self, parents: [Int], id: Int) -> List<Int> {
+  carried = @carried(parents, List.filled_by(parents.size, other => other != id))
+  loads = relays_down_to(parents, parents[id]).map(relay => carried[relay])
+  @cheapest_parents()[id].filter(parent => {
+    relays_down_to(parents, parent).map(relay => carried[relay]) == loads
+      and @link_loss(id, parent) + @path_loss(parents, parent) < @path_loss(parents, id)
+  })
+}
+
+// Follows README.md's rule for equally cheap paths, counting every packet afresh for each choice.
+fn Mine.chosen_parents(self) -> List<Int> {
+  ids = List.filled_by(@sends.size, id => id)
+  costs = @cheapest_paths(million)
+  choices = @cheapest_parents()
   var parents = choices.map(options => options.first() else 0)
   var has_chosen = choices.map(options => options.size == 1)
   turns = ids.filter(id => choices[id].size > 1).sorted_by(id => (-costs[id], choices[id].size, id))
   for id in turns + turns {
     has_chosen[id] = false
-    var carried = List.filled(ids.size, 0)
-    for source in ids {
-      for relay in reverse relays_down_to(parents, source) {
-        carried[relay] += @sends[source]
-        if not has_chosen[relay] { break }
-      }
-    }
-
+    carried = @carried(parents, has_chosen)
     parents[id] = choices[id].sorted_by(parent => {
       (relays_down_to(parents, parent).map(relay => carried[relay]), parent)
     })[0]
