@@ -9,6 +9,9 @@ const rounds = 2
 // Until a relay has chosen, its packets aren't counted beyond it.
 type Relay { uplink: Link, load: Int, has_chosen: Bool }
 
+// The losses of a path's links, in percent, added up.
+type Loss = Int where it >= 0
+
 // The link leads to a radio that's nearer the portal, so following such links comes to an end.
 pub spec fn is_nearer(costs: [Int], id: Int, link: Link) -> Bool {
   0 <= id < costs.size and link.to < costs.size and 0 <= costs[link.to] < costs[id]
@@ -19,8 +22,8 @@ spec fn all_lead_nearer(costs: [Int], relays: [Relay]) -> Bool {
     and every id in 1..relays.size { is_nearer(costs, id, relays[id].uplink) }
 }
 
-// Returns one of each radio's choices, and for the portal, a link to itself. A tie goes to the
-// first.
+// Returns one of each radio's choices, and for the portal, a link to itself. A tie in the loads
+// goes to the path that loses less, and then to the first.
 pub fn choose_uplinks(
   radios: [Radio],
   choices: [List<Link>],
@@ -46,12 +49,15 @@ pub fn choose_uplinks(
   }
 
   for _ in 0..rounds {
+    // These stay true for the round, as a radio chooses before any of those that it could go by.
+    losses = path_losses(relays, choices, farthest_first)
     for id in farthest_first {
       if choices[id].size == 1 { continue }
       load = relays[id].load
       add_beyond(edit relays, id, -load, costs)
-      lightest =
-        choices[id].min_by(link => path_loads(relays, link.to, costs)) else panic("it has a path")
+      lightest = choices[id].min_by(
+        link => (path_loads(relays, link.to, costs), loss_by(link, losses))
+      ) else panic("it has a path")
       relays[id] = Relay { uplink: lightest, load, has_chosen: true }
       add_beyond(edit relays, id, load, costs)
     }
@@ -90,3 +96,19 @@ fn path_loads(relays: [Relay], id: RadioId, costs: ProofOnly<List<Int>>) -> List
   loads.reverse()
   loads
 }
+
+// Returns what each radio's path loses. Until a radio has chosen, that's the least that it could.
+fn path_losses(relays: [Relay], choices: [List<Link>], farthest_first: [RadioId]) -> List<Loss> {
+  var losses: List<Loss> = List.filled(relays.size, 0)
+  for id in reverse farthest_first {
+    losses[id] = if relays[id].has_chosen {
+      loss_by(relays[id].uplink, losses)
+    } else {
+      choices[id].map(link => loss_by(link, losses)).min() else panic("it has a path")
+    }
+  }
+
+  losses
+}
+
+fn loss_by(link: Link, losses: [Loss]) -> Loss { loss_free - link.quality + losses[link.to] }

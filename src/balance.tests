@@ -77,3 +77,8 @@ test "no radio is left on a path that ties with one that loses less" {
     }
   }
 }
+
+test "where links differ in their losses, the routes are those of the slow model" (seed: u64) {
+  mine = model.uneven_mine(seed)
+  expect parents_in(mine) == mine.chosen_parents()
+}

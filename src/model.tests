@@ -562,7 +562,7 @@ pub fn Mine.better_ties(self, parents: [Int], id: Int) -> List<Int> {
 }
 
 // Follows README.md's rule for equally cheap paths, counting every packet afresh for each choice.
-fn Mine.chosen_parents(self) -> List<Int> {
+pub fn Mine.chosen_parents(self) -> List<Int> {
   ids = List.filled_by(@sends.size, id => id)
   costs = @cheapest_paths(million)
   choices = @cheapest_parents()
@@ -572,8 +572,10 @@ fn Mine.chosen_parents(self) -> List<Int> {
   for id in turns + turns {
     has_chosen[id] = false
     carried = @carried(parents, has_chosen)
+    open = ids.map(other => if has_chosen[other] { [parents[other]] } else { choices[other] })
     parents[id] = choices[id].sorted_by(parent => {
-      (relays_down_to(parents, parent).map(relay => carried[relay]), parent)
+      loss = @link_loss(id, parent) + @least_loss(open, parent)
+      (relays_down_to(parents, parent).map(relay => carried[relay]), loss, parent)
     })[0]
 
     has_chosen[id] = true
