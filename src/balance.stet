@@ -22,6 +22,19 @@ spec fn all_lead_nearer(costs: [Int], relays: [Relay]) -> Bool {
     and every id in 1..relays.size { is_nearer(costs, id, relays[id].uplink) }
 }
 
+// Each relay has a choice, and every choice leads nearer the portal.
+pub spec fn are_choices(costs: [Int], choices: [List<Link>], order: [RadioId]) -> Bool {
+  choices.size == costs.size
+    and (every id in order { 0 < id < costs.size })
+    and every id in 1..choices.size {
+      choices[id].size > 0 and every link in choices[id] { is_nearer(costs, id, link) }
+    }
+}
+
+spec fn are_among(choices: [List<Link>], relays: [Relay]) -> Bool {
+  relays.size == choices.size and every id in 1..relays.size { choices[id].has(relays[id].uplink) }
+}
+
 // Returns one of each radio's choices, and for the portal, a link to itself. A tie in the loads
 // goes to the path that loses less, and then to the first.
 pub fn choose_uplinks(
@@ -30,12 +43,7 @@ pub fn choose_uplinks(
   farthest_first: [RadioId],
   costs: ProofOnly<List<Int>>,
 ) -> List<Link> {
-  proved require choices.size == radios.size and costs.size == radios.size
-  proved require every id in farthest_first { 0 < id < radios.size }
-  proved require every id in 1..choices.size {
-    choices[id].size > 0 and every link in choices[id] { is_nearer(costs, id, link) }
-  }
-
+  proved require costs.size == radios.size and are_choices(costs, choices, farthest_first)
   claim result.size == radios.size
   claim every id in 1..result.size { choices[id].has(result[id]) }
 
@@ -55,15 +63,57 @@ pub fn choose_uplinks(
       if choices[id].size == 1 { continue }
       load = relays[id].load
       add_beyond(edit relays, id, -load, costs)
-      lightest = choices[id].min_by(
-        link => (path_loads(relays, link.to, costs), loss_by(link, losses))
-      ) else panic("it has a path")
+      lightest = choices[id].min_by(link => {
+        (path_loads(relays, link.to, costs), loss_by(link, losses))
+      }) else panic("it has a path")
+
       relays[id] = Relay { uplink: lightest, load, has_chosen: true }
       add_beyond(edit relays, id, load, costs)
     }
   }
 
+  settle_ties(edit relays, choices, farthest_first, costs)
   relays.map(relay => relay.uplink)
+}
+
+// A later choice can leave a radio on a path that ties with one that loses less. Moving it there
+// only swaps the two paths' loads, so this goes on for as long as the losses fall.
+fn settle_ties(
+  edit relays: [Relay],
+  choices: [List<Link>],
+  farthest_first: [RadioId],
+  costs: ProofOnly<List<Int>>,
+) {
+  proved require are_choices(costs, choices, farthest_first) and are_among(choices, relays)
+  claim are_among(choices, relays)
+
+  var losses = path_losses(relays, choices, farthest_first)
+  loop {
+    invariant are_among(choices, relays)
+    decreases losses.sum()
+
+    before = losses.sum()
+    for id in reverse farthest_first {
+      invariant are_among(choices, relays)
+
+      losses[id] = loss_by(relays[id].uplink, losses)
+      for link in choices[id] {
+        invariant are_among(choices, relays)
+
+        if loss_by(link, losses) >= losses[id] { continue }
+        Relay { uplink, load, .. } = relays[id]
+        add_beyond(edit relays, id, -load, costs)
+        if path_loads(relays, link.to, costs) == path_loads(relays, uplink.to, costs) {
+          relays[id].uplink = link
+          losses[id] = loss_by(link, losses)
+        }
+
+        add_beyond(edit relays, id, load, costs)
+      }
+    }
+
+    if losses.sum() >= before { return }
+  }
 }
 
 // Counts more packets, or fewer, at the relays that a radio's packets pass.

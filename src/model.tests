@@ -581,6 +581,14 @@ pub fn Mine.chosen_parents(self) -> List<Int> {
     has_chosen[id] = true
   }
 
+  while turns.any(id => not @better_ties(parents, id).is_empty()) {
+    for id in reverse turns {
+      parents[id] = @better_ties(parents, id)
+          .min_by(parent => { @link_loss(id, parent) + @path_loss(parents, parent) })
+        else continue
+    }
+  }
+
   parents
 }
 
