@@ -182,6 +182,7 @@ pub const no_target = """
 pub const no_target_report = """
   Cycle: 1 slot (10ms), the shortest that these routes allow
   Max delay: 1 slot (10ms), from gas
+  Warning: delays and peaks assume no losses, but 1 lossy link has no spares (add a deliver line)
 
   slot  channel  sender>receiver
      0        0  gas>p

@@ -378,6 +378,20 @@ test "a target adds spares to the table, and tries and chances to the report" wi
   })
 }
 
+test "without a target, the delay comes with a warning about the lossy links in use"
+    with scenarios {
+  idle = "portal p\nradio a sends 1\nlink p a 90%\ncycle 2s"
+  with_tool(() => {
+    expect run_command("--loss-free", input: targets.no_target)
+      == CommandResult { stdout: targets.no_target_report }
+    expect run_command("", input: idle).stdout.lines()[1..4] == [
+      "Max delay: 1 slot (10ms), from a",
+      "Warning: delays and peaks assume no losses, but 1 lossy link has no spares (add a deliver line)",
+      "",
+    ]
+  })
+}
+
 // Before they're rounded, a has 99.999375% and b has 99.999%.
 test "of the radios whose printed chance is lowest, the first is named" with scenarios {
   mine = "portal p\ndeliver 99.999%\nradio a sends 1\nradio b sends 1\nlink p a 95%\nlink p b 90%"

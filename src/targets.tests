@@ -1,4 +1,4 @@
-// Mines with a delivery target, and the reports that the owner expects for them.
+// Mines with a delivery target or in need of one, and the reports that the owner expects for them.
 
 pub const one_link = """
   portal p
@@ -170,5 +170,39 @@ pub const lossy_shortcut_report = """
   radio  made  delivered  max delay  peak  dropped here  retries
   ramp      0          0          -     0             0        0
   face    100        100          1     1             0        0
+
+  """
+
+pub const no_target = """
+  portal p
+  cycle 2s
+  radio a sends 0
+  radio b sends 1
+  radio idle sends 0
+  link p a b 90%
+  link b idle 50%
+  """
+
+pub const no_target_report = """
+  Cycle: 200 slots (2s), as the survey asks
+  Max delay: 2 slots (20ms), from b
+  Warning: delays and peaks assume no losses, but 2 lossy links have no spares (add a deliver line)
+
+  slot  channel  sender>receiver
+     0        0  b>a
+     1        0  a>p
+
+  radio  parent  hops  sends  carries  peak  buffer  max delay
+  a      p          1      0        1     1       4          -
+  b      a          2      1        1     1       4          2
+  idle   b          3      0        0     0       4          -
+
+  Simulated 100 cycles at 100% load, on loss-free links
+  Packets: 100 made, 100 delivered, 0 dropped
+
+  radio  made  delivered  max delay  peak  dropped here  retries
+  a         0          0          -     1             0        0
+  b       100        100          2     1             0        0
+  idle      0          0          -     0             0        0
 
   """
