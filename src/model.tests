@@ -316,6 +316,19 @@ pub fn Mine.audit(self, output: Str, cycles: Int) {
 
   expect output.contains("Max delay: {(delays.max() else 0).with_commas()} slot")
   @audit_chances(output, parents, tries)
+  @audit_warning(output, parents)
+}
+
+// Without a target, the summary ends with a count of any lossy links that have cells in the table.
+fn Mine.audit_warning(self, output: Str, parents: [Int]) {
+  summary = output.cut_text("\n\n").0.lines()
+  senders = Set.of(printed_hops(output).map(hop => hop.from))
+  count = senders.count(id => @link_loss(id, parents[id]) > 0)
+  expect summary.size == if @target is none and count == 0 { 2 } else { 3 }
+  if @target is not none or count == 0 { return }
+  links = if count == 1 { "1 lossy link has" } else { "{count} lossy links have" }
+  expect summary[2]
+    == "Warning: delays and peaks assume no losses, but {links} no spares (add a deliver line)"
 }
 
 // Each first try is followed by its spares, on the same channel, and there are no others.
@@ -410,7 +423,7 @@ pub fn Mine.lowest_chance(self, parents: [Int], tries: Int) -> (Int, Int) {
 fn Mine.audit_chances(self, output: Str, parents: [Int], tries: [Int]) {
   planned = rows(output, "carries")
   target = @target else {
-    expect output.lines()[2] == "" and planned.all(row => row.size == 8)
+    expect planned.all(row => row.size == 8)
     return
   }
 
@@ -658,7 +671,8 @@ pub fn Mine.audit_traffic(self, output: Str, run: Run, turns: [(Int, Int)]) {
       + "{expected.sum(row => row.dropped)} dropped\n"
   )
 
-  if @target is none { return }
+  // Unless the report warns, its peaks and delays have to hold on the real links.
+  if output.contains("\nWarning: ") { return }
   for i, row in rows(output, "carries") {
     expect expected[i + 1].peak <= number(row[5]) and expected[i + 1].overflows == 0
     expect row[7] == "-" or expected[i + 1].delay <= number(row[7])
