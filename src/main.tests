@@ -66,6 +66,8 @@ test "the README's example loses packets only on its lossy link" with scenarios 
     lines = run_command("mine").stdout.lines().map(line => line.words().list().join(" "))
     expect lines[0] == "Cycle: 6 slots (60ms), the shortest that these routes allow"
     expect lines[1] == "Max delay: 9 slots (90ms), from south-face"
+    expect lines[2]
+      == "Warning: delays and peaks assume no losses, but 1 lossy link has no spares (add a deliver line)"
     expect lines.has("Packets: 300 made, 289 delivered, 11 dropped")
     expect lines.has("south-face 100 89 27 2 11 12")
   })

@@ -24,7 +24,19 @@ pub fn summary(plan: Plan, tree: Tree) -> Text {
 
   "Cycle: {slots_and_time(network, table.length)}, {verdict}\n"
     + "Max delay: {delay}, from {network.radios[slowest].name}\n"
-    + if network.target is none { "" } else { "Min delivery: {min_delivery(network, tree)}\n" }
+    + if network.target is none {
+      loss_warning(tree)
+    } else {
+      "Min delivery: {min_delivery(network, tree)}\n"
+    }
+}
+
+// Returns a line if any link that carries packets is lossy, and otherwise nothing.
+fn loss_warning(tree: Tree) -> Text {
+  count = tree.routes.count(route => route.load > 0 and route.uplink.quality != loss_free)
+  if count == 0 { return "" }
+  "Warning: delays and peaks assume no losses, but "
+    + "{count.with_noun("lossy link has", "lossy links have")} no spares (add a deliver line)\n"
 }
 
 fn min_delivery(network: Network, tree: Tree) -> Text {
