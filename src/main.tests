@@ -278,6 +278,32 @@ test "any cycle that's no shorter than the shortest can be asked for" (seed: u64
   })
 }
 
+const uneven_tunnel = """
+  portal p
+  deliver 99%
+  buffer 2
+  radio a sends 0
+  radio b sends 0
+  radio c sends 1
+  radio d sends 0
+  radio e sends 0
+  radio f sends 1
+  link p a 93%
+  link a b 97%
+  link b c 92%
+  link c d 70%
+  link d e 97%
+  link e f 74%
+  """
+
+test "a tunnel that can have a cycle of 170ms can have a longer one" with scenarios {
+  slots = each(17, 18, 19)
+  with_tool(() => {
+    result = run_command("", input: "{uneven_tunnel}\ncycle {slots * 10}ms")
+    expect result.exit_code == 0 and model.cycle_length(result.stdout) == slots
+  })
+}
+
 test "the simulation agrees with the model, on any links and at any load" (
   seed: u64,
   luck: u32,
