@@ -138,6 +138,27 @@ pub fn uneven_mine(seed: u64) -> Mine {
   Mine { ..mine, target: 99_000 }
 }
 
+// Makes a short tunnel with a target and uneven links, whose shortest cycle is often hard to find.
+pub fn uneven_tunnel(seed: u64) -> Mine {
+  var rng = random.new(seed)
+  var mine = Mine {
+    channels: rng.between(1, 2),
+    sends: [0],
+    buffers: [0],
+    links: [],
+    interference: [],
+  }
+
+  size = rng.between(5, 10)
+  for id in 0..size {
+    _ = mine.add_radio(Int(id == size - 1 or rng.chance(0.3)), [id])
+  }
+
+  for edit buffer in mine.buffers { buffer = rng.between(1, 3) }
+  for edit link in mine.links { link.quality = rng.between(60, 99) }
+  Mine { ..mine, target: 99_000 }
+}
+
 // Gives the mine a target, which is often a round one that some link meets exactly.
 pub fn Mine.with_target(self, seed: u64) -> Mine {
   var rng = random.new(seed ^ 1)

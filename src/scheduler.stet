@@ -49,6 +49,14 @@ pub fn schedule(network: Network, tree: Tree) -> Timetable {
   claim if not is_small_enough(tree) { fails :too_many_cells(_) or fails :overfull(_) }
   claim if fails :cycle_too_short(asked, found) { network.cycle == asked and asked < found }
 
+  // So a cycle that's set is accepted exactly when it's as long as the shortest table.
+  claim if succeeds { result.length >= shortest_table(network, tree).length }
+  claim if succeeds and network.cycle is none {
+    result.length == shortest_table(network, tree).length
+  }
+
+  claim if fails :cycle_too_short(_, found) { found == shortest_table(network, tree).length }
+
   prove every id in 1..tree.routes.size {
     routing.load_of(tree.routes, id) <= tree.routes[portal].load
   } by {
@@ -63,8 +71,8 @@ pub fn schedule(network: Network, tree: Tree) -> Timetable {
   cells = count_cells(tree)
   if cells > max_cells { fail Refusal.too_many_cells(cells) }
 
+  asked = network.cycle else return shortest_table(network, tree)
   direct = within_one_cycle(network, tree)
-  asked = network.cycle else return shorten(network, tree, direct)
 
   // A table that's shorter than it has to be would only keep more packets waiting between cycles.
   table = if direct.length <= asked {
@@ -75,6 +83,12 @@ pub fn schedule(network: Network, tree: Tree) -> Timetable {
 
   if table.length > asked { fail Refusal.cycle_too_short(asked, table.length) }
   Timetable { ..table, length: asked }
+}
+
+fn shortest_table(network: Network, tree: Tree) -> Timetable {
+  proved require can_be_scheduled(network, tree)
+
+  shorten(network, tree, within_one_cycle(network, tree))
 }
 
 // With every count in a survey at its limit, this can be too large for an Int.

@@ -189,3 +189,25 @@ test "a lone sensor's readings wait only for their spares, if the cycle ends bet
   tree = routing.route(network)
   expect forecast.forecast(network, tree, schedule(network, tree))[40].delay == 40 * 3
 }
+
+test "a set cycle is accepted exactly when it's as long as the one found without it" {
+  for seed in 0..500 {
+    mine = model.uneven_tunnel(u64(seed)).survey()
+    (found, bound) = length_and_bound(mine)
+    for slots in bound - 1..=found + 2 {
+      asking = "{mine}cycle {slots * 10}ms"
+      if slots >= found {
+        expect table_for(asking).length == slots
+      } else {
+        expect table_for(asking) fails :cycle_too_short(_, named) and named == found
+      }
+    }
+  }
+}
+
+// A table was found for each of these lengths, though not for some longer ones.
+test "a cycle that bisecting would miss is accepted" {
+  (seed, slots) = each((89, 129), (182, 89), (290, 80), (436, 71), (533, 380), (735, 422))
+  mine = "{model.random_mine(u64(seed)).survey()}deliver 99%"
+  expect table_for("{mine}\ncycle {slots * 10}ms").length == slots
+}
