@@ -25,6 +25,7 @@ None.
 14. The `tries` column, the table and the simulation agree on every link's tries.
 15. No plan gives a link more tries than my limit.
 16. I'm refused for my limit only if a route misses the target with the limit on every link.
+17. A set cycle is accepted exactly when it's at least as long as the one found without that line.
 
 ## Other rules
 - Readings are made as the cycle begins, and delays count from then. A radio may make fewer than it
@@ -45,12 +46,10 @@ None.
   target can't be met within the limit on tries, if a radio makes more packets than it can hold, if
   nothing is sent at all, or if the table would have too many cells. The message gives the first of
   these that applies. The cells are counted on the routes that were chosen.
-- A survey's `cycle` is refused if no table is found for it. That, a limit that's too low for the
-  target, a network that sends nothing and a table with too many cells are the only exceptions to
-  rule 6.
-- Any cycle that's as long as the one found without that line is accepted. Asking for a slightly
-  longer one can cut the delay. Now and then a shorter one is accepted too, as the search for the
-  shortest doesn't try every length.
+- A `cycle` that's too short, a limit that's too low for the target, a network that sends nothing
+  and a table with too many cells are the only exceptions to rule 6.
+- Asking for a slightly longer cycle than the one that's found can cut the delay.
+- The 100 radios up to which every length of cycle is tried don't include the portal.
 - A line of a survey ends in LF, CR LF or CR, in any mix.
 - A pair of radios may be listed only once, whether as a link or as interference.
 - A name is one word, in any language, without `%`, `>`, `#` or control characters. Names

@@ -11,6 +11,10 @@ import ./workable { is_workable }
 // shortened the cycles by less than 0.1% more.
 const max_stalls = 8
 
+// The owner will wait for every length to be tried, up to this many radios and slots.
+const max_thorough_radios = 100
+const max_thorough_slots = 500
+
 // A table of this many cells takes about 460 MB.
 pub const max_cells = 10_000_000
 
@@ -50,9 +54,9 @@ pub fn schedule(network: Network, tree: Tree) -> Timetable {
   claim if fails :cycle_too_short(asked, found) { network.cycle == asked and asked < found }
 
   // So a cycle that's set is accepted exactly when it's as long as the shortest table.
-  claim if succeeds { result.length >= shortest_table(network, tree).length }
-  claim if succeeds and network.cycle is none {
-    result.length == shortest_table(network, tree).length
+  claim if succeeds and shortest_table(network, tree) returns shortest {
+    result.length == shortest.length
+      or (network.cycle is not none and result.length > shortest.length)
   }
 
   claim if fails :cycle_too_short(_, found) { found == shortest_table(network, tree).length }
@@ -72,23 +76,23 @@ pub fn schedule(network: Network, tree: Tree) -> Timetable {
   if cells > max_cells { fail Refusal.too_many_cells(cells) }
 
   asked = network.cycle else return shortest_table(network, tree)
+
+  // A table that's shorter than it has to be would only keep more packets waiting between cycles,
+  // so the search stops at the first step that's enough.
   direct = within_one_cycle(network, tree)
+  if direct.length <= asked { return Timetable { ..direct, length: asked } }
+  var found = shorten(network, tree, direct)
+  if found.length > asked { found = try_each_length(network, tree, found) }
+  if found.length > asked { fail Refusal.cycle_too_short(asked, found.length) }
 
-  // A table that's shorter than it has to be would only keep more packets waiting between cycles.
-  table = if direct.length <= asked {
-    direct
-  } else {
-    by_any_tactic(network, tree, asked) else shorten(network, tree, direct)
-  }
-
-  if table.length > asked { fail Refusal.cycle_too_short(asked, table.length) }
+  table = by_any_tactic(network, tree, asked) else found
   Timetable { ..table, length: asked }
 }
 
 fn shortest_table(network: Network, tree: Tree) -> Timetable {
   proved require can_be_scheduled(network, tree)
 
-  shorten(network, tree, within_one_cycle(network, tree))
+  try_each_length(network, tree, shorten(network, tree, within_one_cycle(network, tree)))
 }
 
 // With every count in a survey at its limit, this can be too large for an Int.
@@ -127,6 +131,7 @@ fn shorten(network: Network, tree: Tree, take start: Timetable) -> Timetable {
   proved require can_be_scheduled(network, tree)
   claim if is_conflict_free(network, start) { is_conflict_free(network, result) }
   claim if is_workable(network, tree, start) { is_workable(network, tree, result) }
+  claim result.length <= start.length
 
   bound = lower_bound.shortest_cycle(network, tree)
   if start.length <= bound { return start }
@@ -142,6 +147,22 @@ fn shorten(network: Network, tree: Tree, take start: Timetable) -> Timetable {
   best
 }
 
+// A tactic can fill one length and fail at a longer one, so bisecting can miss the shortest.
+fn try_each_length(network: Network, tree: Tree, take start: Timetable) -> Timetable {
+  proved require can_be_scheduled(network, tree)
+  claim if is_conflict_free(network, start) { is_conflict_free(network, result) }
+  claim if is_workable(network, tree, start) { is_workable(network, tree, result) }
+  claim result.length <= start.length
+
+  if tree.parents_first.size > max_thorough_radios { return start }
+  bound = lower_bound.shortest_cycle(network, tree)
+  for slots in bound + 1..=min(Int(start.length) - 1, max_thorough_slots) {
+    if take by_any_tactic(network, tree, u32(slots)) is some(table) { return table }
+  }
+
+  start
+}
+
 fn bisect(
   network: Network,
   tree: Tree,
@@ -152,6 +173,7 @@ fn bisect(
   proved require can_be_scheduled(network, tree)
   claim if is_conflict_free(network, start) { is_conflict_free(network, result) }
   claim if is_workable(network, tree, start) { is_workable(network, tree, result) }
+  claim result.length <= start.length
 
   // With spares, a large mine often just misses the bound, and the last slots take the longest to
   // save.

@@ -211,3 +211,22 @@ test "a cycle that bisecting would miss is accepted" {
   mine = "{model.random_mine(u64(seed)).survey()}deliver 99%"
   expect table_for("{mine}\ncycle {slots * 10}ms").length == slots
 }
+
+// Bisecting finds 544 slots. No tactic fills a cycle of under 500, though that one has 3 to spare.
+test "every length is tried, up to 100 radios and 500 slots" {
+  var mine = """
+    portal p
+    deliver 99%
+    radio a sends 0 buffer 2
+    radio b sends 2 buffer 4
+    radio c sends 1 buffer 3
+    radio d sends 1 buffer 3
+    link p a 12%
+    link a b 13%
+    link b c 14%
+    link c d 4%
+    """
+  for i in 0..96 { mine.add("\nradio idle{i} sends 0\nlink p idle{i}") }
+  expect table_for(mine).length == 497
+  expect table_for("{mine}\ncycle 5s").length == 500
+}
