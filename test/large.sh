@@ -6,6 +6,13 @@ expect_text() {
   grep -qF -- "$1" out || { echo "expected '$1', but got: $(grep '^[A-Z]' out)"; exit 1; }
 }
 
+expect_refusal() {
+  code=0
+  "$PROGRAM" "$1" --cycles 1 > out 2>&1 || code=$?
+  [ "$code" = 1 ] || { echo "$1: expected exit code 1, but got $code"; exit 1; }
+  expect_text "$2"
+}
+
 # 10,000 sensors, in tunnels of 20 that each branch from the middle of an earlier one.
 awk 'BEGIN {
   print "portal r0\nchannels 2\nbuffer 2"
@@ -67,10 +74,7 @@ expect_text 'Min delivery: 98.757%, from r5120'
 
 # At 99%, three are too few for the longest routes.
 { cat lossy; echo 'tries 3'; } > limited
-code=0
-"$PROGRAM" limited --cycles 1 > out 2>&1 || code=$?
-[ "$code" = 1 ] || { echo "expected exit code 1, but got $code"; exit 1; }
-expect_text 'within 3 tries on these routes: min delivery would be 98.757%, from r5120'
+expect_refusal limited 'within 3 tries on these routes: min delivery would be 98.757%, from r5120'
 
 # A table that would have 12,500,000 cells, and that the limit cuts to the largest that's allowed.
 printf 'portal p\ndeliver 98%%\ntries 2\nradio a sends 0\nradio b sends 2500000 buffer 2500000\n' > cut
@@ -78,3 +82,36 @@ printf 'link p a 95%%\nlink a b 88%%\n' >> cut
 "$PROGRAM" cut --cycles 1 | grep '^[A-Z]' > out
 expect_text 'Cycle: 10,000,000 slots'
 expect_text 'Min delivery: 98.313%, from b'
+
+# The two ramps again, with links from 79% to 89%, so that their losses settle many ties. The long
+# cycle saves a minute of searching for a short one.
+awk 'BEGIN { print "deliver 99%\ncycle 1h"; x = 4 }
+  /^link/ {
+    for (i = 2; i < NF; i++) { x = x * 75 % 65537; print "link", $i, $(i + 1), 79 + x % 11 "%" }
+  }
+  !/^link/' ramps > uneven
+"$PROGRAM" uneven --cycles 1 | grep '^[A-Z]' > out
+expect_text 'Min delivery: 99.504%, from e5000'
+
+# The 10,000 sensors on links of 95%, with no target.
+grep -v '^deliver' lossy | "$PROGRAM" --cycles 1 | grep '^[A-Z]' > out
+expect_text 'but 10,000 lossy links have no spares'
+
+# With the target, they accept the cycle that was found for them above, and none shorter.
+{ cat lossy; echo 'cycle 799960ms'; } | "$PROGRAM" --cycles 1 | grep '^[A-Z]' > out
+expect_text 'Cycle: 79,996 slots'
+{ cat lossy; echo 'cycle 799950ms'; } > short
+expect_refusal short 'the shortest that was found has 79,996 slots'
+
+# A tunnel of 100 radios in thin rock, whose bound is so low that hundreds of lengths are tried.
+# Bisecting finds 425 slots.
+awk 'BEGIN {
+  print "portal r0\ndeliver 99%\nbuffer 16"; x = 4
+  for (i = 1; i <= 100; i++) {
+    x = x * 75 % 65537
+    print "radio r" i " sends " (i % 40 == 20) "\nlink r" (i - 1) " r" i " " 70 + x % 30 "%"
+    for (j = 0; j < i - 1; j++) { x = x * 75 % 65537; if (x % 2) print "interfere r" j " r" i }
+  }
+}' > thin
+"$PROGRAM" thin --cycles 1 | grep '^[A-Z]' > out
+expect_text 'Cycle: 418 slots'
