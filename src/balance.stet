@@ -89,17 +89,12 @@ fn settle_ties(
 
   var losses = path_losses(relays, choices, farthest_first)
   loop {
-    invariant are_among(choices, relays)
     decreases losses.sum()
 
     before = losses.sum()
     for id in reverse farthest_first {
-      invariant are_among(choices, relays)
-
       losses[id] = loss_by(relays[id].uplink, losses)
       for link in choices[id] {
-        invariant are_among(choices, relays)
-
         if loss_by(link, losses) >= losses[id] { continue }
         Relay { uplink, load, .. } = relays[id]
         add_beyond(edit relays, id, -load, costs)

@@ -120,6 +120,7 @@ proof fn no_tries_are_enough(
     network.radios[k].sends > 0 and printed_chance(best.routes, k) < target
   }) else return
 
+  // The cut gave it no better a chance, so its route was one of those that got the limit.
   more_tries_deliver_more(network, cut, best, missed, id)
   prove missed[id] > 0
   prove every other: Tree {
