@@ -1,7 +1,10 @@
 # Notes
 
 ## Open questions about the spec
-None.
+- **Should losses outrank the number of relays?** With `link p a b` and `link p b 50%`, b's two
+  paths cost the same, and a carries nothing else. A path that has run out of relays is the lighter,
+  so that isn't a tie, and b still takes the 50% link. Would you rather count it as a tie, so that
+  the losses decide? That would take a second hop here, and drop nothing.
 
 ## Rules that must always hold
 1. Two transmissions that interfere never share both a slot and a channel.
