@@ -1,6 +1,9 @@
 # Notes
 
 ## Open questions about the spec
+- **Should a tie go by the chance of delivery, where there's a target?** The smaller sum of losses
+  can deliver less. With `deliver 99%` and `tries 3`, links of 79% and 89% are taken over links of
+  83% and 84%. They deliver 98.942%, so the mine is refused, where the others would deliver 99.101%.
 - **Should losses outrank the number of relays?** With `link p a b` and `link p b 50%`, b's two
   paths cost the same, and a carries nothing else. A path that has run out of relays is the lighter,
   so that isn't a tie, and b still takes the 50% link. Would you rather count it as a tie, so that
