@@ -589,3 +589,123 @@ test "of the mines that get a limit, many are cut to it, many are refused, and m
 
   expect cut >= 40 and refusals >= 40 and raised >= 40
 }
+
+test "a file from Windows, with accents, a comment and a set cycle, gets its report"
+    with scenarios {
+  mine = "# Rampa norte\r\nportal boca\r\ncycle 1s\r\nslot 7.5ms\r\nradio rampa sends 0\r\n"
+    + "radio galería sends 1  # gas\r\nlink boca rampa galería\r\n"
+  expected = """
+    Cycle: 133 slots (997.5ms), as the survey asks
+    Max delay: 2 slots (15ms), from galería
+
+    slot  channel  sender>receiver
+       0        0  galería>rampa
+       1        0  rampa>boca
+
+    radio    parent  hops  sends  carries  peak  buffer  max delay
+    rampa    boca       1      0        1     1       4          -
+    galería  rampa      2      1        1     1       4          2
+
+    Simulated 7 cycles at 100% load, on loss-free links
+    Packets: 7 made, 7 delivered, 0 dropped
+
+    radio    made  delivered  max delay  peak  dropped here  retries
+    rampa       0          0          -     1             0        0
+    galería     7          7          2     1             0        0
+
+    """
+  with_tool(() => {
+    write_file("norte.txt", mine)
+    expect run_command("norte.txt --cycles 7") == CommandResult { stdout: expected }
+  })
+}
+
+test "a path that has run out of relays is the lighter, even on a 50% link" with scenarios {
+  mine = "portal p\nradio a sends 0\nradio b sends 1\nlink p a b\nlink p b 50%\n"
+  expected = """
+    Cycle: 1 slot (10ms), the shortest that these routes allow
+    Max delay: 1 slot (10ms), from b
+    Warning: delays and peaks assume no losses, but 1 lossy link has no spares (add a deliver line)
+
+    slot  channel  sender>receiver
+       0        0  b>p
+
+    radio  parent  hops  sends  carries  peak  buffer  max delay
+    a      p          1      0        0     0       4          -
+    b      p          1      1        1     1       4          1
+
+    Simulated 100 cycles at 0% load, on lossy links
+    Packets: 0 made, 0 delivered, 0 dropped
+
+    radio  made  delivered  max delay  peak  dropped here  retries
+    a         0          0          -     0             0        0
+    b         0          0          -     0             0        0
+
+    """
+  with_tool(() => {
+    expect run_command("--load 0", input: mine) == CommandResult { stdout: expected }
+  })
+}
+
+// By way of a, c would have 99.101%.
+test "a tie goes by the sum of the losses, even where the other path would deliver more"
+    with scenarios {
+  mine = """
+    portal p
+    deliver 99%
+    tries 3
+    radio a sends 0
+    radio b sends 0
+    radio c sends 1
+    link p a 83%
+    link a c 84%
+    link p b 79%
+    link b c 89%
+    """
+  with_tool(() => {
+    expect run_command("", input: mine) == out_of_tries("3 tries", "98.942%, from c")
+  })
+}
+
+test "of several reasons to refuse a network, the first is given" with scenarios {
+  (mine, message) = each(
+    (
+      "deliver 99%\ntries 3\nradio b sends 1\nradio lost sends 0\nlink p b 75%\ninterfere b lost",
+      "no links lead from lost to the portal",
+    ),
+    (
+      "cycle 10ms\nradio pump sends 10000001\nlink p pump",
+      "pump makes 10000001 packets in a cycle, but can only hold 4",
+    ),
+    ("deliver 99%\ntries 1\nradio a sends 0\nlink p a 50%", "no radio sends anything"),
+    (
+      "cycle 10ms\nradio pump sends 10000001 buffer 10000001\nlink p pump",
+      "a cycle needs 10,000,001 transmissions, but a table can only hold 10,000,000",
+    ),
+  )
+
+  with_tool(() => {
+    expect run_command("", input: "portal p\n{mine}\n") == failure(1, message)
+  })
+}
+
+test "a cycle that interference rules out is refused" with scenarios {
+  radios = "radio a sends 0\nradio b sends 1\nradio c sends 1"
+  with_tool(() => {
+    expect run_command("", input: "portal p\ncycle 20ms\n{radios}\nlink b a p c\ninterfere a c\n")
+      == failure(
+        1,
+        "found no table for a cycle of 2 slots (20ms): the shortest that was found has 3 slots (30ms)",
+      )
+  })
+}
+
+test "of several mistakes in a survey, only one is given" with scenarios {
+  with_tool(() => {
+    expect run_command("", input: "portal p\nlink p nowhere\ncycle 5ms\ndeliver 99 %\nchannels 0\n")
+      == failure(
+        2,
+        "line 4: deliver has to be above 0% and below 100%, with up to three decimals, such as 99.9%",
+      )
+  })
+}

@@ -1,6 +1,7 @@
 // A slow, plain reading of the spec. It judges what the program prints, and calls none of its code.
 import big { Nat }
 import random
+import ./exhaustive
 
 // The quality is a percentage.
 pub data Link { a: Int, b: Int, quality: Int = 100 }
@@ -763,4 +764,32 @@ fn offer(packet: (Int, Int), buffer: Int, edit queue: List<(Int, Int)>, edit row
   row.overflows += Int(queue.size >= buffer)
   if queue.size < buffer { queue.push(packet) } else { row.dropped += 1 }
   row.peak = max(row.peak, queue.size)
+}
+
+fn fingerprint(draw: fn(u64) -> Text) -> u32 {
+  var hash: u32 = 0
+  for seed in 0..200 {
+    for byte in draw(u64(seed)).bytes { hash = hash *% 31 +% u32(byte) }
+  }
+
+  hash
+}
+
+// Other tests keep records by seed, such as the shortest cycle that's been found for each mine.
+test "each seed draws the mine that it always has" {
+  found = [
+    fingerprint(seed => tidy_mine(seed).survey()),
+    fingerprint(seed => sparse_mine(seed).survey()),
+    fingerprint(seed => random_mine(seed).survey()),
+    fingerprint(seed => ramp_mine(seed).survey()),
+    fingerprint(seed => uneven_mine(seed).survey()),
+    fingerprint(seed => uneven_tunnel(seed).survey()),
+    fingerprint(seed => exhaustive.small_mine(seed).survey()),
+    fingerprint(seed => random_mine(seed).with_target(seed).with_limit(seed).survey()),
+    fingerprint(seed => random_mine(seed).with_target(seed).with_workable_limit(seed).survey()),
+  ]
+  expect found == [
+    1092162095, 989430620, 1345501694, 3640047626, 3360506848, 1159074999, 181028649, 3185558903,
+    2290260445,
+  ]
 }

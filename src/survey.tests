@@ -160,3 +160,28 @@ test "any mix of line endings gives the same network and line numbers" (
   expect parse(retyped(ends, "")) == parse(sample)
   expect parse(retyped(ends, "slot")) fails Mistake { line: some(12), .. }
 }
+
+// Returns the line of the mistake that's reported, and how its message begins.
+fn first_mistake(text: Str) -> Text {
+  _ = parse(text) catch mistake {
+    return "{mistake.line else 0}: {mistake.message.words().list().first_items(3).join(" ")}"
+  }
+
+  "accepted"
+}
+
+// Settings and unknown keywords come first, in the order of their lines. Then come the cycle's
+// length, a missing portal, the radios and the pairs.
+test first_mistake {
+  "channels 0\nlnik"                => "1: channels has to"
+  "lnik\nchannels 0"                => "1: expected portal, radio,"
+  "cycle\nchannels 0"               => "1: cycle takes one"
+  "cycle 1s\ncycle 5ms\nchannels 0" => "2: cycle is given"
+  "cycle 5ms\nchannels 0"           => "2: channels has to"
+  "radio a\ncycle 5ms"              => "2: cycle has to"
+  "radio a"                         => "0: there's no portal"
+  "portal p\nlink p\nradio a"       => "3: expected radio NAME"
+  "channels 1\nchannels"            => "2: channels takes one"
+  "channels 1\nchannels 0"          => "2: channels is given"
+  "deliver 99%\ndeliver 0%"         => "2: deliver has to"
+}
