@@ -13,9 +13,6 @@ const thousandth_of_a_percent = certain / 100_000
 
 type Chance = Int where 0 <= it <= certain
 
-// In `best`, each route that misses the target has the limit on every lossy link.
-pub data LimitTooLow { limit: TryLimit, best: Tree }
-
 // Each try has 100 equally likely outcomes. These are all that a reading's next hops can have.
 pub spec fn all_outcomes(routes: [Route], id: Int, hops: Int) -> Int {
   decreases hops
@@ -105,16 +102,14 @@ pub fn add_spares(edit tree: Tree, network: Network, target: Target) {
 }
 
 // Cuts each link's tries to the limit. Where that leaves a radio's readings below the target, every
-// lossy link of its route gets the limit.
-pub fn limit_tries(edit tree: Tree, network: Network, target: Target, limit: TryLimit) {
+// lossy link of its route gets the limit. Returns whether the target is then met.
+pub fn limit_tries(edit tree: Tree, network: Network, target: Target, limit: TryLimit) -> Bool {
   proved require is_tree(network, tree) and meets_target(network, tree, target)
   claim differ_only_in_tries(old tree, tree) and is_tree(network, tree)
-  claim if succeeds {
+  claim if result {
     keeps_limit(tree, limit) and meets_target(network, tree, target)
-  }
-
-  claim if fails LimitTooLow { limit: named, best } {
-    named == limit and best == tree and is_out_of_reach(network, tree, target, limit)
+  } else {
+    is_out_of_reach(network, tree, target, limit)
   }
 
   // A link keeps its tries, or else gets the limit.
@@ -122,9 +117,7 @@ pub fn limit_tries(edit tree: Tree, network: Network, target: Target, limit: Try
     route.tries == (old tree).routes[id].tries or route.tries == limit
   }
 
-  claim if every route in (old tree).routes { route.tries <= limit } {
-    succeeds and tree == old tree
-  }
+  claim if every route in (old tree).routes { route.tries <= limit } { result and tree == old tree }
 
   for edit route in tree.routes { route.tries = Tries(min(Int(route.tries), limit)) }
 
@@ -139,8 +132,10 @@ pub fn limit_tries(edit tree: Tree, network: Network, target: Target, limit: Try
   prove differ_only_in_tries(cut, tree) and is_tree(network, tree)
   if shortfalls(network, tree, target).any(amount => amount > 0) {
     proof no_tries_are_enough(network, cut, tree, target, limit, missed)
-    fail LimitTooLow { limit, best: tree }
+    return false
   }
+
+  true
 }
 
 // Returns the most by which a reading that each radio carries misses the target.

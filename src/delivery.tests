@@ -1,3 +1,4 @@
+import ./planner
 import ./survey
 
 test "a link gets the fewest tries that lose no more than its share" {
@@ -18,7 +19,7 @@ test "the worst link meets the highest target, on the longest route that there c
 // Returns the tries of radios a, b and c at 99%, if they send these.
 fn tries_for(sends: [Int], links: Str) -> List<Tries> {
   radios = "radio a sends {sends[0]}\nradio b sends {sends[1]}\nradio c sends {sends[2]}"
-  tree = routing.route(survey.parse("portal p\ndeliver 99%\n{radios}\n{links}"))
+  tree = planner.choose_routes(survey.parse("portal p\ndeliver 99%\n{radios}\n{links}"))
   tree.routes[1..].map(route => route.tries)
 }
 
@@ -40,8 +41,8 @@ test "a link that would exceed the limit gets the limit, and no other changes" {
 
 test "a limit that meets the target exactly is accepted" {
   mine = "portal p\nradio a sends 0\nradio b sends 1\nlink p a 90%\nlink a b 99%\ntries 1"
-  expect routing.route(survey.parse("{mine}\ndeliver 89.1%")).routes[1].tries == 1
-  expect routing.route(survey.parse("{mine}\ndeliver 89.101%")) fails LimitTooLow { limit: 1, .. }
+  expect planner.choose_routes(survey.parse("{mine}\ndeliver 89.1%")).routes[1].tries == 1
+  expect planner.choose_routes(survey.parse("{mine}\ndeliver 89.101%")) fails :limit_too_low(1, _)
 }
 
 // Without a limit, a 93% link gets two tries, and the 80% link gets four.
@@ -59,5 +60,5 @@ test "one route that can't meet the target is enough to refuse a limit" {
     ([1, 1, 1], "link p a 90%\nlink p b 99%\nlink p c\ntries 1"),
   )
 
-  expect tries_for(sends, links) fails LimitTooLow { .. }
+  expect tries_for(sends, links) fails :limit_too_low(_, _)
 }

@@ -1,10 +1,10 @@
 import ./mines { tunnel }
-import ./routing
+import ./planner
 import ./survey
 
 fn bound(text: Str) -> Int {
   network = survey.parse(text)
-  shortest_cycle(network, routing.route(network))
+  shortest_cycle(network, planner.choose_routes(network))
 }
 
 test "the busiest relay sets it, or on one channel, three links in a row" {

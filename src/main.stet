@@ -4,12 +4,9 @@
 import cli
 import io
 import system
-import ./delivery { LimitTooLow }
-import ./network { loss_free }
-import ./planner
+import ./network { Network, loss_free }
+import ./planner { Refusal }
 import ./report
-import ./routing { Unreachable }
-import ./scheduler { Refusal }
 import ./simulation { Conditions, Cycles, Percent }
 import ./survey
 
@@ -38,6 +35,10 @@ fn read_survey(file: cli.File?) -> Text {
   bytes.into_text() else fail Failure { exit_code: bad_input, message: "the survey isn't UTF-8" }
 }
 
+fn refusal(network: Network, reason: Refusal) -> Failure {
+  Failure { exit_code: refused, message: report.refusal(network, reason) }
+}
+
 fn run(options: Options) {
   text = read_survey(options.survey)
   network = survey.parse(text) catch mistake {
@@ -45,21 +46,10 @@ fn run(options: Options) {
     fail Failure { exit_code: bad_input, message: "{place}{mistake.message}" }
   }
 
-  tree = routing.route(network) catch reason {
-    message = match reason {
-      Unreachable(lost) => "no links lead from {network.radios[lost.radio].name} to the portal"
-      LimitTooLow(too_low) => report.limit_refusal(network, too_low)
-    }
-
-    fail Failure { exit_code: refused, message }
-  }
-
+  tree = planner.choose_routes(network) catch reason { fail refusal(network, reason) }
   plan = planner.make_plan(network, tree) catch fault {
     match fault {
-      Refusal(reason) => fail Failure {
-        exit_code: refused,
-        message: report.refusal(network, reason),
-      }
+      Refusal(reason) => fail refusal(network, reason)
       else => panic("the scheduler made a bad plan: {fault}")
     }
   }

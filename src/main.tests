@@ -313,7 +313,7 @@ test "the simulation agrees with the model, on any links and at any load" (
   plain = model.random_mine(seed)
   mine = each(plain, plain.with_target(seed), plain.with_target(seed).with_workable_limit(seed))
   network = survey.parse(mine.survey())
-  table = scheduler.schedule(network, routing.route(network))
+  table = planner.make_plan(network, planner.choose_routes(network)).table
   turns = table.cells.map(cell => (Int(cell.slot), Int(cell.sender)))
   trial = model.Run { cycles, load: each(load, 100), seed: luck }
   with_tool(() => {
@@ -573,10 +573,10 @@ test "of the mines that get a limit, many are cut to it, many are refused, and m
   var cut = 0, refusals = 0, raised = 0
   for seed in 0..200 {
     unlimited = model.random_mine(u64(seed)).with_target(u64(seed))
-    before = routing.route(survey.parse(unlimited.survey())).routes
+    before = planner.choose_routes(survey.parse(unlimited.survey())).routes
     for mine in [unlimited.with_limit(u64(seed)), unlimited.with_workable_limit(u64(seed))] {
       network = survey.parse(mine.survey())
-      tree = routing.route(network) catch LimitTooLow(_) {
+      tree = planner.choose_routes(network) catch :limit_too_low(_, _) {
         refusals += 1
         continue
       }

@@ -1,11 +1,11 @@
 // Lays out the results as text.
 import unicode { Align }
-import ./delivery { LimitTooLow }
+import ./delivery
 import ./lower_bound
 import ./network { Network, loss_free, portal }
 import ./plan { Plan }
+import ./planner { Refusal, max_cells }
 import ./routing { Tree }
-import ./scheduler { Refusal, max_cells }
 import ./simulation { Conditions, Tally }
 import ./timetable { Cell }
 
@@ -161,7 +161,16 @@ pub fn traffic(network: Network, conditions: Conditions, tallies: [Tally]) -> Te
 
 pub fn refusal(network: Network, reason: Refusal) -> Text {
   match reason {
+    :unreachable(id) => "no links lead from {network.radios[id].name} to the portal"
+    :limit_too_low(limit, best) => {
+      "can't meet the delivery target within {Int(limit).with_noun("try", "tries")} "
+        + "on these routes: min delivery would be {min_delivery(network, best)}"
+    }
     :no_traffic => "no radio sends anything"
+    :overfull(id) => {
+      radio = network.radios[id]
+      "{radio.name} makes {radio.sends} packets in a cycle, but can only hold {radio.buffer}"
+    }
     :too_many_cells(count) => {
       "a cycle needs {"{count}".with_commas()} transmissions, "
         + "but a table can only hold {max_cells.with_commas()}"
@@ -170,14 +179,5 @@ pub fn refusal(network: Network, reason: Refusal) -> Text {
       "found no table for a cycle of {slots_and_time(network, asked)}: "
         + "the shortest that was found has {slots_and_time(network, found)}"
     }
-    :overfull(id) => {
-      radio = network.radios[id]
-      "{radio.name} makes {radio.sends} packets in a cycle, but can only hold {radio.buffer}"
-    }
   }
-}
-
-pub fn limit_refusal(network: Network, reason: LimitTooLow) -> Text {
-  "can't meet the delivery target within {Int(reason.limit).with_noun("try", "tries")} "
-    + "on these routes: min delivery would be {min_delivery(network, reason.best)}"
 }

@@ -2,7 +2,7 @@
 part routing_proof
 
 import ./balance
-import ./delivery { LimitTooLow }
+import ./delivery
 import ./network {
   Link, Network, Quality, Radio, RadioId, Target, is_linked, is_mutual, is_well_formed, loss_free,
   portal,
@@ -119,16 +119,11 @@ pub spec fn is_cheapest(radios: [Radio], prices: Prices, routes: [Route], id: In
   }
 }
 
-// Each radio takes a cheapest path. Where several tie, `balance` chooses.
+// Each radio takes a cheapest path. Where several tie, `balance` chooses. No link has spares yet.
 pub fn route(network: Network) -> Tree {
   proved require is_well_formed(network)
   claim terminates
   claim if succeeds { is_tree(network, result) }
-  claim if succeeds and network.target is some(target) {
-    delivery.meets_target(network, result, target)
-  }
-
-  claim if succeeds and network.max_tries is some(limit) { delivery.keeps_limit(result, limit) }
   claim if succeeds {
     every id in 0..network.radios.size {
       is_cheapest(network.radios, link_prices(network.target), result.routes, id)
@@ -138,13 +133,6 @@ pub fn route(network: Network) -> Tree {
   claim if fails Unreachable { radio } {
     radio < network.radios.size
       and every hops: Int { not can_reach_portal(network.radios, radio, hops) }
-  }
-
-  claim if fails LimitTooLow { limit, best } {
-    network.max_tries == limit
-      and is_tree(network, best)
-      and network.target is some(target)
-      and delivery.is_out_of_reach(network, best, target, limit)
   }
 
   prices = link_prices(network.target)
@@ -207,13 +195,8 @@ pub fn route(network: Network) -> Tree {
 
   proof same_inflow(loaded, routes, order)
 
-  var tree = Tree { routes, parents_first: order }
+  tree = Tree { routes, parents_first: order }
   prove is_tree(network, tree)
-  if network.target is some(target) {
-    delivery.add_spares(edit tree, network, target)
-    if network.max_tries is some(limit) { delivery.limit_tries(edit tree, network, target, limit) }
-  }
-
   prove every id in 0..costs.size { is_cheapest(network.radios, prices, tree.routes, id) } by {
     route_is_cheapest(network, prices, tree, costs, id)
   }

@@ -2,7 +2,7 @@
 import ./coloring { Colorer, Tactic }
 import ./conflicts { is_conflict_free }
 import ./lower_bound
-import ./network { Network, RadioId, is_well_formed, portal }
+import ./network { Network, is_well_formed }
 import ./routing { Tree, is_tree }
 import ./timetable { Timetable }
 import ./workable { is_workable }
@@ -15,65 +15,21 @@ const max_stalls = 8
 const max_thorough_radios = 100
 const max_thorough_slots = 500
 
-// A table of this many cells takes about 460 MB.
-pub const max_cells = 10_000_000
-
-pub type Refusal =
-  | no_traffic
-  | overfull(RadioId)
-  | too_many_cells(i128)
-  | cycle_too_short(asked: u32, found: u32)
-
-// This repeats the owner's number, so that a slip in max_cells can't change the claims too.
-pub spec fn is_small_enough(tree: Tree) -> Bool { workable.cell_count(tree) <= 10_000_000 }
-
-spec fn can_be_scheduled(network: Network, tree: Tree) -> Bool {
+pub spec fn can_be_scheduled(network: Network, tree: Tree) -> Bool {
   is_well_formed(network)
     and is_tree(network, tree)
-    and every radio in network.radios { radio.sends <= radio.buffer }
+    and (every radio in network.radios { radio.sends <= radio.buffer })
+    and workable.cell_count(tree) <= u32.max_value()
 }
 
+// Returns the shortest table that's found, or one of the survey's length if that's longer.
 pub fn schedule(network: Network, tree: Tree) -> Timetable {
-  proved require is_well_formed(network) and is_tree(network, tree)
-  claim if succeeds { is_conflict_free(network, result) }
-  claim if succeeds { is_workable(network, tree, result) }
-  claim if succeeds and network.cycle is some(asked) { result.length == asked }
-  claim if fails :no_traffic {
-    every radio in network.radios { radio.sends == 0 }
+  proved require can_be_scheduled(network, tree)
+  claim is_workable(network, tree, result)
+  claim if network.cycle is some(asked) { result.length >= asked }
+  claim if shortest_table(network, tree) returns shortest {
+    result.length == max(shortest.length, network.cycle else 0)
   }
-
-  claim if fails :overfull(id) {
-    id < network.radios.size and network.radios[id].sends > network.radios[id].buffer
-  }
-
-  claim if fails :too_many_cells(count) {
-    count == workable.cell_count(tree) and not is_small_enough(tree)
-  }
-
-  claim if not is_small_enough(tree) { fails :too_many_cells(_) or fails :overfull(_) }
-  claim if fails :cycle_too_short(asked, found) { network.cycle == asked and asked < found }
-
-  // So a cycle that's set is accepted exactly when it's as long as the shortest table.
-  claim if succeeds and shortest_table(network, tree) returns shortest {
-    result.length == shortest.length
-      or (network.cycle is not none and result.length > shortest.length)
-  }
-
-  claim if fails :cycle_too_short(_, found) { found == shortest_table(network, tree).length }
-
-  prove every id in 1..tree.routes.size {
-    routing.load_of(tree.routes, id) <= tree.routes[portal].load
-  } by {
-    routing.portal_carries_most(network, tree, id)
-  }
-
-  if tree.routes[portal].load == 0 { fail Refusal.no_traffic }
-  if network.radios.find_where(radio => radio.sends > radio.buffer) is some(id) {
-    fail Refusal.overfull(RadioId(id))
-  }
-
-  cells = count_cells(tree)
-  if cells > max_cells { fail Refusal.too_many_cells(cells) }
 
   asked = network.cycle else return shortest_table(network, tree)
 
@@ -83,26 +39,16 @@ pub fn schedule(network: Network, tree: Tree) -> Timetable {
   if direct.length <= asked { return Timetable { ..direct, length: asked } }
   var found = shorten(network, tree, direct)
   if found.length > asked { found = try_each_length(network, tree, found) }
-  if found.length > asked { fail Refusal.cycle_too_short(asked, found.length) }
+  if found.length > asked { return found }
 
   table = by_any_tactic(network, tree, asked) else found
   Timetable { ..table, length: asked }
 }
 
-fn shortest_table(network: Network, tree: Tree) -> Timetable {
+pub fn shortest_table(network: Network, tree: Tree) -> Timetable {
   proved require can_be_scheduled(network, tree)
 
   try_each_length(network, tree, shorten(network, tree, within_one_cycle(network, tree)))
-}
-
-// With every count in a survey at its limit, this can be too large for an Int.
-fn count_cells(tree: Tree) -> i128 {
-  claim result == workable.cell_count(tree)
-
-  var count: i128 = 0
-  for id in 1..tree.routes.size { count += i128(tree.routes[id].load) * tree.routes[id].tries }
-
-  count
 }
 
 fn has_spares(tree: Tree) -> Bool { tree.routes.any(route => route.tries > 1) }
@@ -196,7 +142,7 @@ fn bisect(
 fn within_one_cycle(network: Network, tree: Tree) -> Timetable {
   proved require can_be_scheduled(network, tree)
   claim is_conflict_free(network, result)
-  claim if is_small_enough(tree) { is_workable(network, tree, result) }
+  claim is_workable(network, tree, result)
 
   var colorer = Colorer.new(network, tree, List.filled(network.radios.size, 0), :most_slots)
   colorer.fill(u32.max_value())

@@ -2,17 +2,17 @@ import random
 import ./forecast
 import ./mines { tunnel }
 import ./model
-import ./routing
+import ./planner { Refusal }
 import ./survey
 
 fn table_for(text: Str) -> Timetable {
   network = survey.parse(text)
-  schedule(network, routing.route(network))
+  planner.make_plan(network, planner.choose_routes(network)).table
 }
 
 fn length_and_bound(text: Str) -> (Int, Int) {
   network = survey.parse(text)
-  tree = routing.route(network)
+  tree = planner.choose_routes(network)
   (schedule(network, tree).length, lower_bound.shortest_cycle(network, tree))
 }
 
@@ -29,7 +29,7 @@ test "a tunnel of n sensors takes 2n - 1 slots, or 3n - 3 on one channel" {
 test "a lone sensor far down a tunnel gets a short cycle, and its readings never wait" {
   (channels, length) = each((1, 3), (2, 2))
   network = survey.parse(tunnel(List.filled(39, 0) + [1], "channels {channels}\nbuffer 1"))
-  tree = routing.route(network)
+  tree = planner.choose_routes(network)
   table = schedule(network, tree)
   expect table.length == length
   expect forecast.forecast(network, tree, table)[40].delay == 40
@@ -71,7 +71,7 @@ test "a lone sensor's readings never wait, whatever cycle the survey sets" {
   slots = each(3, 4, 7, 20, 39, 40, 41, 200)
   settings = "channels {each(1, 2)}\nbuffer 1\ncycle {slots * 10}ms"
   network = survey.parse(tunnel(List.filled(39, 0) + [1], settings))
-  tree = routing.route(network)
+  tree = planner.choose_routes(network)
   table = schedule(network, tree)
   expect table.length == slots
   expect forecast.forecast(network, tree, table)[40].delay == 40
@@ -79,7 +79,7 @@ test "a lone sensor's readings never wait, whatever cycle the survey sets" {
 
 test "if the survey's cycle has a slot for every hop, no reading waits for the next" (seed: u64) {
   var network = survey.parse(model.random_mine(seed).survey())
-  tree = routing.route(network)
+  tree = planner.choose_routes(network)
   hops = tree.parents_first.sum(id => tree.routes[id].load)
   network.cycle = u32(hops)
   forecasts = forecast.forecast(network, tree, schedule(network, tree))
@@ -117,7 +117,7 @@ test "each of 1,500 random mines meets the lower bound, or else its record" {
   var worse = List<Text>()
   for seed in 0..1500 {
     network = survey.parse(model.tidy_mine(u64(seed)).survey())
-    tree = routing.route(network)
+    tree = planner.choose_routes(network)
     length = schedule(network, tree).length
     record = record_for(seed) else lower_bound.shortest_cycle(network, tree)
     if length > record { worse.push("mine {seed} takes {length} slots for {record}") }
@@ -140,9 +140,9 @@ test "two tunnels reuse a slot and a channel, unless they hear each other" {
 }
 
 test "refuses a radio that can't hold its own readings, or a network with none" {
-  expect table_for(tunnel([2, 3], "buffer 2")) fails :overfull(2)
-  expect table_for(tunnel([0, 0], "")) fails :no_traffic
-  expect table_for("portal p") fails :no_traffic
+  expect table_for(tunnel([2, 3], "buffer 2")) fails Refusal.overfull(2)
+  expect table_for(tunnel([0, 0], "")) fails Refusal.no_traffic
+  expect table_for("portal p") fails Refusal.no_traffic
 }
 
 test "other hops come and go during a long hop's spares, unless they'd interfere" {
@@ -186,7 +186,7 @@ test "a lone sensor's readings wait only for their spares, if the cycle ends bet
   for id in 0..40 { _ = mine.add_radio(Int(id == 39), [id]) }
   for edit link in mine.links { link.quality = 95 }
   network = survey.parse("{mine.survey()}deliver 99%\n{cycle}")
-  tree = routing.route(network)
+  tree = planner.choose_routes(network)
   expect forecast.forecast(network, tree, schedule(network, tree))[40].delay == 40 * 3
 }
 
@@ -199,7 +199,7 @@ test "a set cycle is accepted exactly when it's as long as the one found without
       if slots >= found {
         expect table_for(asking).length == slots
       } else {
-        expect table_for(asking) fails :cycle_too_short(_, named) and named == found
+        expect table_for(asking) fails Refusal.cycle_too_short(_, named) and named == found
       }
     }
   }

@@ -1,7 +1,6 @@
 import ./forecast
 import ./mines { in_turn, tunnel }
 import ./planner
-import ./routing
 import ./survey
 
 // Runs a thousand cycles in a tunnel whose relays send in the given order, and hold two packets.
@@ -10,7 +9,7 @@ fn tallies(sends: [Int], senders: [u32], load: Percent, first_link: Quality) -> 
   var qualities: List<Quality> = List.filled(network.radios.size, 100)
   qualities[1] = first_link
   table = in_turn(senders)
-  forecasts = forecast.forecast(network, routing.route(network), table)
+  forecasts = forecast.forecast(network, planner.choose_routes(network), table)
   plan = Plan.accept(network, table, forecasts)
   run(plan, Conditions { cycles: 1000, load, qualities, seed: 1 })
 }
@@ -48,7 +47,7 @@ test "a light load leaves cells for retries" {
 test "with a target, a spare repeats a lost packet, and the sender gives it up after that" {
   network =
     survey.parse("portal p\ndeliver 75%\nradio a sends 0\nradio b sends 1\nlink p a 50%\nlink a b")
-  plan = planner.make_plan(network, routing.route(network))
+  plan = planner.make_plan(network, planner.choose_routes(network))
   conditions = Conditions { cycles: 1000, load: 100, qualities: [100, 50, 100], seed: 1 }
   [_, relay, sensor] = run(plan, conditions) else panic("there are three radios")
   expect 700 < sensor.delivered < 800 and sensor.delivered + relay.dropped == 1000
