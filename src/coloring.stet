@@ -8,7 +8,7 @@ import ./conflicts { can_share_a_cycle }
 import ./flow { front, received }
 import ./lower_bound
 import ./network { Network, RadioId, is_well_formed, portal }
-import ./routing { Tree, is_tree, parent_of }
+import ./route_tree { Tree, is_tree, parent_of }
 import ./timetable { Cell, Timetable, Tries }
 import ./workable { follows_routes, is_workable, level }
 

@@ -22,7 +22,7 @@ spec fn is_set_up(colorer: Colorer) -> Bool {
     and (every siblings in colorer.children { are_relays(network, siblings) })
     and every id, relay in colorer.relays {
       relay.parent == parent_of(colorer.tree.routes, id)
-        and relay.tries == routing.tries_of(colorer.tree.routes, id)
+        and relay.tries == route_tree.tries_of(colorer.tree.routes, id)
         and relay.buffer == network.radios[id].buffer
     }
 }

@@ -42,7 +42,8 @@ spec fn is_counted(colorer: Colorer, done: Int) -> Bool {
     and (every at in done..cells.size { is_able(relays, cells[at].sender) })
     and (every id in 1..relays.size {
       relays[id].held == colorer.leftovers[id] + level(radios, cells, done, id)
-        and relays[id].unsent == routing.load_of(colorer.tree.routes, id) - front(cells, done, id)
+        and relays[id].unsent
+          == route_tree.load_of(colorer.tree.routes, id) - front(cells, done, id)
         and relays[id].unsent >= 0
     })
     and every id in 1..relays.size {

@@ -118,9 +118,12 @@ proof fn has_time_for_all(colorer: Colorer, id: Int) {
 
 proof fn starts_with_every_cell_unsent(relays: [Relay], tree: Tree, count: Int) {
   require 0 < count <= relays.size, relays[portal].unsent == 0
-  require every id in 1..relays.size { cells_left(relays[id]) == routing.cells_of(tree.routes, id) }
+  require every id in 1..relays.size {
+    cells_left(relays[id]) == route_tree.cells_of(tree.routes, id)
+  }
+
   claim relays[..count].sum(relay => cells_left(relay))
-    == range_list(1, count).sum(id => routing.cells_of(tree.routes, id))
+    == range_list(1, count).sum(id => route_tree.cells_of(tree.routes, id))
 
   if count > 1 { starts_with_every_cell_unsent(relays, tree, count - 1) }
 }

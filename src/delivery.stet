@@ -3,7 +3,7 @@
 part delivery_proof
 
 import ./network { Network, Quality, Target, TryLimit, loss_free, portal }
-import ./routing { Route, Tree, is_tree, parent_of, tries_of }
+import ./route_tree { Route, Tree, differ_only_in_tries, is_tree, parent_of, tries_of }
 import ./timetable { Tries }
 
 // Chances are worked to 18 decimal places. A loss is rounded up, and the loss that's allowed is
@@ -61,12 +61,6 @@ pub spec fn meets_target(network: Network, tree: Tree, target: Target) -> Bool {
 
 pub spec fn keeps_limit(tree: Tree, limit: TryLimit) -> Bool {
   every id in 1..tree.routes.size { tree.routes[id].tries <= limit }
-}
-
-pub spec fn differ_only_in_tries(a: Tree, b: Tree) -> Bool {
-  a.parents_first == b.parents_first
-    and a.routes.size == b.routes.size
-    and every id, route in b.routes { route == Route { ..a.routes[id], tries: route.tries } }
 }
 
 // However these routes' links are given tries within the limit, some reading misses the target.

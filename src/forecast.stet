@@ -5,7 +5,7 @@ part forecast_proof
 
 import ./flow { arrival, back, front }
 import ./network { Network, Radio, is_well_formed, portal }
-import ./routing { Tree, is_tree, load_of, parent_of }
+import ./route_tree { Tree, is_tree, load_of, parent_of }
 import ./timetable { Cell, Timetable }
 import ./workable { is_workable, level }
 

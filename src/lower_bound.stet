@@ -4,7 +4,7 @@ part lower_bound_proof
 
 import ./conflicts { is_conflict_free }
 import ./network { Network, RadioId, is_well_formed, portal }
-import ./routing { Tree, cells_of, is_tree, parent_of }
+import ./route_tree { Tree, cells_of, is_tree, parent_of }
 import ./timetable { Cell, Timetable }
 import ./workable { airtime, carries_everything }
 

@@ -4,7 +4,8 @@ import ./forecast
 import ./lower_bound
 import ./network { Network, RadioId, TryLimit, is_well_formed, portal }
 import ./plan { Plan }
-import ./routing { Tree, is_tree }
+import ./route_tree { Tree, is_tree }
+import ./routing
 import ./scheduler { shortest_table }
 import ./simulation
 import ./workable
@@ -113,9 +114,9 @@ pub fn make_plan(network: Network, tree: Tree) -> Plan {
   }
 
   prove every id in 1..tree.routes.size {
-    routing.load_of(tree.routes, id) <= tree.routes[portal].load
+    route_tree.load_of(tree.routes, id) <= tree.routes[portal].load
   } by {
-    routing.portal_carries_most(network, tree, id)
+    route_tree.portal_carries_most(network, tree, id)
   }
 
   if tree.routes[portal].load == 0 { fail Refusal.no_traffic }

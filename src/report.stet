@@ -5,7 +5,7 @@ import ./lower_bound
 import ./network { Network, loss_free, portal }
 import ./plan { Plan }
 import ./planner { Refusal, max_cells }
-import ./routing { Tree }
+import ./route_tree { Tree }
 import ./simulation { Conditions, Tally }
 import ./timetable { Cell }
 

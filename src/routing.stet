@@ -4,24 +4,9 @@ part routing_proof
 import ./balance
 import ./delivery
 import ./network {
-  Link, Network, Quality, Radio, RadioId, Target, is_linked, is_mutual, is_well_formed, loss_free,
-  portal,
+  Link, Network, Quality, Radio, RadioId, Target, is_mutual, is_well_formed, portal,
 }
-import ./timetable { Tries }
-
-pub data Route {
-  uplink: Link,  // the link to the radio's parent, or for the portal, to itself
-  hops: Int,
-  load: Int,         // the packets that pass through in a cycle, the radio's own included
-  tries: Tries = 1,  // what each of those packets gets on the uplink
-}
-
-pub fn Route.cells(self) -> Int { @load * @tries }
-
-pub data Tree {
-  routes: List<Route>,
-  parents_first: List<RadioId>,  // every radio but the portal
-}
+import ./route_tree { Route, Tree, is_tree, lists_each_relay, parent_of }
 
 pub data Unreachable { radio: RadioId }
 
@@ -29,57 +14,6 @@ pub type Cost = Int where it > 0
 
 // What a link of each quality costs, from 1% up.
 pub type Prices = [Cost; 100]
-
-pub spec fn parent_of(routes: [Route], id: Int) -> Int { routes.get(id)?.uplink.to else 0 }
-
-pub spec fn load_of(routes: [Route], id: Int) -> Int { routes.get(id)?.load else 0 }
-
-pub spec fn tries_of(routes: [Route], id: Int) -> Int { routes.get(id)?.tries else 1 }
-
-// The cells that a radio sends in, spares included.
-pub spec fn cells_of(routes: [Route], id: Int) -> Int { load_of(routes, id) * tries_of(routes, id) }
-
-// The packets that a radio gets from these senders in a cycle.
-pub spec fn inflow(routes: [Route], senders: [RadioId], id: Int) -> Int {
-  senders.sum(sender => if parent_of(routes, sender) == id { load_of(routes, sender) } else { 0 })
-}
-
-// The list has every radio but the portal, once.
-pub spec fn lists_each_relay(order: [RadioId], radio_count: Int) -> Bool {
-  order.size == radio_count - 1
-    and (every id in order { 0 < id < radio_count })
-    and (every id in 1..radio_count {
-      any listed in order { listed == id }
-    })
-    and every j in 0..order.size {
-      every i in 0..j { order[i] != order[j] }
-    }
-}
-
-// Each radio is linked to a parent that's a hop nearer the portal, and carries its own packets and
-// its children's.
-pub spec fn is_tree(network: Network, tree: Tree) -> Bool {
-  radios = network.radios
-  routes = tree.routes
-  order = tree.parents_first
-  routes.size == radios.size
-    and lists_each_relay(order, radios.size)
-    and routes[portal].hops == 0
-    and (every j in 0..order.size {
-      every i in 0..j { parent_of(routes, order[i]) != order[j] }
-    })
-    and (every id in 1..radios.size {
-      parent = parent_of(routes, id)
-      parent < radios.size
-        and is_linked(radios, id, parent)
-        and 0 < routes[id].hops < radios.size
-        and routes[id].hops == routes[parent].hops + 1
-    })
-    and every id in 0..radios.size {
-      routes[id].load >= radios[id].sends
-        and routes[id].load == radios[id].sends + inflow(routes, order, id)
-    }
-}
 
 // Some path of at most this many links leads from the radio to the portal.
 pub spec fn can_reach_portal(radios: [Radio], id: Int, hops: Int) -> Bool {
@@ -125,6 +59,10 @@ pub fn route(network: Network) -> Tree {
   claim terminates
   claim if succeeds { is_tree(network, result) }
   claim if succeeds {
+    every route in result.routes { route.tries == 1 }
+  }
+
+  claim if succeeds {
     every id in 0..network.radios.size {
       is_cheapest(network.radios, link_prices(network.target), result.routes, id)
     }
@@ -141,67 +79,29 @@ pub fn route(network: Network) -> Tree {
     network.radios[id].links.filter(link => costs[link.to] + link_cost(prices, link) == costs[id])
   })
 
-  // Children go before their parents, and radios that have no choice before those that do.
-  var order = List.filled_by(network.radios.size - 1, i => RadioId(i + 1))
-  prove every id in 1..network.radios.size { order[id - 1] == id }
-  order.sort_by(id => (-costs[id], choices[id].size))
-  prove lists_each_relay(order, network.radios.size)
-  prove every j in 0..order.size {
-    every i in 0..j { costs[order[i]] >= costs[order[j]] }
-  }
-
+  order = farthest_first(costs, choices)
   uplinks = balance.choose_uplinks(network.radios, choices, order, proof_only(costs))
-  var routes = network.radios.map(radio => {
-    Route { uplink: Link { to: portal, quality: loss_free }, hops: 0, load: radio.sends }
-  })
-
-  for at, id in order {
-    invariant every k in 0..at { leads_down(network, prices, costs, routes, order[k]) }
-    invariant adds_up(network, routes, order[..at])
-
-    spec before = routes
-    uplink = uplinks[id]
-    routes[id].uplink = uplink
-    routes[uplink.to].load += routes[id].load
-    prove costs[uplink.to] < costs[id]
-    proof same_inflow(before, routes, order[..at])
-    prove every other in 0..routes.size {
-      inflow(routes, order[..at + 1], other)
-        == inflow(routes, order[..at], other) + if other == uplink.to { routes[id].load } else { 0 }
-    }
-  }
-
-  spec children_first = order
-  order.reverse()
-  prove every id in 0..routes.size {
-    inflow(routes, order, id) == inflow(routes, children_first, id)
-  }
-
-  prove lists_each_relay(order, network.radios.size)
-  prove every id in 1..routes.size { leads_down(network, prices, costs, routes, id) }
-
-  spec loaded = routes
-  for at, id in order {
-    invariant routes[portal].hops == 0
-
-    invariant every k in 0..at {
-      0 < routes[order[k]].hops <= at
-        and routes[order[k]].hops == routes[parent_of(loaded, order[k])].hops + 1
-    }
-
-    prove parent_of(loaded, id) == portal or any k in 0..at { order[k] == parent_of(loaded, id) }
-    routes[id].hops = routes[routes[id].uplink.to].hops + 1
-  }
-
-  proof same_inflow(loaded, routes, order)
-
-  tree = Tree { routes, parents_first: order }
-  prove is_tree(network, tree)
+  tree = Tree(network, uplinks, order)
+  prove every id in 1..costs.size { leads_down(network, prices, costs, tree.routes, id) }
   prove every id in 0..costs.size { is_cheapest(network.radios, prices, tree.routes, id) } by {
     route_is_cheapest(network, prices, tree, costs, id)
   }
 
   tree
+}
+
+// Children go before their parents, and radios that have no choice before those that do.
+fn farthest_first(costs: [Int], choices: [List<Link>]) -> List<RadioId> {
+  proved require costs.size > 0
+  claim lists_each_relay(result, costs.size)
+  claim every j in 0..result.size {
+    every i in 0..j { costs[result[i]] >= costs[result[j]] }
+  }
+
+  var order = List.filled_by(costs.size - 1, i => RadioId(i + 1))
+  prove every id in 1..costs.size { order[id - 1] == id }
+  order.sort_by(id => (-costs[id], choices[id].size))
+  order
 }
 
 // Finding a link's tries can take a thousand steps, so each quality is priced once.

@@ -18,22 +18,6 @@ spec fn leads_down(
     and network.radios[id].links.has(routes[id].uplink)
 }
 
-// Each load counts the radio's own packets, and those from the senders that have chosen it so far.
-spec fn adds_up(network: Network, routes: [Route], senders: [RadioId]) -> Bool {
-  every id, radio in network.radios {
-    load_of(routes, id) >= radio.sends
-      and load_of(routes, id) == radio.sends + inflow(routes, senders, id)
-  }
-}
-
-proof fn same_inflow(a: [Route], b: [Route], senders: [RadioId]) {
-  require every id in senders {
-    parent_of(a, id) == parent_of(b, id) and load_of(a, id) == load_of(b, id)
-  }
-
-  claim every id in 0..a.size { inflow(a, senders, id) == inflow(b, senders, id) }
-}
-
 // The search has settled the radio's cost, or will come to it, at no more than the limit.
 spec fn is_found(costs: [Int?], frontier: [(Int, RadioId)], id: Int, limit: Int) -> Bool {
   (costs.get(id) is some(some(cost)) and cost <= limit)
@@ -153,15 +137,4 @@ proof fn route_is_cheapest(network: Network, prices: Prices, tree: Tree, costs: 
   } by {
     no_path_is_cheaper(network.radios, prices, costs, id, path)
   }
-}
-
-pub proof fn portal_carries_most(network: Network, tree: Tree, id: Int) {
-  require is_tree(network, tree), 0 <= id < network.radios.size
-  decreases tree.routes[id].hops
-  claim tree.routes[id].load <= tree.routes[portal].load
-
-  if id == portal { return }
-  parent = parent_of(tree.routes, id)
-  prove tree.routes[id].load <= inflow(tree.routes, tree.parents_first, parent)
-  portal_carries_most(network, tree, parent)
 }

@@ -3,7 +3,7 @@ import ./coloring { Colorer, Tactic }
 import ./conflicts { is_conflict_free }
 import ./lower_bound
 import ./network { Network, is_well_formed }
-import ./routing { Tree, is_tree }
+import ./route_tree { Tree, is_tree }
 import ./timetable { Timetable }
 import ./workable { is_workable }
 

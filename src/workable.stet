@@ -3,7 +3,7 @@
 import ./conflicts { is_conflict_free }
 import ./flow { front, received }
 import ./network { Network, Radio }
-import ./routing { Tree, cells_of, inflow, is_tree, parent_of, tries_of }
+import ./route_tree { Tree, cells_of, inflow, is_tree, parent_of, tries_of }
 import ./timetable { Cell, Timetable }
 
 // What a relay has gained since the last cycle ended, once `done` cells have passed.
