@@ -1,4 +1,4 @@
-import ./model
+import ./testing/model
 import ./routing
 import ./survey
 

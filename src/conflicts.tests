@@ -1,4 +1,4 @@
-import ./mines { tunnel }
+import ./testing/tunnels { tunnel }
 import ./survey
 import ./timetable { Tries }
 

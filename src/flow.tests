@@ -1,5 +1,5 @@
 import ./forecast
-import ./mines { in_turn, tunnel }
+import ./testing/tunnels { in_turn, tunnel }
 import ./routing
 import ./survey
 

@@ -1,4 +1,4 @@
-import ./mines { in_turn, tunnel }
+import ./testing/tunnels { in_turn, tunnel }
 import ./routing
 import ./survey
 

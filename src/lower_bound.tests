@@ -1,4 +1,4 @@
-import ./mines { tunnel }
+import ./testing/tunnels { tunnel }
 import ./planner
 import ./survey
 

@@ -2,9 +2,10 @@
 import random
 import time { NanoDuration }
 import server/scenarios { CommandResult, run_command, write_file }
-import ./exhaustive
+import ./testing/exhaustive
 import ./limits
-import ./model
+import ./testing/model
+import ./testing/printed
 import ./ramps
 import ./targets
 
@@ -229,7 +230,7 @@ test "a face gets the better of two ramps, wherever their pumps are" (seed: u64)
   busiest = min(max(pumped[0] + face, pumped[1]), max(pumped[0], pumped[1] + face))
   text = mine.shuffled(edit rng).rewritten_survey(edit rng)
   with_tool(() => {
-    expect model.printed_bound(run_command("--cycles 1", input: text).stdout) == 2 * busiest
+    expect printed.bound(run_command("--cycles 1", input: text).stdout) == 2 * busiest
   })
 }
 
@@ -259,8 +260,8 @@ test "no table for a small mine beats the printed bound" with scenarios {
       output = run_command("--cycles 30", input: mine.survey()).stdout
       mine.audit(output, 30)
       shortest = exhaustive.shortest_cycle(mine, output)
-      length = model.cycle_length(output)
-      expect model.printed_bound(output) <= shortest <= length
+      length = printed.cycle_length(output)
+      expect printed.bound(output) <= shortest <= length
       expect length <= shortest + Int(seed is 144 | 149)
     }
   })
@@ -271,9 +272,9 @@ test "any cycle that's no shorter than the shortest can be asked for" (seed: u64
   plain = model.random_mine(seed)
   mine = each(plain, plain.with_target(seed), plain.with_target(seed).with_workable_limit(seed))
   with_tool(() => {
-    slots = model.cycle_length(run_command("", input: mine.survey()).stdout) + extra
+    slots = printed.cycle_length(run_command("", input: mine.survey()).stdout) + extra
     result = run_command("--cycles 30 --loss-free", input: "{mine.survey()}cycle {slots * 10}ms")
-    expect result.exit_code == 0 and model.cycle_length(result.stdout) == slots
+    expect result.exit_code == 0 and printed.cycle_length(result.stdout) == slots
     mine.audit(result.stdout, 30)
   })
 }
@@ -300,7 +301,7 @@ test "a tunnel that can have a cycle of 170ms can have a longer one" with scenar
   slots = each(17, 18, 19)
   with_tool(() => {
     result = run_command("", input: "{uneven_tunnel}\ncycle {slots * 10}ms")
-    expect result.exit_code == 0 and model.cycle_length(result.stdout) == slots
+    expect result.exit_code == 0 and printed.cycle_length(result.stdout) == slots
   })
 }
 
@@ -540,7 +541,7 @@ test "a limit is kept whenever the routes can meet the target within it, and is 
   mine = each(unlimited.with_limit(seed), unlimited.with_workable_limit(seed))
   (some(target), some(limit)) = (mine.target, mine.max_tries) else panic("it has both")
   with_tool(() => {
-    parents = model.printed_parents(run_command("--cycles 1", input: unlimited.survey()).stdout)
+    parents = printed.parents(run_command("--cycles 1", input: unlimited.survey()).stdout)
     (lowest, worst) = mine.lowest_chance(parents, limit)
     result = run_command("--cycles 30 --loss-free", input: mine.survey())
     if lowest < target {
@@ -550,8 +551,8 @@ test "a limit is kept whenever the routes can meet the target within it, and is 
       )
     } else {
       expect result.exit_code == 0 and result.stderr == ""
-      expect model.printed_tries(result.stdout).all(tries => tries <= limit)
-      expect model.printed_parents(result.stdout) == parents
+      expect printed.tries(result.stdout).all(tries => tries <= limit)
+      expect printed.parents(result.stdout) == parents
       mine.audit(result.stdout, 30)
     }
   })

@@ -1,7 +1,7 @@
 import random
 import ./forecast
-import ./mines { tunnel }
-import ./model
+import ./testing/tunnels { tunnel }
+import ./testing/model
 import ./planner { Refusal }
 import ./survey
 

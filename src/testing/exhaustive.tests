@@ -2,6 +2,7 @@
 // none of the program's code.
 import random
 import ./model { Link, Mine }
+import ./printed
 
 // Makes up to six radios around the portal, of which any two may interfere.
 pub fn small_mine(seed: u64) -> Mine {
@@ -33,11 +34,11 @@ pub fn small_mine(seed: u64) -> Mine {
 // Returns the fewest slots that hold every hop on the printed routes. Buffers are left out, as they
 // can only make a cycle longer.
 pub fn shortest_cycle(mine: Mine, output: Str) -> Int {
-  parents = model.printed_parents(output)
+  parents = printed.parents(output)
   slots = fullest_slots(mine, parents)
 
   // Each of these says how many cells each radio still needs, after some table of this length.
-  var needs = Set.of([model.printed_loads(output)]), length = 0
+  var needs = Set.of([printed.loads(output)]), length = 0
   while not needs.any(cells => cells.all(count => count == 0)) {
     var next = Set<List<Int>>()
     for cells in needs {

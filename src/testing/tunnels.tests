@@ -1,5 +1,5 @@
 // Surveys and tables for the tests to share.
-import ./timetable { Cell, Timetable }
+import ../timetable { Cell, Timetable }
 
 // A straight tunnel, in which radio 1 is next to the portal and each hears only its neighbors.
 pub fn tunnel(sends: [Int], settings: Str) -> Text {

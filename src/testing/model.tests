@@ -2,6 +2,7 @@
 import big { Nat }
 import random
 import ./exhaustive
+import ./printed { TargetColumns, TrafficRow, Transmission }
 
 // The quality is a percentage.
 pub data Link { a: Int, b: Int, quality: Int = 100 }
@@ -266,74 +267,37 @@ pub fn Mine.hears(self, a: Int, b: Int) -> Bool {
   @is_linked(a, b) or @interference.has((a, b)) or @interference.has((b, a))
 }
 
-data Hop { slot: Int, channel: Int, from: Int, to: Int, is_spare: Bool }
-
-fn number(word: Str) -> Int {
-  word.trim_prefix("r").replace(",", "").to_int() else panic("{word} isn't a number")
-}
-
-// Returns the words of each row of the table that has the given heading.
-fn rows(output: Str, heading: Str) -> List<List<Str>> {
-  section =
-    output.split_text("\n\n").first_where(part => part.contains(heading)) else panic("{heading}")
-  section.lines()[1..].map(line => line.words().list())
-}
-
-pub fn cycle_length(output: Str) -> Int {
-  number(output.words().get(1) else panic("there's no cycle"))
-}
-
-// The length that the first line says no table could beat.
-pub fn printed_bound(output: Str) -> Int {
-  line = output.lines()[0]
-  if line.ends_with(", the shortest that these routes allow") { return cycle_length(output) }
-  number(line.cut_text(", where these routes need at least ").1 else panic("there's no bound"))
-}
-
-fn printed_hops(output: Str) -> List<Hop> {
-  var hops = List<Hop>()
-  for row in rows(output, "sender>receiver") {
-    for pair in row[2..] {
-      (from, some(to)) = pair.cut('>') else panic("{pair} isn't a transmission")
-      hops.push(Hop {
-        slot: number(row[0]),
-        channel: number(row[1]),
-        from: number(from),
-        to: number(to.trim_prefix(">")),
-        is_spare: to.starts_with(">"),
-      })
-    }
-  }
-
-  hops
-}
-
 // Checks the output of a loss-free run with the given number of cycles, which has to be enough to
 // fill the tunnels. Then the printed peaks and delays aren't just limits, but are reached, if
 // each packet gets through on its last try. In the simulation it does on its first.
 pub fn Mine.audit(self, output: Str, cycles: Int) {
-  length = cycle_length(output)
-  if output.cut_text("at least ").1 is some(rest) { expect number(rest.lines()[0]) < length }
-  hops = printed_hops(output)
-  @audit_conflicts(hops, length)
-  @audit_routes(output, hops)
+  length = printed.cycle_length(output)
+  if output.contains("at least ") { expect printed.bound(output) < length }
+  table = printed.transmissions(output)
+  @audit_conflicts(table, length)
+  @audit_routes(output, table)
 
-  parents = printed_parents(output)
+  parents = printed.parents(output)
   tries = @tries(parents)
-  audit_spares(hops, tries)
-  firsts = hops.filter(hop => not hop.is_spare)
-  lasts = firsts.map(hop => Hop { ..hop, slot: hop.slot + tries[hop.from] - 1 })
-  (peaks, delays) = @follow_packets(lasts.sorted_by(hop => hop.slot), length, cycles)
+  audit_spares(table, tries)
+  firsts = table.filter(sent => not sent.is_spare)
+  lasts = firsts.map(sent => Transmission { ..sent, slot: sent.slot + tries[sent.from] - 1 })
+  (peaks, delays) = @follow_packets(lasts.sorted_by(sent => sent.slot), length, cycles)
   (_, best_delays) = @follow_packets(firsts, length, cycles)
-  planned = rows(output, "carries")
-  simulated = rows(output, "retries")
+  planned = printed.plan_rows(output)
+  simulated = printed.traffic_rows(output)
   for id in 1..@sends.size {
-    expect peaks[id] <= @buffers[id]
-    delay = if @sends[id] == 0 { "-" } else { "{delays[id]}" }
-    best_delay = if @sends[id] == 0 { "-" } else { "{best_delays[id]}" }
+    row = planned[id - 1]
     made = @sends[id] * cycles
-    expect planned[id - 1][5..8].join(" ") == "{peaks[id]} {@buffers[id]} {delay}"
-    expect simulated[id - 1].join(" ") == "r{id} {made} {made} {best_delay} {peaks[id]} 0 0"
+    expect row.peak == peaks[id] and row.peak <= row.buffer and row.buffer == @buffers[id]
+    expect row.max_delay == if @sends[id] == 0 { none } else { delays[id] }
+    expect simulated[id - 1] == TrafficRow {
+      radio: id,
+      made,
+      delivered: made,
+      max_delay: if @sends[id] == 0 { none } else { best_delays[id] },
+      peak: peaks[id],
+    }
   }
 
   expect output.contains("Max delay: {(delays.max() else 0).with_commas()} slot")
@@ -344,7 +308,7 @@ pub fn Mine.audit(self, output: Str, cycles: Int) {
 // Without a target, the summary ends with a count of any lossy links that have cells in the table.
 fn Mine.audit_warning(self, output: Str, parents: [Int]) {
   summary = output.cut_text("\n\n").0.lines()
-  senders = Set.of(printed_hops(output).map(hop => hop.from))
+  senders = Set.of(printed.transmissions(output).map(sent => sent.from))
   count = senders.count(id => @link_loss(id, parents[id]) > 0)
   expect summary.size == if @target is none and count == 0 { 2 } else { 3 }
   if @target is not none or count == 0 { return }
@@ -354,13 +318,17 @@ fn Mine.audit_warning(self, output: Str, parents: [Int]) {
 }
 
 // Each first try is followed by its spares, on the same channel, and there are no others.
-fn audit_spares(hops: [Hop], tries: [Int]) {
-  expected = hops.filter(hop => not hop.is_spare).flat_map(hop => {
-    List.filled_by(tries[hop.from] - 1, i => Hop { ..hop, slot: hop.slot + 1 + i, is_spare: true })
+fn audit_spares(table: [Transmission], tries: [Int]) {
+  expected = table.filter(sent => not sent.is_spare).flat_map(sent => {
+    List.filled_by(tries[sent.from] - 1, i => Transmission {
+      ..sent,
+      slot: sent.slot + 1 + i,
+      is_spare: true,
+    })
   })
 
-  expect hops.filter(hop => hop.is_spare).sorted_by(hop => (hop.slot, hop.from))
-    == expected.sorted_by(hop => (hop.slot, hop.from))
+  expect table.filter(sent => sent.is_spare).sorted_by(sent => (sent.slot, sent.from))
+    == expected.sorted_by(sent => (sent.slot, sent.from))
 }
 
 fn exact(number: Int) -> Nat { Nat.from_u64(u64(number)) }
@@ -443,23 +411,20 @@ pub fn Mine.lowest_chance(self, parents: [Int], tries: Int) -> (Int, Int) {
 
 // Checks what a target adds to the report, against exact fractions.
 fn Mine.audit_chances(self, output: Str, parents: [Int], tries: [Int]) {
-  planned = rows(output, "carries")
+  planned = printed.plan_rows(output)
   target = @target else {
-    expect planned.all(row => row.size == 8)
+    expect planned.all(row => row.for_target is none)
     return
   }
 
   chances = @chances(parents, tries)
-  for id in 1..@sends.size {
-    row = planned[id - 1]
-    expect row.size == 10
-    expect row[8] == if row[4] == "0" { "-" } else { "{tries[id]}" }
-    expect row[9]
-      == if chances.first_where(found => found.1 == id) is some((chance, _)) {
-        percentage(chance)
-      } else {
-        "-"
-      }
+  for row in planned {
+    expect row.for_target == TargetColumns {
+      tries: if row.carries == 0 { none } else { tries[row.radio] },
+      delivery: chances
+        .first_where(found => found.1 == row.radio)
+        .map(found => percentage(found.0)),
+    }
   }
 
   (lowest, worst) = chances.sorted()[0]
@@ -467,33 +432,20 @@ fn Mine.audit_chances(self, output: Str, parents: [Int], tries: [Int]) {
   expect output.lines()[2] == "Min delivery: {percentage(lowest)}, from r{worst}"
 }
 
-fn Mine.audit_conflicts(self, hops: [Hop], length: Int) {
-  for i, a in hops {
+fn Mine.audit_conflicts(self, table: [Transmission], length: Int) {
+  for i, a in table {
     expect a.slot < length and a.channel < @channels and @is_linked(a.from, a.to)
-    for b in hops[..i].filter(hop => hop.slot == a.slot) {
+    for b in table[..i].filter(sent => sent.slot == a.slot) {
       expect Set.of([a.from, a.to, b.from, b.to]).size == 4
       expect a.channel != b.channel or not (@hears(a.to, b.from) or @hears(b.to, a.from))
     }
   }
 }
 
-pub fn printed_loads(output: Str) -> List<Int> {
-  [0] + rows(output, "carries").map(row => number(row[4]))
-}
-
-pub fn printed_parents(output: Str) -> List<Int> {
-  [0] + rows(output, "carries").map(row => number(row[1]))
-}
-
-// The `tries` column, for the links that carry packets.
-pub fn printed_tries(output: Str) -> List<Int> {
-  rows(output, "carries").filter(row => row[8] != "-").map(row => number(row[8]))
-}
-
 // Each radio's path is the one of its cheapest that README.md's rule gives, its row describes that
-// path, and the table has a cell for each try of each hop of each packet.
-fn Mine.audit_routes(self, output: Str, hops: [Hop]) {
-  parents = printed_parents(output)
+// path, and the table has a transmission for each try of each hop of each packet.
+fn Mine.audit_routes(self, output: Str, table: [Transmission]) {
+  parents = printed.parents(output)
   expect parents == @chosen_parents()
   cheapest = @cheapest_paths(batch)
   var lengths = List.filled(@sends.size, 0), carried = List.filled(@sends.size, 0)
@@ -509,17 +461,18 @@ fn Mine.audit_routes(self, output: Str, hops: [Hop]) {
     }
   }
 
-  planned = rows(output, "carries")
+  planned = printed.plan_rows(output)
   tries = @tries(parents)
-  cells = List.filled_by(tries.size, id => carried[id] * tries[id])
+  needed = List.filled_by(tries.size, id => carried[id] * tries[id])
   expect planned.size == @sends.size - 1
   for id in 1..@sends.size {
-    expect planned[id - 1][..5].join(" ")
-      == "r{id} r{parents[id]} {lengths[id]} {@sends[id]} {carried[id]}"
-    expect hops.count(hop => hop.from == id and hop.to == parents[id]) == cells[id]
+    row = planned[id - 1]
+    expect (row.radio, row.hops, row.sends, row.carries)
+      == (id, lengths[id], @sends[id], carried[id])
+    expect table.count(sent => sent.from == id and sent.to == parents[id]) == needed[id]
   }
 
-  expect hops.size == cells.sum()
+  expect table.size == needed.sum()
 }
 
 // Without a target, this is the transmissions that it's expected to take to get these packets
@@ -632,7 +585,12 @@ fn relays_down_to(parents: [Int], id: Int) -> List<Int> {
 }
 
 // Returns each radio's fullest queue and longest delay, if queues have no limit.
-fn Mine.follow_packets(self, hops: [Hop], length: Int, cycles: Int) -> (List<Int>, List<Int>) {
+fn Mine.follow_packets(
+  self,
+  table: [Transmission],
+  length: Int,
+  cycles: Int,
+) -> (List<Int>, List<Int>) {
   var queues = List.filled(@sends.size, List<(Int, Int)>())
   var peaks = List.filled(@sends.size, 0), delays = List.filled(@sends.size, 0)
   for cycle in 0..2 * cycles {
@@ -641,14 +599,14 @@ fn Mine.follow_packets(self, hops: [Hop], length: Int, cycles: Int) -> (List<Int
       peaks[id] = max(peaks[id], queues[id].size)
     }
 
-    for hop in hops {
-      if queues[hop.from].is_empty() { continue }
-      (source, made_at) = queues[hop.from].remove(0)
-      if hop.to == 0 {
-        delays[source] = max(delays[source], cycle * length + hop.slot + 1 - made_at)
+    for sent in table {
+      if queues[sent.from].is_empty() { continue }
+      (source, made_at) = queues[sent.from].remove(0)
+      if sent.to == 0 {
+        delays[source] = max(delays[source], cycle * length + sent.slot + 1 - made_at)
       } else {
-        queues[hop.to].push((source, made_at))
-        peaks[hop.to] = max(peaks[hop.to], queues[hop.to].size)
+        queues[sent.to].push((source, made_at))
+        peaks[sent.to] = max(peaks[sent.to], queues[sent.to].size)
       }
     }
   }
@@ -674,17 +632,17 @@ data Row {
 // luck, it has to know the order in which a slot's cells draw their random numbers, which isn't
 // printed. `turns` gives that, as each first try's (slot, sender).
 pub fn Mine.audit_traffic(self, output: Str, run: Run, turns: [(Int, Int)]) {
-  parents = printed_parents(output)
+  parents = printed.parents(output)
   qualities = @uplink_qualities(parents)
-  firsts = printed_hops(output).filter(hop => not hop.is_spare)
-  expect turns.sorted() == firsts.map(hop => (hop.slot, hop.from)).sorted()
+  firsts = printed.transmissions(output).filter(sent => not sent.is_spare)
+  expect turns.sorted() == firsts.map(sent => (sent.slot, sent.from)).sorted()
 
-  expected = @replay(run, cycle_length(output), turns, parents, qualities)
-  expect rows(output, "retries").map(words => words.join(" "))
-    == List.filled_by(parents.size - 1, i => {
-      Row { made, delivered, delay, peak, dropped, retries, .. } = expected[i + 1]
-      "r{i + 1} {made} {delivered} {if delivered == 0 { "-" } else { "{delay}" }} {peak} {dropped} {retries}"
-    })
+  expected = @replay(run, printed.cycle_length(output), turns, parents, qualities)
+  expect printed.traffic_rows(output) == List.filled_by(parents.size - 1, i => {
+    Row { made, delivered, delay, peak, dropped, retries, .. } = expected[i + 1]
+    max_delay = if delivered == 0 { none } else { delay }
+    TrafficRow { radio: i + 1, made, delivered, max_delay, peak, dropped, retries }
+  })
 
   links = if qualities.all(quality => quality == 100) { "loss-free" } else { "lossy" }
   expect output.contains(
@@ -695,9 +653,9 @@ pub fn Mine.audit_traffic(self, output: Str, run: Run, turns: [(Int, Int)]) {
 
   // Unless the report warns, its peaks and delays have to hold on the real links.
   if output.contains("\nWarning: ") { return }
-  for i, row in rows(output, "carries") {
-    expect expected[i + 1].peak <= number(row[5]) and expected[i + 1].overflows == 0
-    expect row[7] == "-" or expected[i + 1].delay <= number(row[7])
+  for i, row in printed.plan_rows(output) {
+    expect expected[i + 1].peak <= row.peak and expected[i + 1].overflows == 0
+    if row.max_delay is some(delay) { expect expected[i + 1].delay <= delay }
   }
 }
 
