@@ -2,10 +2,12 @@
 import random
 import time { NanoDuration }
 import server/scenarios { CommandResult, run_command, write_file }
+import ./testing/audit
 import ./testing/exhaustive
 import ./limits
 import ./testing/model
 import ./testing/printed
+import ./testing/traffic
 import ./ramps
 import ./targets
 
@@ -240,7 +242,7 @@ test "every mine gets a plan that keeps the rules" (seed: u64) with scenarios {
   with_tool(() => {
     result = run_command("--cycles 30 --loss-free", input: mine.survey())
     expect result.exit_code == 0
-    mine.audit(result.stdout, 30)
+    audit.check_plan(mine, result.stdout, 30)
   })
 }
 
@@ -248,7 +250,7 @@ test "a long mine with no room to spare gets a plan that keeps the rules" (seed:
     with scenarios {
   mine = model.sparse_mine(seed)
   with_tool(() => {
-    mine.audit(run_command("--cycles 100", input: mine.survey()).stdout, 100)
+    audit.check_plan(mine, run_command("--cycles 100", input: mine.survey()).stdout, 100)
   })
 }
 
@@ -258,7 +260,7 @@ test "no table for a small mine beats the printed bound" with scenarios {
     for seed in 0..500 {
       mine = exhaustive.small_mine(u64(seed))
       output = run_command("--cycles 30", input: mine.survey()).stdout
-      mine.audit(output, 30)
+      audit.check_plan(mine, output, 30)
       shortest = exhaustive.shortest_cycle(mine, output)
       length = printed.cycle_length(output)
       expect printed.bound(output) <= shortest <= length
@@ -275,7 +277,7 @@ test "any cycle that's no shorter than the shortest can be asked for" (seed: u64
     slots = printed.cycle_length(run_command("", input: mine.survey()).stdout) + extra
     result = run_command("--cycles 30 --loss-free", input: "{mine.survey()}cycle {slots * 10}ms")
     expect result.exit_code == 0 and printed.cycle_length(result.stdout) == slots
-    mine.audit(result.stdout, 30)
+    audit.check_plan(mine, result.stdout, 30)
   })
 }
 
@@ -316,10 +318,10 @@ test "the simulation agrees with the model, on any links and at any load" (
   network = survey.parse(mine.survey())
   table = planner.make_plan(network, planner.choose_routes(network)).table
   turns = table.cells.map(cell => (Int(cell.slot), Int(cell.sender)))
-  trial = model.Run { cycles, load: each(load, 100), seed: luck }
+  trial = traffic.Run { cycles, load: each(load, 100), seed: luck }
   with_tool(() => {
     options = "--cycles {trial.cycles} --load {trial.load} --seed {trial.seed}"
-    mine.audit_traffic(run_command(options, input: mine.survey()).stdout, trial, turns)
+    audit.check_traffic(mine, run_command(options, input: mine.survey()).stdout, trial, turns)
   })
 }
 
@@ -553,7 +555,7 @@ test "a limit is kept whenever the routes can meet the target within it, and is 
       expect result.exit_code == 0 and result.stderr == ""
       expect printed.tries(result.stdout).all(tries => tries <= limit)
       expect printed.parents(result.stdout) == parents
-      mine.audit(result.stdout, 30)
+      audit.check_plan(mine, result.stdout, 30)
     }
   })
 }

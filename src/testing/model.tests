@@ -1,8 +1,7 @@
-// A slow, plain reading of the spec. It judges what the program prints, and calls none of its code.
+// A slow, plain reading of the spec. It calls none of the program's code.
 import big { Nat }
 import random
 import ./exhaustive
-import ./printed { TargetColumns, TrafficRow, Transmission }
 
 // The quality is a percentage.
 pub data Link { a: Int, b: Int, quality: Int = 100 }
@@ -75,7 +74,7 @@ pub fn sparse_mine(seed: u64) -> Mine {
 // A batch of this many packets is expected to take a whole number of transmissions on each of these
 // links.
 const lossy_qualities = [90, 80, 75, 60, 50, 40, 30]
-const batch = 72
+pub const batch = 72
 
 // Makes such a mine with more crosscuts and some lossy links, and lists it in any order.
 pub fn random_mine(seed: u64) -> Mine {
@@ -257,78 +256,14 @@ pub fn Mine.rewritten_survey(self, edit rng: random.Rng) -> Text {
   lines.join("") + Mine { ..self, links: [], interference: [] }.survey()
 }
 
-fn Mine.quality(self, a: Int, b: Int) -> Int? {
+pub fn Mine.quality(self, a: Int, b: Int) -> Int? {
   @links.first_where(link => (link.a, link.b) == (a, b) or (link.a, link.b) == (b, a))?.quality
 }
 
-fn Mine.is_linked(self, a: Int, b: Int) -> Bool { @quality(a, b) is not none }
+pub fn Mine.is_linked(self, a: Int, b: Int) -> Bool { @quality(a, b) is not none }
 
 pub fn Mine.hears(self, a: Int, b: Int) -> Bool {
   @is_linked(a, b) or @interference.has((a, b)) or @interference.has((b, a))
-}
-
-// Checks the output of a loss-free run with the given number of cycles, which has to be enough to
-// fill the tunnels. Then the printed peaks and delays aren't just limits, but are reached, if
-// each packet gets through on its last try. In the simulation it does on its first.
-pub fn Mine.audit(self, output: Str, cycles: Int) {
-  length = printed.cycle_length(output)
-  if output.contains("at least ") { expect printed.bound(output) < length }
-  table = printed.transmissions(output)
-  @audit_conflicts(table, length)
-  @audit_routes(output, table)
-
-  parents = printed.parents(output)
-  tries = @tries(parents)
-  audit_spares(table, tries)
-  firsts = table.filter(sent => not sent.is_spare)
-  lasts = firsts.map(sent => Transmission { ..sent, slot: sent.slot + tries[sent.from] - 1 })
-  (peaks, delays) = @follow_packets(lasts.sorted_by(sent => sent.slot), length, cycles)
-  (_, best_delays) = @follow_packets(firsts, length, cycles)
-  planned = printed.plan_rows(output)
-  simulated = printed.traffic_rows(output)
-  for id in 1..@sends.size {
-    row = planned[id - 1]
-    made = @sends[id] * cycles
-    expect row.peak == peaks[id] and row.peak <= row.buffer and row.buffer == @buffers[id]
-    expect row.max_delay == if @sends[id] == 0 { none } else { delays[id] }
-    expect simulated[id - 1] == TrafficRow {
-      radio: id,
-      made,
-      delivered: made,
-      max_delay: if @sends[id] == 0 { none } else { best_delays[id] },
-      peak: peaks[id],
-    }
-  }
-
-  expect output.contains("Max delay: {(delays.max() else 0).with_commas()} slot")
-  @audit_chances(output, parents, tries)
-  @audit_warning(output, parents)
-}
-
-// Without a target, the summary ends with a count of any lossy links that have cells in the table.
-fn Mine.audit_warning(self, output: Str, parents: [Int]) {
-  summary = output.cut_text("\n\n").0.lines()
-  senders = Set.of(printed.transmissions(output).map(sent => sent.from))
-  count = senders.count(id => @link_loss(id, parents[id]) > 0)
-  expect summary.size == if @target is none and count == 0 { 2 } else { 3 }
-  if @target is not none or count == 0 { return }
-  links = if count == 1 { "1 lossy link has" } else { "{count} lossy links have" }
-  expect summary[2]
-    == "Warning: delays and peaks assume no losses, but {links} no spares (add a deliver line)"
-}
-
-// Each first try is followed by its spares, on the same channel, and there are no others.
-fn audit_spares(table: [Transmission], tries: [Int]) {
-  expected = table.filter(sent => not sent.is_spare).flat_map(sent => {
-    List.filled_by(tries[sent.from] - 1, i => Transmission {
-      ..sent,
-      slot: sent.slot + 1 + i,
-      is_spare: true,
-    })
-  })
-
-  expect table.filter(sent => sent.is_spare).sorted_by(sent => (sent.slot, sent.from))
-    == expected.sorted_by(sent => (sent.slot, sent.from))
 }
 
 fn exact(number: Int) -> Nat { Nat.from_u64(u64(number)) }
@@ -345,13 +280,13 @@ fn fewest_tries(target: Int, quality: Int, shares: Int) -> Int {
   tries
 }
 
-fn Mine.uplink_qualities(self, parents: [Int]) -> List<Int> {
+pub fn Mine.uplink_qualities(self, parents: [Int]) -> List<Int> {
   List.filled_by(parents.size, id => @quality(id, parents[id]) else 100)
 }
 
 // Returns each uplink's tries, which are cut to the limit. Where that takes a route below the
 // target, each of its lossy links has the limit.
-fn Mine.tries(self, parents: [Int]) -> List<Int> {
+pub fn Mine.tries(self, parents: [Int]) -> List<Int> {
   unlimited = @unlimited_tries(parents)
   (some(target), some(limit)) = (@target, @max_tries) else return unlimited
   qualities = @uplink_qualities(parents)
@@ -384,7 +319,7 @@ fn Mine.unlimited_tries(self, parents: [Int]) -> List<Int> {
 
 // Returns (chance, radio) for each radio that makes readings. A chance is an exact fraction until
 // it's rounded down to thousandths of a percent.
-fn Mine.chances(self, parents: [Int], tries: [Int]) -> List<(Int, Int)> {
+pub fn Mine.chances(self, parents: [Int], tries: [Int]) -> List<(Int, Int)> {
   qualities = @uplink_qualities(parents)
   var chances = List<(Int, Int)>()
   for id, sends in @sends {
@@ -409,80 +344,14 @@ pub fn Mine.lowest_chance(self, parents: [Int], tries: Int) -> (Int, Int) {
   @chances(parents, List.filled(parents.size, tries)).sorted()[0]
 }
 
-// Checks what a target adds to the report, against exact fractions.
-fn Mine.audit_chances(self, output: Str, parents: [Int], tries: [Int]) {
-  planned = printed.plan_rows(output)
-  target = @target else {
-    expect planned.all(row => row.for_target is none)
-    return
-  }
-
-  chances = @chances(parents, tries)
-  for row in planned {
-    expect row.for_target == TargetColumns {
-      tries: if row.carries == 0 { none } else { tries[row.radio] },
-      delivery: chances
-        .first_where(found => found.1 == row.radio)
-        .map(found => percentage(found.0)),
-    }
-  }
-
-  (lowest, worst) = chances.sorted()[0]
-  expect lowest >= target
-  expect output.lines()[2] == "Min delivery: {percentage(lowest)}, from r{worst}"
-}
-
-fn Mine.audit_conflicts(self, table: [Transmission], length: Int) {
-  for i, a in table {
-    expect a.slot < length and a.channel < @channels and @is_linked(a.from, a.to)
-    for b in table[..i].filter(sent => sent.slot == a.slot) {
-      expect Set.of([a.from, a.to, b.from, b.to]).size == 4
-      expect a.channel != b.channel or not (@hears(a.to, b.from) or @hears(b.to, a.from))
-    }
-  }
-}
-
-// Each radio's path is the one of its cheapest that README.md's rule gives, its row describes that
-// path, and the table has a transmission for each try of each hop of each packet.
-fn Mine.audit_routes(self, output: Str, table: [Transmission]) {
-  parents = printed.parents(output)
-  expect parents == @chosen_parents()
-  cheapest = @cheapest_paths(batch)
-  var lengths = List.filled(@sends.size, 0), carried = List.filled(@sends.size, 0)
-  for id in 1..@sends.size {
-    var at = id, cost = 0
-    while at != 0 {
-      quality = @quality(at, parents[at]) else panic("r{at} has no link to its parent")
-      cost += @cost(batch, quality)
-      expect cost <= cheapest[id]
-      lengths[id] += 1
-      carried[at] += @sends[id]
-      at = parents[at]
-    }
-  }
-
-  planned = printed.plan_rows(output)
-  tries = @tries(parents)
-  needed = List.filled_by(tries.size, id => carried[id] * tries[id])
-  expect planned.size == @sends.size - 1
-  for id in 1..@sends.size {
-    row = planned[id - 1]
-    expect (row.radio, row.hops, row.sends, row.carries)
-      == (id, lengths[id], @sends[id], carried[id])
-    expect table.count(sent => sent.from == id and sent.to == parents[id]) == needed[id]
-  }
-
-  expect table.size == needed.sum()
-}
-
 // Without a target, this is the transmissions that it's expected to take to get these packets
 // across, rounded down.
-fn Mine.cost(self, packets: Int, quality: Int) -> Int {
+pub fn Mine.cost(self, packets: Int, quality: Int) -> Int {
   if @target is some(target) { fewest_tries(target, quality, 1) } else { packets * 100 / quality }
 }
 
 // Returns the cost of each radio's cheapest path, by trying every link again and again.
-fn Mine.cheapest_paths(self, packets: Int) -> List<Int> {
+pub fn Mine.cheapest_paths(self, packets: Int) -> List<Int> {
   var costs = List.filled(@sends.size, @links.sum(link => @cost(packets, link.quality)))
   costs[0] = 0
   for _ in @sends {
@@ -519,7 +388,7 @@ fn Mine.carried(self, parents: [Int], passes_on: [Bool]) -> List<Int> {
   carried
 }
 
-fn Mine.link_loss(self, a: Int, b: Int) -> Int {
+pub fn Mine.link_loss(self, a: Int, b: Int) -> Int {
   100 - (@quality(a, b) else panic("there's a link"))
 }
 
@@ -582,146 +451,6 @@ pub fn Mine.chosen_parents(self) -> List<Int> {
 
 fn relays_down_to(parents: [Int], id: Int) -> List<Int> {
   if id == 0 { [] } else { relays_down_to(parents, parents[id]) + [id] }
-}
-
-// Returns each radio's fullest queue and longest delay, if queues have no limit.
-fn Mine.follow_packets(
-  self,
-  table: [Transmission],
-  length: Int,
-  cycles: Int,
-) -> (List<Int>, List<Int>) {
-  var queues = List.filled(@sends.size, List<(Int, Int)>())
-  var peaks = List.filled(@sends.size, 0), delays = List.filled(@sends.size, 0)
-  for cycle in 0..2 * cycles {
-    for id, sends in @sends {
-      if cycle < cycles { queues[id].grow_by(sends, (id, cycle * length)) }
-      peaks[id] = max(peaks[id], queues[id].size)
-    }
-
-    for sent in table {
-      if queues[sent.from].is_empty() { continue }
-      (source, made_at) = queues[sent.from].remove(0)
-      if sent.to == 0 {
-        delays[source] = max(delays[source], cycle * length + sent.slot + 1 - made_at)
-      } else {
-        queues[sent.to].push((source, made_at))
-        peaks[sent.to] = max(peaks[sent.to], queues[sent.to].size)
-      }
-    }
-  }
-
-  expect queues.all(queue => queue.is_empty())
-  (peaks, delays)
-}
-
-// The command's options for a simulation.
-pub data Run { cycles: Int, load: Int, seed: u64 }
-
-data Row {
-  made: Int = 0,
-  delivered: Int = 0,
-  delay: Int = 0,
-  peak: Int = 0,
-  dropped: Int = 0,
-  retries: Int = 0,
-  overflows: Int = 0,
-}
-
-// Checks every number that's printed for a simulation on the survey's own links. To meet the same
-// luck, it has to know the order in which a slot's cells draw their random numbers, which isn't
-// printed. `turns` gives that, as each first try's (slot, sender).
-pub fn Mine.audit_traffic(self, output: Str, run: Run, turns: [(Int, Int)]) {
-  parents = printed.parents(output)
-  qualities = @uplink_qualities(parents)
-  firsts = printed.transmissions(output).filter(sent => not sent.is_spare)
-  expect turns.sorted() == firsts.map(sent => (sent.slot, sent.from)).sorted()
-
-  expected = @replay(run, printed.cycle_length(output), turns, parents, qualities)
-  expect printed.traffic_rows(output) == List.filled_by(parents.size - 1, i => {
-    Row { made, delivered, delay, peak, dropped, retries, .. } = expected[i + 1]
-    max_delay = if delivered == 0 { none } else { delay }
-    TrafficRow { radio: i + 1, made, delivered, max_delay, peak, dropped, retries }
-  })
-
-  links = if qualities.all(quality => quality == 100) { "loss-free" } else { "lossy" }
-  expect output.contains(
-    " at {run.load}% load, on {links} links\n"
-      + "Packets: {expected.sum(row => row.made)} made, {expected.sum(row => row.delivered)} delivered, "
-      + "{expected.sum(row => row.dropped)} dropped\n"
-  )
-
-  // Unless the report warns, its peaks and delays have to hold on the real links.
-  if output.contains("\nWarning: ") { return }
-  for i, row in printed.plan_rows(output) {
-    expect expected[i + 1].peak <= row.peak and expected[i + 1].overflows == 0
-    if row.max_delay is some(delay) { expect expected[i + 1].delay <= delay }
-  }
-}
-
-fn Mine.replay(
-  self,
-  run: Run,
-  length: Int,
-  turns: [(Int, Int)],
-  parents: [Int],
-  qualities: [Int],
-) -> List<Row> {
-  var queues = List.filled(@sends.size, List<(Int, Int)>())
-  var found = List.filled(@sends.size, Row {})
-  tries = @tries(parents)
-  var rng = random.new(run.seed), cycle = 0
-  while cycle < run.cycles or queues.any(queue => not queue.is_empty()) {
-    for id, sends in @sends {
-      for _ in 0..sends {
-        if not is_lucky(if cycle < run.cycles { run.load } else { 0 }, edit rng) { continue }
-        found[id].made += 1
-        offer((id, cycle * length), @buffers[id], edit queues[id], edit found[id])
-      }
-    }
-
-    for (slot, from) in turns {
-      if queues[from].is_empty() { continue }
-      var is_lost = not is_lucky(qualities[from], edit rng)
-      if is_lost and @target is none {
-        found[from].retries += 1
-        continue
-      }
-
-      (source, made_at) = queues[from].remove(0)
-      var spares_used = 0
-      while is_lost and spares_used < tries[from] - 1 {
-        spares_used += 1
-        is_lost = not is_lucky(qualities[from], edit rng)
-      }
-
-      found[from].retries += spares_used
-      to = parents[from]
-      if is_lost {
-        found[from].dropped += 1
-      } else if to == 0 {
-        arrives = cycle * length + slot + spares_used + 1
-        found[source].delivered += 1
-        found[source].delay = max(found[source].delay, arrives - made_at)
-      } else {
-        offer((source, made_at), @buffers[to], edit queues[to], edit found[to])
-      }
-    }
-
-    cycle += 1
-  }
-
-  found
-}
-
-fn is_lucky(percent: Int, edit rng: random.Rng) -> Bool {
-  percent == 100 or rng.below(100) < percent
-}
-
-fn offer(packet: (Int, Int), buffer: Int, edit queue: List<(Int, Int)>, edit row: Row) {
-  row.overflows += Int(queue.size >= buffer)
-  if queue.size < buffer { queue.push(packet) } else { row.dropped += 1 }
-  row.peak = max(row.peak, queue.size)
 }
 
 fn fingerprint(draw: fn(u64) -> Text) -> u32 {
