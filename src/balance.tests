@@ -1,3 +1,4 @@
+import ./testing/draw
 import ./testing/model
 import ./routing
 import ./survey
@@ -60,7 +61,7 @@ fn parents_in(mine: model.Mine) -> List<Int> {
 
 // No relay carries anything else, so all of its cheapest paths tie.
 test "a lone sensor's path loses as little as any that costs the same" (seed: u64) {
-  mine = model.uneven_mine(seed)
+  mine = draw.uneven_mine(seed)
   least = mine.least_losses()
   for sensor in 1..mine.sends.size {
     lone = model.Mine { ..mine, sends: List.filled_by(least.size, id => Int(id == sensor)) }
@@ -70,7 +71,7 @@ test "a lone sensor's path loses as little as any that costs the same" (seed: u6
 
 test "no radio is left on a path that ties with one that loses less" {
   for seed in 0..1000 {
-    mine = model.uneven_mine(u64(seed))
+    mine = draw.uneven_mine(u64(seed))
     parents = parents_in(mine)
     for id in 1..parents.size {
       expect (seed, id, mine.better_ties(parents, id)) == (seed, id, [])
@@ -79,6 +80,6 @@ test "no radio is left on a path that ties with one that loses less" {
 }
 
 test "where links differ in their losses, the routes are those of the slow model" (seed: u64) {
-  mine = model.uneven_mine(seed)
+  mine = draw.uneven_mine(seed)
   expect parents_in(mine) == mine.chosen_parents()
 }

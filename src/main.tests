@@ -3,6 +3,7 @@ import random
 import time { NanoDuration }
 import server/scenarios { CommandResult, run_command, write_file }
 import ./testing/audit
+import ./testing/draw
 import ./testing/exhaustive
 import ./limits
 import ./testing/model
@@ -200,8 +201,8 @@ test "however the pairs are ordered, reversed or joined, the report is the same"
   seed: u64,
   rewrite: u64,
 ) with scenarios {
-  plain = each(model.ramp_mine(seed), model.random_mine(seed))
-  mine = each(plain, plain.with_target(seed), plain.with_target(seed).with_workable_limit(seed))
+  plain = each(draw.ramp_mine(seed), draw.random_mine(seed))
+  mine = draw.each_variant(plain, seed)
   var rng = random.new(rewrite)
   rewritten = mine.rewritten_survey(edit rng)
   with_tool(() => {
@@ -215,7 +216,7 @@ test "however the pairs are ordered, reversed or joined, the report is the same"
 // ramp, which has to receive and send each of its packets.
 test "a face gets the better of two ramps, wherever their pumps are" (seed: u64) with scenarios {
   var rng = random.new(seed)
-  var mine = model.Mine { channels: 8, sends: [0], buffers: [0], links: [], interference: [] }
+  var mine = model.Mine { channels: 8 }
   var feet = [0, 0], pumped = [0, 0]
   for _ in 0..rng.between(2, 8) {
     for ramp in 0..2 {
@@ -237,8 +238,8 @@ test "a face gets the better of two ramps, wherever their pumps are" (seed: u64)
 }
 
 test "every mine gets a plan that keeps the rules" (seed: u64) with scenarios {
-  plain = each(model.tidy_mine(seed), model.random_mine(seed), model.ramp_mine(seed))
-  mine = each(plain, plain.with_target(seed))
+  plain = each(draw.tidy_mine(seed), draw.random_mine(seed), draw.ramp_mine(seed))
+  mine = each(plain, draw.with_target(plain, seed))
   with_tool(() => {
     result = run_command("--cycles 30 --loss-free", input: mine.survey())
     expect result.exit_code == 0
@@ -248,7 +249,7 @@ test "every mine gets a plan that keeps the rules" (seed: u64) with scenarios {
 
 test "a long mine with no room to spare gets a plan that keeps the rules" (seed: u64)
     with scenarios {
-  mine = model.sparse_mine(seed)
+  mine = draw.sparse_mine(seed)
   with_tool(() => {
     audit.check_plan(mine, run_command("--cycles 100", input: mine.survey()).stdout, 100)
   })
@@ -258,7 +259,7 @@ test "a long mine with no room to spare gets a plan that keeps the rules" (seed:
 test "no table for a small mine beats the printed bound" with scenarios {
   with_tool(() => {
     for seed in 0..500 {
-      mine = exhaustive.small_mine(u64(seed))
+      mine = draw.small_mine(u64(seed))
       output = run_command("--cycles 30", input: mine.survey()).stdout
       audit.check_plan(mine, output, 30)
       shortest = exhaustive.shortest_cycle(mine, output)
@@ -271,8 +272,8 @@ test "no table for a small mine beats the printed bound" with scenarios {
 
 test "any cycle that's no shorter than the shortest can be asked for" (seed: u64, extra: u8)
     with scenarios {
-  plain = model.random_mine(seed)
-  mine = each(plain, plain.with_target(seed), plain.with_target(seed).with_workable_limit(seed))
+  plain = draw.random_mine(seed)
+  mine = draw.each_variant(plain, seed)
   with_tool(() => {
     slots = printed.cycle_length(run_command("", input: mine.survey()).stdout) + extra
     result = run_command("--cycles 30 --loss-free", input: "{mine.survey()}cycle {slots * 10}ms")
@@ -313,8 +314,8 @@ test "the simulation agrees with the model, on any links and at any load" (
   cycles: u8,
   load: Percent,
 ) with scenarios {
-  plain = model.random_mine(seed)
-  mine = each(plain, plain.with_target(seed), plain.with_target(seed).with_workable_limit(seed))
+  plain = draw.random_mine(seed)
+  mine = draw.each_variant(plain, seed)
   network = survey.parse(mine.survey())
   table = planner.make_plan(network, planner.choose_routes(network)).table
   turns = table.cells.map(cell => (Int(cell.slot), Int(cell.sender)))
@@ -539,8 +540,8 @@ test "a set cycle and the table's size count the tries that a limit leaves" with
 test "a limit is kept whenever the routes can meet the target within it, and is otherwise refused" (
   seed: u64,
 ) with scenarios {
-  unlimited = each(model.random_mine(seed), model.ramp_mine(seed)).with_target(seed)
-  mine = each(unlimited.with_limit(seed), unlimited.with_workable_limit(seed))
+  unlimited = draw.with_target(each(draw.random_mine(seed), draw.ramp_mine(seed)), seed)
+  mine = each(draw.with_limit(unlimited, seed), draw.with_workable_limit(unlimited, seed))
   (some(target), some(limit)) = (mine.target, mine.max_tries) else panic("it has both")
   with_tool(() => {
     parents = printed.parents(run_command("--cycles 1", input: unlimited.survey()).stdout)
@@ -562,7 +563,7 @@ test "a limit is kept whenever the routes can meet the target within it, and is 
 
 // Without a target, each link has one try, so that's any limit.
 test "a limit that no link would exceed changes nothing" (seed: u64) with scenarios {
-  mine = each(model.random_mine(seed), model.random_mine(seed).with_target(seed))
+  mine = each(draw.random_mine(seed), draw.with_target(draw.random_mine(seed), seed))
   limit = each(mine.most_tries(), 65_537, 4_294_967_295)
   with_tool(() => {
     result = run_command("--cycles 10", input: mine.survey())
@@ -575,9 +576,12 @@ test "a limit that no link would exceed changes nothing" (seed: u64) with scenar
 test "of the mines that get a limit, many are cut to it, many are refused, and many get more tries" {
   var cut = 0, refusals = 0, raised = 0
   for seed in 0..200 {
-    unlimited = model.random_mine(u64(seed)).with_target(u64(seed))
+    unlimited = draw.with_target(draw.random_mine(u64(seed)), u64(seed))
     before = planner.choose_routes(survey.parse(unlimited.survey())).routes
-    for mine in [unlimited.with_limit(u64(seed)), unlimited.with_workable_limit(u64(seed))] {
+    for mine in [
+      draw.with_limit(unlimited, u64(seed)),
+      draw.with_workable_limit(unlimited, u64(seed)),
+    ] {
       network = survey.parse(mine.survey())
       tree = planner.choose_routes(network) catch :limit_too_low(_, _) {
         refusals += 1

@@ -1,6 +1,7 @@
 import random
 import ./forecast
 import ./testing/tunnels { tunnel }
+import ./testing/draw
 import ./testing/model
 import ./planner { Refusal }
 import ./survey
@@ -62,7 +63,7 @@ test "a tunnel with up to three sensors meets the lower bound, wherever they are
 }
 
 test "long mines with few sensors are within 1% of the lower bound, all told" {
-  found = List.filled_by(300, seed => length_and_bound(model.sparse_mine(u64(seed)).survey()))
+  found = List.filled_by(300, seed => length_and_bound(draw.sparse_mine(u64(seed)).survey()))
   expect found.sum(((length, _)) => length) <= found.sum(((_, bound)) => bound) * 101 / 100
 }
 
@@ -78,7 +79,7 @@ test "a lone sensor's readings never wait, whatever cycle the survey sets" {
 }
 
 test "if the survey's cycle has a slot for every hop, no reading waits for the next" (seed: u64) {
-  var network = survey.parse(model.random_mine(seed).survey())
+  var network = survey.parse(draw.random_mine(seed).survey())
   tree = planner.choose_routes(network)
   hops = tree.parents_first.sum(id => tree.routes[id].load)
   network.cycle = u32(hops)
@@ -89,7 +90,7 @@ test "if the survey's cycle has a slot for every hop, no reading waits for the n
 test "random mines' cycles are within 5% of the lower bound, all told" {
   var lengths = 0, bounds = 0
   for seed in 0..200 {
-    (length, bound) = length_and_bound(model.tidy_mine(u64(seed)).survey())
+    (length, bound) = length_and_bound(draw.tidy_mine(u64(seed)).survey())
     lengths += length
     bounds += bound
   }
@@ -116,7 +117,7 @@ fn record_for(seed: Int) -> Int? {
 test "each of 1,500 random mines meets the lower bound, or else its record" {
   var worse = List<Text>()
   for seed in 0..1500 {
-    network = survey.parse(model.tidy_mine(u64(seed)).survey())
+    network = survey.parse(draw.tidy_mine(u64(seed)).survey())
     tree = planner.choose_routes(network)
     length = schedule(network, tree).length
     record = record_for(seed) else lower_bound.shortest_cycle(network, tree)
@@ -163,7 +164,7 @@ test "other hops come and go during a long hop's spares, unless they'd interfere
 
 test "with a target, random mines' cycles are within 3% of the lower bound, all told" {
   found = List.filled_by(500, seed => {
-    length_and_bound("{model.random_mine(u64(seed)).survey()}deliver 99%")
+    length_and_bound("{draw.random_mine(u64(seed)).survey()}deliver 99%")
   })
 
   expect found.sum(((length, _)) => length) <= found.sum(((_, bound)) => bound) * 103 / 100
@@ -174,7 +175,7 @@ test "with a target, random mines' cycles are within 3% of the lower bound, all 
 test "a lone sensor's cycle is no longer than if every link were its worst" (seed: u64) {
   (channels, hops_in_turn) = each((1, 3), (2, 2))
   var rng = random.new(seed)
-  var mine = model.Mine { channels, sends: [0], buffers: [0], links: [], interference: [] }
+  var mine = model.Mine { channels }
   for id in 0..40 { _ = mine.add_radio(Int(id == 39), [id]) }
   for edit link in mine.links { link.quality = rng.between(90, 98) }
   expect table_for("{mine.survey()}deliver 99%").length <= hops_in_turn * 4
@@ -182,7 +183,7 @@ test "a lone sensor's cycle is no longer than if every link were its worst" (see
 
 test "a lone sensor's readings wait only for their spares, if the cycle ends between hops" {
   cycle = each("", "cycle 90ms", "cycle 600ms", "cycle 30s")
-  var mine = model.Mine { channels: 2, sends: [0], buffers: [0], links: [], interference: [] }
+  var mine = model.Mine { channels: 2 }
   for id in 0..40 { _ = mine.add_radio(Int(id == 39), [id]) }
   for edit link in mine.links { link.quality = 95 }
   network = survey.parse("{mine.survey()}deliver 99%\n{cycle}")
@@ -192,7 +193,7 @@ test "a lone sensor's readings wait only for their spares, if the cycle ends bet
 
 test "a set cycle is accepted exactly when it's as long as the one found without it" {
   for seed in 0..500 {
-    mine = model.uneven_tunnel(u64(seed)).survey()
+    mine = draw.uneven_tunnel(u64(seed)).survey()
     (found, bound) = length_and_bound(mine)
     for slots in bound - 1..=found + 2 {
       asking = "{mine}cycle {slots * 10}ms"
@@ -208,7 +209,7 @@ test "a set cycle is accepted exactly when it's as long as the one found without
 // A table was found for each of these lengths, though not for some longer ones.
 test "a cycle that bisecting would miss is accepted" {
   (seed, slots) = each((89, 129), (182, 89), (290, 80), (436, 71), (533, 380), (735, 422))
-  mine = "{model.random_mine(u64(seed)).survey()}deliver 99%"
+  mine = "{draw.random_mine(u64(seed)).survey()}deliver 99%"
   expect table_for("{mine}\ncycle {slots * 10}ms").length == slots
 }
 

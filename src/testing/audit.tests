@@ -1,7 +1,11 @@
 // Judges what the program prints against the slow models, and calls none of its code.
-import ./model { Mine, batch, percentage }
+import ./model { Mine, percentage }
 import ./printed { TargetColumns, TrafficRow, Transmission }
 import ./traffic { Run, Totals }
+
+// This many packets are expected to take a whole number of transmissions on each link that `draw`
+// makes for a mine with no target.
+const batch = 72
 
 // Checks the output of a loss-free run with the given number of cycles, which has to be enough to
 // fill the tunnels. Then the printed peaks and delays aren't just limits, but are reached, if

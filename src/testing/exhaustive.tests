@@ -1,35 +1,7 @@
 // Finds the true shortest cycle of a small mine, by trying every table. Like the model, it calls
 // none of the program's code.
-import random
-import ./model { Link, Mine }
+import ./model { Mine }
 import ./printed
-
-// Makes up to six radios around the portal, of which any two may interfere.
-pub fn small_mine(seed: u64) -> Mine {
-  var rng = random.new(seed)
-  var mine = Mine {
-    channels: rng.between(1, 3),
-    sends: [0],
-    buffers: [0],
-    links: [],
-    interference: [],
-  }
-
-  size = rng.between(2, 7)
-  thin_rock = rng.float()
-  for id in 1..size {
-    sends = if id == size - 1 { rng.between(1, 2) } else { rng.below(2) }
-    mine.sends.push(sends)
-    mine.buffers.push(max(sends + rng.below(2), 1))
-    parent = if rng.chance(0.5) { id - 1 } else { rng.below(id) }
-    mine.links.push(Link { a: parent, b: id })
-    for other in 0..id {
-      if other != parent and rng.chance(thin_rock) { mine.interference.push((other, id)) }
-    }
-  }
-
-  mine.shuffled(edit rng)
-}
 
 // Returns the fewest slots that hold every hop on the printed routes. Buffers are left out, as they
 // can only make a cycle longer.
