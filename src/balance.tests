@@ -1,4 +1,5 @@
 import ./testing/draw
+import ./testing/mines { Mine }
 import ./testing/model
 import ./routing
 import ./survey
@@ -55,17 +56,17 @@ test "paths whose losses add up to the same go by the radio lines" {
   expect parents_of("face", "b:0 a:0 face:1", links) == "b"
 }
 
-fn parents_in(mine: model.Mine) -> List<Int> {
+fn parents_in(mine: Mine) -> List<Int> {
   routing.route(survey.parse(mine.survey())).routes.map(route => Int(route.uplink.to))
 }
 
 // No relay carries anything else, so all of its cheapest paths tie.
 test "a lone sensor's path loses as little as any that costs the same" (seed: u64) {
   mine = draw.uneven_mine(seed)
-  least = mine.least_losses()
+  least = model.least_losses(mine)
   for sensor in 1..mine.sends.size {
-    lone = model.Mine { ..mine, sends: List.filled_by(least.size, id => Int(id == sensor)) }
-    expect mine.path_loss(parents_in(lone), sensor) == least[sensor]
+    lone = Mine { ..mine, sends: List.filled_by(least.size, id => Int(id == sensor)) }
+    expect model.path_loss(mine, parents_in(lone), sensor) == least[sensor]
   }
 }
 
@@ -74,12 +75,12 @@ test "no radio is left on a path that ties with one that loses less" {
     mine = draw.uneven_mine(u64(seed))
     parents = parents_in(mine)
     for id in 1..parents.size {
-      expect (seed, id, mine.better_ties(parents, id)) == (seed, id, [])
+      expect (seed, id, model.better_ties(mine, parents, id)) == (seed, id, [])
     }
   }
 }
 
 test "where links differ in their losses, the routes are those of the slow model" (seed: u64) {
   mine = draw.uneven_mine(seed)
-  expect parents_in(mine) == mine.chosen_parents()
+  expect parents_in(mine) == model.chosen_parents(mine)
 }

@@ -6,6 +6,7 @@ import ./testing/audit
 import ./testing/draw
 import ./testing/exhaustive
 import ./limits
+import ./testing/mines { Mine, percentage }
 import ./testing/model
 import ./testing/printed
 import ./testing/traffic
@@ -216,7 +217,7 @@ test "however the pairs are ordered, reversed or joined, the report is the same"
 // ramp, which has to receive and send each of its packets.
 test "a face gets the better of two ramps, wherever their pumps are" (seed: u64) with scenarios {
   var rng = random.new(seed)
-  var mine = model.Mine { channels: 8 }
+  var mine = Mine { channels: 8 }
   var feet = [0, 0], pumped = [0, 0]
   for _ in 0..rng.between(2, 8) {
     for ramp in 0..2 {
@@ -545,13 +546,11 @@ test "a limit is kept whenever the routes can meet the target within it, and is 
   (some(target), some(limit)) = (mine.target, mine.max_tries) else panic("it has both")
   with_tool(() => {
     parents = printed.parents(run_command("--cycles 1", input: unlimited.survey()).stdout)
-    (lowest, worst) = mine.lowest_chance(parents, limit)
+    (lowest, worst) = model.lowest_chance(mine, parents, limit)
     result = run_command("--cycles 30 --loss-free", input: mine.survey())
     if lowest < target {
-      expect result == out_of_tries(
-        limit.with_noun("try", "tries"),
-        "{model.percentage(lowest)}, from r{worst}",
-      )
+      expect result
+        == out_of_tries(limit.with_noun("try", "tries"), "{percentage(lowest)}, from r{worst}")
     } else {
       expect result.exit_code == 0 and result.stderr == ""
       expect printed.tries(result.stdout).all(tries => tries <= limit)
@@ -564,7 +563,7 @@ test "a limit is kept whenever the routes can meet the target within it, and is 
 // Without a target, each link has one try, so that's any limit.
 test "a limit that no link would exceed changes nothing" (seed: u64) with scenarios {
   mine = each(draw.random_mine(seed), draw.with_target(draw.random_mine(seed), seed))
-  limit = each(mine.most_tries(), 65_537, 4_294_967_295)
+  limit = each(model.most_tries(mine), 65_537, 4_294_967_295)
   with_tool(() => {
     result = run_command("--cycles 10", input: mine.survey())
     expect result.exit_code == 0

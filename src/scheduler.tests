@@ -2,7 +2,7 @@ import random
 import ./forecast
 import ./testing/tunnels { tunnel }
 import ./testing/draw
-import ./testing/model
+import ./testing/mines { Mine }
 import ./planner { Refusal }
 import ./survey
 
@@ -175,7 +175,7 @@ test "with a target, random mines' cycles are within 3% of the lower bound, all 
 test "a lone sensor's cycle is no longer than if every link were its worst" (seed: u64) {
   (channels, hops_in_turn) = each((1, 3), (2, 2))
   var rng = random.new(seed)
-  var mine = model.Mine { channels }
+  var mine = Mine { channels }
   for id in 0..40 { _ = mine.add_radio(Int(id == 39), [id]) }
   for edit link in mine.links { link.quality = rng.between(90, 98) }
   expect table_for("{mine.survey()}deliver 99%").length <= hops_in_turn * 4
@@ -183,7 +183,7 @@ test "a lone sensor's cycle is no longer than if every link were its worst" (see
 
 test "a lone sensor's readings wait only for their spares, if the cycle ends between hops" {
   cycle = each("", "cycle 90ms", "cycle 600ms", "cycle 30s")
-  var mine = model.Mine { channels: 2 }
+  var mine = Mine { channels: 2 }
   for id in 0..40 { _ = mine.add_radio(Int(id == 39), [id]) }
   for edit link in mine.links { link.quality = 95 }
   network = survey.parse("{mine.survey()}deliver 99%\n{cycle}")

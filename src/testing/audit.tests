@@ -1,5 +1,6 @@
 // Judges what the program prints against the slow models, and calls none of its code.
-import ./model { Mine, percentage }
+import ./mines { Mine, percentage }
+import ./model
 import ./printed { TargetColumns, TrafficRow, Transmission }
 import ./traffic { Run, Totals }
 
@@ -18,7 +19,7 @@ pub fn check_plan(mine: Mine, output: Str, cycles: Int) {
   check_routes(mine, output, table)
 
   parents = printed.parents(output)
-  tries = mine.tries(parents)
+  tries = model.tries(mine, parents)
   check_spares(table, tries)
   firsts = table.filter(sent => not sent.is_spare)
   lasts = firsts.map(sent => Transmission { ..sent, slot: sent.slot + tries[sent.from] - 1 })
@@ -50,7 +51,7 @@ pub fn check_plan(mine: Mine, output: Str, cycles: Int) {
 // printed. `turns` gives that, as each first try's (slot, sender).
 pub fn check_traffic(mine: Mine, output: Str, run: Run, turns: [(Int, Int)]) {
   parents = printed.parents(output)
-  qualities = mine.uplink_qualities(parents)
+  qualities = model.uplink_qualities(mine, parents)
   firsts = printed.transmissions(output).filter(sent => not sent.is_spare)
   expect turns.sorted() == firsts.map(sent => (sent.slot, sent.from)).sorted()
 
@@ -90,14 +91,14 @@ fn check_conflicts(mine: Mine, table: [Transmission], length: Int) {
 // path, and the table has a transmission for each try of each hop of each packet.
 fn check_routes(mine: Mine, output: Str, table: [Transmission]) {
   parents = printed.parents(output)
-  expect parents == mine.chosen_parents()
-  cheapest = mine.cheapest_paths(batch)
+  expect parents == model.chosen_parents(mine)
+  cheapest = model.cheapest_paths(mine, batch)
   var lengths = List.filled(mine.sends.size, 0), carried = List.filled(mine.sends.size, 0)
   for id in 1..mine.sends.size {
     var at = id, cost = 0
     while at != 0 {
       quality = mine.quality(at, parents[at]) else panic("r{at} has no link to its parent")
-      cost += mine.cost(batch, quality)
+      cost += model.cost(mine, batch, quality)
       expect cost <= cheapest[id]
       lengths[id] += 1
       carried[at] += mine.sends[id]
@@ -106,7 +107,7 @@ fn check_routes(mine: Mine, output: Str, table: [Transmission]) {
   }
 
   planned = printed.plan_rows(output)
-  tries = mine.tries(parents)
+  tries = model.tries(mine, parents)
   needed = List.filled_by(tries.size, id => carried[id] * tries[id])
   expect planned.size == mine.sends.size - 1
   for id in 1..mine.sends.size {
@@ -141,7 +142,7 @@ fn check_chances(mine: Mine, output: Str, parents: [Int], tries: [Int]) {
     return
   }
 
-  chances = mine.chances(parents, tries)
+  chances = model.chances(mine, parents, tries)
   for row in planned {
     expect row.for_target == TargetColumns {
       tries: if row.carries == 0 { none } else { tries[row.radio] },
@@ -160,7 +161,7 @@ fn check_chances(mine: Mine, output: Str, parents: [Int], tries: [Int]) {
 fn check_warning(mine: Mine, output: Str, parents: [Int]) {
   summary = output.cut_text("\n\n").0.lines()
   senders = Set.of(printed.transmissions(output).map(sent => sent.from))
-  count = senders.count(id => mine.link_loss(id, parents[id]) > 0)
+  count = senders.count(id => model.link_loss(mine, id, parents[id]) > 0)
   expect summary.size == if mine.target is none and count == 0 { 2 } else { 3 }
   if mine.target is not none or count == 0 { return }
   links = if count == 1 { "1 lossy link has" } else { "{count} lossy links have" }

@@ -1,6 +1,7 @@
 // Draws random mines. Each seed has to keep its mine, so don't reorder the calls of `rng`.
 import random
-import ./model { Link, Mine }
+import ./mines { Link, Mine }
+import ./model
 
 // Makes branching tunnels, with some crosscuts and some thin rock. No link loses anything, and the
 // radios are listed outward from the portal.
@@ -145,7 +146,7 @@ pub fn with_target(mine: Mine, seed: u64) -> Mine {
 // Gives the mine a limit on tries, which is often just below the most that a link would get.
 pub fn with_limit(mine: Mine, seed: u64) -> Mine {
   var rng = random.new(seed ^ 2)
-  most = mine.most_tries()
+  most = model.most_tries(mine)
   Mine { ..mine, max_tries: if rng.chance(0.5) { max(most - 1, 1) } else { rng.between(1, most) } }
 }
 
@@ -153,9 +154,9 @@ pub fn with_limit(mine: Mine, seed: u64) -> Mine {
 pub fn with_workable_limit(mine: Mine, seed: u64) -> Mine {
   (some(target), some(drawn)) =
     (mine.target, with_limit(mine, seed).max_tries) else panic("it has both")
-  parents = mine.chosen_parents()
+  parents = model.chosen_parents(mine)
   var limit = drawn
-  while mine.lowest_chance(parents, limit).0 < target { limit += 1 }
+  while model.lowest_chance(mine, parents, limit).0 < target { limit += 1 }
   Mine { ..mine, max_tries: limit }
 }
 

@@ -1,6 +1,6 @@
 // Finds the true shortest cycle of a small mine, by trying every table. Like the model, it calls
 // none of the program's code.
-import ./model { Mine }
+import ./mines { Mine }
 import ./printed
 
 // Returns the fewest slots that hold every hop on the printed routes. Buffers are left out, as they

@@ -1,6 +1,7 @@
 // A slow, plain model of how packets move through a table. It calls none of the program's code.
 import random
-import ./model { Mine }
+import ./mines { Mine }
+import ./model
 import ./printed { Transmission }
 
 // Returns each radio's fullest queue and longest delay, if queues have no limit.
@@ -58,7 +59,7 @@ pub fn replay(
 ) -> List<Totals> {
   var queues = List.filled(mine.sends.size, List<(Int, Int)>())
   var found = List.filled(mine.sends.size, Totals {})
-  tries = mine.tries(parents)
+  tries = model.tries(mine, parents)
   var rng = random.new(run.seed), cycle = 0
   while cycle < run.cycles or queues.any(queue => not queue.is_empty()) {
     for id, sends in mine.sends {
