@@ -1,5 +1,4 @@
 // These tests run the real main on a simulated machine.
-import random
 import time { NanoDuration }
 import server/scenarios { CommandResult, run_command, write_file }
 import ./testing/audit
@@ -10,10 +9,9 @@ import ./testing/mines { Mine, percentage }
 import ./testing/model
 import ./testing/printed
 import ./testing/traffic
-import ./ramps
 import ./targets
 
-const fork = """
+pub const fork = """
   portal gate
   channels 2
   radio ramp sends 0
@@ -48,12 +46,34 @@ const fork_report = """
 
   """
 
-fn with_tool(scene: fn()) {
+pub fn with_tool(scene: fn()) {
   scenarios.run(main, autostart: false, files: [("fork", fork)], scene)
 }
 
-fn failure(exit_code: u8, message: Str) -> CommandResult {
+// Runs the command on a survey, and expects this whole report.
+pub fn expect_report(options: Str, mine: Str, expected: Str) {
+  with_tool(() => {
+    expect run_command(options, input: mine) == CommandResult { stdout: expected }
+  })
+}
+
+pub fn failure(exit_code: u8, message: Str) -> CommandResult {
   CommandResult { exit_code, stderr: "slotplan: {message}\n" }
+}
+
+pub fn out_of_tries(limit: Str, delivery: Str) -> CommandResult {
+  failure(
+    1,
+    "can't meet the delivery target within {limit} on these routes: min delivery would be {delivery}",
+  )
+}
+
+pub fn too_large(cells: Str) -> CommandResult {
+  failure(1, "a cycle needs {cells} transmissions, but a table can only hold 10,000,000")
+}
+
+pub fn cycle_too_short(asked: Str, found: Str) -> CommandResult {
+  failure(1, "found no table for a cycle of {asked}: the shortest that was found has {found}")
 }
 
 test "reads a file or standard input" with scenarios {
@@ -111,10 +131,8 @@ test "times are printed for the survey's slots" with scenarios {
     lines = run_command("", input: "{fork}\nslot {slot}").stdout.lines().map(line => copy line)
     expect lines[0] == "Cycle: 4 slots ({four}), the shortest that these routes allow"
     expect lines[1] == "Max delay: 4 slots ({four}), from east"
-    expect run_command("", input: "{fork}\nslot {slot}\ncycle {three}") == failure(
-      1,
-      "found no table for a cycle of 3 slots ({three}): the shortest that was found has 4 slots ({four})",
-    )
+    expect run_command("", input: "{fork}\nslot {slot}\ncycle {three}")
+      == cycle_too_short("3 slots ({three})", "4 slots ({four})")
   })
 }
 
@@ -151,90 +169,6 @@ test "a time is printed in full, however long it is" with scenarios {
   with_tool(() => {
     output = run_command("--cycles 1", input: "{sends}\nslot 1000000h").stdout
     expect output.lines()[1] == "Max delay: 1,000 slots (3600000000000s), from a"
-  })
-}
-
-const both_ramps = "link p east1 east2 face\nlink p west1 west2 face\nlink east1 pump"
-
-test "a face takes the ramp that the pump doesn't, whichever is written first" with scenarios {
-  links = each(both_ramps, "link pump east1\nlink face west2 west1 p\nlink face east2 east1 p")
-  with_tool(() => {
-    expect run_command("", input: "{ramps.pump_and_face}\n{links}")
-      == CommandResult { stdout: ramps.pump_and_face_report }
-  })
-}
-
-test "a cycle that needs both ramps can be asked for" with scenarios {
-  with_tool(() => {
-    expect run_command("", input: "{ramps.pump_and_face}\n{both_ramps}\ncycle 100ms")
-      == CommandResult { stdout: ramps.set_cycle_report }
-  })
-}
-
-test "a face weighs each ramp all the way to the portal" with scenarios {
-  (mine, expected) =
-    each((ramps.busy_top, ramps.busy_top_report), (ramps.two_faces, ramps.two_faces_report))
-  with_tool(() => {
-    expect run_command("", input: mine) == CommandResult { stdout: expected }
-  })
-}
-
-test "of two ramps that tie, a face takes the one whose links lose less" with scenarios {
-  (mine, expected) = each(
-    (ramps.better_links, ramps.better_links_report),
-    (ramps.better_in_all, ramps.better_in_all_report),
-  )
-
-  with_tool(() => {
-    expect run_command("--loss-free", input: mine) == CommandResult { stdout: expected }
-  })
-}
-
-test "a path that needs more transmissions isn't taken to shorten the cycle" with scenarios {
-  links = "link p east1 east2 face\nlink p west1 west2\nlink west2 face 99%\nlink east1 pump"
-  with_tool(() => {
-    expect run_command("", input: "{ramps.pump_and_face}\n{links}")
-      == CommandResult { stdout: ramps.lossy_west_report }
-  })
-}
-
-test "however the pairs are ordered, reversed or joined, the report is the same" (
-  seed: u64,
-  rewrite: u64,
-) with scenarios {
-  plain = each(draw.ramp_mine(seed), draw.random_mine(seed))
-  mine = draw.each_variant(plain, seed)
-  var rng = random.new(rewrite)
-  rewritten = mine.rewritten_survey(edit rng)
-  with_tool(() => {
-    result = run_command("--cycles 10", input: mine.survey())
-    expect result.exit_code == 0
-    expect run_command("--cycles 10", input: rewritten) == result
-  })
-}
-
-// With channels to spare, the shortest cycle that the routes allow is set by the top of the busier
-// ramp, which has to receive and send each of its packets.
-test "a face gets the better of two ramps, wherever their pumps are" (seed: u64) with scenarios {
-  var rng = random.new(seed)
-  var mine = Mine { channels: 8 }
-  var feet = [0, 0], pumped = [0, 0]
-  for _ in 0..rng.between(2, 8) {
-    for ramp in 0..2 {
-      feet[ramp] = mine.add_radio(0, [feet[ramp]])
-      if rng.chance(0.7) { continue }
-      sends = rng.between(1, 4)
-      _ = mine.add_radio(sends, [feet[ramp]])
-      pumped[ramp] += sends
-    }
-  }
-
-  face = rng.between(1, 4)
-  _ = mine.add_radio(face, feet)
-  busiest = min(max(pumped[0] + face, pumped[1]), max(pumped[0], pumped[1] + face))
-  text = mine.shuffled(edit rng).rewritten_survey(edit rng)
-  with_tool(() => {
-    expect printed.bound(run_command("--cycles 1", input: text).stdout) == 2 * busiest
   })
 }
 
@@ -366,10 +300,6 @@ test "bad input exits with 2" with scenarios {
   })
 }
 
-fn too_large(cells: Str) -> CommandResult {
-  failure(1, "a cycle needs {cells} transmissions, but a table can only hold 10,000,000")
-}
-
 // The second is one cell too many, and the third is more than 32 bits can count.
 test "a network is refused if its table would have more than 10,000,000 cells" with scenarios {
   (radios, cells) = each(
@@ -389,10 +319,8 @@ test "a network that can't be planned exits with 1" with scenarios {
       == failure(1, "no links lead from lost to the portal")
     expect run_command("", input: "{fork}\nradio pump sends 5\nlink pump east")
       == failure(1, "pump makes 5 packets in a cycle, but can only hold 4")
-    expect run_command("", input: "{fork}\ncycle 30ms") == failure(
-      1,
-      "found no table for a cycle of 3 slots (30ms): the shortest that was found has 4 slots (40ms)",
-    )
+    expect run_command("", input: "{fork}\ncycle 30ms")
+      == cycle_too_short("3 slots (30ms)", "4 slots (40ms)")
     expect run_command("", input: "portal gate") == failure(1, "no radio sends anything")
   })
 }
@@ -438,10 +366,8 @@ test "spares count toward a set cycle and the table's size" with scenarios {
   tunnel = "portal p\ndeliver 99%\nradio ramp sends 0\nradio face sends 1\nlink p ramp face 90%"
   with_tool(() => {
     expect run_command("", input: crowded) == too_large("10,000,002")
-    expect run_command("", input: "{tunnel}\ncycle 50ms") == failure(
-      1,
-      "found no table for a cycle of 5 slots (50ms): the shortest that was found has 6 slots (60ms)",
-    )
+    expect run_command("", input: "{tunnel}\ncycle 50ms")
+      == cycle_too_short("5 slots (50ms)", "6 slots (60ms)")
   })
 }
 
@@ -493,13 +419,6 @@ test "a route that the cut leaves below the target gets the limit on each lossy 
   })
 }
 
-fn out_of_tries(limit: Str, delivery: Str) -> CommandResult {
-  failure(
-    1,
-    "can't meet the delivery target within {limit} on these routes: min delivery would be {delivery}",
-  )
-}
-
 test "a limit that's too low for the target is refused, with the lowest chance" with scenarios {
   (mine, limit, delivery) = each(
     (limits.weak_link, "3 tries", "98.437%, from b"),
@@ -527,10 +446,7 @@ test "only a radio that can't be reached is refused ahead of the limit" with sce
 
 test "a set cycle and the table's size count the tries that a limit leaves" with scenarios {
   crowded = "portal p\ndeliver 98%\ntries 2\nradio a sends 0\nradio b sends 2500001 buffer 2500001\nlink p a 95%\nlink a b 88%"
-  too_short = failure(
-    1,
-    "found no table for a cycle of 3 slots (30ms): the shortest that was found has 4 slots (40ms)",
-  )
+  too_short = cycle_too_short("3 slots (30ms)", "4 slots (40ms)")
   with_tool(() => {
     expect run_command("", input: crowded) == too_large("10,000,004")
     expect run_command("", input: "{limits.one_link_cut}\ncycle 40ms").exit_code == 0
@@ -626,53 +542,6 @@ test "a file from Windows, with accents, a comment and a set cycle, gets its rep
   })
 }
 
-test "a path that has run out of relays is the lighter, even on a 50% link" with scenarios {
-  mine = "portal p\nradio a sends 0\nradio b sends 1\nlink p a b\nlink p b 50%\n"
-  expected = """
-    Cycle: 1 slot (10ms), the shortest that these routes allow
-    Max delay: 1 slot (10ms), from b
-    Warning: delays and peaks assume no losses, but 1 lossy link has no spares (add a deliver line)
-
-    slot  channel  sender>receiver
-       0        0  b>p
-
-    radio  parent  hops  sends  carries  peak  buffer  max delay
-    a      p          1      0        0     0       4          -
-    b      p          1      1        1     1       4          1
-
-    Simulated 100 cycles at 0% load, on lossy links
-    Packets: 0 made, 0 delivered, 0 dropped
-
-    radio  made  delivered  max delay  peak  dropped here  retries
-    a         0          0          -     0             0        0
-    b         0          0          -     0             0        0
-
-    """
-  with_tool(() => {
-    expect run_command("--load 0", input: mine) == CommandResult { stdout: expected }
-  })
-}
-
-// By way of a, c would have 99.101%.
-test "a tie goes by the sum of the losses, even where the other path would deliver more"
-    with scenarios {
-  mine = """
-    portal p
-    deliver 99%
-    tries 3
-    radio a sends 0
-    radio b sends 0
-    radio c sends 1
-    link p a 83%
-    link a c 84%
-    link p b 79%
-    link b c 89%
-    """
-  with_tool(() => {
-    expect run_command("", input: mine) == out_of_tries("3 tries", "98.942%, from c")
-  })
-}
-
 test "of several reasons to refuse a network, the first is given" with scenarios {
   (mine, message) = each(
     (
@@ -699,10 +568,7 @@ test "a cycle that interference rules out is refused" with scenarios {
   radios = "radio a sends 0\nradio b sends 1\nradio c sends 1"
   with_tool(() => {
     expect run_command("", input: "portal p\ncycle 20ms\n{radios}\nlink b a p c\ninterfere a c\n")
-      == failure(
-        1,
-        "found no table for a cycle of 2 slots (20ms): the shortest that was found has 3 slots (30ms)",
-      )
+      == cycle_too_short("2 slots (20ms)", "3 slots (30ms)")
   })
 }
 
