@@ -4,12 +4,12 @@ import server/scenarios { CommandResult, run_command, write_file }
 import ./testing/audit
 import ./testing/draw
 import ./testing/exhaustive
+import ./command/targets
 import ./limits
 import ./testing/mines { Mine, percentage }
 import ./testing/model
 import ./testing/printed
 import ./testing/traffic
-import ./targets
 
 pub const fork = """
   portal gate
@@ -322,61 +322,6 @@ test "a network that can't be planned exits with 1" with scenarios {
     expect run_command("", input: "{fork}\ncycle 30ms")
       == cycle_too_short("3 slots (30ms)", "4 slots (40ms)")
     expect run_command("", input: "portal gate") == failure(1, "no radio sends anything")
-  })
-}
-
-test "a target adds spares to the table, and tries and chances to the report" with scenarios {
-  (options, mine, expected) = each(
-    ("--loss-free", targets.one_link, targets.one_link_report),
-    ("--loss-free", targets.two_links, targets.two_links_report),
-    ("--loss-free", targets.mixed_links, targets.mixed_links_report),
-    ("", targets.perfect_detour, targets.perfect_detour_report),
-    ("--loss-free", targets.lossy_shortcut, targets.lossy_shortcut_report),
-  )
-
-  with_tool(() => {
-    expect run_command(options, input: mine) == CommandResult { stdout: expected }
-  })
-}
-
-test "without a target, the delay comes with a warning about the lossy links in use"
-    with scenarios {
-  idle = "portal p\nradio a sends 1\nlink p a 90%\ncycle 2s"
-  with_tool(() => {
-    expect run_command("--loss-free", input: targets.no_target)
-      == CommandResult { stdout: targets.no_target_report }
-    expect run_command("", input: idle).stdout.lines()[1..4] == [
-      "Max delay: 1 slot (10ms), from a",
-      "Warning: delays and peaks assume no losses, but 1 lossy link has no spares (add a deliver line)",
-      "",
-    ]
-  })
-}
-
-// Before they're rounded, a has 99.999375% and b has 99.999%.
-test "of the radios whose printed chance is lowest, the first is named" with scenarios {
-  mine = "portal p\ndeliver 99.999%\nradio a sends 1\nradio b sends 1\nlink p a 95%\nlink p b 90%"
-  with_tool(() => {
-    expect run_command("", input: mine).stdout.lines()[2] == "Min delivery: 99.999%, from a"
-  })
-}
-
-test "spares count toward a set cycle and the table's size" with scenarios {
-  crowded = "portal p\ndeliver 99%\nradio a sends 5000001 buffer 5000001\nlink p a 90%"
-  tunnel = "portal p\ndeliver 99%\nradio ramp sends 0\nradio face sends 1\nlink p ramp face 90%"
-  with_tool(() => {
-    expect run_command("", input: crowded) == too_large("10,000,002")
-    expect run_command("", input: "{tunnel}\ncycle 50ms")
-      == cycle_too_short("5 slots (50ms)", "6 slots (60ms)")
-  })
-}
-
-test "a target of 100% is bad input" with scenarios {
-  with_tool(() => {
-    expect run_command("", input: "portal p\ndeliver 100%\nradio a sends 1\nlink p a") == failure(
-      2,
-      "line 2: deliver has to be above 0% and below 100%, with up to three decimals, such as 99.9%",
-    )
   })
 }
 
