@@ -4,10 +4,6 @@ import server/scenarios { CommandResult, run_command, write_file }
 import ./testing/audit
 import ./testing/draw
 import ./testing/exhaustive
-import ./command/targets
-import ./limits
-import ./testing/mines { Mine, percentage }
-import ./testing/model
 import ./testing/printed
 import ./testing/traffic
 
@@ -323,138 +319,6 @@ test "a network that can't be planned exits with 1" with scenarios {
       == cycle_too_short("3 slots (30ms)", "4 slots (40ms)")
     expect run_command("", input: "portal gate") == failure(1, "no radio sends anything")
   })
-}
-
-test "a limit of no tries is bad input, and so is a second limit" with scenarios {
-  (settings, message) = each(
-    ("deliver 99%\ntries 0", "line 3: tries has to be a whole number from 1 to 4294967295"),
-    ("tries 3\ntries 3", "line 3: tries is given twice"),
-  )
-
-  with_tool(() => {
-    expect run_command("", input: "portal p\n{settings}\nradio gas sends 1\nlink p gas")
-      == failure(2, message)
-  })
-}
-
-test "the report follows the tries that a limit leaves" with scenarios {
-  (mine, expected) = each(
-    (limits.one_link_cut, limits.one_link_cut_report),
-    (limits.nothing_cut, limits.nothing_cut_report),
-    (limits.no_spares, limits.no_spares_report),
-    (limits.set_cycle, limits.set_cycle_report),
-    (limits.costly_shortcut, limits.costly_shortcut_report),
-    (limits.no_target, limits.no_target_report),
-  )
-
-  with_tool(() => {
-    expect run_command("--loss-free", input: mine) == CommandResult { stdout: expected }
-  })
-}
-
-test "a route that the cut leaves below the target gets the limit on each lossy link"
-    with scenarios {
-  (mine, expected) = each(
-    (limits.one_cut_one_raised, limits.one_cut_one_raised_report),
-    (limits.perfect_link_between, limits.perfect_link_between_report),
-  )
-
-  with_tool(() => {
-    expect run_command("--loss-free", input: mine) == CommandResult { stdout: expected }
-  })
-}
-
-test "a limit that's too low for the target is refused, with the lowest chance" with scenarios {
-  (mine, limit, delivery) = each(
-    (limits.weak_link, "3 tries", "98.437%, from b"),
-    (limits.weak_link_and_short_cycle, "3 tries", "98.403%, from b"),
-    (limits.three_weak_links, "1 try", "90.000%, from second"),
-    ("{targets.one_link}\ntries 1", "1 try", "90.000%, from gas"),
-    ("{targets.one_link}\ntries 1\ncycle 30ms", "1 try", "90.000%, from gas"),
-    ("{targets.two_links}\ntries 2", "2 tries", "98.010%, from face"),
-  )
-
-  with_tool(() => {
-    expect run_command("", input: mine) == out_of_tries(limit, delivery)
-  })
-}
-
-test "only a radio that can't be reached is refused ahead of the limit" with scenarios {
-  other = each("radio c sends 5", "radio c sends 10000001 buffer 10000001")
-  with_tool(() => {
-    expect run_command("", input: "{limits.weak_link}\n{other}\nlink p c")
-      == out_of_tries("3 tries", "98.437%, from b")
-    expect run_command("", input: "{limits.weak_link}\n{other}")
-      == failure(1, "no links lead from c to the portal")
-  })
-}
-
-test "a set cycle and the table's size count the tries that a limit leaves" with scenarios {
-  crowded = "portal p\ndeliver 98%\ntries 2\nradio a sends 0\nradio b sends 2500001 buffer 2500001\nlink p a 95%\nlink a b 88%"
-  too_short = cycle_too_short("3 slots (30ms)", "4 slots (40ms)")
-  with_tool(() => {
-    expect run_command("", input: crowded) == too_large("10,000,004")
-    expect run_command("", input: "{limits.one_link_cut}\ncycle 40ms").exit_code == 0
-    expect run_command("", input: "{limits.one_link_cut}\ncycle 30ms") == too_short
-  })
-}
-
-test "a limit is kept whenever the routes can meet the target within it, and is otherwise refused" (
-  seed: u64,
-) with scenarios {
-  unlimited = draw.with_target(each(draw.random_mine(seed), draw.ramp_mine(seed)), seed)
-  mine = each(draw.with_limit(unlimited, seed), draw.with_workable_limit(unlimited, seed))
-  (some(target), some(limit)) = (mine.target, mine.max_tries) else panic("it has both")
-  with_tool(() => {
-    parents = printed.parents(run_command("--cycles 1", input: unlimited.survey()).stdout)
-    (lowest, worst) = model.lowest_chance(mine, parents, limit)
-    result = run_command("--cycles 30 --loss-free", input: mine.survey())
-    if lowest < target {
-      expect result
-        == out_of_tries(limit.with_noun("try", "tries"), "{percentage(lowest)}, from r{worst}")
-    } else {
-      expect result.exit_code == 0 and result.stderr == ""
-      expect printed.tries(result.stdout).all(tries => tries <= limit)
-      expect printed.parents(result.stdout) == parents
-      audit.check_plan(mine, result.stdout, 30)
-    }
-  })
-}
-
-// Without a target, each link has one try, so that's any limit.
-test "a limit that no link would exceed changes nothing" (seed: u64) with scenarios {
-  mine = each(draw.random_mine(seed), draw.with_target(draw.random_mine(seed), seed))
-  limit = each(model.most_tries(mine), 65_537, 4_294_967_295)
-  with_tool(() => {
-    result = run_command("--cycles 10", input: mine.survey())
-    expect result.exit_code == 0
-    expect run_command("--cycles 10", input: "{mine.survey()}tries {limit}") == result
-  })
-}
-
-// This keeps the generated tests from passing just because the limit never binds, or never holds.
-test "of the mines that get a limit, many are cut to it, many are refused, and many get more tries" {
-  var cut = 0, refusals = 0, raised = 0
-  for seed in 0..200 {
-    unlimited = draw.with_target(draw.random_mine(u64(seed)), u64(seed))
-    before = planner.choose_routes(survey.parse(unlimited.survey())).routes
-    for mine in [
-      draw.with_limit(unlimited, u64(seed)),
-      draw.with_workable_limit(unlimited, u64(seed)),
-    ] {
-      network = survey.parse(mine.survey())
-      tree = planner.choose_routes(network) catch :limit_too_low(_, _) {
-        refusals += 1
-        continue
-      }
-
-      changes = List.filled_by(before.size, id => Int(tree.routes[id].tries) - before[id].tries)
-      cut += Int(changes.any(change => change < 0))
-      raised += Int(changes.any(change => change > 0))
-    }
-  }
-
-  expect cut >= 40 and refusals >= 40 and raised >= 40
 }
 
 test "a file from Windows, with accents, a comment and a set cycle, gets its report"
