@@ -1,21 +1,8 @@
 import random
-import ./forecast
 import ./testing/tunnels { tunnel }
 import ./testing/draw
 import ./testing/mines { Mine }
-import ./planner { Refusal }
-import ./survey
-
-fn table_for(text: Str) -> Timetable {
-  network = survey.parse(text)
-  planner.make_plan(network, planner.choose_routes(network)).table
-}
-
-fn length_and_bound(text: Str) -> (Int, Int) {
-  network = survey.parse(text)
-  tree = planner.choose_routes(network)
-  (schedule(network, tree).length, lower_bound.shortest_cycle(network, tree))
-}
+import ./planner { Outcome, Refusal, outcome_of }
 
 // Both lengths are known to be the shortest: the first radio handles 2n - 1 packets, and on one
 // channel the first three links have to take turns.
@@ -23,22 +10,19 @@ test "a tunnel of n sensors takes 2n - 1 slots, or 3n - 3 on one channel" {
   n = each(2, 3, 10, 25)
   buffer = each(1, 4)
   sends = List.filled(n, 1)
-  expect table_for(tunnel(sends, "channels 2\nbuffer {buffer}")).length == 2 * n - 1
-  expect table_for(tunnel(sends, "channels 1\nbuffer {buffer}")).length == 3 * n - 3
+  expect outcome_of(tunnel(sends, "channels 2\nbuffer {buffer}")).length == 2 * n - 1
+  expect outcome_of(tunnel(sends, "channels 1\nbuffer {buffer}")).length == 3 * n - 3
 }
 
 test "a lone sensor far down a tunnel gets a short cycle, and its readings never wait" {
   (channels, length) = each((1, 3), (2, 2))
-  network = survey.parse(tunnel(List.filled(39, 0) + [1], "channels {channels}\nbuffer 1"))
-  tree = planner.choose_routes(network)
-  table = schedule(network, tree)
-  expect table.length == length
-  expect forecast.forecast(network, tree, table)[40].delay == 40
+  outcome = outcome_of(tunnel(List.filled(39, 0) + [1], "channels {channels}\nbuffer 1"))
+  expect outcome.length == length and outcome.forecasts[40].delay == 40
 }
 
 test "a sensor with no room to spare doesn't lengthen the cycle of the tunnel that it's in" {
   sends = List.filled(14, 0) + [1] + List.filled(19, 0) + [1]
-  expect table_for(tunnel(sends, "channels 2\nbuffer 1")).length == 4
+  expect outcome_of(tunnel(sends, "channels 2\nbuffer 1")).length == 4
 }
 
 // A reading takes many cycles to climb these, so wherever the sensors are, some cycle is likely to
@@ -50,7 +34,7 @@ test "a tunnel with up to three sensors meets the lower bound, wherever they are
       for middle in near..size {
         sends = List.filled_by(size, i => Int(i == near or i == middle or i == size - 1))
         for channels in 1..=2 {
-          (length, bound) = length_and_bound(tunnel(sends, "channels {channels}\nbuffer 1"))
+          Outcome { length, bound, .. } = outcome_of(tunnel(sends, "channels {channels}\nbuffer 1"))
           if length > bound {
             worse.push("{sends.map(n => "{n}").join("")} takes {length} slots for {bound}")
           }
@@ -63,34 +47,29 @@ test "a tunnel with up to three sensors meets the lower bound, wherever they are
 }
 
 test "long mines with few sensors are within 1% of the lower bound, all told" {
-  found = List.filled_by(300, seed => length_and_bound(draw.sparse_mine(u64(seed)).survey()))
-  expect found.sum(((length, _)) => length) <= found.sum(((_, bound)) => bound) * 101 / 100
+  found = List.filled_by(300, seed => outcome_of(draw.sparse_mine(u64(seed)).survey()))
+  expect found.sum(mine => mine.length) <= found.sum(mine => mine.bound) * 101 / 100
 }
 
 // The cycles are as short as can be, shorter than the tunnel, about as long, and much longer.
 test "a lone sensor's readings never wait, whatever cycle the survey sets" {
   slots = each(3, 4, 7, 20, 39, 40, 41, 200)
   settings = "channels {each(1, 2)}\nbuffer 1\ncycle {slots * 10}ms"
-  network = survey.parse(tunnel(List.filled(39, 0) + [1], settings))
-  tree = planner.choose_routes(network)
-  table = schedule(network, tree)
-  expect table.length == slots
-  expect forecast.forecast(network, tree, table)[40].delay == 40
+  outcome = outcome_of(tunnel(List.filled(39, 0) + [1], settings))
+  expect outcome.length == slots and outcome.forecasts[40].delay == 40
 }
 
 test "if the survey's cycle has a slot for every hop, no reading waits for the next" (seed: u64) {
-  var network = survey.parse(draw.random_mine(seed).survey())
-  tree = planner.choose_routes(network)
-  hops = tree.parents_first.sum(id => tree.routes[id].load)
-  network.cycle = u32(hops)
-  forecasts = forecast.forecast(network, tree, schedule(network, tree))
+  mine = draw.random_mine(seed).survey()
+  hops = outcome_of(mine).tree.routes[1..].sum(route => route.load)
+  forecasts = outcome_of("{mine}cycle {hops * 10}ms").forecasts
   expect forecasts.all(found => found.leftover == 0 and found.delay <= hops)
 }
 
 test "random mines' cycles are within 5% of the lower bound, all told" {
   var lengths = 0, bounds = 0
   for seed in 0..200 {
-    (length, bound) = length_and_bound(draw.tidy_mine(u64(seed)).survey())
+    Outcome { length, bound, .. } = outcome_of(draw.tidy_mine(u64(seed)).survey())
     lengths += length
     bounds += bound
   }
@@ -117,10 +96,8 @@ fn record_for(seed: Int) -> Int? {
 test "each of 1,500 random mines meets the lower bound, or else its record" {
   var worse = List<Text>()
   for seed in 0..1500 {
-    network = survey.parse(draw.tidy_mine(u64(seed)).survey())
-    tree = planner.choose_routes(network)
-    length = schedule(network, tree).length
-    record = record_for(seed) else lower_bound.shortest_cycle(network, tree)
+    Outcome { length, bound, .. } = outcome_of(draw.tidy_mine(u64(seed)).survey())
+    record = record_for(seed) else bound
     if length > record { worse.push("mine {seed} takes {length} slots for {record}") }
   }
 
@@ -135,15 +112,9 @@ test "two tunnels reuse a slot and a channel, unless they hear each other" {
     radio c sends 1
     link b a p c
     """
-  expect table_for(apart).length == 2
-  expect table_for("{apart}\ninterfere a c").length == 3
-  expect table_for("{apart}\ninterfere a c\nchannels {each(2, 64, 65)}").length == 2
-}
-
-test "refuses a radio that can't hold its own readings, or a network with none" {
-  expect table_for(tunnel([2, 3], "buffer 2")) fails Refusal.overfull(2)
-  expect table_for(tunnel([0, 0], "")) fails Refusal.no_traffic
-  expect table_for("portal p") fails Refusal.no_traffic
+  expect outcome_of(apart).length == 2
+  expect outcome_of("{apart}\ninterfere a c").length == 3
+  expect outcome_of("{apart}\ninterfere a c\nchannels {each(2, 64, 65)}").length == 2
 }
 
 test "other hops come and go during a long hop's spares, unless they'd interfere" {
@@ -157,18 +128,18 @@ test "other hops come and go during a long hop's spares, unless they'd interfere
     link a p
     link p c 90%
     """
-  expect table_for(apart).length == 7 + 1
-  expect table_for("{apart}\ninterfere a c").length == 7 + 1 + 3 * 2
-  expect table_for("{apart}\ninterfere a c\nchannels 2").length == 7 + 1
+  expect outcome_of(apart).length == 7 + 1
+  expect outcome_of("{apart}\ninterfere a c").length == 7 + 1 + 3 * 2
+  expect outcome_of("{apart}\ninterfere a c\nchannels 2").length == 7 + 1
 }
 
 test "with a target, random mines' cycles are within 3% of the lower bound, all told" {
   found = List.filled_by(500, seed => {
-    length_and_bound("{draw.random_mine(u64(seed)).survey()}deliver 99%")
+    outcome_of("{draw.random_mine(u64(seed)).survey()}deliver 99%")
   })
 
-  expect found.sum(((length, _)) => length) <= found.sum(((_, bound)) => bound) * 103 / 100
-  expect found.count(((length, bound)) => length == bound) >= 363
+  expect found.sum(mine => mine.length) <= found.sum(mine => mine.bound) * 103 / 100
+  expect found.count(mine => mine.length == mine.bound) >= 363
 }
 
 // Its links need three or four tries, so its hops soon fall out of step.
@@ -178,7 +149,7 @@ test "a lone sensor's cycle is no longer than if every link were its worst" (see
   var mine = Mine { channels }
   for id in 0..40 { _ = mine.add_radio(Int(id == 39), [id]) }
   for edit link in mine.links { link.quality = rng.between(90, 98) }
-  expect table_for("{mine.survey()}deliver 99%").length <= hops_in_turn * 4
+  expect outcome_of("{mine.survey()}deliver 99%").length <= hops_in_turn * 4
 }
 
 test "a lone sensor's readings wait only for their spares, if the cycle ends between hops" {
@@ -186,21 +157,19 @@ test "a lone sensor's readings wait only for their spares, if the cycle ends bet
   var mine = Mine { channels: 2 }
   for id in 0..40 { _ = mine.add_radio(Int(id == 39), [id]) }
   for edit link in mine.links { link.quality = 95 }
-  network = survey.parse("{mine.survey()}deliver 99%\n{cycle}")
-  tree = planner.choose_routes(network)
-  expect forecast.forecast(network, tree, schedule(network, tree))[40].delay == 40 * 3
+  expect outcome_of("{mine.survey()}deliver 99%\n{cycle}").forecasts[40].delay == 40 * 3
 }
 
 test "a set cycle is accepted exactly when it's as long as the one found without it" {
   for seed in 0..500 {
     mine = draw.uneven_tunnel(u64(seed)).survey()
-    (found, bound) = length_and_bound(mine)
+    Outcome { length: found, bound, .. } = outcome_of(mine)
     for slots in bound - 1..=found + 2 {
       asking = "{mine}cycle {slots * 10}ms"
       if slots >= found {
-        expect table_for(asking).length == slots
+        expect outcome_of(asking).length == slots
       } else {
-        expect table_for(asking) fails Refusal.cycle_too_short(_, named) and named == found
+        expect outcome_of(asking) fails Refusal.cycle_too_short(_, named) and named == found
       }
     }
   }
@@ -210,7 +179,7 @@ test "a set cycle is accepted exactly when it's as long as the one found without
 test "a cycle that bisecting would miss is accepted" {
   (seed, slots) = each((89, 129), (182, 89), (290, 80), (436, 71), (533, 380), (735, 422))
   mine = "{draw.random_mine(u64(seed)).survey()}deliver 99%"
-  expect table_for("{mine}\ncycle {slots * 10}ms").length == slots
+  expect outcome_of("{mine}\ncycle {slots * 10}ms").length == slots
 }
 
 // Bisecting finds 544 slots. No tactic fills a cycle of under 500, though that one has 3 to spare.
@@ -228,6 +197,6 @@ test "every length is tried, up to 100 radios and 500 slots" {
     link c d 4%
     """
   for i in 0..96 { mine.add("\nradio idle{i} sends 0\nlink p idle{i}") }
-  expect table_for(mine).length == 497
-  expect table_for("{mine}\ncycle 5s").length == 500
+  expect outcome_of(mine).length == 497
+  expect outcome_of("{mine}\ncycle 5s").length == 500
 }

@@ -43,7 +43,7 @@ test "of two ramps that tie, a face takes the one whose links lose less" with sc
   expect_report("--loss-free", mine, report)
 }
 
-test "the losses of all of a path's links count, and not just the nearest" with scenarios {
+test "the losses of all of a path's links count, and not just its first" with scenarios {
   mine = """
     portal p
     deliver 99%
