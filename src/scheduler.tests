@@ -66,17 +66,6 @@ test "if the survey's cycle has a slot for every hop, no reading waits for the n
   expect forecasts.all(found => found.leftover == 0 and found.delay <= hops)
 }
 
-test "random mines' cycles are within 5% of the lower bound, all told" {
-  var lengths = 0, bounds = 0
-  for seed in 0..200 {
-    Outcome { length, bound, .. } = outcome_of(draw.tidy_mine(u64(seed)).survey())
-    lengths += length
-    bounds += bound
-  }
-
-  expect bounds <= lengths <= bounds * 105 / 100
-}
-
 // The mines that miss the lower bound, as seed:slots, with the shortest cycle that has been found.
 // If a change finds a shorter one, lower its entry.
 const records = """
@@ -97,6 +86,7 @@ test "each of 1,500 random mines meets the lower bound, or else its record" {
   var worse = List<Text>()
   for seed in 0..1500 {
     Outcome { length, bound, .. } = outcome_of(draw.tidy_mine(u64(seed)).survey())
+    expect bound <= length
     record = record_for(seed) else bound
     if length > record { worse.push("mine {seed} takes {length} slots for {record}") }
   }
