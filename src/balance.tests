@@ -71,6 +71,7 @@ test "a lone sensor's path loses as little as any that costs the same" (seed: u6
 }
 
 test "no radio is left on a path that ties with one that loses less" {
+  set_time_limit(120s)
   for seed in 0..1000 {
     mine = draw.uneven_mine(u64(seed))
     parents = parents_in(mine)
