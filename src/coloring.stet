@@ -15,11 +15,15 @@ import ./workable { follows_routes, is_workable, level }
 // Bit n stands for channel n, so channels past the 64th go unused.
 type ChannelSet = u64
 
-// Where links differ in their tries, each of these finds short cycles that the others miss.
-pub type Tactic =
-  | most_slots    // the radios with the most slots left to fill choose first
-  | most_packets  // those with the most packets do, so that quick hops keep a slow one going
-  | in_rounds     // the same, but no hop starts until all those before it have ended
+// How a cycle is filled. The radios with the most work left always choose first.
+// - counts_spares: work is measured in slots. If it's in packets, quick hops keep a slow one going.
+// - waits_for_all: no hop starts until all those before it have ended.
+// Where links differ in their tries, each tactic finds short cycles that the others miss.
+pub table Tactic | counts_spares: Bool | waits_for_all: Bool {
+  most_slots     | true                | false
+  most_packets   | false               | false
+  in_rounds      | false               | true
+}
 
 type Relay {
   parent: RadioId,
@@ -86,7 +90,7 @@ pub fn Colorer.new(network: Network, tree: Tree, leftovers: [Int], tactic: Tacti
       held: leftovers[id] + radio.sends,
       buffer: radio.buffer,
       unsent: if id == portal { 0 } else { route.load },
-      work_left: if tactic == :most_slots { busy_slots[id] } else { 2 * route.load - radio.sends },
+      work_left: if tactic.counts_spares { busy_slots[id] } else { 2 * route.load - radio.sends },
     }
   })
 
@@ -210,8 +214,8 @@ fn Colorer.fill_slot(edit self, max_slots: u32) {
   @advance(first_cell)
 }
 
-// Skips to the end of the cell that ends first, since no other can be placed until then. A round
-// lasts until they've all ended.
+// Skips to the end of the cell that ends first, since no other can be placed until then, or to the
+// end of the last, if the tactic waits for all.
 fn Colorer.advance(edit self, first_cell: Int) {
   proved require knows_ongoing(self, first_cell)
     and (first_cell < @cells.size or not is_quiet(self))
@@ -231,7 +235,7 @@ fn Colorer.advance(edit self, first_cell: Int) {
   }
 
   @ongoing.extend(@cells[first_cell..])
-  awaited = @ongoing.min_by(cell => if @tactic == :in_rounds { -cell.end() } else { cell.end() })
+  awaited = @ongoing.min_by(cell => if @tactic.waits_for_all { -cell.end() } else { cell.end() })
     else panic("the slot has a cell")
   @slots_used = u32(awaited.end())
   @ongoing.retain(cell => cell.end() > @slots_used)
@@ -429,7 +433,7 @@ fn Colorer.move_packet(edit self, cell: Cell) {
   @relays[cell.sender].held -= 1
   @relays[cell.sender].unsent -= 1
   @relays[cell.receiver].held += 1
-  work = if @tactic == :most_slots { cell.tries } else { 1 }
+  work = if @tactic.counts_spares { cell.tries } else { 1 }
   @relays[cell.sender].work_left -= work
   @relays[cell.receiver].work_left -= work
 }

@@ -53,8 +53,9 @@ pub fn shortest_table(network: Network, tree: Tree) -> Timetable {
 
 fn has_spares(tree: Tree) -> Bool { tree.routes.any(route => route.tries > 1) }
 
-fn other_tactics(tree: Tree) -> List<Tactic> {
-  if has_spares(tree) { [:most_packets, :in_rounds] } else { [] }
+// In the order that they're tried. Without spares, they'd all do the same.
+fn tactics(tree: Tree) -> List<Tactic> {
+  if has_spares(tree) { [:most_slots, :most_packets, :in_rounds] } else { [:most_slots] }
 }
 
 fn by_any_tactic(network: Network, tree: Tree, max_slots: u32) -> Timetable? {
@@ -63,8 +64,7 @@ fn by_any_tactic(network: Network, tree: Tree, max_slots: u32) -> Timetable? {
     is_workable(network, tree, table) and table.length <= max_slots
   }
 
-  if take pipelined(network, tree, max_slots, :most_slots) is some(table) { return table }
-  for tactic in other_tactics(tree) {
+  for tactic in tactics(tree) {
     if take pipelined(network, tree, max_slots, tactic) is some(table) { return table }
   }
 
@@ -83,11 +83,14 @@ fn shorten(network: Network, tree: Tree, take start: Timetable) -> Timetable {
   if start.length <= bound { return start }
   if take by_any_tactic(network, tree, u32(bound)) is some(table) { return table }
 
-  var best = bisect(network, tree, start, bound, :most_slots)
-  for tactic in other_tactics(tree) {
+  var best = start
+  for turn, tactic in tactics(tree) {
     if best.length <= bound { break }
-    shorter = pipelined(network, tree, best.length - 1, tactic) else continue
-    best = bisect(network, tree, shorter, bound, tactic)
+    if turn > 0 {
+      best = pipelined(network, tree, best.length - 1, tactic) else continue
+    }
+
+    best = bisect(network, tree, best, bound, tactic)
   }
 
   best
