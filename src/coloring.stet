@@ -187,9 +187,8 @@ pub fn Colorer.next_leftovers(self) -> List<Int> {
 }
 
 pub fn Colorer.into_table(take self) -> Timetable {
-  proved require is_between_slots(self) and is_quiet(self)
-  claim conflicts.is_conflict_free(old @network, result) and result.length == old @slots_used
-  claim if is_finished(old self) { is_workable(old @network, old @tree, result) }
+  proved require is_between_slots(self) and is_quiet(self) and is_finished(self)
+  claim is_workable(old @network, old @tree, result) and result.length == old @slots_used
 
   Timetable { length: @slots_used, cells: @cells }
 }

@@ -1,6 +1,5 @@
 // Looks for a short cycle. Finding the shortest is NP-hard, so this is a heuristic.
 import ./coloring { Colorer, Tactic }
-import ./conflicts { is_conflict_free }
 import ./lower_bound
 import ./network { Network, is_well_formed }
 import ./route_tree { Tree, is_tree }
@@ -33,12 +32,11 @@ pub fn schedule(network: Network, tree: Tree) -> Timetable {
 
   asked = network.cycle else return shortest_table(network, tree)
 
-  // A table that's shorter than it has to be would only keep more packets waiting between cycles,
-  // so the search stops at the first step that's enough.
+  // A table that's shorter than it has to be would only keep more packets waiting between cycles.
+  // So the search only decides whether the cycle is long enough, and then that length is filled.
   direct = within_one_cycle(network, tree)
   if direct.length <= asked { return Timetable { ..direct, length: asked } }
-  var found = shorten(network, tree, direct)
-  if found.length > asked { found = try_each_length(network, tree, found) }
+  found = shorten(network, tree, direct, enough: asked)
   if found.length > asked { return found }
 
   table = by_any_tactic(network, tree, asked) else found
@@ -48,40 +46,32 @@ pub fn schedule(network: Network, tree: Tree) -> Timetable {
 pub fn shortest_table(network: Network, tree: Tree) -> Timetable {
   proved require can_be_scheduled(network, tree)
 
-  try_each_length(network, tree, shorten(network, tree, within_one_cycle(network, tree)))
+  shorten(network, tree, within_one_cycle(network, tree))
 }
 
-fn has_spares(tree: Tree) -> Bool { tree.routes.any(route => route.tries > 1) }
-
-// In the order that they're tried. Without spares, they'd all do the same.
-fn tactics(tree: Tree) -> List<Tactic> {
-  if has_spares(tree) { [:most_slots, :most_packets, :in_rounds] } else { [:most_slots] }
-}
-
-fn by_any_tactic(network: Network, tree: Tree, max_slots: u32) -> Timetable? {
-  proved require can_be_scheduled(network, tree)
-  claim if result is some(table) {
-    is_workable(network, tree, table) and table.length <= max_slots
-  }
-
-  for tactic in tactics(tree) {
-    if take pipelined(network, tree, max_slots, tactic) is some(table) { return table }
-  }
-
-  none
-}
-
-// Tries the lower bound, which usually works, and otherwise bisects between that and the given
-// table. That's slow, so another tactic only gets to bisect if it can save a slot.
-fn shorten(network: Network, tree: Tree, take start: Timetable) -> Timetable {
-  proved require can_be_scheduled(network, tree)
-  claim if is_conflict_free(network, start) { is_conflict_free(network, result) }
-  claim if is_workable(network, tree, start) { is_workable(network, tree, result) }
-  claim result.length <= start.length
+// Tries the lower bound, which usually works, then bisects, and then tries each length that's left.
+// That last step is skipped once the table is down to `enough` slots.
+fn shorten(network: Network, tree: Tree, take start: Timetable, enough: u32 = 0) -> Timetable {
+  proved require can_be_scheduled(network, tree) and is_workable(network, tree, start)
+  claim is_workable(network, tree, result) and result.length <= start.length
 
   bound = lower_bound.shortest_cycle(network, tree)
   if start.length <= bound { return start }
   if take by_any_tactic(network, tree, u32(bound)) is some(table) { return table }
+
+  best = bisect_by_each_tactic(network, tree, start, bound)
+  if best.length <= enough { best } else { try_each_length(network, tree, best, bound) }
+}
+
+// Bisecting is slow, so a later tactic only gets its turn if it can save a slot.
+fn bisect_by_each_tactic(
+  network: Network,
+  tree: Tree,
+  take start: Timetable,
+  bound: Int,
+) -> Timetable {
+  proved require can_be_scheduled(network, tree) and is_workable(network, tree, start)
+  claim is_workable(network, tree, result) and result.length <= start.length
 
   var best = start
   for turn, tactic in tactics(tree) {
@@ -96,22 +86,7 @@ fn shorten(network: Network, tree: Tree, take start: Timetable) -> Timetable {
   best
 }
 
-// A tactic can fill one length and fail at a longer one, so bisecting can miss the shortest.
-fn try_each_length(network: Network, tree: Tree, take start: Timetable) -> Timetable {
-  proved require can_be_scheduled(network, tree)
-  claim if is_conflict_free(network, start) { is_conflict_free(network, result) }
-  claim if is_workable(network, tree, start) { is_workable(network, tree, result) }
-  claim result.length <= start.length
-
-  if tree.parents_first.size > max_thorough_radios { return start }
-  bound = lower_bound.shortest_cycle(network, tree)
-  for slots in bound + 1..=min(Int(start.length) - 1, max_thorough_slots) {
-    if take by_any_tactic(network, tree, u32(slots)) is some(table) { return table }
-  }
-
-  start
-}
-
+// Looks between the bound and the given table's length.
 fn bisect(
   network: Network,
   tree: Tree,
@@ -119,10 +94,8 @@ fn bisect(
   bound: Int,
   tactic: Tactic,
 ) -> Timetable {
-  proved require can_be_scheduled(network, tree)
-  claim if is_conflict_free(network, start) { is_conflict_free(network, result) }
-  claim if is_workable(network, tree, start) { is_workable(network, tree, result) }
-  claim result.length <= start.length
+  proved require can_be_scheduled(network, tree) and is_workable(network, tree, start)
+  claim is_workable(network, tree, result) and result.length <= start.length
 
   // With spares, a large mine often just misses the bound, and the last slots take the longest to
   // save.
@@ -141,10 +114,42 @@ fn bisect(
   best
 }
 
+// A tactic can fill one length and fail at a longer one, so bisecting can miss the shortest.
+fn try_each_length(network: Network, tree: Tree, take start: Timetable, bound: Int) -> Timetable {
+  proved require can_be_scheduled(network, tree) and is_workable(network, tree, start)
+  claim is_workable(network, tree, result) and result.length <= start.length
+
+  if tree.parents_first.size > max_thorough_radios { return start }
+  for slots in bound + 1..=min(Int(start.length) - 1, max_thorough_slots) {
+    if take by_any_tactic(network, tree, u32(slots)) is some(table) { return table }
+  }
+
+  start
+}
+
+fn by_any_tactic(network: Network, tree: Tree, max_slots: u32) -> Timetable? {
+  proved require can_be_scheduled(network, tree)
+  claim if result is some(table) {
+    is_workable(network, tree, table) and table.length <= max_slots
+  }
+
+  for tactic in tactics(tree) {
+    if take pipelined(network, tree, max_slots, tactic) is some(table) { return table }
+  }
+
+  none
+}
+
+// In the order that they're tried. Without spares, they'd all do the same.
+fn tactics(tree: Tree) -> List<Tactic> {
+  if has_spares(tree) { [:most_slots, :most_packets, :in_rounds] } else { [:most_slots] }
+}
+
+fn has_spares(tree: Tree) -> Bool { tree.routes.any(route => route.tries > 1) }
+
 // Takes every reading to the portal in the cycle that it was made in, which is always possible.
 fn within_one_cycle(network: Network, tree: Tree) -> Timetable {
   proved require can_be_scheduled(network, tree)
-  claim is_conflict_free(network, result)
   claim is_workable(network, tree, result)
 
   var colorer = Colorer.new(network, tree, List.filled(network.radios.size, 0), :most_slots)
