@@ -109,7 +109,7 @@ pub fn Colorer.new(network: Network, tree: Tree, leftovers: [Int], tactic: Tacti
     slots_used: 0,
   }
 
-  proof starts_with_every_cell_unsent(colorer.relays, tree, colorer.relays.size)
+  proof starts_with_everything_unsent(colorer.relays, tree, colorer.relays.size)
   spec first_relays = colorer.relays
   for at, id in tree.parents_first {
     invariant is_set_up(colorer)
@@ -135,7 +135,9 @@ fn first_channels(count: u32) -> ChannelSet {
 pub fn Colorer.fill(edit self, max_slots: u32) {
   proved require is_between_slots(self) and is_quiet(self)
   claim is_between_slots(self) and is_quiet(self) and @slots_used <= max(old @slots_used, max_slots)
-  claim if starts_empty(self) and workable.cell_count(@tree) <= max_slots { is_finished(self) }
+  claim if starts_empty(self) and workable.transmission_count(@tree) <= max_slots {
+    is_finished(self)
+  }
 
   while not @ongoing.is_empty() or @ready.any(id => @has_time(id, max_slots)) {
     invariant is_between_slots(self) and ends_by(self, max(old @slots_used, max_slots))
@@ -144,7 +146,7 @@ pub fn Colorer.fill(edit self, max_slots: u32) {
     @fill_slot(max_slots)
   }
 
-  prove if workable.cell_count(@tree) <= max_slots { @ready.is_empty() } by {
+  prove if workable.transmission_count(@tree) <= max_slots { @ready.is_empty() } by {
     if not @ready.is_empty() { has_time_for_all(self, @ready[0]) }
   }
 
@@ -282,7 +284,8 @@ fn Colorer.place_cells(edit self, max_slots: u32) {
 fn Colorer.move_packets(edit self, first_cell: Int) {
   proved require is_set_up(self) and is_placing(self, first_cell) and is_counted(self, first_cell)
   claim is_set_up(self) and is_counted(self, @cells.size)
-  claim unsent_cells(@relays) == unsent_cells(old @relays) - all_tries(@cells[first_cell..])
+  claim unsent_transmissions(@relays)
+    == unsent_transmissions(old @relays) - transmissions_in(@cells[first_cell..])
   claim every id, relay in @relays { relay.is_listed == (old @relays)[id].is_listed }
   claim every id in 1..@relays.size {
     if is_able(@relays, id) {
@@ -292,7 +295,8 @@ fn Colorer.move_packets(edit self, first_cell: Int) {
 
   for i in first_cell..@cells.size {
     invariant is_set_up(self) and is_counted(self, i)
-    invariant unsent_cells(@relays) == unsent_cells(old @relays) - all_tries(@cells[first_cell..i])
+    invariant unsent_transmissions(@relays)
+      == unsent_transmissions(old @relays) - transmissions_in(@cells[first_cell..i])
     invariant every id in 1..@relays.size {
       if is_able(@relays, id) {
         is_able(old @relays, id) or is_woken(@relays, @cells, first_cell, i, id)

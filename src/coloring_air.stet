@@ -31,7 +31,7 @@ pub spec fn is_between_slots(colorer: Colorer) -> Bool {
   is_set_up(colorer)
     and is_counted(colorer, colorer.cells.size)
     and is_making_progress(colorer)
-    and can_share_a_cycle(colorer.network, all_tries(colorer.cells), colorer.cells)
+    and can_share_a_cycle(colorer.network, transmissions_in(colorer.cells), colorer.cells)
     and knows_ongoing(colorer, colorer.cells.size)
 }
 
@@ -101,8 +101,8 @@ spec fn keeps_marks(before: [Airwaves], after: [Airwaves], slot: Int) -> Bool {
 spec fn is_placing(colorer: Colorer, first: Int) -> Bool {
   cells = colorer.cells
   0 <= first <= cells.size
-    and can_share_a_cycle(colorer.network, all_tries(cells), cells)
-    and colorer.slots_used <= all_tries(cells)
+    and can_share_a_cycle(colorer.network, transmissions_in(cells), cells)
+    and colorer.slots_used <= transmissions_in(cells)
     and (every i in 0..first { cells[i].slot < colorer.slots_used })
     and (every i in first..cells.size { cells[i].slot == colorer.slots_used })
     and every cell in cells {

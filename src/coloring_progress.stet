@@ -2,11 +2,13 @@
 // send is in the ready list, and until the table is finished there's one.
 part of coloring
 
-spec fn unsent_cells(relays: [Relay]) -> Int { relays.sum(relay => cells_left(relay)) }
+spec fn unsent_transmissions(relays: [Relay]) -> Int {
+  relays.sum(relay => transmissions_left(relay))
+}
 
-spec fn cells_left(relay: Relay) -> Int { relay.unsent * relay.tries }
+spec fn transmissions_left(relay: Relay) -> Int { relay.unsent * relay.tries }
 
-spec fn all_tries(cells: [Cell]) -> Int { cells.sum(cell => cell.tries) }
+spec fn transmissions_in(cells: [Cell]) -> Int { cells.sum(cell => cell.tries) }
 
 spec fn is_list_true(colorer: Colorer) -> Bool {
   is_in_list_if_marked(colorer) and every id in colorer.ready { is_able(colorer.relays, id) }
@@ -66,8 +68,9 @@ spec fn is_making_progress(colorer: Colorer) -> Bool {
   is_list_true(colorer)
     and (every id in 1..colorer.relays.size { is_listed_if_able(colorer.relays, id) })
     and is_fresh(colorer.air, colorer.slots_used)
-    and ends_by(colorer, all_tries(colorer.cells))
-    and all_tries(colorer.cells) + unsent_cells(colorer.relays) == workable.cell_count(colorer.tree)
+    and ends_by(colorer, transmissions_in(colorer.cells))
+    and transmissions_in(colorer.cells) + unsent_transmissions(colorer.relays)
+      == workable.transmission_count(colorer.tree)
 }
 
 pub spec fn starts_empty(colorer: Colorer) -> Bool {
@@ -108,22 +111,22 @@ proof fn stuck_relays_are_finished(colorer: Colorer, id: Int) {
   workable.receives_its_load(colorer.network, colorer.tree, colorer.cells, id)
 }
 
-// A cycle with a slot for every cell has time for any packet that's still to be sent.
+// A cycle with a slot for every transmission has time for any packet that's still to be sent.
 proof fn has_time_for_all(colorer: Colorer, id: Int) {
   require is_between_slots(colorer), is_able(colorer.relays, id)
-  claim colorer.slots_used + colorer.relays[id].tries <= workable.cell_count(colorer.tree)
+  claim colorer.slots_used + colorer.relays[id].tries <= workable.transmission_count(colorer.tree)
 
-  prove every relay in colorer.relays { cells_left(relay) >= 0 }
+  prove every relay in colorer.relays { transmissions_left(relay) >= 0 }
 }
 
-proof fn starts_with_every_cell_unsent(relays: [Relay], tree: Tree, count: Int) {
+proof fn starts_with_everything_unsent(relays: [Relay], tree: Tree, count: Int) {
   require 0 < count <= relays.size, relays[portal].unsent == 0
   require every id in 1..relays.size {
-    cells_left(relays[id]) == route_tree.cells_of(tree.routes, id)
+    transmissions_left(relays[id]) == route_tree.transmissions_of(tree.routes, id)
   }
 
-  claim relays[..count].sum(relay => cells_left(relay))
-    == range_list(1, count).sum(id => route_tree.cells_of(tree.routes, id))
+  claim relays[..count].sum(relay => transmissions_left(relay))
+    == range_list(1, count).sum(id => route_tree.transmissions_of(tree.routes, id))
 
-  if count > 1 { starts_with_every_cell_unsent(relays, tree, count - 1) }
+  if count > 1 { starts_with_everything_unsent(relays, tree, count - 1) }
 }

@@ -4,7 +4,7 @@ part lower_bound_proof
 
 import ./conflicts { is_conflict_free }
 import ./network { Network, RadioId, is_well_formed, portal }
-import ./route_tree { Tree, cells_of, is_tree, parent_of }
+import ./route_tree { Tree, transmissions_of, is_tree, parent_of }
 import ./timetable { Cell, Timetable }
 import ./workable { airtime, carries_everything }
 
@@ -23,14 +23,14 @@ pub fn shortest_cycle(network: Network, tree: Tree) -> Int {
   }
 
   crowd = find_crowd(network, tree)
-  crowded_cells = crowd.sum(id => tree.routes[id].cells())
+  crowded_transmissions = crowd.sum(id => tree.routes[id].transmissions())
   prove every table: Timetable {
-    if serves(network, tree, table) { crowded_cells <= table.length * network.channels }
+    if serves(network, tree, table) { crowded_transmissions <= table.length * network.channels }
   } by {
     crowd_takes_turns(network, tree, table, crowd)
   }
 
-  max(busiest_radio(network, tree), crowded_cells.ceil_div(network.channels))
+  max(busiest_radio(network, tree), crowded_transmissions.ceil_div(network.channels))
 }
 
 fn busiest_radio(network: Network, tree: Tree) -> Int {
@@ -57,8 +57,8 @@ pub fn busy_slots(tree: Tree) -> List<Int> {
     invariant every k, count in slots { count == slots_needed(tree, tree.parents_first[..at], k) }
 
     route = tree.routes[id]
-    slots[id] += route.cells()
-    slots[route.uplink.to] += route.cells()
+    slots[id] += route.transmissions()
+    slots[route.uplink.to] += route.transmissions()
   }
 
   slots
@@ -74,7 +74,7 @@ fn find_crowd(network: Network, tree: Tree) -> List<RadioId> {
 
   // These say which radios the sender in hand hears, and which its parent does.
   var near_sender = List.filled(network.radios.size, portal), near_parent = copy near_sender
-  heaviest_first = tree.parents_first.sorted_by(id => -tree.routes[id].cells())
+  heaviest_first = tree.parents_first.sorted_by(id => -tree.routes[id].transmissions())
   for at, sender in heaviest_first {
     invariant if is_fair { is_crowd(network, tree, crowd) }
     invariant if is_fair {

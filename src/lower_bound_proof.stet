@@ -1,5 +1,5 @@
-// Why no table beats the bound. Both of its parts count cells that can't share a place in the
-// table.
+// Why no table beats the bound. Both of its parts count transmissions that can't share a place in
+// the table.
 part of lower_bound
 
 // What a sender's slots take of a radio's time: all of them, if it's at an end of the uplink.
@@ -9,7 +9,7 @@ spec fn share_of(tree: Tree, sender: Int, id: Int, slots: Int) -> Int {
 }
 
 pub spec fn slots_needed(tree: Tree, senders: [RadioId], id: Int) -> Int {
-  senders.sum(sender => share_of(tree, sender, id, cells_of(tree.routes, sender)))
+  senders.sum(sender => share_of(tree, sender, id, transmissions_of(tree.routes, sender)))
 }
 
 spec fn has_time_for_each_radio(network: Network, tree: Tree, length: Int) -> Bool {
@@ -101,7 +101,7 @@ spec fn is_crowd(network: Network, tree: Tree, crowd: [RadioId]) -> Bool {
 
 proof fn crowd_takes_turns(network: Network, tree: Tree, table: Timetable, crowd: [RadioId]) {
   require serves(network, tree, table), is_crowd(network, tree, crowd)
-  claim crowd.sum(id => cells_of(tree.routes, id)) <= table.length * network.channels
+  claim crowd.sum(id => transmissions_of(tree.routes, id)) <= table.length * network.channels
 
   workable.uses_every_try(tree, table.cells)
   counts_each_cell_once(table.cells, table.cells.size, crowd, network.channels)

@@ -59,8 +59,8 @@ pub fn out_of_tries(limit: Str, delivery: Str) -> CommandResult {
   )
 }
 
-pub fn too_large(cells: Str) -> CommandResult {
-  failure(1, "a cycle needs {cells} transmissions, but a table can only hold 10,000,000")
+pub fn too_large(count: Str) -> CommandResult {
+  failure(1, "a cycle needs {count} transmissions, but a table can only hold 10,000,000")
 }
 
 pub fn cycle_too_short(asked: Str, found: Str) -> CommandResult {

@@ -10,8 +10,8 @@ import ./scheduler { shortest_table }
 import ./simulation
 import ./workable
 
-// A table of this many cells takes about 460 MB.
-pub const max_cells = 10_000_000
+// A table of this many transmissions takes about 460 MB.
+pub const max_transmissions = 10_000_000
 
 // Where several of these apply, the first is given. `report.refusal` puts them into words.
 pub type Refusal =
@@ -19,7 +19,7 @@ pub type Refusal =
   | limit_too_low(limit: TryLimit, best: Tree)  // in best, a route that misses has all its tries
   | no_traffic
   | overfull(RadioId)
-  | too_many_cells(i128)
+  | too_many_transmissions(i128)
   | cycle_too_short(asked: u32, found: u32)
 
 // Gives each radio its parent, and each link its tries.
@@ -72,7 +72,7 @@ pub fn make_plan(network: Network, tree: Tree) -> Plan {
   claim succeeds
     or fails Refusal.no_traffic
     or fails Refusal.overfull(_)
-    or fails Refusal.too_many_cells(_)
+    or fails Refusal.too_many_transmissions(_)
     or fails Refusal.cycle_too_short(_, _)
 
   claim if fails Refusal.no_traffic {
@@ -85,16 +85,16 @@ pub fn make_plan(network: Network, tree: Tree) -> Plan {
 
   // It's refused for its size exactly when it's too large, unless a radio is overfull as well.
   claim if not is_small_enough(tree) {
-    fails Refusal.too_many_cells(_) or fails Refusal.overfull(_)
+    fails Refusal.too_many_transmissions(_) or fails Refusal.overfull(_)
   }
 
-  claim if fails Refusal.too_many_cells(count) {
-    count == workable.cell_count(tree) and not is_small_enough(tree)
+  claim if fails Refusal.too_many_transmissions(count) {
+    count == workable.transmission_count(tree) and not is_small_enough(tree)
   }
 
   claim if succeeds {
     is_small_enough(tree)
-      and result.table.cells.sum(cell => cell.tries) == workable.cell_count(tree)
+      and result.table.cells.sum(cell => cell.tries) == workable.transmission_count(tree)
   }
 
   // A cycle that's set is accepted exactly when it's as long as the shortest table.
@@ -124,22 +124,22 @@ pub fn make_plan(network: Network, tree: Tree) -> Plan {
     fail Refusal.overfull(RadioId(id))
   }
 
-  cells = count_cells(tree)
-  if cells > max_cells { fail Refusal.too_many_cells(cells) }
+  needed = count_transmissions(tree)
+  if needed > max_transmissions { fail Refusal.too_many_transmissions(needed) }
 
   table = scheduler.schedule(network, tree)
   if network.cycle is some(asked) and table.length > asked {
     fail Refusal.cycle_too_short(asked, table.length)
   }
 
-  proof workable.has_cell_count(tree, table.cells)
+  proof workable.has_transmission_count(tree, table.cells)
   forecasts = forecast.forecast(network, tree, table)
   Plan.accept(network, table, forecasts)
 }
 
 // With every count in a survey at its limit, this can be too large for an Int.
-fn count_cells(tree: Tree) -> i128 {
-  claim result == workable.cell_count(tree)
+fn count_transmissions(tree: Tree) -> i128 {
+  claim result == workable.transmission_count(tree)
 
   var count: i128 = 0
   for id in 1..tree.routes.size { count += i128(tree.routes[id].load) * tree.routes[id].tries }
@@ -147,8 +147,8 @@ fn count_cells(tree: Tree) -> i128 {
   count
 }
 
-// This repeats the owner's number, so that a slip in max_cells can't change the claims too.
-pub spec fn is_small_enough(tree: Tree) -> Bool { workable.cell_count(tree) <= 10_000_000 }
+// This repeats the owner's number, so that a slip in max_transmissions can't change the claims too.
+pub spec fn is_small_enough(tree: Tree) -> Bool { workable.transmission_count(tree) <= 10_000_000 }
 
 // Something is sent, each radio can hold its own readings, and the survey leaves the cycle open.
 pub spec fn is_plannable(network: Network) -> Bool {

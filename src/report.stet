@@ -4,7 +4,7 @@ import ./delivery
 import ./lower_bound
 import ./network { Network, loss_free, portal }
 import ./plan { Plan }
-import ./planner { Refusal, max_cells }
+import ./planner { Refusal, max_transmissions }
 import ./route_tree { Tree }
 import ./simulation { Conditions, Tally }
 import ./timetable { Cell }
@@ -171,9 +171,9 @@ pub fn refusal(network: Network, reason: Refusal) -> Text {
       radio = network.radios[id]
       "{radio.name} makes {radio.sends} packets in a cycle, but can only hold {radio.buffer}"
     }
-    :too_many_cells(count) => {
+    :too_many_transmissions(count) => {
       "a cycle needs {"{count}".with_commas()} transmissions, "
-        + "but a table can only hold {max_cells.with_commas()}"
+        + "but a table can only hold {max_transmissions.with_commas()}"
     }
     :cycle_too_short(asked, found) => {
       "found no table for a cycle of {slots_and_time(network, asked)}: "

@@ -9,7 +9,7 @@ pub data Route {
   tries: Tries = 1,  // what each of those packets gets on the uplink
 }
 
-pub fn Route.cells(self) -> Int { @load * @tries }
+pub fn Route.transmissions(self) -> Int { @load * @tries }
 
 pub data Tree {
   routes: List<Route>,
@@ -22,8 +22,10 @@ pub spec fn load_of(routes: [Route], id: Int) -> Int { routes.get(id)?.load else
 
 pub spec fn tries_of(routes: [Route], id: Int) -> Int { routes.get(id)?.tries else 1 }
 
-// The cells that a radio sends in, spares included.
-pub spec fn cells_of(routes: [Route], id: Int) -> Int { load_of(routes, id) * tries_of(routes, id) }
+// A radio's transmissions in a cycle, spares included.
+pub spec fn transmissions_of(routes: [Route], id: Int) -> Int {
+  load_of(routes, id) * tries_of(routes, id)
+}
 
 // The packets that a radio gets from these senders in a cycle.
 pub spec fn inflow(routes: [Route], senders: [RadioId], id: Int) -> Int {

@@ -18,7 +18,7 @@ pub spec fn can_be_scheduled(network: Network, tree: Tree) -> Bool {
   is_well_formed(network)
     and is_tree(network, tree)
     and (every radio in network.radios { radio.sends <= radio.buffer })
-    and workable.cell_count(tree) <= u32.max_value()
+    and workable.transmission_count(tree) <= u32.max_value()
 }
 
 // Returns the shortest table that's found, or one of the survey's length if that's longer.

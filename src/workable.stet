@@ -3,7 +3,7 @@
 import ./conflicts { is_conflict_free }
 import ./flow { front, received }
 import ./network { Network, Radio }
-import ./route_tree { Tree, cells_of, inflow, is_tree, parent_of, tries_of }
+import ./route_tree { Tree, transmissions_of, inflow, is_tree, parent_of, tries_of }
 import ./timetable { Cell, Timetable }
 
 // What a relay has gained since the last cycle ended, once `done` cells have passed.
@@ -44,9 +44,9 @@ pub spec fn is_workable(network: Network, tree: Tree, table: Timetable) -> Bool 
     and fits_buffers(network.radios, table.cells)
 }
 
-// The cells in a table for these routes, which is one for each try of each hop of each packet.
-pub spec fn cell_count(tree: Tree) -> Int {
-  range_list(1, tree.routes.size).sum(id => cells_of(tree.routes, id))
+// A table for these routes has a transmission for each try of each hop of each packet.
+pub spec fn transmission_count(tree: Tree) -> Int {
+  range_list(1, tree.routes.size).sum(id => transmissions_of(tree.routes, id))
 }
 
 // The slots that a radio sends in, once `done` cells have passed.
@@ -59,7 +59,7 @@ pub spec fn airtime(cells: [Cell], done: Int, id: Int) -> Int {
 pub proof fn uses_every_try(tree: Tree, cells: [Cell]) {
   require carries_everything(tree, cells)
   claim every id in 1..tree.routes.size {
-    airtime(cells, cells.size, id) == cells_of(tree.routes, id)
+    airtime(cells, cells.size, id) == transmissions_of(tree.routes, id)
   } by {
     airtime_counts_tries(tree, cells, cells.size, id)
   }
@@ -72,9 +72,9 @@ proof fn airtime_counts_tries(tree: Tree, cells: [Cell], done: Int, id: Int) {
   if done > 0 { airtime_counts_tries(tree, cells, done - 1, id) }
 }
 
-pub proof fn has_cell_count(tree: Tree, cells: [Cell]) {
+pub proof fn has_transmission_count(tree: Tree, cells: [Cell]) {
   require carries_everything(tree, cells)
-  claim cells.sum(cell => cell.tries) == cell_count(tree)
+  claim cells.sum(cell => cell.tries) == transmission_count(tree)
 
   each_cell_has_one_sender(tree, cells, cells.size)
   uses_every_try(tree, cells)

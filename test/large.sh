@@ -48,7 +48,7 @@ awk 'BEGIN {
 expect_text 'Cycle: 51 slots'
 expect_text 'Packets: 5000 made, 5000 delivered, 0 dropped'
 
-# The largest table that's allowed, which has exactly 10,000,000 cells.
+# The largest table that's allowed, which has exactly 10,000,000 transmissions.
 printf 'portal p\nradio a sends 0\nradio b sends 5000000 buffer 5000000\nlink p a b\n' > full
 "$PROGRAM" full --cycles 1 | grep '^[A-Z]' > out
 expect_text 'Cycle: 10,000,000 slots'
@@ -60,7 +60,7 @@ expect_text 'Packets: 5000000 made, 5000000 delivered, 0 dropped'
 expect_text 'Cycle: 79,996 slots'
 expect_text 'Min delivery: 99.831%, from r1280'
 
-# The largest table again, in which half of the cells are spares.
+# The largest table again, in which half of the transmissions are spares.
 printf 'portal p\ndeliver 99%%\nradio a sends 5000000 buffer 5000000\nlink p a 90%%\n' > spares
 "$PROGRAM" spares --cycles 1 | grep '^[A-Z]' > out
 expect_text 'Cycle: 10,000,000 slots'
@@ -76,7 +76,7 @@ expect_text 'Min delivery: 98.757%, from r5120'
 { cat lossy; echo 'tries 3'; } > limited
 expect_refusal limited 'within 3 tries on these routes: min delivery would be 98.757%, from r5120'
 
-# A table that would have 12,500,000 cells, and that the limit cuts to the largest that's allowed.
+# A table of 12,500,000 transmissions, which the limit cuts to the largest that's allowed.
 printf 'portal p\ndeliver 98%%\ntries 2\nradio a sends 0\nradio b sends 2500000 buffer 2500000\n' > cut
 printf 'link p a 95%%\nlink a b 88%%\n' >> cut
 "$PROGRAM" cut --cycles 1 | grep '^[A-Z]' > out

@@ -14,16 +14,17 @@ test "a network that can't be planned exits with 1" with scenarios {
   })
 }
 
-// The second is one cell too many, and the third is more than 32 bits can count.
-test "a network is refused if its table would have more than 10,000,000 cells" with scenarios {
-  (radios, cells) = each(
+// The second is one too many, and the third is more than 32 bits can count.
+test "a network is refused if its table would have more than 10,000,000 transmissions"
+    with scenarios {
+  (radios, count) = each(
     ("radio a sends 4000000000 buffer 4000000000\nlink p a", "4,000,000,000"),
     ("radio a sends 1\nradio b sends 5000000 buffer 5000000\nlink p a b", "10,000,001"),
     ("radio a sends 0\nradio b sends 2147483648 buffer 2147483648\nlink p a b", "4,294,967,296"),
   )
 
   with_tool(() => {
-    expect run_command("", input: "portal p\n{radios}") == too_large(cells)
+    expect run_command("", input: "portal p\n{radios}") == too_large(count)
   })
 }
 
