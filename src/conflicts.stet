@@ -69,7 +69,7 @@ pub fn check(network: Network, table: Timetable) {
   // Cells that share any slot share one in which one of them starts, so only those are checked.
   var cell_of = List.filled(network.radios.size, 0), on_air = List<Int>(), start = 0
   while start < cells.size {
-    invariant is_rising(on_air) and every i in on_air { 0 <= i < start }
+    invariant is_strictly_rising(on_air) and every i in on_air { 0 <= i < start }
     invariant if start < cells.size { lists_all_on_air(cells, on_air, start, cells[start].slot) }
 
     slot = cells[start].slot
@@ -108,10 +108,10 @@ spec fn is_in_cell(cells: [Cell], on_air: [Int], cell_of: [Int], done: Int, id: 
 spec fn are_on_air(cells: [Cell], on_air: [Int], slot: Int) -> Bool {
   (every i in on_air {
     0 <= i < cells.size and cells[i].slot <= slot < cells[i].end()
-  }) and is_rising(on_air)
+  }) and is_strictly_rising(on_air)
 }
 
-spec fn is_rising(positions: [Int]) -> Bool {
+spec fn is_strictly_rising(positions: [Int]) -> Bool {
   every j in 0..positions.size {
     every i in 0..j { positions[i] < positions[j] }
   }

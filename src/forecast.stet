@@ -37,20 +37,20 @@ pub fn forecast(network: Network, tree: Tree, table: Timetable) -> List<Forecast
 // Runs a cycle from empty buffers, letting them go below zero. A relay's deepest shortfall is what
 // it comes to have left over.
 fn buffer_levels(network: Network, table: Timetable) -> List<Forecast> {
-  spec is_fair = has_fair_cells(network, table.cells)
-  claim if is_fair { has_levels(network.radios, table.cells, result) }
+  spec is_within_buffers = moves_within_buffers(network, table.cells)
+  claim if is_within_buffers { has_levels(network.radios, table.cells, result) }
   claim every found in result { found.arrivals.is_empty() and found.delay == 0 }
 
   spec (radios, cells) = (network.radios, table.cells)
   var levels = network.radios.map(radio => Int(radio.sends))
   var lowest = List.filled(levels.size, 0), highest = copy levels
   for at, cell in table.cells {
-    invariant if is_fair { lowest[portal] == 0 and highest[portal] == 0 }
-    invariant if is_fair {
+    invariant if is_within_buffers { lowest[portal] == 0 and highest[portal] == 0 }
+    invariant if is_within_buffers {
       every id in 1..radios.size { levels[id] == level(radios, cells, at, id) }
     }
 
-    invariant if is_fair {
+    invariant if is_within_buffers {
       every id in 1..radios.size { spans(radios, cells, at, id, lowest[id], highest[id]) }
     }
 
@@ -74,16 +74,16 @@ fn note_places(
   tree: ProofOnly<Tree>,
   table: Timetable,
 ) {
-  spec is_fair = can_be_forecast(network, tree, table)
+  spec can_be_placed = can_be_forecast(network, tree, table)
     and forecasts.size == network.radios.size
     and every found in old forecasts { found.arrivals.is_empty() }
   claim has_same_levels(old forecasts, forecasts)
   claim every id, found in forecasts { found.delay == (old forecasts)[id].delay }
-  claim if is_fair {
+  claim if can_be_placed {
     has_places(network.radios, tree, table, forecasts, table.cells.size)
   }
 
-  claim if is_fair { forecasts[portal].arrivals.is_empty() }
+  claim if can_be_placed { forecasts[portal].arrivals.is_empty() }
 
   var next_place =
     List.filled_by(forecasts.size, id => { forecasts[id].leftover + network.radios[id].sends })
@@ -92,7 +92,7 @@ fn note_places(
       place == back(network.radios, forecasts, table.cells, at, id)
     }
 
-    invariant if is_fair { has_places(network.radios, tree, table, forecasts, at) }
+    invariant if can_be_placed { has_places(network.radios, tree, table, forecasts, at) }
 
     ends_up = if cell.receiver == portal { cell.end() } else { next_place[cell.receiver] }
     forecasts[cell.sender].arrivals.push(ends_up)
@@ -102,10 +102,10 @@ fn note_places(
 
 // Turns places into times, working away from the portal.
 fn turn_into_times(edit forecasts: [Forecast], network: Network, tree: Tree, table: Timetable) {
-  spec is_fair = is_placed(network, tree, table, old forecasts)
+  spec was_placed = is_placed(network, tree, table, old forecasts)
   claim has_same_levels(old forecasts, forecasts)
-  claim if is_fair { forecasts[portal] == (old forecasts)[portal] }
-  claim if is_fair {
+  claim if was_placed { forecasts[portal] == (old forecasts)[portal] }
+  claim if was_placed {
     every id in 1..forecasts.size {
       is_timed(network.radios, tree, table.length, old forecasts, forecasts, id)
     }
@@ -113,24 +113,24 @@ fn turn_into_times(edit forecasts: [Forecast], network: Network, tree: Tree, tab
 
   spec order = tree.parents_first
   for at, id in tree.parents_first {
-    invariant if is_fair {
+    invariant if was_placed {
       every k in at..order.size { forecasts[order[k]] == (old forecasts)[order[k]] }
     }
 
-    invariant if is_fair {
+    invariant if was_placed {
       every k in 0..at {
         is_timed(network.radios, tree, table.length, old forecasts, forecasts, order[k])
       }
     }
 
     parent = tree.routes[id].uplink.to
-    prove if is_fair {
+    prove if was_placed {
       places_fit(network.radios, tree, table.length, old forecasts, id)
     } by {
       placed_fits(network, tree, table, old forecasts, id)
     }
 
-    prove if is_fair and parent != portal {
+    prove if was_placed and parent != portal {
       any k in 0..at { order[k] == parent }
     }
 
@@ -139,7 +139,7 @@ fn turn_into_times(edit forecasts: [Forecast], network: Network, tree: Tree, tab
       for edit time in arrivals { time = forecasts[parent].arrivals[time] }
     }
 
-    prove if is_fair { is_steady(arrivals, arrivals.size, table.length) }
+    prove if was_placed { is_steady(arrivals, arrivals.size, table.length) }
 
     edit own = forecasts[id]
     add_leftovers(edit arrivals, own.leftover, table.length)
@@ -152,16 +152,18 @@ fn turn_into_times(edit forecasts: [Forecast], network: Network, tree: Tree, tab
 // The last packets in line are left over, and take the first places of the next cycle.
 fn add_leftovers(edit arrivals: List<Int>, leftover: Int, length: u32) {
   spec load = old arrivals.size
-  spec is_fair = 0 <= leftover <= load
-  claim if is_fair {
+  spec leftover_fits = 0 <= leftover <= load
+  claim if leftover_fits {
     arrivals.size == load + leftover and (old arrivals).is_prefix_of(arrivals)
   }
 
-  claim if is_fair {
+  claim if leftover_fits {
     every place in 0..leftover { arrivals[load + place] == arrivals[place] + length }
   }
 
-  claim if is_fair and is_steady(old arrivals, load, length) { is_steady(arrivals, load, length) }
+  claim if leftover_fits and is_steady(old arrivals, load, length) {
+    is_steady(arrivals, load, length)
+  }
 
   for place in 0..leftover { arrivals.push(arrivals[place] + length) }
 }

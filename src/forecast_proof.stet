@@ -6,7 +6,8 @@ pub spec fn can_be_forecast(network: Network, tree: Tree, table: Timetable) -> B
   is_well_formed(network) and is_tree(network, tree) and is_workable(network, tree, table)
 }
 
-spec fn has_fair_cells(network: Network, cells: [Cell]) -> Bool {
+// Each cell moves a packet from a relay to another radio, and the buffers have room for them.
+spec fn moves_within_buffers(network: Network, cells: [Cell]) -> Bool {
   is_well_formed(network)
     and workable.fits_buffers(network.radios, cells)
     and every cell in cells { cell.sender != portal and cell.sender != cell.receiver }
@@ -51,7 +52,7 @@ spec fn has_same_levels(before: [Forecast], after: [Forecast]) -> Bool {
   }
 }
 
-spec fn is_rising(numbers: [Int]) -> Bool {
+spec fn never_falls(numbers: [Int]) -> Bool {
   every j in 0..numbers.size {
     every i in 0..j { numbers[i] <= numbers[j] }
   }
@@ -72,7 +73,7 @@ spec fn has_places(
     and every id in 1..forecasts.size {
       places = forecasts[id].arrivals
       parent = parent_of(tree.routes, id)
-      places.size == front(cells, done, id) and is_rising(places) and every place in places {
+      places.size == front(cells, done, id) and never_falls(places) and every place in places {
         if parent == portal {
           0 < place <= table.length and every later in done..cells.size {
             if cells[later].receiver == portal { place <= cells[later].slot }
@@ -114,7 +115,7 @@ spec fn places_fit(radios: [Radio], tree: Tree, length: Int, placed: [Forecast],
   places.size == load_of(tree.routes, id)
     and 0 <= placed[id].leftover <= places.size
     and placed[parent].leftover >= 0
-    and is_rising(places)
+    and never_falls(places)
     and every place in places {
       if parent == portal {
         0 < place <= length
@@ -134,7 +135,7 @@ proof fn placed_fits(network: Network, tree: Tree, table: Timetable, placed: [Fo
 // Packets arrive in order, and those that are up to a cycle's load apart arrive within a cycle of
 // each other.
 spec fn is_steady(times: [Int], load: Int, length: Int) -> Bool {
-  (every time in times { time >= 0 }) and is_rising(times) and every j in 0..times.size {
+  (every time in times { time >= 0 }) and never_falls(times) and every j in 0..times.size {
     every i in 0..j {
       if j <= i + load { times[j] <= times[i] + length }
     }

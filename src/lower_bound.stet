@@ -67,8 +67,8 @@ pub fn busy_slots(tree: Tree) -> List<Int> {
 // Finds the senders of some uplinks that all conflict with each other, so that no two of their
 // cells can share a slot and a channel. It takes the uplinks greedily, heaviest first.
 fn find_crowd(network: Network, tree: Tree) -> List<RadioId> {
-  spec is_fair = is_well_formed(network) and is_tree(network, tree)
-  claim if is_fair { is_crowd(network, tree, result) }
+  spec is_routed = is_well_formed(network) and is_tree(network, tree)
+  claim if is_routed { is_crowd(network, tree, result) }
 
   var crowd = List<RadioId>()
 
@@ -76,12 +76,12 @@ fn find_crowd(network: Network, tree: Tree) -> List<RadioId> {
   var near_sender = List.filled(network.radios.size, portal), near_parent = copy near_sender
   heaviest_first = tree.parents_first.sorted_by(id => -tree.routes[id].transmissions())
   for at, sender in heaviest_first {
-    invariant if is_fair { is_crowd(network, tree, crowd) }
-    invariant if is_fair {
+    invariant if is_routed { is_crowd(network, tree, crowd) }
+    invariant if is_routed {
       every k in at..heaviest_first.size { not crowd.has(heaviest_first[k]) }
     }
 
-    invariant if is_fair { are_true_marks(network, tree, near_sender, near_parent) }
+    invariant if is_routed { are_true_marks(network, tree, near_sender, near_parent) }
 
     parent = tree.routes[sender].uplink.to
     for id in network.radios[sender].hears { near_sender[id] = sender }
