@@ -1,73 +1,53 @@
 // Reads a survey, the text file that describes a network. README.md gives the format.
 import time { NanoDuration }
-import ./network { Network, Quality, Radio, RadioId, Target, is_well_formed, loss_free, portal }
-
-const default_channels: u32 = 1
-const default_buffer: u32 = 4
-const default_slot_time = NanoDuration.of(10ms)
+import ./network {
+  Network, Quality, Radio, RadioId, Target, TryLimit, is_well_formed, loss_free, portal,
+}
 
 // The line is none if the mistake is something that the whole survey lacks.
 pub data Mistake { line: Int?, message: Text }
 
-type Line { number: Int, words: List<Str> }
+// What a line can begin with.
+type Keyword =
+  | portal
+  | radio
+  | link
+  | interfere
+  | channels
+  | buffer
+  | slot
+  | cycle
+  | deliver
+  | tries
+
+// The keyword is none if the first word isn't one.
+type Line { number: Int, keyword: Keyword?, words: List<Str> }
 
 fn Line.mistake(self, take message: Text) -> Mistake { Mistake { line: @number, message } }
 
-// Lines can come in any order, so this reads the settings, then the radios, and then the pairs.
+// What a survey can give only once, and the defaults.
+type Settings {
+  portal_name: Text? = none,
+  channels: u32 = 1,
+  buffer: u32 = 4,
+  slot_time: NanoDuration = NanoDuration.of(10ms),
+  cycle: u32? = none,
+  target: Target? = none,
+  max_tries: TryLimit? = none,
+}
+
+// Lines can come in any order, so this reads the settings, then the radios, and then the pairs. Of
+// several mistakes, the one that it meets first is reported.
 pub fn parse(text: Str) -> Network {
   claim if succeeds { is_well_formed(result) }
 
   lines = significant_lines(text)
-  var network = Network { radios: [], channels: default_channels, slot_time: default_slot_time }
-  var buffer = default_buffer, settings_seen = Set<Text>()
-  for line in lines {
-    invariant network.channels > 0 and buffer > 0
-    invariant network.radios.size <= Int(settings_seen.has("portal"))
-    invariant every radio in network.radios {
-      radio.sends == 0 and radio.links == [] and radio.hears == []
-    }
-
-    keyword = line.words[0]
-    if keyword is "radio" | "link" | "interfere" { continue }
-    if keyword is not "portal" | "channels" | "buffer" | "slot" | "cycle" | "deliver" | "tries" {
-      fail line.mistake(
-        "expected portal, radio, link, interfere, channels, buffer, slot, cycle, deliver or tries"
-      )
-    }
-
-    // This comes first, so that `deliver 99 %` is told how a target is written.
-    if keyword == "deliver" { network.target = parse_target(line) }
-
-    [_, value] = line.words else fail line.mistake("{keyword} takes one value")
-    if not settings_seen.add(keyword) { fail line.mistake("{keyword} is given twice") }
-    match keyword {
-      "portal" => network.radios.push(Radio { name: parse_name(line, value), sends: 0, buffer: 0 })
-      "channels" => network.channels = parse_count(line, "channels", value, 1)
-      "buffer" => buffer = parse_count(line, "buffer", value, 1)
-      "slot" => network.slot_time = parse_slot_time(line, value)
-      "tries" => network.max_tries = parse_count(line, "tries", value, 1)
-      else => {}  // The cycle has to wait until the slot's length is known.
-    }
-  }
-
-  if lines.first_where(line => line.words[0] == "cycle") is some(line) {
-    network.cycle = parse_cycle(line, network.slot_time)
-  }
-
-  if network.radios.is_empty() {
-    fail Mistake { line: none, message: "there's no portal line" }
-  }
-
-  var ids = Map<Text, RadioId>()
-  ids[network.radios[portal].name] = portal
-  for line in lines {
-    if line.words[0] != "radio" { continue }
-    radio = parse_radio(line, buffer)
-    if ids.has(radio.name) { fail line.mistake("there are two radios named {radio.name}") }
-    ids[radio.name] = RadioId(network.radios.size)
-    network.radios.push(radio)
-  }
-
+  Settings { portal_name, channels, buffer, slot_time, cycle, target, max_tries } =
+    parse_settings(lines)
+  name = portal_name else fail Mistake { line: none, message: "there's no portal line" }
+  radios: List<Radio> = [Radio { name, sends: 0, buffer: 0 }]
+  var network = Network { radios, channels, slot_time, cycle, target, max_tries }
+  ids = add_radios(edit network, lines, buffer)
   add_pairs(edit network, lines, ids)
   network.sort_neighbors()
   network
@@ -79,10 +59,72 @@ fn significant_lines(text: Str) -> List<Line> {
   var lines = List<Line>()
   for index, line in text.lines().flat_map(piece => piece.split('\r').list()) {
     words = line.cut('#').0.words().list()
-    if not words.is_empty() { lines.push(Line { number: index + 1, words }) }
+    if words.is_empty() { continue }
+    lines.push(Line { number: index + 1, keyword: Keyword.from_name(words[0]), words })
   }
 
   lines
+}
+
+fn parse_settings(lines: [Line]) -> Settings {
+  claim if succeeds { result.channels > 0 and result.buffer > 0 }
+
+  var settings = Settings {}, seen = Set<Text>(), cycle_line: Line? = none
+  for line in lines {
+    keyword = line.keyword else fail line.mistake("expected {keyword_list()}")
+    match keyword {
+      :radio | :link | :interfere => {}  // These aren't settings.
+      :portal => settings.portal_name = parse_name(line, only_value(line, edit seen))
+      :channels => settings.channels = parse_count(line, "channels", only_value(line, edit seen), 1)
+      :buffer => settings.buffer = parse_count(line, "buffer", only_value(line, edit seen), 1)
+      :slot => settings.slot_time = parse_slot_time(line, only_value(line, edit seen))
+      :tries => settings.max_tries = parse_count(line, "tries", only_value(line, edit seen), 1)
+      :deliver => {
+        // The target comes first, so that `deliver 99 %` is told how one is written.
+        settings.target = parse_target(line)
+        _ = only_value(line, edit seen)
+      }
+      :cycle => {
+        // Its slots can't be counted yet, as a later line may give their length.
+        _ = only_value(line, edit seen)
+        cycle_line = line
+      }
+    }
+  }
+
+  if cycle_line is some(line) { settings.cycle = parse_cycle(line, settings.slot_time) }
+  settings
+}
+
+fn keyword_list() -> Text {
+  names = Keyword.all.map(keyword => keyword.name)
+  "{names[..names.size - 1].join(", ")} or {names[names.size - 1]}"
+}
+
+// A setting is given once, with one value. `seen` has those that were given on earlier lines.
+fn only_value(line: Line, edit seen: Set<Text>) -> Str {
+  setting = line.words[0]
+  [_, value] = line.words else fail line.mistake("{setting} takes one value")
+  if not seen.add(setting) { fail line.mistake("{setting} is given twice") }
+  value
+}
+
+// Returns every radio's id by its name, the portal's included.
+fn add_radios(edit network: Network, lines: [Line], usual_buffer: u32) -> Map<Text, RadioId> {
+  proved require is_well_formed(network) and usual_buffer > 0
+  claim is_well_formed(network)
+
+  var ids = Map<Text, RadioId>()
+  ids[network.radios[portal].name] = portal
+  for line in lines {
+    if line.keyword != :radio { continue }
+    radio = parse_radio(line, usual_buffer)
+    if ids.has(radio.name) { fail line.mistake("there are two radios named {radio.name}") }
+    ids[radio.name] = RadioId(network.radios.size)
+    network.radios.push(radio)
+  }
+
+  ids
 }
 
 fn parse_radio(line: Line, usual_buffer: u32) -> Radio {
@@ -107,14 +149,12 @@ fn add_pairs(edit network: Network, lines: [Line], ids: Map<Text, RadioId>) {
   for line in lines {
     invariant is_well_formed(network)
 
-    keyword = line.words[0]
-    if keyword is not "link" | "interfere" { continue }
-    percent = if keyword == "link" { line.words.last()?.strip_suffix("%") } else { none }
+    keyword = line.keyword
+    if keyword != :link and keyword != :interfere { continue }
+    percent = if keyword == :link { line.words.last()?.strip_suffix("%") } else { none }
     quality = if percent is some(digits) { parse_quality(line, digits) } else { loss_free }
     names = line.words[1..line.words.size - Int(percent is not none)]
-    if keyword == "interfere" and names.size != 2 {
-      fail line.mistake("interfere takes two radios")
-    }
+    if keyword == :interfere and names.size != 2 { fail line.mistake("interfere takes two radios") }
 
     if names.size < 2 { fail line.mistake("link takes two or more radios") }
 
@@ -126,7 +166,7 @@ fn add_pairs(edit network: Network, lines: [Line], ids: Map<Text, RadioId>) {
         fail line.mistake("{names[i - 1]} and {names[i]} are paired twice")
       }
 
-      if keyword == "link" {
+      if keyword == :link {
         network.add_link(a, b, quality)
       } else {
         network.add_interference(a, b)
