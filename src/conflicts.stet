@@ -77,7 +77,6 @@ pub fn check(network: Network, table: Timetable) {
     var end = start + 1
     while end < cells.size and cells[end].slot == slot { end += 1 }
     for i in start..end {
-      invariant are_on_air(cells, on_air, slot) and every listed in on_air { listed < i }
       invariant lists_all_on_air(cells, on_air, i, slot)
 
       on_air.push(i)

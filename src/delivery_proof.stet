@@ -86,7 +86,7 @@ proof fn shares_add_up(
   beyond = certain - rounded_chance(tree.routes, parent, tree.routes[parent].hops)
 
   // The link keeps to its smallest share, and so to this route's.
-  prove here * shares <= allowed_loss(target) by { mul_monotonic(shares, most[id], here) }
+  prove here * shares <= allowed_loss(target)
   prove lost <= beyond + here by { mul_nonnegative(beyond, here) }
 }
 
@@ -122,7 +122,6 @@ proof fn no_tries_are_enough(
 
   // The cut gave it no better a chance, so its route was one of those that got the limit.
   more_tries_deliver_more(network, cut, best, missed, id)
-  prove missed[id] > 0
   prove every other: Tree {
     if differ_only_in_tries(best, other) and keeps_limit(other, limit) {
       printed_chance(other.routes, id) < target

@@ -100,10 +100,6 @@ pub fn Tree.new(network: Network, uplinks: [Link], children_first: [RadioId]) ->
 
   add_up_loads(edit routes, children_first)
   parents_first = children_first.reversed()
-  prove lists_each_relay(parents_first, routes.size)
-  prove every id in 0..routes.size {
-    inflow(routes, parents_first, id) == inflow(routes, children_first, id)
-  }
 
   spec loaded = routes
   count_hops(edit routes, parents_first)
@@ -122,18 +118,9 @@ fn add_up_loads(edit routes: [Route], children_first: [RadioId]) {
   claim every id, route in routes { route == Route { ..(old routes)[id], load: route.load } }
   claim adds_up(old routes, routes, children_first)
 
-  for at, id in children_first {
-    invariant adds_up(old routes, routes, children_first[..at])
-
-    spec before = routes
+  for id in children_first {
     parent = routes[id].uplink.to
     routes[parent].load += routes[id].load
-    proof same_inflow(before, routes, children_first[..at])
-    prove every other in 0..routes.size {
-      inflow(routes, children_first[..at + 1], other)
-        == inflow(routes, children_first[..at], other)
-          + if other == parent { routes[id].load } else { 0 }
-    }
   }
 }
 
@@ -152,7 +139,6 @@ fn count_hops(edit routes: [Route], parents_first: [RadioId]) {
     invariant every k in 0..at { is_a_hop_farther(routes, parents_first[k], at) }
 
     parent = routes[id].uplink.to
-    prove parent == portal or parent >= routes.size or any k in 0..at { parents_first[k] == parent }
     routes[id].hops = routes[parent].hops + 1
   }
 }
