@@ -1,8 +1,8 @@
+import ./routing
+import ./survey
 import ./testing/draw
 import ./testing/mines { Mine }
 import ./testing/model
-import ./routing
-import ./survey
 
 // Returns the parents of the named radios. Each of `radios` is a name and what it sends.
 fn parents_of(names: Str, radios: Str, links: Str) -> Text {

@@ -1,5 +1,5 @@
-import ./testing/tunnels { tunnel }
 import ./survey
+import ./testing/tunnels { tunnel }
 import ./timetable { Tries }
 
 // Checks a table for a tunnel of five relays and two channels.

@@ -1,7 +1,7 @@
 import ./forecast
-import ./testing/tunnels { in_turn, tunnel }
 import ./routing
 import ./survey
+import ./testing/tunnels { in_turn, tunnel }
 
 // Checks a tunnel whose relays send in the given order, after `tamper` has changed the forecasts.
 fn verdict(sends: [Int], senders: [u32], tamper: fn(edit List<Forecast>)) -> Breach? {

@@ -1,6 +1,6 @@
-import ./testing/tunnels { in_turn, tunnel }
 import ./routing
 import ./survey
+import ./testing/tunnels { in_turn, tunnel }
 
 // Returns each relay's (leftover, peak, delay), if a tunnel's relays send in the given order.
 fn outlook(sends: [Int], senders: [u32]) -> List<(Int, Int, Int)> {

@@ -1,6 +1,6 @@
-import ./testing/tunnels { tunnel }
 import ./planner
 import ./survey
+import ./testing/tunnels { tunnel }
 
 fn bound(text: Str) -> Int {
   network = survey.parse(text)

@@ -1,8 +1,8 @@
 import random
-import ./testing/tunnels { tunnel }
+import ./planner { Outcome, Refusal, outcome_of }
 import ./testing/draw
 import ./testing/mines { Mine }
-import ./planner { Outcome, Refusal, outcome_of }
+import ./testing/tunnels { tunnel }
 
 // Both lengths are known to be the shortest: the first radio handles 2n - 1 packets, and on one
 // channel the first three links have to take turns.

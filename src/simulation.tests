@@ -1,7 +1,7 @@
 import ./forecast
-import ./testing/tunnels { in_turn, tunnel }
 import ./planner
 import ./survey
+import ./testing/tunnels { in_turn, tunnel }
 
 // Runs a thousand cycles in a tunnel whose relays send in the given order, and hold two packets.
 fn tallies(sends: [Int], senders: [u32], load: Percent, first_link: Quality) -> List<Tally> {
